@@ -1,0 +1,29 @@
+// Who is calling. Everyone has a token from the server's settings.
+import settings
+import server/auth
+import server/config
+import server/http
+
+pub const manager_role = 1
+const user_role = 0
+
+// A user is an instrument or a reader.
+pub type Tokens { managers: config.Tokens, users: config.Tokens }
+
+pub fn Tokens.from_settings() -> Tokens {
+  managers = config.tokens_from_env("MANAGER_TOKENS")
+  users = config.tokens_from_env("USER_TOKENS")
+  if managers.overlaps(users) or users.names().any(name => managers.has(name)) {
+    fail settings.invalid("USER_TOKENS", "shares a name or a token with MANAGER_TOKENS")
+  }
+
+  Tokens { managers, users }
+}
+
+pub fn Tokens.sign_in(self, request: http.SignInRequest) -> auth.SignIn<Text> {
+  if auth.verify_token(request.bearer(), @managers) is some(proof) {
+    return auth.by_proof(proof, manager_role)
+  }
+
+  auth.by_proof(auth.verify_token(request.bearer(), @users), user_role)
+}

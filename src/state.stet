@@ -1,0 +1,31 @@
+// The stored data, and the rules that every change to it follows.
+import server/saved_state { Tx }
+import server/store
+import ./access
+
+const name_chars = ascii_set_where(c => c is 'a'..='z' | '0'..='9' | '_' | '-' | '.')
+
+pub type Name = Text
+  where 1 <= it.size <= 64 and it.bytes.all(c => name_chars.has(c)),
+    "must be 1 to 64 of a-z, 0-9, _, - and ."
+
+pub type Label = Text where 1 <= it.size <= 200
+pub type Gap = Int where it >= 1
+pub type Priority = Int where 1 <= it <= 1_000
+
+// `instrument` is the user who may post readings. A silence of over `max_gap_ms` is an outage.
+pub data Series { unit: Label, instrument: Label, max_gap_ms: Gap, priority: Priority }
+
+pub type State { pub series: store.Table<Text, Series> = store.Table() }
+pub State is store.Tables
+
+pub const database = saved_state.Database<State>.new()
+
+pub State is saved_state.Stored {
+  fn rules(before: State, after: State, edit tx: Tx) {
+    State { series } = after  // A new table won't compile until it's listed here.
+
+    by_manager = series.all_changes(before.series, (_, _, _) => tx.role >= access.manager_role)
+    tx.guard_rule("only a manager sets up a series", by_manager)
+  }
+}
