@@ -2,6 +2,7 @@
 import server/saved_state { Tx }
 import server/store
 import ./access
+import ./reading { Time, Value }
 
 const name_chars = ascii_set_where(c => c is 'a'..='z' | '0'..='9' | '_' | '-' | '.')
 
@@ -16,16 +17,30 @@ pub type Priority = Int where 1 <= it <= 1_000
 // `instrument` is the user who may post readings. A silence of over `max_gap_ms` is an outage.
 pub data Series { unit: Label, instrument: Label, max_gap_ms: Gap, priority: Priority }
 
-pub type State { pub series: store.Table<Text, Series> = store.Table() }
+pub type State {
+  pub series: store.Table<Text, Series> = store.Table(),
+  pub readings: store.Table<(Text, Time), Value, store.OnDisk> = store.Table(),
+}
+
 pub State is store.Tables
 
 pub const database = saved_state.Database<State>.new()
 
 pub State is saved_state.Stored {
   fn rules(before: State, after: State, edit tx: Tx) {
-    State { series } = after  // A new table won't compile until it's listed here.
+    State { series, readings } = after  // A new table won't compile until it's listed here.
 
     by_manager = series.all_changes(before.series, (_, _, _) => tx.role >= access.manager_role)
     tx.guard_rule("only a manager sets up a series", by_manager)
+
+    by_instrument = readings.all_changes(before.readings, ((name, _), _, _) => {
+      series.get(name) is some(posted_to) and posted_to.instrument == tx.user_id
+    })
+
+    tx.guard_rule("only a series' instrument posts its readings", by_instrument)
+
+    // Readers keep the points that they were sent, and follow-ups count on those being here.
+    only_added = readings.all_old_rows(before.readings, _ => false)
+    tx.guard_rule("a reading is never changed or removed", only_added)
   }
 }

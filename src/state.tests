@@ -2,10 +2,12 @@
 
 const air = Series { unit: "C", instrument: "mast", max_gap_ms: 60_000, priority: 1 }
 
-// Returns whether the rules let this caller make the edit, in a State that has the series "air".
+// Returns whether the rules let this caller make the edit, in a State that has one reading of
+// "air".
 fn is_allowed(user: Str, role: Int, make_edit: fn(edit State)) -> Bool {
   var before = State {}
   before.series.put("air", air)
+  before.readings.put(("air", 0), 5)
   var after = copy before, tx = saved_state.fake_tx(user, Moment.epoch(), role)
   make_edit(edit after)
   saved_state.run_rules(before, after, edit tx)
@@ -17,4 +19,15 @@ test "only a manager sets up a series" {
   name = each("air", "wind")
   expect is_allowed("boss", access.manager_role, state => state.series.put(name, urgent))
   expect not is_allowed("mast", 0, state => state.series.put(name, urgent))
+}
+
+test "only a series' instrument posts its readings" {
+  expect is_allowed("mast", 0, state => state.readings.put(("air", 1), 5))
+  expect not is_allowed("buoy", 0, state => state.readings.put(("air", 1), 5))
+  expect not is_allowed("mast", 0, state => state.readings.put(("wind", 1), 5))
+}
+
+test "a reading is never changed or removed" {
+  expect not is_allowed("mast", 0, state => state.readings.put(("air", 0), 6))
+  expect not is_allowed("mast", 0, state => state.readings.remove(("air", 0)))
 }

@@ -1,0 +1,46 @@
+// The route that instruments post their readings to.
+import error
+import json { Json }
+import server/http { Request, Response, SignedIn }
+import server/verbs { Verbs }
+import ./reading { Time }
+import ./state { database, Name }
+
+const max_batch = 10_000
+
+pub fn add_routes(edit router: http.Router<Text>) {
+  router.with(http.Options { max_body: 2_000_000, cpu: 2s }, group => {
+    group.write("POST /series/:name/readings", post)
+  })
+}
+
+// A value with more places is refused. Rounding it would store something that wasn't measured.
+type Millionths = Decimal(6)
+type Measured = Millionths where -1_000_000_000 <= it <= 1_000_000_000
+
+data Posted { at: Time, value: Measured }
+type Batch = List<Posted> where it.size <= max_batch, "can have at most 10,000 readings"
+data Posting is Json { readings: Batch }
+data Stored is Json { added: Int }
+
+// Readings may come late, out of order or twice. The whole batch is saved, or none of it is.
+fn post(caller: SignedIn<Text>, request: Request, name: Name, posting: Posting) -> Response {
+  database.write(request, caller, (state, tx) => {
+    series = error.found(state.series.get(name))
+    if series.instrument != tx.user_id { fail error.forbidden() }
+
+    var added = 0
+    for posted in posting.readings {
+      if state.readings.get((name, posted.at)) is some(stored) {
+        if stored != posted.value.units {
+          fail error.conflict("There's another value at {posted.at}.", code: "reading_differs")
+        }
+      } else {
+        state.readings.insert((name, posted.at), posted.value.units)
+        added += 1
+      }
+    }
+
+    http.json_of(200, Stored { added })
+  })
+}
