@@ -1,0 +1,48 @@
+// Histories for tests, and a plain check of a curve that's written from SPEC.md's words.
+import ./curve { History, Point }
+import ./reading { Reading }
+
+pub fn history_of(readings: [(Int, Int)], max_gap_ms: Int = 10) -> History {
+  var history = History.new(max_gap_ms)
+  for (at, value) in readings { history.push(Reading { at, value }) }
+  history
+}
+
+// A generated reading, by how long it comes after the one before. Over 10 ms is an outage.
+type Pause = Int where 1 <= it <= 13
+pub data Step { pause: Pause, value: i16 }
+
+pub fn history_from(steps: [Step]) -> History {
+  var history = History.new(10), at = -20
+  for step in steps {
+    at += step.pause
+    history.push(Reading { at, value: step.value })
+  }
+
+  history
+}
+
+pub fn expect_faithful(history: History, points: [Point], error: Int) {
+  readings = history.readings
+  expect points.first()?.at == readings.first()?.at and points.last()?.at == readings.last()?.at
+  for point in points {
+    expect readings.has(Reading { at: point.at, value: point.value })
+  }
+
+  var worst = 0.0
+  for k in 1..points.size {
+    (a, b) = (points[k - 1], points[k])
+    inside = readings.filter(reading => a.at <= reading.at <= b.at)
+    var outages = 0
+    for i, reading in inside {
+      drawn = F64(a.value) + F64(b.value - a.value) * F64(reading.at - a.at) / F64(b.at - a.at)
+      worst = max(worst, (F64(reading.value) - drawn).abs())
+      if i > 0 and reading.at - inside[i - 1].at > history.max_gap_ms { outages += 1 }
+    }
+
+    expect a.link == if outages == 0 { :line } else if inside.size == 2 { :outage } else { :patchy }
+  }
+
+  // The error is the true one, rounded up. The margin is for this check's floats.
+  expect worst - 1e-6 <= F64(error) < worst + 1.0 + 1e-6
+}
