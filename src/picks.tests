@@ -1,0 +1,65 @@
+import ./samples { Step, history_from, history_of }
+
+fn flat_with(spikes: [(Int, Int)], size: Int) -> History {
+  heights = Map.of_pairs(spikes)
+  history_of(List.filled_by(size, at => (at, heights.get(at) else 0)))
+}
+
+test "a straight line needs only its ends" {
+  picks = Picks.new(history_of([(0, 0), (1, 2), (4, 8), (5, 10)]), [], 9)
+  expect picks.is_complete and picks.count() == 0 and picks.chosen(0) == [0, 3]
+}
+
+test "no readings need no points, and one needs one" {
+  expect Picks.new(history_of([]), [], 9).chosen(0).is_empty()
+  expect Picks.new(history_of([(5, 5)]), [], 9).chosen(0) == [0]
+}
+
+test "the tallest spike goes first, and a flat run isn't sent" {
+  picks = Picks.new(flat_with([(20, 5), (70, -900)], 100), [], 99)
+  expect picks.order[0] == 70
+  expect picks.chosen(picks.count()) == [0, 19, 20, 21, 69, 70, 71, 99]
+}
+
+test "the longest outage is shown first" {
+  times = [0, 1, 2, 30, 31, 32, 90, 91, 92]
+  picks = Picks.new(history_of(times.map(at => (at, 7))), [], 99)
+  expect picks.order == [5, 6, 2, 3] and picks.is_complete
+}
+
+test "many outages don't keep a spike waiting" {
+  readings = List.filled_by(200, i => (i * 10 + i / 2 * 5, if i == 150 { 999 } else { 0 }))
+  expect Picks.new(history_of(readings), [], 2).order.has(150)
+}
+
+test "a reply doesn't end on a point that made the curve worse" {
+  picks = Picks { required: [], order: [], errors: [1, 9, 8, 7, 6, 5, 4, 4, 8], is_complete: false }
+  expect picks.best_stop(8) == 7
+  expect picks.best_stop(1) == 1  // It always gets somewhere.
+}
+
+test "a growing wave doesn't take quadratic time" {
+  set_time_limit(60s)
+  size = 100_000
+  history = history_of(List.filled_by(size, at => (at, if at % 2 == 0 { at } else { -at })))
+  expect Picks.new(history, [], size).count() == size - 2
+}
+
+test "picks are new, their errors are the curve's, and they end exact" (
+  marked: List<(Step, Bool)>,
+) {
+  history = history_from(marked.map(((step, _)) => step))
+  var held = List<Int>()
+  for i, (_, is_held) in marked {
+    if is_held { held.push(history.readings[i].at) }
+  }
+
+  picks = Picks.new(history, held, marked.size)
+  for count in 0..=picks.count() {
+    curve = history.curve(picks.chosen(count))  // This panics at a position that's there twice.
+    expect curve.error == picks.errors[count]
+    expect held.all(at => curve.points.any(point => point.at == at))
+    is_exact = curve.error == 0 and curve.points.all(point => point.link is not :patchy)
+    expect is_exact == (count == picks.count())
+  }
+}
