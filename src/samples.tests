@@ -46,3 +46,14 @@ pub fn expect_faithful(history: History, points: [Point], error: Int) {
   // The error is the true one, rounded up. The margin is for this check's floats.
   expect worst - 1e-6 <= F64(error) < worst + 1.0 + 1e-6
 }
+
+// Reads a list as README.md tells a reader to.
+pub fn unpack(packed: [Int]) -> List<Int> {
+  var numbers = List<Int>(), total = 0
+  for step in packed[1..] {
+    total += step
+    numbers.push(total * packed[0])
+  }
+
+  numbers
+}
