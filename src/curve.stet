@@ -101,6 +101,7 @@ spec fn is_true_stretch(history: History, a: Point, b: Point, error: Int) -> Boo
 // those is farther from the curve than its error, no line crosses an outage, and no reading is
 // hidden in what's shown as an outage.
 pub spec fn is_faithful(history: History, curve: Curve) -> Bool {
+  opaque
   points = curve.points
   (every point in points { history.readings.has(point.reading()) })
     and (every reading in history.readings {

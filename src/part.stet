@@ -1,0 +1,70 @@
+// One series' part of a reply, as the JSON that's sent.
+import json { Json }
+import ./curve { Curve, History, is_faithful }
+import ./packed { pack, unpacks_to }
+import ./state { Priority }
+import ./update { Held, Update, leads_to }
+
+// A series that a reader asked for.
+pub data Source { name: Text, priority: Priority, history: History, held: Held }
+
+// The lists are an Update's, packed, and an empty one is left out. `done` says that the curve is
+// exact, so that there's nothing more to send.
+pub data Sent is Json {
+  name: Text,
+  error: Int,
+  done: Bool,
+  times: List<Int>?,
+  values: List<Int>?,
+  line: List<Int>?,
+  outage: List<Int>?,
+  patchy: List<Int>?,
+}
+
+// `curve` is what the reader has once they've read `text`.
+pub data Part { curve: Curve, update: Update, sent: Sent, text: Text }
+
+// Whether the part's text gives the reader a faithful curve, states its error, and repeats no
+// point.
+pub spec fn is_honest(part: Part, source: Source) -> Bool {
+  opaque
+  Part { curve, update, sent, text } = part
+  is_faithful(source.history, curve)
+    and leads_to(update, source.held, curve)
+    and json.spells(text, sent)
+    and sent.name == source.name
+    and sent.error == curve.error
+    and carries(sent.times, update.times)
+    and carries(sent.values, update.values)
+    and carries(sent.line, update.line)
+    and carries(sent.outage, update.outage)
+    and carries(sent.patchy, update.patchy)
+}
+
+spec fn carries(field: List<Int>?, numbers: [Int]) -> Bool {
+  if field is some(packed) { unpacks_to(packed, numbers) } else { numbers.size == 0 }
+}
+
+// The part that brings the reader to the curve through the readings at the positions in `chosen`.
+pub fn Part.new(source: Source, chosen: [Size]) -> Part {
+  claim is_honest(result, source)
+
+  curve = source.history.curve(chosen)
+  update = Update.new(source.held, curve)
+  sent = Sent {
+    name: source.name,
+    error: curve.error,
+    done: curve.error == 0 and curve.points.all(point => point.link is not :patchy),
+    times: field(update.times),
+    values: field(update.values),
+    line: field(update.line),
+    outage: field(update.outage),
+    patchy: field(update.patchy),
+  }
+
+  Part { text: json.encode(sent), curve, update, sent }
+}
+
+fn field(numbers: [Int]) -> List<Int>? {
+  if numbers.is_empty() { none } else { pack(numbers) }
+}

@@ -1,0 +1,15 @@
+import ./samples { history_of }
+
+fn text_of(readings: [(Int, Int)], chosen: [Size]) -> Text {
+  source = Source { name: "air", priority: 1, history: history_of(readings), held: Map() }
+  Part.new(source, chosen).text
+}
+
+expect text_of([], []) == `{"name":"air","error":0,"done":true}`
+
+expect text_of([(10, 50), (15, 70), (20, 50), (60, 100)], [0, 2, 3])
+  == `{"name":"air","error":20,"done":false,"times":[10,1,1,4],"values":[50,1,0,1],"outage":[20,1]}`
+
+test "a curve with a hidden outage isn't done, even if it has no error" {
+  expect text_of([(10, 0), (20, 0), (60, 0)], [0, 2]).contains(`"error":0,"done":false`)
+}
