@@ -1,5 +1,7 @@
 // Histories for tests, and a plain check of a curve that's written from SPEC.md's words.
-import ./curve { History, Point }
+import json
+import random
+import ./curve { History, Link, Point }
 import ./reading { Reading }
 
 pub fn history_of(readings: [(Int, Int)], max_gap_ms: Int = 10) -> History {
@@ -56,4 +58,42 @@ pub fn unpack(packed: [Int]) -> List<Int> {
   }
 
   numbers
+}
+
+// A random walk, with a reading every 5 ms and an outage after every `run` of them.
+pub fn wandering(size: Size, seed: Int, run: Int = 1_000_000) -> History {
+  var history = History.new(10), rng = random.new(seed), value = 0
+  for i in 0..size {
+    value += rng.below(201) - 100
+    history.push(Reading { at: i * 5 + i / run * 100, value })
+  }
+
+  history
+}
+
+// What a reader knows of one series, kept as README.md tells them to.
+pub data Drawing { points: Map<Int, Point> = Map(), error: Int = 0, is_done: Bool = false }
+
+pub fn Drawing.apply(edit self, part: json.Node) {
+  (times, values) = (unpacked(part, "times"), unpacked(part, "values"))
+  expect times.size == values.size
+  for i, at in times {
+    expect not @points.has(at)
+    @points[at] = Point { at, value: values[i], link: :line }
+  }
+
+  for link in Link.all {
+    for at in unpacked(part, link.name) { @points[at].link = link }
+  }
+
+  @error = part.at("error").int()
+  @is_done = part.at("done").bool()
+}
+
+fn unpacked(part: json.Node, name: Str) -> List<Int> {
+  if part.at(name).has_value() { unpack(part.at(name).decode<List<Int>>()) } else { [] }
+}
+
+pub fn Drawing.expect_faithful_to(self, history: History) {
+  expect_faithful(history, @points.values().sorted_by(point => point.at), @error)
 }

@@ -1,0 +1,126 @@
+// Fits several series into one reply, sharing its bytes by their priorities.
+import ./part { Part, Source, is_honest }
+import ./picks { Picks }
+
+pub data Reply { parts: List<Part>, body: Text }
+
+// Even the ends of each curve need a body of `needed` bytes.
+pub data TooSmall { needed: Int }
+
+// A point takes at least a digit and a comma for its time, and the same for its value.
+const min_point_size = 4
+
+pub fn Reply.new(sources: [Source], cursor: Str, max_size: Int) -> Reply {
+  claim if succeeds { result.body.size <= max_size }
+  claim if succeeds { result.body == body_of(cursor, result.parts) }
+  claim if succeeds { are_honest(result.parts, sources) }
+
+  all_picks = sources.map(source => {
+    Picks.new(source.history, source.held.keys(), max_size / min_point_size)
+  })
+
+  var parts = List<Part>()
+  for i, source in sources {
+    invariant are_honest(parts, sources[..i])
+
+    parts.push(Part.new(source, all_picks[i].chosen(0)))
+  }
+
+  needed = body_of(cursor, parts).size
+  if needed > max_size { fail TooSmall { needed } }
+
+  // Each series is offered its priority's share of what's spare, and leaves the rest to the others.
+  var spare = max_size - needed, waiting = sources.sum(source => Int(source.priority))
+  for i in serving_order(sources, all_picks, parts) {
+    invariant are_honest(parts, sources)
+    invariant spare >= 0 and frame_size(cursor, parts.size) + texts_size(parts) + spare == max_size
+
+    size = parts[i].text.size
+    offer = share(spare, sources[i].priority, waiting)
+    if largest_part(sources[i], all_picks[i], size + offer) is some(part) {
+      spare -= part.text.size - size
+      parts[i] = part
+    }
+
+    waiting -= sources[i].priority
+  }
+
+  Reply { body: body_of(cursor, parts), parts }
+}
+
+pub spec fn are_honest(parts: [Part], sources: [Source]) -> Bool {
+  parts.size == sources.size and every i in 0..parts.size { is_honest(parts[i], sources[i]) }
+}
+
+fn share(spare: Int, priority: Int, all_priorities: Int) -> Int {
+  require spare >= 0, 0 < priority <= all_priorities
+  claim 0 <= result <= spare
+
+  spare * priority / all_priorities
+}
+
+// The series that need the least for their priority go first, so that what they don't use is
+// shared among all the others. Of those that could use any amount, the highest priority goes last.
+fn serving_order(sources: [Source], all_picks: [Picks], smallest: [Part]) -> List<Size> {
+  var ranked = List<(F64, Int, Size)>()
+  for i, source in sources {
+    picks = all_picks[i]
+    wanted = if picks.is_complete {
+      F64(Part.new(source, picks.chosen(picks.count())).text.size - smallest[i].text.size)
+    } else {
+      F64.infinity()
+    }
+
+    ranked.push((wanted / F64(source.priority), source.priority, i))
+  }
+
+  ranked.sort_by(rank => rank)
+  ranked.map(((_, _, i)) => i)
+}
+
+// The best part that fits in `max_size` bytes. Each one is measured as it would be sent, because a
+// point's size depends on its neighbors.
+fn largest_part(source: Source, picks: Picks, max_size: Int) -> Part? {
+  claim if result is some(part) { part.text.size <= max_size and is_honest(part, source) }
+
+  var low = 0, high = picks.count()
+  if picks.is_complete and part_within(source, picks, high, max_size) is some(part) { return part }
+  while low < high {
+    middle = (low + high + 1) / 2
+    if part_within(source, picks, middle, max_size) is none {
+      high = middle - 1
+    } else {
+      low = middle
+    }
+  }
+
+  // Once in a while fewer points take more bytes, since they may need more links.
+  part_within(source, picks, picks.best_stop(low), max_size)
+    else part_within(source, picks, low, max_size)
+}
+
+fn part_within(source: Source, picks: Picks, count: Size, max_size: Int) -> Part? {
+  part = Part.new(source, picks.chosen(count))
+  if part.text.size <= max_size { part } else { none }
+}
+
+fn body_of(cursor: Str, parts: [Part]) -> Text {
+  claim result.size == frame_size(cursor, parts.size) + texts_size(parts)
+
+  var body = `{"cursor":"` + cursor + `","series":[`
+  for i, part in parts {
+    invariant body.size + 2 == frame_size(cursor, i) + texts_size(parts[..i])
+
+    if i > 0 { body.push(',') }
+    body.add(part.text)
+  }
+
+  body + "]}"
+}
+
+// The bytes of a body that aren't in its parts.
+spec fn frame_size(cursor: Str, count: Int) -> Int {
+  `{"cursor":"","series":[]}`.size + cursor.size + max(count - 1, 0)
+}
+
+spec fn texts_size(parts: [Part]) -> Int { parts.sum(part => part.text.size) }

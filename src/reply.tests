@@ -1,0 +1,80 @@
+import json
+import ./curve { History }
+import ./samples { Drawing, Step, history_from, history_of, wandering }
+
+fn source(history: History, priority: Int = 1) -> Source {
+  Source { name: "s", priority, history, held: Map() }
+}
+
+fn sizes(sources: [Source], max_size: Int) -> List<Int> {
+  Reply.new(sources, "c", max_size).parts.map(part => part.text.size)
+}
+
+test "space is shared by priority" {
+  history = wandering(5_000, seed: 1)
+  [low, high, middle] = sizes([source(history, 1), source(history, 6), source(history, 3)], 10_000)
+    else panic("there are three parts")
+
+  expect 900 <= low <= 1_100 and 2_800 <= middle <= 3_100 and 5_700 <= high <= 6_200
+}
+
+test "what a simple series doesn't need goes to the others, by their priorities" {
+  (busy, calm) = (wandering(5_000, seed: 2), history_of([(0, 0), (1, 9), (2, 0)]))
+  reply = Reply.new([source(busy, 1), source(busy, 3), source(calm, 1_000)], "c", 8_000)
+  expect reply.parts[2].sent.done
+  expect 1_850 <= reply.parts[0].text.size <= 2_100 and reply.parts[1].text.size >= 5_700
+}
+
+test "a refusal names the smallest size that works" {
+  sources = [source(wandering(500, seed: 3)), source(history_of([]))]
+  needed = Reply.new(sources, "c", 0).body.size catch e { e.needed }
+  expect Reply.new(sources, "c", needed).body.size == needed
+  expect Reply.new(sources, "c", needed - 1) fails TooSmall { needed }
+}
+
+test "a series with more outages than fit still gets a curve, with no line across any" {
+  history = wandering(3_000, seed: 4, run: 7)
+  var drawing = Drawing {}
+  drawing.apply(json.parse(Reply.new([source(history)], "c", 400).body).at("series").item(0))
+  drawing.expect_faithful_to(history)
+  expect drawing.points.any((_, point) => point.link is :outage)
+  expect drawing.points.any((_, point) => point.link is :patchy)
+}
+
+test "more bytes give a closer curve" {
+  sources = [source(wandering(5_000, seed: 5))]
+  errors = [300, 1_000, 3_000, 10_000, 100_000].map(size => {
+    Reply.new(sources, "c", size).parts[0].curve.error
+  })
+
+  expect errors.reversed().is_sorted() and errors[1] * 2 < errors[0] and errors[4] == 0
+}
+
+type MaxSize = Int where 450 <= it <= 800
+
+test "follow-ups fit, stay faithful, repeat nothing and end exact" (
+  a: List<Step>,
+  b: List<Step>,
+  priority: u8,
+  max_size: MaxSize,
+) {
+  histories = [history_from(a), history_from(b), wandering(120, seed: max_size, run: 25)]
+  var drawings = List.filled(3, Drawing {})
+  for _ in 0..a.size + b.size + 120 {
+    sources = List.filled_by(3, i => Source {
+      ..source(histories[i], if i == 0 { Int(priority) + 1 } else { 20 }),
+      held: Map.of(drawings[i].points.values(), point => (Int(point.at), point.link)),
+    })
+
+    body = Reply.new(sources, "c", max_size).body
+    expect body.size <= max_size
+    for i, history in histories {
+      drawings[i].apply(json.parse(body).at("series").item(i))
+      drawings[i].expect_faithful_to(history)
+    }
+
+    if drawings.all(drawing => drawing.is_done) { break }
+  }
+
+  expect drawings.all(drawing => drawing.is_done and drawing.error == 0)
+}
