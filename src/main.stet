@@ -9,6 +9,7 @@ import server/http
 import server/saved_state
 import server/saved_state_disk
 import ./access
+import ./curves
 import ./readings
 import ./series
 import ./state { database }
@@ -16,6 +17,7 @@ import ./state { database }
 fn add_routes(edit router: http.Router<Text>) {
   series.add_routes(edit router)
   readings.add_routes(edit router)
+  curves.add_routes(edit router)
   router.health("/healthz", () => true)
 }
 
@@ -39,7 +41,7 @@ fn main() {
         port,
         http_config,
         request => tokens.sign_in(request),
-        http.coded_errors,
+        curves.short_errors,
         add_routes,
         store: database.upkeep(),
       )

@@ -2,6 +2,8 @@
 import json
 import tasks
 import server/scenarios { Reply, TestClient, anonymous, as_user, kill, start }
+import ./curve { History }
+import ./samples { Drawing, history_of, wandering }
 
 with scenarios
 
@@ -131,5 +133,128 @@ test "whatever fails, an acknowledged batch is kept, and no batch is half kept" 
       added = post("air", [(i, "1"), (i + 10, "2")]).int_at("added")
       expect added == 0 or (added == 2 and reply.end is not :status(200))
     }
+  })
+}
+
+fn post_history(name: Str, history: History) {
+  values = history.readings.map(reading => "{reading.value}e-6")
+  readings = List.filled_by(values.size, i => (Int(history.readings[i].at), values[i][..]))
+  expect post(name, readings).status() == 200
+}
+
+fn add_series(name: Str, history: History, priority: Int = 1) {
+  _ = set_up(name, priority, history.max_gap_ms)
+  post_history(name, history)
+}
+
+fn ask(names: [Text], budget: Int) -> Reply {
+  user("ann").post("/curves", json.object().put("series", names).put("budget", budget).finish())
+}
+
+fn follow(reply: Reply, budget: Int, reader: Str = "ann") -> Reply {
+  user(reader)
+    .post("/curves/{reply.text_at("cursor")}", json.object().put("budget", budget).finish())
+}
+
+// `header_text` has neither the status line nor the blank line after the headers.
+fn wire_size(reply: Reply) -> Int {
+  "HTTP/1.1 422 Unprocessable Content\r\n\r\n".size + reply.header_text.size + reply.body.size
+}
+
+fn Drawing.read(edit self, reply: Reply, position: Int = 0) {
+  @apply(json.parse(reply.body).at("series").item(position))
+}
+
+test "a reader refines two curves until they're exact, through a restart" {
+  with_server(() => {
+    histories = [wandering(300, seed: 1, run: 70), wandering(200, seed: 2)]
+    add_series("air", histories[0])
+    add_series("wind", histories[1])
+    var drawings = List.filled(2, Drawing {}), reply = ask(["air", "wind"], 700)
+    kill()
+    start([])
+
+    for _ in 0..30 {
+      expect wire_size(reply) <= 700
+      for i, history in histories {
+        drawings[i].read(reply, i)
+        drawings[i].expect_faithful_to(history)
+      }
+
+      reply = follow(reply, 700)
+    }
+
+    expect drawings.all(drawing => drawing.is_done)
+  })
+}
+
+test "a follow-up is shared by the priorities that the manager has set by then" {
+  with_server(() => {
+    add_series("air", wandering(1_000, seed: 1), priority: 4)
+    add_series("wind", wandering(1_000, seed: 1))
+    first = ask(["air", "wind"], 2_000)
+    expect first.int_at("series.0.times.size") > 3 * first.int_at("series.1.times.size")
+
+    _ = set_up("wind", priority: 16, max_gap_ms: 10)
+    second = follow(first, 2_000)
+    expect second.int_at("series.1.times.size") > 3 * second.int_at("series.0.times.size")
+  })
+}
+
+test "a follow-up accounts for readings that came late, and for a shorter gap" {
+  with_server(() => {
+    add_series("air", history_of([(10, 0), (20, 0), (50, 0), (60, 0)]))
+    var drawing = Drawing {}, reply = ask(["air"], 512)
+    drawing.read(reply)
+    expect drawing.is_done and drawing.points[20].link is :outage
+
+    all = [(0, 1), (10, 0), (15, 99), (20, 0), (30, 0), (40, 0), (50, 0), (60, 0), (90, 4)]
+    for max_gap_ms in [10, 5] {
+      add_series("air", history_of(all, max_gap_ms))
+      reply = follow(reply, 512)
+      drawing.read(reply)
+      drawing.expect_faithful_to(history_of(all, max_gap_ms))
+    }
+  })
+}
+
+test "a cursor can be used again after a lost reply, even twice at once, but only by its reader" {
+  with_server(() => {
+    history = wandering(400, seed: 3)
+    add_series("air", history)
+    first = ask(["air"], 512)
+    expect follow(first, 512, reader: "bo").text_at("error") == "unknown_cursor"
+
+    seconds = simulate(only: [], () => tasks.map_index(2, i => follow(first, 512 + 300 * i)))
+    for second in seconds {
+      var drawing = Drawing {}
+      for reply in [first, second, follow(second, 512)] { drawing.read(reply) }
+      drawing.expect_faithful_to(history)
+    }
+  })
+}
+
+test "a request that can't be met is refused, within the smallest budget" {
+  with_server(() => {
+    names = List.filled_by(12, i => "series-{i}")
+    for name in names { add_series(name, history_of([(0, 1), (5, 2)])) }
+
+    refusals = [
+      (422, ask(names, 512)),
+      (400, ask(names, 511)),
+      (400, ask([], 512)),
+      (400, ask(["series-1", "series-1"], 512)),
+      (400, ask(List.filled_by(64, i => "Bad name {i}"), 512)),
+      (404, ask(["series-1", "other"], 512)),
+      (400, user("ann").post("/curves", `{"series":["series-1"],"from":2,"to":1,"budget":512}`)),
+      (400, user("ann").post("/curves", json.object().put(`"`.repeat(900), 1).finish())),
+      (404, user("ann").post("/curves/nothing", `{"budget":512}`)),
+      (401, anonymous().post("/curves", `{"series":["series-1"],"budget":512}`)),
+    ]
+
+    for (status, reply) in refusals { expect reply.status() == status and wire_size(reply) <= 512 }
+
+    needed = refusals[0].1.text_at("message").trim_suffix(".").words().last()?.to_int()
+    expect ask(names, needed else panic("it names a budget")).status() == 200
   })
 }

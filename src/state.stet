@@ -3,6 +3,7 @@ import server/saved_state { Tx }
 import server/store
 import ./access
 import ./reading { Time, Value }
+import ./update { Update }
 
 const name_chars = ascii_set_where(c => c is 'a'..='z' | '0'..='9' | '_' | '-' | '.')
 
@@ -17,9 +18,17 @@ pub type Priority = Int where 1 <= it <= 1_000
 // `instrument` is the user who may post readings. A silence of over `max_gap_ms` is an outage.
 pub data Series { unit: Label, instrument: Label, max_gap_ms: Gap, priority: Priority }
 
+// What a reader asked for. `from` and `to` are both included.
+pub data Window { series: List<Name>, from: Time, to: Time }
+
+// What one reply sent, with an update for each of the window's series. Its key is the reply's
+// cursor, and `earlier` is the cursor of the reply that it followed up.
+pub data Receipt { reader: Text, window: Window, earlier: Text?, updates: List<Update> }
+
 pub type State {
   pub series: store.Table<Text, Series> = store.Table(),
   pub readings: store.Table<(Text, Time), Value, store.OnDisk> = store.Table(),
+  pub receipts: store.Table<Text, Receipt, store.OnDisk> = store.Table(),
 }
 
 pub State is store.Tables
@@ -28,7 +37,8 @@ pub const database = saved_state.Database<State>.new()
 
 pub State is saved_state.Stored {
   fn rules(before: State, after: State, edit tx: Tx) {
-    State { series, readings } = after  // A new table won't compile until it's listed here.
+    // A new table won't compile until it's listed here.
+    State { series, readings, receipts } = after
 
     by_manager = series.all_changes(before.series, (_, _, _) => tx.role >= access.manager_role)
     tx.guard_rule("only a manager sets up a series", by_manager)
@@ -42,5 +52,8 @@ pub State is saved_state.Stored {
     // Readers keep the points that they were sent, and follow-ups count on those being here.
     only_added = readings.all_old_rows(before.readings, _ => false)
     tx.guard_rule("a reading is never changed or removed", only_added)
+
+    receipts_stay = receipts.all_old_rows(before.receipts, _ => false)
+    tx.guard_rule("a receipt is never changed", receipts_stay)
   }
 }

@@ -2,12 +2,20 @@
 
 const air = Series { unit: "C", instrument: "mast", max_gap_ms: 60_000, priority: 1 }
 
+const receipt = Receipt {
+  reader: "ann",
+  window: Window { series: ["air"], from: 0, to: 9 },
+  earlier: none,
+  updates: [],
+}
+
 // Returns whether the rules let this caller make the edit, in a State that has one reading of
 // "air".
 fn is_allowed(user: Str, role: Int, make_edit: fn(edit State)) -> Bool {
   var before = State {}
   before.series.put("air", air)
   before.readings.put(("air", 0), 5)
+  before.receipts.put("first", receipt)
   var after = copy before, tx = saved_state.fake_tx(user, Moment.epoch(), role)
   make_edit(edit after)
   saved_state.run_rules(before, after, edit tx)
@@ -30,4 +38,11 @@ test "only a series' instrument posts its readings" {
 test "a reading is never changed or removed" {
   expect not is_allowed("mast", 0, state => state.readings.put(("air", 0), 6))
   expect not is_allowed("mast", 0, state => state.readings.remove(("air", 0)))
+}
+
+test "a receipt is never changed" {
+  expect is_allowed("ann", 0, state => state.receipts.put("second", receipt))
+  expect not is_allowed("ann", 0, state => {
+    state.receipts.put("first", Receipt { ..receipt, earlier: "second" })
+  })
 }

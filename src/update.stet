@@ -30,6 +30,17 @@ pub fn Update.new(held: Held, curve: Curve) -> Update {
   }
 }
 
+// Changes `held` as the reader does when they get this update.
+pub fn Update.apply_to(self, edit held: Held) {
+  claim every at: Int {
+    if (old held).has(at) or @times.has(at) { held.has(at) }
+  }
+
+  for at in @times + @line { held[at] = :line }
+  for at in @outage { held[at] = :outage }
+  for at in @patchy { held[at] = :patchy }
+}
+
 fn relinked(held: Held, points: [Point], link: Link) -> List<Int> {
   claim sets_links(result, link, held, points)
 

@@ -1,0 +1,133 @@
+// The routes that send curves.
+import codec
+import error
+import json { Json }
+import server/http { Request, Response, SignedIn }
+import server/verbs { Verbs }
+import ./curve { History }
+import ./part { Source }
+import ./reading { Reading, Time, first_time, last_time }
+import ./reply { Reply, TooSmall }
+import ./state { database, Name, Receipt, State, Window }
+import ./update { Held }
+
+// The status line and the headers cross the link too, so this much of a budget is kept for them.
+// They take up to about 240 bytes, when the server has TLS in front of it and so sends HSTS.
+pub const max_head_size = 256
+
+type Budget = Int where 512 <= it <= 1_000_000
+
+// A refusal has to fit in the smallest budget too, and may have a few more headers.
+const max_refusal_size = 200
+
+// The most readings that one request may cover, in all of its series together.
+const max_readings = 10_000_000
+
+pub fn add_routes(edit router: http.Router<Text>) {
+  router.with(http.Options { time_limit: 5m, cpu: 10s, memory: 1 << 30 }, group => {
+    group.write("POST /curves", start)
+    group.write("POST /curves/:cursor", follow_up)
+  })
+}
+
+type Names = List<Name>
+  where 1 <= it.size <= 64 and Set.of(it).size == it.size, "must be 1 to 64 different names"
+
+data Start is Json { series: Names, from: Time = first_time, to: Time = last_time, budget: Budget }
+data FollowUp is Json { budget: Budget }
+
+fn start(caller: SignedIn<Text>, request: Request, wanted: Start) -> Response {
+  if wanted.from > wanted.to { fail error.bad_request("`from` is after `to`.") }
+  window = Window { series: wanted.series, from: wanted.from, to: wanted.to }
+  send(caller, request, window, earlier: none, budget: wanted.budget)
+}
+
+fn follow_up(caller: SignedIn<Text>, request: Request, cursor: Str, wanted: FollowUp) -> Response {
+  window = database.read(request, state => receipt_for(state, caller.id, cursor).window)
+  send(caller, request, window, earlier: cursor, budget: wanted.budget)
+}
+
+// Sends what the reader lacks if they have the reply whose cursor is `earlier`, and all before it.
+// A receipt is never changed, so a reader who loses a reply can use the same cursor again.
+fn send(
+  caller: SignedIn<Text>,
+  request: Request,
+  window: Window,
+  earlier: Text?,
+  budget: Budget,
+) -> Response {
+  claim before http.json(_, body) { max_head_size + body.size <= budget }
+
+  cursor = codec.base64_url(Random.bytes(12))
+  reply = database.read(request, state => {
+    held = held_after(state, caller.id, earlier, window.series.size)
+    Reply.new(sources(state, window, held, max_readings), cursor, budget - max_head_size)
+  }) catch TooSmall(small) {
+    needed = small.needed + max_head_size
+    fail error.new(422, "This needs a budget of at least {needed}.", code: "budget_too_small")
+  }
+
+  database.change(caller, (state, tx) => {
+    updates = reply.parts.map(part => part.update)
+    state.receipts.insert(cursor, Receipt { reader: tx.user_id, window, earlier, updates })
+  })
+
+  http.json(200, reply.body)
+}
+
+// Someone else's cursor gets 404, as if it didn't exist.
+fn receipt_for(state: State, reader: Str, cursor: Str) -> Receipt {
+  if state.receipts.get(cursor) is some(receipt) and receipt.reader == reader { return receipt }
+  fail error.new(404, "There's no such cursor. Start again.", code: "unknown_cursor")
+}
+
+// What the reader holds of each series, once they have the reply with this cursor.
+fn held_after(state: State, reader: Str, cursor: Text?, series_count: Size) -> List<Held> {
+  var newest_first = List<Receipt>(), next = copy cursor
+  while next is some(id) {
+    receipt = receipt_for(state, reader, id)
+    next = receipt.earlier
+    newest_first.push(receipt)
+  }
+
+  var held: List<Held> = List.filled(series_count, Map())
+  for receipt in reverse newest_first {
+    for i, update in receipt.updates { update.apply_to(edit held[i]) }
+  }
+
+  held
+}
+
+// Reads each series as it's stored now, so a follow-up accounts for readings that came since.
+fn sources(state: State, window: Window, held: [Held], limit: Int) -> List<Source> {
+  var found = List<Source>(), count = 0
+  for i, name in window.series {
+    series = state.series.get(name)
+      else fail error.new(404, "There's no series with the name at {i}.", code: "unknown_series")
+
+    var history = History.new(series.max_gap_ms)
+    for row in state.readings.all().from((name, window.from)).through((name, window.to)) {
+      count += 1
+      if count > limit {
+        fail error.new(422, "This covers over {limit} readings.", code: "too_many_readings")
+      }
+
+      history.push(Reading { at: row.key().1, value: row.value() })
+    }
+
+    found.push(Source { name, priority: series.priority, history, held: held[i] })
+  }
+
+  found
+}
+
+// The library's refusals can quote the request, as they do an unknown field's name.
+pub fn short_errors(request: Request, failure: error.Error) -> Response {
+  response = http.coded_errors(request, failure)
+  if response.bytes() is some(body) and body.size > max_refusal_size {
+    shorter = error.new(failure.status, "Something in this request isn't valid.", code: "invalid")
+    return http.coded_errors(request, shorter)
+  }
+
+  response
+}
