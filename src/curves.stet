@@ -7,8 +7,9 @@ import server/verbs { Verbs }
 import ./curve { History }
 import ./part { Source }
 import ./reading { Reading, Time, first_time, last_time }
+import ./receipts
 import ./reply { Reply, TooSmall }
-import ./state { database, Name, Receipt, State, Window }
+import ./state { database, Name, State, Window }
 import ./update { Held }
 
 // The status line and the headers cross the link too, so this much of a budget is kept for them.
@@ -43,7 +44,7 @@ fn start(caller: SignedIn<Text>, request: Request, wanted: Start) -> Response {
 }
 
 fn follow_up(caller: SignedIn<Text>, request: Request, cursor: Str, wanted: FollowUp) -> Response {
-  window = database.read(request, state => receipt_for(state, caller.id, cursor).window)
+  window = database.read(request, state => receipts.find(state, caller.id, cursor).window)
   send(caller, request, window, earlier: cursor, budget: wanted.budget)
 }
 
@@ -60,7 +61,7 @@ fn send(
 
   cursor = codec.base64_url(Random.bytes(12))
   reply = database.read(request, state => {
-    held = held_after(state, caller.id, earlier, window.series.size)
+    held = receipts.held_after(state, caller.id, earlier, window.series.size)
     Reply.new(sources(state, window, held, max_readings), cursor, budget - max_head_size)
   }) catch TooSmall(small) {
     needed = small.needed + max_head_size
@@ -68,34 +69,13 @@ fn send(
   }
 
   database.change(caller, (state, tx) => {
-    updates = reply.parts.map(part => part.update)
-    state.receipts.insert(cursor, Receipt { reader: tx.user_id, window, earlier, updates })
-  })
+    receipts.add(edit state, tx, cursor, window, earlier, reply)
+  }) catch error.Error { status: 507, .. } {
+    // A full disk shouldn't cut readers off, but this reply can't be followed up.
+    return http.json(200, reply.body_without_cursor())
+  }
 
   http.json(200, reply.body)
-}
-
-// Someone else's cursor gets 404, as if it didn't exist.
-fn receipt_for(state: State, reader: Str, cursor: Str) -> Receipt {
-  if state.receipts.get(cursor) is some(receipt) and receipt.reader == reader { return receipt }
-  fail error.new(404, "There's no such cursor. Start again.", code: "unknown_cursor")
-}
-
-// What the reader holds of each series, once they have the reply with this cursor.
-fn held_after(state: State, reader: Str, cursor: Text?, series_count: Size) -> List<Held> {
-  var newest_first = List<Receipt>(), next = copy cursor
-  while next is some(id) {
-    receipt = receipt_for(state, reader, id)
-    next = receipt.earlier
-    newest_first.push(receipt)
-  }
-
-  var held: List<Held> = List.filled(series_count, Map())
-  for receipt in reverse newest_first {
-    for i, update in receipt.updates { update.apply_to(edit held[i]) }
-  }
-
-  held
 }
 
 // Reads each series as it's stored now, so a follow-up accounts for readings that came since.

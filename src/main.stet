@@ -11,6 +11,7 @@ import server/saved_state_disk
 import ./access
 import ./curves
 import ./readings
+import ./receipts
 import ./series
 import ./state { database }
 
@@ -18,6 +19,7 @@ fn add_routes(edit router: http.Router<Text>) {
   series.add_routes(edit router)
   readings.add_routes(edit router)
   curves.add_routes(edit router)
+  router.background(() => receipts.remove_as_they_expire())
   router.health("/healthz", () => true)
 }
 

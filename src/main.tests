@@ -1,7 +1,9 @@
 // These tests run the real server on a simulated network, disk and clock.
 import json
 import tasks
-import server/scenarios { Reply, TestClient, anonymous, as_user, kill, start }
+import server/scenarios {
+  Reply, TestClient, anonymous, as_user, day, kill, set_disk_fault, start, wait,
+}
 import ./curve { History }
 import ./samples { Drawing, history_of, wandering }
 
@@ -256,5 +258,48 @@ test "a request that can't be met is refused, within the smallest budget" {
 
     needed = refusals[0].1.text_at("message").trim_suffix(".").words().last()?.to_int()
     expect ask(names, needed else panic("it names a budget")).status() == 200
+  })
+}
+
+test "cursors last for 30 days from the first reply" {
+  set_time_limit(120s)
+  with_server(() => {
+    add_series("air", wandering(400, seed: 4))
+    first = ask(["air"], 512)
+    wait(29 * day)
+    second = follow(first, 512)
+    expect second.status() == 200
+
+    wait(day + 1m)
+    for reply in [first, second] {
+      expect follow(reply, 512).text_at("error") == "unknown_cursor"
+    }
+  })
+}
+
+test "with a full disk, a reader still gets a curve, but no cursor" {
+  with_server(() => {
+    history = wandering(400, seed: 5)
+    add_series("air", history)
+    set_disk_fault(:full)
+    reply = ask(["air"], 512)
+    var drawing = Drawing {}
+    drawing.read(reply)
+    drawing.expect_faithful_to(history)
+    expect reply.text_at("cursor") == ""
+  })
+}
+
+test "whatever fails, a cursor that was sent can be followed up" {
+  set_time_limit(120s)
+  with_server(() => {
+    history = wandering(100, seed: 6)
+    add_series("air", history)
+    first = simulate(() => ask(["air"], 512))
+    if first.end is :status(200) and first.text_at("cursor") != "" {
+      var drawing = Drawing {}
+      for reply in [first, follow(first, 512)] { drawing.read(reply) }
+      drawing.expect_faithful_to(history)
+    }
   })
 }

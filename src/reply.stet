@@ -48,6 +48,8 @@ pub fn Reply.new(sources: [Source], cursor: Str, max_size: Int) -> Reply {
   Reply { body: body_of(cursor, parts), parts }
 }
 
+pub fn Reply.body_without_cursor(self) -> Text { body_of("", @parts) }
+
 pub spec fn are_honest(parts: [Part], sources: [Source]) -> Bool {
   parts.size == sources.size and every i in 0..parts.size { is_honest(parts[i], sources[i]) }
 }

@@ -23,12 +23,32 @@ pub data Window { series: List<Name>, from: Time, to: Time }
 
 // What one reply sent, with an update for each of the window's series. Its key is the reply's
 // cursor, and `earlier` is the cursor of the reply that it followed up.
-pub data Receipt { reader: Text, window: Window, earlier: Text?, updates: List<Update> }
+// Receipts that follow one another all expire together, since each needs those before it.
+pub data Receipt {
+  reader: Text,
+  window: Window,
+  earlier: Text?,
+  updates: List<Update>,
+  size: Size,  // of the reply's body
+  expires: Moment,
+}
+
+pub data ReceiptIndexes { expiry: store.Due, sizes: store.Index<Text> }
+
+// Roughly what a receipt takes to store, apart from its points.
+const receipt_overhead = 500
+
+pub ReceiptIndexes is store.Indexes<Text, Receipt> {
+  fn add_keys(edit self, _cursor: Text, receipt: Receipt) {
+    @expiry.add(receipt.expires)
+    @sizes.add_amount(receipt.reader, receipt.size + receipt_overhead)
+  }
+}
 
 pub type State {
   pub series: store.Table<Text, Series> = store.Table(),
   pub readings: store.Table<(Text, Time), Value, store.OnDisk> = store.Table(),
-  pub receipts: store.Table<Text, Receipt, store.OnDisk> = store.Table(),
+  pub receipts: store.Table<Text, Receipt, store.OnDisk, ReceiptIndexes> = store.Table(),
 }
 
 pub State is store.Tables
@@ -53,7 +73,10 @@ pub State is saved_state.Stored {
     only_added = readings.all_old_rows(before.readings, _ => false)
     tx.guard_rule("a reading is never changed or removed", only_added)
 
-    receipts_stay = receipts.all_old_rows(before.receipts, _ => false)
-    tx.guard_rule("a receipt is never changed", receipts_stay)
+    receipts_stay = receipts.all_changes(before.receipts, (_, was, now) => {
+      if was is some(receipt) { now is none and receipt.expires <= tx.now } else { true }
+    })
+
+    tx.guard_rule("a receipt stays as it is until it expires", receipts_stay)
   }
 }

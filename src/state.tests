@@ -7,6 +7,8 @@ const receipt = Receipt {
   window: Window { series: ["air"], from: 0, to: 9 },
   earlier: none,
   updates: [],
+  size: 100,
+  expires: Moment.epoch() + 1h,
 }
 
 // Returns whether the rules let this caller make the edit, in a State that has one reading of
@@ -40,7 +42,8 @@ test "a reading is never changed or removed" {
   expect not is_allowed("mast", 0, state => state.readings.remove(("air", 0)))
 }
 
-test "a receipt is never changed" {
+test "a receipt stays as it is until it expires" {
+  expect not is_allowed("", 0, state => state.receipts.remove("first"))
   expect is_allowed("ann", 0, state => state.receipts.put("second", receipt))
   expect not is_allowed("ann", 0, state => {
     state.receipts.put("first", Receipt { ..receipt, earlier: "second" })

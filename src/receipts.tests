@@ -1,0 +1,21 @@
+const window = Window { series: ["air"], from: 0, to: 9 }
+
+fn add_at(edit state: State, reader: Str, cursor: Str, earlier: Text?, after: Duration) {
+  tx = saved_state.fake_tx(reader, Moment.epoch() + after)
+  add(edit state, tx, cursor, window, earlier, Reply { parts: [], body: "" })
+}
+
+test "an expired cursor is refused even if its receipt hasn't been removed yet" {
+  var state = State {}
+  add_at(edit state, "ann", "a", none, 0s)
+  add_at(edit state, "ann", "b", "a", 719h)
+  expect add_at(edit state, "ann", "c", "b", 720h) fails error.Error { status: 404, .. }
+}
+
+test "one reader's quota doesn't affect another" {
+  var state = State {}
+  add_at(edit state, "ann", "a", none, 0s)
+  expect state.receipts.update("a", receipt => { receipt.size = quota })
+  expect add_at(edit state, "ann", "b", none, 0s) fails error.Error { status: 507, .. }
+  add_at(edit state, "bo", "c", none, 0s)
+}
