@@ -1,0 +1,115 @@
+#!/usr/bin/env python3
+"""Runs the built server, counts the bytes on its socket, and checks its curves in exact arithmetic.
+
+READINGS is how many readings to post, over four series.
+"""
+import itertools, json, math, os, random, socket, subprocess, time
+
+COUNT = int(os.environ.get("READINGS", 200_000)) // 4
+PORT = int(os.environ["PORT"])
+START, MAX_GAP = 1_798_761_600_000, 5_000
+
+
+def token(name):
+    return f"{name}-0123456789abcdef"
+
+
+def start_server():
+    settings = {
+        "MANAGER_TOKENS": f"boss:{token('boss')}",
+        "USER_TOKENS": f"mast:{token('mast')},ann:{token('ann')}",
+        "STET_BEHIND_PROXY": "https",  # This gives replies their longest headers.
+    }
+    server = subprocess.Popen([os.environ["PROGRAM"]], env=os.environ | settings, stdout=subprocess.PIPE)
+    assert server.stdout.readline().startswith(b"ready")
+    return server
+
+
+def call(user, method, path, body):
+    """Returns the status, the JSON, and the size of the whole reply."""
+    data = json.dumps(body).encode()
+    head = (
+        f"{method} {path} HTTP/1.1\r\nhost: localhost\r\nx-forwarded-for: 192.0.2.1\r\n"
+        f"authorization: Bearer {token(user)}\r\ncontent-type: application/json\r\n"
+        f"connection: close\r\ncontent-length: {len(data)}\r\n\r\n"
+    )
+    with socket.create_connection(("127.0.0.1", PORT), timeout=300) as link:
+        link.sendall(head.encode() + data)
+        reply = link.makefile("rb").read()
+    return int(reply[9:12]), json.loads(reply.partition(b"\r\n\r\n")[2]), len(reply)
+
+
+def make_series():
+    """Each is a list of (milliseconds, millionths)."""
+    rng, steps = random.Random(1), range(COUNT)
+    walk = itertools.accumulate(rng.randint(-9, 9) for _ in steps)
+    pauses = itertools.accumulate(60_000 if rng.random() < 0.01 else 1_000 for _ in steps)
+    return {
+        "air": [(START + i * 1_000, round(900 * math.sin(i * 40 / COUNT) + rng.gauss(0, 9)) * 10_000) for i in steps],
+        "flaky": [(START + at, value * 1_000) for at, value in zip(pauses, walk)],
+        "growing": [(START + i * 1_000, i * (-1) ** i) for i in steps],
+        "noise": [(START + i * 1_000 + rng.randrange(999), rng.randint(-10**15, 10**15)) for i in steps],
+    }
+
+
+def post(name, readings):
+    for at in range(0, len(readings), 10_000):
+        batch = [{"at": t, "value": v / 10**6} for t, v in readings[at : at + 10_000]]
+        status, reply, _ = call("mast", "POST", f"/series/{name}/readings", {"readings": batch})
+        assert (status, reply) == (200, {"added": len(batch)}), reply
+
+
+def unpack(packed):
+    return [packed[0] * total for total in itertools.accumulate(packed[1:])]
+
+
+def apply(curve, part):
+    for at, value in zip(unpack(part.get("times", [])), unpack(part.get("values", [])), strict=True):
+        assert at not in curve, "a point was sent twice"
+        curve[at] = [value, "line"]
+    for link in ("line", "outage", "patchy"):
+        for at in unpack(part.get(link, [])):
+            curve[at][1] = link
+
+
+def check(curve, error, readings):
+    chosen = [i for i, (at, value) in enumerate(readings) if at in curve and curve[at][0] == value]
+    assert len(chosen) == len(curve), "a point isn't a real reading"
+    assert chosen[0] == 0 and chosen[-1] == len(readings) - 1
+    for first, last in itertools.pairwise(chosen):
+        (t0, v0), (t1, v1) = readings[first], readings[last]
+        for (before, _), (t, v) in itertools.pairwise(readings[first : last + 1]):
+            assert abs((v - v0) * (t1 - t0) - (v1 - v0) * (t - t0)) <= error * (t1 - t0)
+            assert t - before <= MAX_GAP or curve[t0][1] != "line", "a line crosses an outage"
+
+
+series, server = make_series(), start_server()
+try:
+    for priority, (name, readings) in enumerate(reversed(series.items()), 1):
+        setup = {"unit": "C", "instrument": "mast", "max_gap_ms": MAX_GAP, "priority": priority}
+        assert call("boss", "PUT", f"/series/{name}", setup)[0] == 201
+        post(name, readings)
+
+    server.kill()
+    server.wait()
+    server = start_server()
+
+    status, _, size = call("ann", "POST", "/curves", {"series": list(series), "budget": 512})
+    assert status == 422 and size <= 512
+
+    curves, path, asked = {name: {} for name in series}, "/curves", {"series": list(series)}
+    for budget in (1_500, 1_500, 20_000, 1_000_000, 2_000):
+        began = time.monotonic()
+        status, reply, size = call("ann", "POST", path, asked | {"budget": budget})
+        print(f"{size} of {budget} bytes in {time.monotonic() - began:.1f} s", flush=True)
+        assert status == 200 and 0.75 * budget <= size <= budget, reply
+        for part in reply["series"]:
+            apply(curves[part["name"]], part)
+            check(curves[part["name"]], part["error"], series[part["name"]])
+            print(f"  {part['name']}: {len(curves[part['name']])} points, error {part['error']}")
+        path, asked = f"/curves/{reply['cursor']}", {}
+
+    server.terminate()
+    assert server.wait(30) == 0
+finally:
+    server.kill()
