@@ -107,6 +107,15 @@ test "a reading that can't be stored exactly is refused" {
   })
 }
 
+test "a batch has at most 10,000 readings" {
+  set_time_limit(120s)
+  with_server(() => {
+    _ = set_up("air")
+    expect post("air", List.filled_by(10_001, at => (at, "1"[..]))).status() == 400
+    expect post("air", List.filled_by(10_000, at => (at, "1"[..]))).int_at("added") == 10_000
+  })
+}
+
 test "only a series' instrument posts to it" {
   with_server(() => {
     _ = set_up("air")
@@ -301,5 +310,16 @@ test "whatever fails, a cursor that was sent can be followed up" {
       for reply in [first, follow(first, 512)] { drawing.read(reply) }
       drawing.expect_faithful_to(history)
     }
+  })
+}
+
+test "a window has just the readings from its start to its end, and may have none" {
+  with_server(() => {
+    add_series("air", history_of([(0, 1), (5, 2), (10, 7), (15, 4)]))
+    add_series("wind", history_of([(20, 1)]))
+    reply = user("bo").post("/curves", `{"series":["air","wind"],"from":5,"to":10,"budget":512}`)
+    expect reply.json_at("series.0")
+      == `{"name":"air","error":0,"done":true,"times":[5,1,1],"values":[1,2,5]}`
+    expect reply.json_at("series.1") == `{"name":"wind","error":0,"done":true}`
   })
 }

@@ -12,6 +12,7 @@ const min_point_size = 4
 
 pub fn Reply.new(sources: [Source], cursor: Str, max_size: Int) -> Reply {
   claim if succeeds { result.body.size <= max_size }
+  claim if succeeds { result.body_without_cursor().size <= max_size }
   claim if succeeds { result.body == body_of(cursor, result.parts) }
   claim if succeeds { are_honest(result.parts, sources) }
 

@@ -67,11 +67,14 @@ pub State is saved_state.Stored {
       series.get(name) is some(posted_to) and posted_to.instrument == tx.user_id
     })
 
-    tx.guard_rule("only a series' instrument posts its readings", by_instrument)
+    kept_by_instrument =
+      tx.keeps_rule("only a series' instrument posts its readings", by_instrument)
+    proved require kept_by_instrument
 
     // Readers keep the points that they were sent, and follow-ups count on those being here.
     only_added = readings.all_old_rows(before.readings, _ => false)
-    tx.guard_rule("a reading is never changed or removed", only_added)
+    kept_only_added = tx.keeps_rule("a reading is never changed or removed", only_added)
+    proved require kept_only_added
 
     receipts_stay = receipts.all_changes(before.receipts, (_, was, now) => {
       if was is some(receipt) { now is none and receipt.expires <= tx.now } else { true }
