@@ -19,3 +19,23 @@
 5. A follow-up never resends a point that I already have.
 6. Space is shared by the priorities that the station manager set, and nobody else can set them.
 7. A reading that was acknowledged is never lost or changed.
+
+## Other rules
+- Each series first gets its two ends. The remaining bytes are shared in proportion to priority, and
+  what one series can't use goes to the others. A share that's too small for a point adds nothing.
+- Points are chosen greedily, so they aren't always the best possible set. While a series has hidden
+  outages, every other point goes to showing the longest of them.
+- A series may leave up to a quarter of its points unsent if they'd raise its error. Even so, a
+  follow-up can state a larger error than the reply before it, most often on noise.
+- A follow-up keeps the first request's series and window, but uses the readings, priorities and
+  `max_gap_ms` that are stored when it's asked. So it brings late readings, and corrects links. If
+  those corrections don't fit, it gets `budget_too_small`.
+- Cursors last for 30 days from the first reply, and then get 404 `unknown_cursor`.
+- If the disk is full, or a reader's unexpired replies add up to about 500 MB, a reply still comes,
+  but its cursor is "" and it can't be followed up.
+- One request covers at most 10,000,000 readings. More get 422 `too_many_readings`.
+- Posting a reading again does nothing. A different value for a stored time gets 409
+  `reading_differs`, and none of its batch is saved.
+- A value with more than six decimal places is refused, and never rounded.
+- A reading's time isn't compared with the base's clock.
+- Any user may read any series. A series can't be removed.
