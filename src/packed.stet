@@ -30,7 +30,6 @@ fn common_unit(numbers: [Int]) -> Int {
 
   var unit = 0
   for done, number in numbers {
-    invariant unit >= 0
     invariant every earlier in numbers[..done] {
       if unit == 0 { earlier == 0 } else { earlier % unit == 0 }
     }

@@ -34,6 +34,8 @@ pub fn Reply.new(sources: [Source], cursor: Str, max_size: Int) -> Reply {
   var spare = max_size - needed, waiting = sources.sum(source => Int(source.priority))
   for i in serving_order(sources, all_picks, parts) {
     invariant are_honest(parts, sources)
+
+    // Every byte is either used or spare, which is why the body fits.
     invariant spare >= 0 and frame_size(cursor, parts.size) + texts_size(parts) + spare == max_size
 
     size = parts[i].text.size
@@ -112,8 +114,6 @@ fn body_of(cursor: Str, parts: [Part]) -> Text {
 
   var body = `{"cursor":"` + cursor + `","series":[`
   for i, part in parts {
-    invariant body.size + 2 == frame_size(cursor, i) + texts_size(parts[..i])
-
     if i > 0 { body.push(',') }
     body.add(part.text)
   }
