@@ -88,8 +88,10 @@ Proved, for the readings that were loaded and the points that the reader is reco
 It's also proved that no route changes or removes a reading, or adds one for anyone but the series'
 instrument.
 
-Checked as it runs: only a manager changes a series, and the record of a reply stays as it is until
-it expires.
+Checked on every call:
+- The chosen points are in order, and include both ends and all that the reader holds. The proofs
+  above rest on this, and a request fails if it's false.
+- Only a manager changes a series, and the record of a reply stays as it is until it expires.
 
 Only tested:
 - HTTP's status line and headers fit in those 256 bytes, and a refusal fits in 512.
