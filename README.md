@@ -102,6 +102,6 @@ Only tested:
 - Acknowledged readings and cursors survive crashes, power failures and disk faults.
 
 test/link.py counts the built server's bytes on a real socket. slow/largest.sh does the same with
-10,000,000 readings in one request, where a reply took 4 to 8 seconds and the server under 300 MB.
+10,000,000 readings in one request, where a reply took 4 to 10 seconds and the server under 300 MB.
 That grows with the points that a reader holds, to about a minute and 1.4 GB if it's nearly all of
 them.
