@@ -5,7 +5,7 @@ import server/scenarios {
   Reply, TestClient, anonymous, as_user, day, kill, set_disk_fault, start, wait,
 }
 import ./curve { History }
-import ./samples { Drawing, history_of, wandering }
+import ./samples { Drawing, history_of, squares, wandering }
 
 with scenarios
 
@@ -172,6 +172,12 @@ fn wire_size(reply: Reply) -> Int {
   "HTTP/1.1 422 Unprocessable Content\r\n\r\n".size + reply.header_text.size + reply.body.size
 }
 
+fn named_budget(refusal: Reply) -> Int {
+  expect refusal.status() == 422 and refusal.text_at("error") == "budget_too_small"
+  refusal.text_at("message").trim_suffix(".").words().last()?.to_int()
+    else panic("it names a budget")
+}
+
 fn Drawing.read(edit self, reply: Reply, position: Int = 0) {
   @apply(json.parse(reply.body).at("series").item(position))
 }
@@ -265,8 +271,7 @@ test "a request that can't be met is refused, within the smallest budget" {
 
     for (status, reply) in refusals { expect reply.status() == status and wire_size(reply) <= 512 }
 
-    needed = refusals[0].1.text_at("message").trim_suffix(".").words().last()?.to_int()
-    expect ask(names, needed else panic("it names a budget")).status() == 200
+    expect ask(names, named_budget(refusals[0].1)).status() == 200
   })
 }
 
@@ -321,5 +326,51 @@ test "a window has just the readings from its start to its end, and may have non
     expect reply.json_at("series.0")
       == `{"name":"air","error":0,"done":true,"times":[5,1,1],"values":[1,2,5]}`
     expect reply.json_at("series.1") == `{"name":"wind","error":0,"done":true}`
+  })
+}
+
+// Sets up series that all have the same readings, and returns their names.
+fn add_squares(priorities: [Int], size: Size = 4_000) -> List<Text> {
+  names: List<Text> = ["air", "wind", "snow", "pressure", "ozone", "humidity"]
+  for i, priority in priorities { add_series(names[i], squares(size), priority) }
+  copy names[..priorities.size]
+}
+
+fn brings_a_point(reply: Reply) -> Bool { reply.status() == 200 and reply.body.contains(`"times"`) }
+
+test "a follow-up with no room for a point is refused, and names a budget that brings one" {
+  set_time_limit(120s)
+  with_server(() => {
+    first = ask(add_squares([1, 1, 1, 1]), 1_000)
+    expect brings_a_point(follow(first, named_budget(follow(first, 512))))
+  })
+}
+
+test "follow-ups at the budgets that their refusals name each bring a point" {
+  set_time_limit(120s)
+  with_server(() => {
+    var reply = ask(add_squares([1, 1, 1, 1, 1, 1]), 1_000)
+    for _ in 0..30 {
+      budget = named_budget(follow(reply, 512))
+      reply = follow(reply, budget)
+      expect brings_a_point(reply) and wire_size(reply) <= budget
+    }
+  })
+}
+
+test "the smallest follow-ups each bring a point until the curves are exact, and then bring none" {
+  set_time_limit(120s)
+  with_server(() => {
+    var reply = ask(add_squares([1_000, 1], size: 200), 600), drawings = List.filled(2, Drawing {})
+    loop {
+      expect brings_a_point(reply)
+      for i in 0..2 { drawings[i].read(reply, i) }
+      reply = follow(reply, 512)
+      if drawings.all(drawing => drawing.is_done) { break }
+    }
+
+    expect drawings.all(drawing => drawing.points.size == 200)
+    expect reply.json_at("series")
+      == `[{"name":"air","error":0,"done":true},{"name":"wind","error":0,"done":true}]`
   })
 }

@@ -97,3 +97,9 @@ fn unpacked(part: json.Node, name: Str) -> List<Int> {
 pub fn Drawing.expect_faithful_to(self, history: History) {
   expect_faithful(history, @points.values().sorted_by(point => point.at), @error)
 }
+
+// A reading every minute, with values that jump about so that nearly every one is needed.
+pub fn squares(size: Size) -> History {
+  readings = List.filled_by(size, i => (1_798_761_600_000 + 60_000 * i, i * i % 4_001 * 100_000))
+  history_of(readings, max_gap_ms: 90_000)
+}
