@@ -15,6 +15,10 @@ pub fn Reply.new(sources: [Source], cursor: Str, max_size: Int) -> Reply {
   claim if succeeds { result.body_without_cursor().size <= max_size }
   claim if succeeds { result.body == body_of(cursor, result.parts) }
   claim if succeeds { are_honest(result.parts, sources) }
+  claim if succeeds {
+    (any part in result.parts { part.sent.times is not none })
+      or every part in result.parts { part.sent.done }
+  }
 
   all_picks = sources.map(source => {
     Picks.new(source.history, source.held.keys(), max_size / min_point_size)

@@ -1,6 +1,7 @@
 import json
 import ./curve { History }
 import ./samples { Drawing, Step, history_from, history_of, wandering }
+import ./state { Priority }
 
 fn source(history: History, priority: Int = 1) -> Source {
   Source { name: "s", priority, history, held: Map() }
@@ -63,7 +64,7 @@ test "follow-ups fit, stay faithful, repeat nothing and end exact" (
   for _ in 0..a.size + b.size + 120 {
     sources = List.filled_by(3, i => Source {
       ..source(histories[i], if i == 0 { Int(priority) + 1 } else { 20 }),
-      held: Map.of(drawings[i].points.values(), point => (Int(point.at), point.link)),
+      held: drawings[i].held(),
     })
 
     body = Reply.new(sources, "c", max_size).body
@@ -77,4 +78,36 @@ test "follow-ups fit, stay faithful, repeat nothing and end exact" (
   }
 
   expect drawings.all(drawing => drawing.is_done and drawing.error == 0)
+}
+
+data Drawn { steps: List<Step>, priority: Priority }
+type Several = List<Drawn> where 1 <= it.size <= 5
+type SmallSize = Int where 0 <= it <= 500
+
+// The sizes are used in turn. In between, the manager may change what counts as an outage, so that
+// a reply has links to correct.
+test "every reply brings a point until the curves are exact, or else names a size that does" (
+  drawn: Several,
+  max_sizes: [SmallSize; 3],
+  has_short_gap: [Bool; 4],
+) {
+  var drawings = List.filled(drawn.size, Drawing {})
+  for turn in 0..drawn.sum(series => series.steps.size) + 2 {
+    sources = List.filled_by(drawn.size, i => {
+      history = history_from(drawn[i].steps, if has_short_gap[turn % 4] { 5 } else { 10 })
+      Source { ..source(history, drawn[i].priority), held: drawings[i].held() }
+    })
+
+    max_size = max_sizes[turn % 3]
+    reply = Reply.new(sources, "c", max_size) catch e {
+      expect e.needed > max_size
+      Reply.new(sources, "c", e.needed)
+    }
+
+    before = drawings.sum(drawing => drawing.points.size)
+    for i, edit drawing in drawings { drawing.apply(json.parse(reply.body).at("series").item(i)) }
+
+    expect drawings.sum(drawing => drawing.points.size) > before
+      or drawings.all(drawing => drawing.is_done)
+  }
 }

@@ -3,6 +3,7 @@ import json
 import random
 import ./curve { History, Link, Point }
 import ./reading { Reading }
+import ./update { Held }
 
 pub fn history_of(readings: [(Int, Int)], max_gap_ms: Int = 10) -> History {
   var history = History.new(max_gap_ms)
@@ -14,8 +15,8 @@ pub fn history_of(readings: [(Int, Int)], max_gap_ms: Int = 10) -> History {
 type Pause = Int where 1 <= it <= 13
 pub data Step { pause: Pause, value: i16 }
 
-pub fn history_from(steps: [Step]) -> History {
-  var history = History.new(10), at = -20
+pub fn history_from(steps: [Step], max_gap_ms: Int = 10) -> History {
+  var history = History.new(max_gap_ms), at = -20
   for step in steps {
     at += step.pause
     history.push(Reading { at, value: step.value })
@@ -89,6 +90,8 @@ pub fn Drawing.apply(edit self, part: json.Node) {
   @error = part.at("error").int()
   @is_done = part.at("done").bool()
 }
+
+pub fn Drawing.held(self) -> Held { Map.of(@points.values(), point => (Int(point.at), point.link)) }
 
 fn unpacked(part: json.Node, name: Str) -> List<Int> {
   if part.at(name).has_value() { unpack(part.at(name).decode<List<Int>>()) } else { [] }
