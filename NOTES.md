@@ -14,6 +14,8 @@ None.
 5. A follow-up never resends a point that I already have.
 6. Space is shared by the priorities that the station manager set, and nobody else can set them.
 7. A reading that was acknowledged is never lost or changed, even to correct it.
+8. Every follow-up that I pay for adds a point, unless my curves are exact, or else I'm told a budget
+   that will.
 
 ## Other rules
 - Each series first gets its two ends. The remaining bytes are shared in proportion to priority, and
@@ -24,7 +26,9 @@ None.
   follow-up can state a larger error than the reply before it, most often on noise.
 - A follow-up keeps the first request's series and window, but uses the readings, priorities and
   `max_gap_ms` that are stored when it's asked. So it brings late readings, and corrects links. If
-  those corrections don't fit, it gets `budget_too_small`.
+  those corrections don't fit, it gets `budget_too_small`. If they alone take over 1,000,000 bytes,
+  the budget that's named is one that can't be asked for, and the reader has to start again.
+- The budget that a follow-up's refusal names is the least that holds some series' next point.
 - Cursors last for 30 days from the first reply, and then get 404 `unknown_cursor`.
 - If the disk is full, or a reader's unexpired replies add up to about 500 MB, a reply still comes,
   but its cursor is "" and it can't be followed up.

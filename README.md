@@ -74,7 +74,9 @@ Sort the points by time. A point's link says what lies between it and the next:
 | `patchy` | Both outages and readings, which the budget had no room to tell apart. Every reading is still within `error` of the straight line | A shaded band, and never a line |
 
 For more detail, post a budget to `/curves/CURSOR` with the cursor of the last reply that you got,
-until each series is `done`. If a reply is lost, use the same cursor again.
+until each series is `done`. If a reply is lost, use the same cursor again. A follow-up brings at
+least one new point, unless every series is `done`. If its budget can't hold one, it gets 422
+`budget_too_small`, which names a budget that can, and the cursor stays good.
 
 ## What's proved, and what's tested
 
@@ -91,14 +93,16 @@ instrument.
 Checked on every call:
 - The chosen points are in order, and include both ends and all that the reader holds. The proofs
   above rest on this, and a request fails if it's false.
+- A reply brings a new point, unless every series in it is `done`.
 - Only a manager changes a series, and the record of a reply stays as it is until it expires.
 
 Only tested:
 - HTTP's status line and headers fit in those 256 bytes, and a refusal fits in 512.
 - Loading a window's readings, working out from a cursor what the reader holds, and the JSON around
   the series.
-- Choosing good points, sharing space by priority, refusing only a budget that's too small, and
-  that follow-ups end with an exact curve that's `done`.
+- Choosing good points, sharing space by priority, and that follow-ups end with an exact curve
+  that's `done`.
+- Only a budget that's too small is refused, and the one that's named brings a point.
 - Acknowledged readings and cursors survive crashes, power failures and disk faults.
 
 test/link.py counts the built server's bytes on a real socket. slow/largest.sh does the same with

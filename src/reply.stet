@@ -4,11 +4,14 @@ import ./picks { Picks }
 
 pub data Reply { parts: List<Part>, body: Text }
 
-// Even the ends of each curve need a body of `needed` bytes.
+// It takes a body of `needed` bytes to keep every curve true and to bring a point, if one is left.
 pub data TooSmall { needed: Int }
 
 // A point takes at least a digit and a comma for its time, and the same for its value.
 const min_point_size = 4
+
+// However small the reply, this many points are picked, so that a refusal knows what would fit.
+const min_picks = 64
 
 pub fn Reply.new(sources: [Source], cursor: Str, max_size: Int) -> Reply {
   claim if succeeds { result.body.size <= max_size }
@@ -21,7 +24,7 @@ pub fn Reply.new(sources: [Source], cursor: Str, max_size: Int) -> Reply {
   }
 
   all_picks = sources.map(source => {
-    Picks.new(source.history, source.held.keys(), max_size / min_point_size)
+    Picks.new(source.history, source.held.keys(), max(max_size / min_point_size, min_picks))
   })
 
   var parts = List<Part>()
@@ -31,12 +34,17 @@ pub fn Reply.new(sources: [Source], cursor: Str, max_size: Int) -> Reply {
     parts.push(Part.new(source, all_picks[i].chosen(0)))
   }
 
-  needed = body_of(cursor, parts).size
+  needs = List.filled_by(sources.size, i => Need.new(sources[i], all_picks[i], parts[i]))
+  smallest = body_of(cursor, parts).size
+  needed = smallest + if is_worth_sending(parts) { 0 } else { cheapest_point(needs) }
   if needed > max_size { fail TooSmall { needed } }
 
   // Each series is offered its priority's share of what's spare, and leaves the rest to the others.
-  var spare = max_size - needed, waiting = sources.sum(source => Int(source.priority))
-  for i in serving_order(sources, all_picks, parts) {
+  // The last is offered all that's left, so if no other took a point, it has room for one.
+  var spare = max_size - smallest
+  order = serving_order(sources, needs, spare)
+  var waiting = order.sum(i => Int(sources[i].priority))
+  for i in order {
     invariant are_honest(parts, sources)
 
     // Every byte is either used or spare, which is why the body fits.
@@ -52,6 +60,7 @@ pub fn Reply.new(sources: [Source], cursor: Str, max_size: Int) -> Reply {
     waiting -= sources[i].priority
   }
 
+  if not is_worth_sending(parts) { panic("a reply that has room for a point brings one") }
   Reply { body: body_of(cursor, parts), parts }
 }
 
@@ -61,6 +70,31 @@ pub spec fn are_honest(parts: [Part], sources: [Source]) -> Bool {
   parts.size == sources.size and every i in 0..parts.size { is_honest(parts[i], sources[i]) }
 }
 
+fn is_worth_sending(parts: [Part]) -> Bool {
+  parts.any(part => part.sent.times is not none) or parts.all(part => part.sent.done)
+}
+
+// The bytes that a series needs beyond its smallest part. `for_next` brings its next point, and is
+// none if it's done. `for_all` makes it done, and is none if no reply of this size could.
+data Need { for_next: Size?, for_all: Int? }
+
+fn Need.new(source: Source, picks: Picks, smallest: Part) -> Need {
+  if smallest.sent.done { return Need { for_next: none, for_all: 0 } }
+  for_one = Part.new(source, picks.chosen(1)).text.size - smallest.text.size
+  for_all = if picks.is_complete {
+    Part.new(source, picks.chosen(picks.count())).text.size - smallest.text.size
+  } else {
+    none
+  }
+
+  // The last few points may cost less than one, since they can save links and digits of the error.
+  Need { for_next: max(min(for_one, for_all else for_one), 0), for_all }
+}
+
+fn cheapest_point(needs: [Need]) -> Size {
+  needs.filter_map(need => need.for_next).min() else panic("some series isn't done")
+}
+
 fn share(spare: Int, priority: Int, all_priorities: Int) -> Int {
   require spare >= 0, 0 < priority <= all_priorities
   claim 0 <= result <= spare
@@ -68,19 +102,17 @@ fn share(spare: Int, priority: Int, all_priorities: Int) -> Int {
   spare * priority / all_priorities
 }
 
-// The series that need the least for their priority go first, so that what they don't use is
-// shared among all the others. Of those that could use any amount, the highest priority goes last.
-fn serving_order(sources: [Source], all_picks: [Picks], smallest: [Part]) -> List<Size> {
+// The series whose next point fits in `spare` bytes.
+//
+// Those that need the least for their priority go first, so that what they don't use is shared
+// among all the others. Of those that could use any amount, the highest priority goes last.
+fn serving_order(sources: [Source], needs: [Need], spare: Int) -> List<Size> {
   var ranked = List<(F64, Int, Size)>()
   for i, source in sources {
-    picks = all_picks[i]
-    wanted = if picks.is_complete {
-      F64(Part.new(source, picks.chosen(picks.count())).text.size - smallest[i].text.size)
-    } else {
-      F64.infinity()
+    if needs[i].for_next is some(size) and size <= spare {
+      wanted = needs[i].for_all.map(all => F64(all)) else F64.infinity()
+      ranked.push((wanted / F64(source.priority), source.priority, i))
     }
-
-    ranked.push((wanted / F64(source.priority), source.priority, i))
   }
 
   ranked.sort_by(rank => rank)

@@ -2,6 +2,7 @@ import json
 import ./curve { History }
 import ./samples { Drawing, Step, history_from, history_of, wandering }
 import ./state { Priority }
+import ./update { Held }
 
 fn source(history: History, priority: Int = 1) -> Source {
   Source { name: "s", priority, history, held: Map() }
@@ -80,6 +81,38 @@ test "follow-ups fit, stay faithful, repeat nothing and end exact" (
   expect drawings.all(drawing => drawing.is_done and drawing.error == 0)
 }
 
+// A series whose reader holds just its two ends.
+fn begun(history: History, priority: Int = 1) -> Source {
+  var held: Held = Map()
+  Part.new(source(history), [0, history.readings.size - 1]).update.apply_to(edit held)
+  Source { ..source(history, priority), held }
+}
+
+// A series whose every point takes about 15 bytes more than one of `wandering`'s.
+fn bulky(size: Size) -> History {
+  history_of(
+    List.filled_by(size, i => (i * 5, 100_000_000_000_000 + i * i % 4_001 * 99_999_999_977))
+  )
+}
+
+fn needed_for(sources: [Source]) -> Int {
+  Reply.new(sources, "c", 0).body.size catch e { e.needed }
+}
+
+test "if the higher priority's point doesn't fit, the lower one gets the space" {
+  sources = [begun(wandering(500, seed: 1)), begun(bulky(500), 1_000)]
+  parts = Reply.new(sources, "c", needed_for(sources)).parts
+  expect parts.map(part => part.update.times.size) == [1, 0]
+}
+
+test "a size that holds a curve's last two points isn't refused, though it can't hold just one" {
+  tall = 100_000_000_000_000
+  sources = [begun(history_of([(0, 0), (1, tall), (2, tall), (3, 0)]))]
+  reply = Reply.new(sources, "c", needed_for(sources))
+  expect reply.parts[0].sent.done
+  expect reply.parts[0].text.size < Part.new(sources[0], [0, 1, 3]).text.size
+}
+
 data Drawn { steps: List<Step>, priority: Priority }
 type Several = List<Drawn> where 1 <= it.size <= 5
 type SmallSize = Int where 0 <= it <= 500
@@ -101,6 +134,7 @@ test "every reply brings a point until the curves are exact, or else names a siz
     max_size = max_sizes[turn % 3]
     reply = Reply.new(sources, "c", max_size) catch e {
       expect e.needed > max_size
+      expect Reply.new(sources, "c", e.needed - 1) fails TooSmall { needed: e.needed }
       Reply.new(sources, "c", e.needed)
     }
 

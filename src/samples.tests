@@ -91,7 +91,9 @@ pub fn Drawing.apply(edit self, part: json.Node) {
   @is_done = part.at("done").bool()
 }
 
-pub fn Drawing.held(self) -> Held { Map.of(@points.values(), point => (Int(point.at), point.link)) }
+pub fn Drawing.held(self) -> Held {
+  Map.of(@points.values(), point => (Int(point.at), point.link))
+}
 
 fn unpacked(part: json.Node, name: Str) -> List<Int> {
   if part.at(name).has_value() { unpack(part.at(name).decode<List<Int>>()) } else { [] }
