@@ -374,3 +374,62 @@ test "the smallest follow-ups each bring a point until the curves are exact, and
       == `[{"name":"air","error":0,"done":true},{"name":"wind","error":0,"done":true}]`
   })
 }
+
+// The bytes of each series' lists, each with its name and the comma before it.
+fn list_bytes(reply: Reply) -> List<Int> {
+  json.parse(reply.body).at("series").items().map(part => {
+    ["times", "values", "line", "outage", "patchy"]
+      .filter(name => part.at(name).has_value())
+      .sum(name => ",\"{name}\":{part.at(name).json()}".size)
+  })
+}
+
+// Follows up 30 times, and expects each series' list bytes to be within a fifth of its share.
+fn expect_fair(edit reply: Reply, priorities: [Int], follow_up: fn(Reply, Int) -> Reply) {
+  var totals = List.filled(priorities.size, 0)
+  for turn in 0..30 {
+    reply = follow_up(reply, turn)
+    for i, bytes in list_bytes(reply) { totals[i] += bytes }
+  }
+
+  for i, total in totals {
+    due = totals.sum() * priorities[i] / priorities.sum()
+    expect 0 < due * 4 <= total * 5 <= due * 6
+  }
+}
+
+test "small follow-ups are fair to a low priority, and then by the priorities that replace it" {
+  set_time_limit(120s)
+  with_server(() => {
+    var reply = ask(add_squares([10, 1]), 800)
+    expect_fair(edit reply, [10, 1], (last, _) => follow(last, 800))
+
+    _ = set_up("air", priority: 1, max_gap_ms: 90_000)
+    expect_fair(edit reply, [1, 1], (last, _) => follow(last, 800))
+  })
+}
+
+test "small follow-ups are fair to three priorities, even with lost replies and a restart" {
+  set_time_limit(120s)
+  has_trouble = each(false, true)
+  with_server(() => {
+    var reply = ask(add_squares([3, 2, 1]), 700)
+    expect_fair(edit reply, [3, 2, 1], (last, turn) => {
+      if has_trouble and turn == 15 {
+        kill()
+        start([])
+      }
+
+      if has_trouble { _ = follow(last, 700) }
+      follow(last, 700)
+    })
+  })
+}
+
+test "small follow-ups are fair to four equal priorities" {
+  set_time_limit(120s)
+  with_server(() => {
+    var reply = ask(add_squares([1, 1, 1, 1]), 1_000)
+    expect_fair(edit reply, [1, 1, 1, 1], (last, _) => follow(last, 600))
+  })
+}
