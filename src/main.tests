@@ -6,6 +6,7 @@ import server/scenarios {
 }
 import ./curve { History }
 import ./samples { Drawing, history_of, squares, wandering }
+import ./state { Priority }
 
 with scenarios
 
@@ -431,5 +432,42 @@ test "small follow-ups are fair to four equal priorities" {
   with_server(() => {
     var reply = ask(add_squares([1, 1, 1, 1]), 1_000)
     expect_fair(edit reply, [1, 1, 1, 1], (last, _) => follow(last, 600))
+  })
+}
+
+data Plan { priority: Priority, later_priority: Priority, is_flaky: Bool }
+type Plans = List<Plan> where 2 <= it.size <= 4
+
+// The most that a follow-up has for its lists. Even the least holds any one point of these series.
+const max_room = 200
+type Room = Int where 120 <= it <= max_room
+
+// Each reply's list bytes are due to the series by the priorities of that moment. No series may
+// ever be more than one reply ahead of its due, so none is ever more than a few behind.
+test "however long a chain is, no series gets far from its share" (plans: Plans, rooms: [Room; 3]) {
+  set_time_limit(120s)
+  with_server(() => {
+    names = List.filled_by(plans.size, i => "s{i}")
+    for i, plan in plans {
+      history = wandering(1_500, seed: i, run: if plan.is_flaky { 9 } else { 1_500 })
+      add_series(names[i], history, plan.priority)
+    }
+
+    var priorities = plans.map(plan => Int(plan.priority)), leads = List.filled(plans.size, 0.0)
+    var reply = ask(names, 400 + 140 * plans.size)
+    for turn in 0..40 {
+      sent = list_bytes(reply)
+      for i, edit lead in leads {
+        lead += F64(sent[i]) - F64(sent.sum() * priorities[i]) / F64(priorities.sum())
+        expect lead <= F64(max_room)
+      }
+
+      if turn == 20 {
+        priorities = plans.map(plan => Int(plan.later_priority))
+        for i, name in names { _ = set_up(name, priorities[i], max_gap_ms: 10) }
+      }
+
+      reply = follow(reply, max(512, 295 + 38 * plans.size + rooms[turn % 3]))
+    }
   })
 }
