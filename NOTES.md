@@ -1,7 +1,9 @@
 # Notes
 
 ## Open questions about the spec
-None.
+- **Is a series owed the space that it had no room in?** If its next point doesn't fit a follow-up,
+  another series gets the space. Here that counts as missed, and not as space that it couldn't use,
+  so it's made up once its point fits. The others may then wait for several replies.
 
 ## Rules that must always hold
 1. A reply never exceeds my byte budget. That covers HTTP's headers, but not the bytes below HTTP,
@@ -13,13 +15,17 @@ None.
    data. If the budget can't list every outage, the stretch is marked `patchy`, and isn't refused.
 5. A follow-up never resends a point that I already have.
 6. Space is shared by the priorities that the station manager set, and nobody else can set them.
+   However small my follow-ups are, over a chain each series gets its share, so long as its points
+   fit in them.
 7. A reading that was acknowledged is never lost or changed, even to correct it.
 8. Every follow-up that I pay for adds a point, unless my curves are exact, or else I'm told a budget
    that will.
 
 ## Other rules
-- Each series first gets its two ends. The remaining bytes are shared in proportion to priority, and
-  what one series can't use goes to the others. A share that's too small for a point adds nothing.
+- Each series first gets its two ends and any corrected links, whatever its priority. They count
+  toward its share of the chain, as do all of its lists from the first reply on.
+- A few bytes of a reply may go unused, if they'd only put a series further ahead of its share.
+- A chain that began before shares were recorded counts them from its next reply.
 - Points are chosen greedily, so they aren't always the best possible set. While a series has hidden
   outages, every other point goes to showing the longest of them.
 - A series may leave up to a quarter of its points unsent if they'd raise its error. Even so, a
@@ -28,7 +34,8 @@ None.
   `max_gap_ms` that are stored when it's asked. So it brings late readings, and corrects links. If
   those corrections don't fit, it gets `budget_too_small`. If they alone take over 1,000,000 bytes,
   the budget that's named is one that can't be asked for, and the reader has to start again.
-- The budget that a follow-up's refusal names is the least that holds some series' next point.
+- The budget that a follow-up's refusal names is the least that holds some series' next point. It may
+  not hold a point of the series whose turn it is.
 - Cursors last for 30 days from the first reply, and then get 404 `unknown_cursor`.
 - If the disk is full, or a reader's unexpired replies add up to about 500 MB, a reply still comes,
   but its cursor is "" and it can't be followed up.

@@ -78,6 +78,12 @@ until each series is `done`. If a reply is lost, use the same cursor again. A fo
 least one new point, unless every series is `done`. If its budget can't hold one, it gets 422
 `budget_too_small`, which names a budget that can, and the cursor stays good.
 
+Over a chain of cursors, the bytes of each unfinished series' lists are in proportion to its
+priority. What a series misses in one reply is made up in later ones, so a small reply may have
+points for just one series. If it can't hold a point of the series whose turn it is, another gets
+the space. A series that's `done` builds up no claim, and what it doesn't need goes to the others. A
+changed priority applies from the next reply, and a lost reply counts for nothing.
+
 ## What's proved, and what's tested
 
 Proved, for the readings that were loaded and the points that the reader is recorded to hold:
@@ -100,8 +106,8 @@ Only tested:
 - HTTP's status line and headers fit in those 256 bytes, and a refusal fits in 512.
 - Loading a window's readings, working out from a cursor what the reader holds, and the JSON around
   the series.
-- Choosing good points, sharing space by priority, and that follow-ups end with an exact curve
-  that's `done`.
+- Choosing good points, and that follow-ups end with an exact curve that's `done`.
+- Sharing space by priority, in one reply and over a chain.
 - Only a budget that's too small is refused, and the one that's named brings a point.
 - Acknowledged readings and cursors survive crashes, power failures and disk faults.
 

@@ -62,8 +62,9 @@ fn send(
 
   cursor = codec.base64_url(Random.bytes(12))
   reply = database.read(request, state => {
-    held = receipts.held_after(state, caller.id, earlier, window.series.size)
-    Reply.new(sources(state, window, held, max_readings), cursor, budget - max_head_size)
+    chain = receipts.chain_to(state, caller.id, earlier, window.series.size)
+    found = sources(state, window, chain.held, max_readings)
+    Reply.new(found, cursor, budget - max_head_size, past: chain.served)
   }) catch TooSmall(small) {
     needed = small.needed + max_head_size
     fail error.new(422, "This needs a budget of at least {needed}.", code: "budget_too_small")

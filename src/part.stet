@@ -14,11 +14,11 @@ pub data Sent is Json {
   name: Text,
   error: Int,
   done: Bool,
-  times: List<Int>?,
-  values: List<Int>?,
-  line: List<Int>?,
-  outage: List<Int>?,
-  patchy: List<Int>?,
+  times: List<Int>? = none,
+  values: List<Int>? = none,
+  line: List<Int>? = none,
+  outage: List<Int>? = none,
+  patchy: List<Int>? = none,
 }
 
 // `curve` is what the reader has once they've read `text`.
@@ -63,6 +63,11 @@ pub fn Part.new(source: Source, chosen: [Size]) -> Part {
   }
 
   Part { text: json.encode(sent), curve, update, sent }
+}
+
+// The bytes of its lists, each with its name and the comma before it.
+pub fn Part.lists_size(self) -> Size {
+  @text.size - json.encode(Sent { name: @sent.name, error: @sent.error, done: @sent.done }).size
 }
 
 fn field(numbers: [Int]) -> List<Int>? {

@@ -13,3 +13,9 @@ expect text_of([(10, 50), (15, 70), (20, 50), (60, 100)], [0, 2, 3])
 test "a curve with a hidden outage isn't done, even if it has no error" {
   expect text_of([(10, 0), (20, 0), (60, 0)], [0, 2]).contains(`"error":0,"done":false`)
 }
+
+test "a part's lists are counted with their names and commas" {
+  source = Source { name: "air", priority: 1, history: history_of([(0, 5), (60, 7)]), held: Map() }
+  expect Part.new(source, [0, 1]).lists_size()
+    == `,"times":[60,0,1],"values":[1,5,2],"outage":[1,0]`.size
+}

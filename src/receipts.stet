@@ -3,7 +3,7 @@ import error
 import server/jobs
 import server/saved_state { Tx }
 import ./reply { Reply }
-import ./state { database, Receipt, State, Window }
+import ./state { database, Receipt, Served, State, Window }
 import ./update { Held }
 
 const lifetime = 720h
@@ -21,8 +21,8 @@ pub fn add(edit state: State, tx: Tx, cursor: Str, window: Window, earlier: Text
   }
 
   updates = reply.parts.map(part => part.update)
-  size = reply.body.size
-  state.receipts.insert(cursor, Receipt { reader, window, earlier, updates, size, expires })
+  (size, served) = (reply.body.size, reply.served)
+  state.receipts.insert(cursor, Receipt { reader, window, earlier, updates, size, expires, served })
 }
 
 // Someone else's cursor gets 404, as if it didn't exist.
@@ -35,8 +35,12 @@ fn unknown_cursor() -> error.Error {
   error.new(404, "That cursor is unknown or has expired. Start again.", code: "unknown_cursor")
 }
 
-// What the reader holds of each series, once they have the reply with this cursor.
-pub fn held_after(state: State, reader: Str, cursor: Text?, series_count: Size) -> List<Held> {
+// What a chain of replies has brought a reader. `held` has an item for each series, and `served`
+// has one for each reply that recorded it, oldest first.
+pub data Chain { held: List<Held>, served: List<List<Served>> }
+
+// The chain that ends at the reply with this cursor.
+pub fn chain_to(state: State, reader: Str, cursor: Text?, series_count: Size) -> Chain {
   var newest_first = List<Receipt>(), next = copy cursor
   while next is some(id) {
     receipt = find(state, reader, id)
@@ -44,12 +48,13 @@ pub fn held_after(state: State, reader: Str, cursor: Text?, series_count: Size) 
     newest_first.push(receipt)
   }
 
-  var held: List<Held> = List.filled(series_count, Map())
+  var chain = Chain { held: List.filled(series_count, Map()), served: [] }
   for receipt in reverse newest_first {
-    for i, update in receipt.updates { update.apply_to(edit held[i]) }
+    for i, update in receipt.updates { update.apply_to(edit chain.held[i]) }
+    if not receipt.served.is_empty() { chain.served.push(receipt.served) }
   }
 
-  held
+  chain
 }
 
 pub fn remove_as_they_expire() {

@@ -2,7 +2,7 @@ const window = Window { series: ["air"], from: 0, to: 9 }
 
 fn add_at(edit state: State, reader: Str, cursor: Str, earlier: Text?, after: Duration) {
   tx = saved_state.fake_tx(reader, Moment.epoch() + after)
-  add(edit state, tx, cursor, window, earlier, Reply { parts: [], body: "" })
+  add(edit state, tx, cursor, window, earlier, Reply { parts: [], body: "", served: [] })
 }
 
 test "an expired cursor is refused even if its receipt hasn't been removed yet" {
@@ -18,4 +18,15 @@ test "one reader's quota doesn't affect another" {
   expect state.receipts.update("a", receipt => { receipt.size = quota })
   expect add_at(edit state, "ann", "b", none, 0s) fails error.Error { status: 507, .. }
   add_at(edit state, "bo", "c", none, 0s)
+}
+
+test "a chain goes on from receipts that have no record of what each series had" {
+  var state = State {}
+  add_at(edit state, "ann", "a", none, 0s)
+  expect chain_to(state, "ann", "a", 1).served.is_empty()
+
+  served: List<Served> = [Served { priority: 2, size: 50, is_done: false }]
+  reply = Reply { parts: [], body: "", served }
+  add(edit state, saved_state.fake_tx("ann", Moment.epoch()), "b", window, "a", reply)
+  expect chain_to(state, "ann", "b", 1).served == [served]
 }

@@ -1,8 +1,10 @@
 // Fits several series into one reply, sharing its bytes by their priorities.
 import ./part { Part, Source, is_honest }
 import ./picks { Picks }
+import ./shares { Bid, Queue }
+import ./state { Served }
 
-pub data Reply { parts: List<Part>, body: Text }
+pub data Reply { parts: List<Part>, body: Text, served: List<Served> }
 
 // It takes a body of `needed` bytes to keep every curve true and to bring a point, if one is left.
 pub data TooSmall { needed: Int }
@@ -13,7 +15,13 @@ const min_point_size = 4
 // However small the reply, this many points are picked, so that a refusal knows what would fit.
 const min_picks = 64
 
-pub fn Reply.new(sources: [Source], cursor: Str, max_size: Int) -> Reply {
+// `past` is what the series had in the earlier replies of the same chain, oldest first.
+pub fn Reply.new(
+  sources: [Source],
+  cursor: Str,
+  max_size: Int,
+  past: [List<Served>] = [],
+) -> Reply {
   claim if succeeds { result.body.size <= max_size }
   claim if succeeds { result.body_without_cursor().size <= max_size }
   claim if succeeds { result.body == body_of(cursor, result.parts) }
@@ -39,29 +47,32 @@ pub fn Reply.new(sources: [Source], cursor: Str, max_size: Int) -> Reply {
   needed = smallest + if is_worth_sending(parts) { 0 } else { cheapest_point(needs) }
   if needed > max_size { fail TooSmall { needed } }
 
-  // Each series is offered its priority's share of what's spare, and leaves the rest to the others.
+  // Each series is offered its share of what's spare, and leaves the rest to the others.
   // The last is offered all that's left, so if no other took a point, it has room for one.
   var spare = max_size - smallest
-  order = serving_order(sources, needs, spare)
-  var waiting = order.sum(i => Int(sources[i].priority))
-  for i in order {
+  var queue = Queue.new(bids(sources, needs, spare), past)
+  loop {
     invariant are_honest(parts, sources)
 
     // Every byte is either used or spare, which is why the body fits.
     invariant spare >= 0 and frame_size(cursor, parts.size) + texts_size(parts) + spare == max_size
 
+    (i, offer) = queue.next_offer(spare) else break
     size = parts[i].text.size
-    offer = share(spare, sources[i].priority, waiting)
     if largest_part(sources[i], all_picks[i], size + offer) is some(part) {
       spare -= part.text.size - size
       parts[i] = part
     }
-
-    waiting -= sources[i].priority
   }
 
   if not is_worth_sending(parts) { panic("a reply that has room for a point brings one") }
-  Reply { body: body_of(cursor, parts), parts }
+  served = List.filled_by(parts.size, i => Served {
+    priority: sources[i].priority,
+    size: parts[i].lists_size(),
+    is_done: parts[i].sent.done,
+  })
+
+  Reply { body: body_of(cursor, parts), parts, served }
 }
 
 pub fn Reply.body_without_cursor(self) -> Text { body_of("", @parts) }
@@ -95,28 +106,16 @@ fn cheapest_point(needs: [Need]) -> Size {
   needs.filter_map(need => need.for_next).min() else panic("some series isn't done")
 }
 
-fn share(spare: Int, priority: Int, all_priorities: Int) -> Int {
-  require spare >= 0, 0 < priority <= all_priorities
-  claim 0 <= result <= spare
-
-  spare * priority / all_priorities
-}
-
 // The series whose next point fits in `spare` bytes.
-//
-// Those that need the least for their priority go first, so that what they don't use is shared
-// among all the others. Of those that could use any amount, the highest priority goes last.
-fn serving_order(sources: [Source], needs: [Need], spare: Int) -> List<Size> {
-  var ranked = List<(F64, Int, Size)>()
-  for i, source in sources {
-    if needs[i].for_next is some(size) and size <= spare {
-      wanted = needs[i].for_all.map(all => F64(all)) else F64.infinity()
-      ranked.push((wanted / F64(source.priority), source.priority, i))
+fn bids(sources: [Source], needs: [Need], spare: Int) -> List<Bid> {
+  var found = List<Bid>()
+  for i, need in needs {
+    if need.for_next is some(size) and size <= spare {
+      found.push(Bid { series: i, priority: sources[i].priority, wanted: need.for_all })
     }
   }
 
-  ranked.sort_by(rank => rank)
-  ranked.map(((_, _, i)) => i)
+  found
 }
 
 // The best part that fits in `max_size` bytes. Each one is measured as it would be sent, because a

@@ -1,6 +1,6 @@
 import json
 import ./curve { History }
-import ./samples { Drawing, Step, history_from, history_of, wandering }
+import ./samples { Drawing, Step, history_from, history_of, squares, wandering }
 import ./state { Priority }
 import ./update { Held }
 
@@ -103,6 +103,42 @@ test "if the higher priority's point doesn't fit, the lower one gets the space" 
   sources = [begun(wandering(500, seed: 1)), begun(bulky(500), 1_000)]
   parts = Reply.new(sources, "c", needed_for(sources)).parts
   expect parts.map(part => part.update.times.size) == [1, 0]
+}
+
+// Takes the reader through one more reply.
+fn refine(edit sources: List<Source>, edit past: List<List<Served>>, max_size: Int) {
+  reply = Reply.new(sources, "c", max_size, past)
+  for i, part in reply.parts { part.update.apply_to(edit sources[i].held) }
+  past.push(reply.served)
+}
+
+fn total_of(past: [List<Served>], series: Size) -> Int {
+  past.sum(reply => Int(reply[series].size))
+}
+
+test "what a series missed while its point didn't fit is made up once it does" {
+  var sources: List<Source> = [begun(wandering(500, seed: 1)), begun(bulky(500))]
+  var past = List<List<Served>>()
+  for _ in 0..20 { refine(edit sources, edit past, needed_for(sources)) }
+  expect total_of(past, 0) > 600 and total_of(past, 1) == 0
+
+  for _ in 0..10 { refine(edit sources, edit past, 300) }
+  expect (total_of(past, 0) - total_of(past, 1)).abs() <= 100
+}
+
+test "what a high priority leaves of each reply doesn't put a low one ever further ahead" {
+  set_time_limit(120s)
+  var sources: List<Source> = [begun(squares(4_000), 1_000), begun(wandering(300, seed: 1))]
+  var past = List<List<Served>>()
+  for _ in 0..40 { refine(edit sources, edit past, 600) }
+  expect total_of(past, 0) > 12_000 and total_of(past, 1) <= 150
+}
+
+test "a series that's nearly done is served early, and leaves the rest of its debt to the others" {
+  sources = [begun(wandering(2_000, seed: 1)), begun(wandering(10, seed: 2))]
+  ahead = Served { priority: 1, size: 900, is_done: false }
+  reply = Reply.new(sources, "c", 1_000, past: [[ahead, Served { ..ahead, size: 0 }]])
+  expect reply.parts[1].sent.done and reply.body.size >= 800
 }
 
 test "a size that holds a curve's last two points isn't refused, though it can't hold just one" {

@@ -21,6 +21,9 @@ pub data Series { unit: Label, instrument: Label, max_gap_ms: Gap, priority: Pri
 // What a reader asked for. `from` and `to` are both included.
 pub data Window { series: List<Name>, from: Time, to: Time }
 
+// What one series had in one reply: its priority then, and the bytes of its lists.
+pub data Served { priority: Priority, size: Size, is_done: Bool }
+
 // What one reply sent, with an update for each of the window's series. Its key is the reply's
 // cursor, and `earlier` is the cursor of the reply that it followed up.
 // Receipts that follow one another all expire together, since each needs those before it.
@@ -31,6 +34,7 @@ pub data Receipt {
   updates: List<Update>,
   size: Size,  // of the reply's body
   expires: Moment,
+  served: List<Served> = [],  // for each series, unless an older release wrote the receipt
 }
 
 pub data ReceiptIndexes { expiry: store.Due, sizes: store.Index<Text> }

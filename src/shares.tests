@@ -1,0 +1,56 @@
+fn busy(size: Size, priority: Int = 1) -> Served { Served { priority, size, is_done: false } }
+fn done(size: Size, priority: Int = 1) -> Served { Served { priority, size, is_done: true } }
+
+// What the first few series are offered of 1,000 bytes, if each uses all of its offer.
+fn offers(priorities: [Int], past: [List<Served>]) -> List<Int> {
+  bids =
+    List.filled_by(priorities.size, i => Bid { series: i, priority: priorities[i], wanted: none })
+  var queue = Queue.new(bids, past), offered = List.filled(bids.size, 0)
+  while queue.next_offer(1_000 - offered.sum()) is some((i, offer)) { offered[i] = offer }
+  offered
+}
+
+test "what a series missed is made up, over several replies if need be" {
+  expect offers([1, 1], [[busy(200), busy(0)]]) == [400, 600]
+  expect offers([1, 1], [[busy(1_400), busy(0)]]) == [0, 1_000]
+  expect offers([1, 1], [[busy(1_400), busy(0)], [busy(0), busy(1_000)]]) == [300, 700]
+}
+
+test "shares of under a byte add up" {
+  past: List<List<Served>> = List.filled(1_000, [busy(100, 999), busy(0)])
+  expect offers([1, 1], past) == [400, 600]
+}
+
+test "a new priority doesn't weigh again the bytes that were sent" {
+  expect offers([1, 1], [[busy(9_000, 9), busy(1_000)]]) == [500, 500]
+
+  // Nor does it when they were sent in place of a third series, which still has no room.
+  expect offers([1, 1], [[busy(9_000, 9), busy(1_000), busy(0, 10)]]) == [500, 500]
+}
+
+test "a series that was done has no claim when late readings come" {
+  past: List<List<Served>> = [[busy(0), busy(500)], [done(60), busy(0)], [done(0), busy(5_000)]]
+  expect offers([1, 1], past) == [500, 500]
+}
+
+test "a series that got ahead to be done waits for the others, but only until they're level" {
+  expect offers([1, 1], [[done(200), busy(0)]]) == [400, 600]
+  expect offers([1, 1], [[done(200), busy(0)], [done(0), busy(5_000)]]) == [500, 500]
+}
+
+type SmallSize = Int where 0 <= it <= 1_000_000
+data Had { priority: Priority, size: SmallSize, is_done: Bool }
+
+test "debts cancel out, and nothing is owed to a series that's done" (past: List<[Had; 4]>) {
+  var owed = List.filled(4, 0)
+  for reply in past {
+    settle(edit owed, reply.map(had => Served {
+      priority: had.priority,
+      size: had.size,
+      is_done: had.is_done,
+    }))
+
+    expect owed.sum() == 0
+    for i, had in reply { expect owed[i] <= 0 or not had.is_done }
+  }
+}
