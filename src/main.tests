@@ -444,8 +444,7 @@ type Room = Int where 120 <= it <= max_room
 
 // Each reply's list bytes are due to the series by the priorities of that moment. No series may
 // ever be more than one reply ahead of its due, so none is ever more than a few behind.
-test "however long a chain is, no series gets far from its share" (plans: Plans, rooms: [Room; 3]) {
-  set_time_limit(120s)
+fn expect_shares_kept(plans: Plans, rooms: [Room; 3]) {
   with_server(() => {
     names = List.filled_by(plans.size, i => "s{i}")
     for i, plan in plans {
@@ -470,4 +469,15 @@ test "however long a chain is, no series gets far from its share" (plans: Plans,
       reply = follow(reply, max(512, 295 + 38 * plans.size + rooms[turn % 3]))
     }
   })
+}
+
+test "however long a chain is, no series gets far from its share" (plans: Plans, rooms: [Room; 3]) {
+  set_time_limit(120s)
+  expect_shares_kept(plans, rooms)
+}
+
+test "a series with outages to list gets no more and no less than its equal" {
+  set_time_limit(120s)
+  steady = Plan { priority: 1, later_priority: 1, is_flaky: false }
+  expect_shares_kept([Plan { ..steady, is_flaky: true }, steady], [120, 120, 120])
 }
