@@ -27,7 +27,8 @@
 - A few bytes of a reply may go unused, if they'd only put a series further ahead of its share.
 - A chain that began before shares were recorded counts them from its next reply.
 - Points are chosen greedily, so they aren't always the best possible set. While a series has hidden
-  outages, every other point goes to showing the longest of them.
+  outages, every other point goes to showing the longest of them, however the points are split among
+  replies. A curve's ends don't take a turn.
 - A series may leave up to a quarter of its points unsent if they'd raise its error. Even so, a
   follow-up can state a larger error than the reply before it, most often on noise.
 - A follow-up keeps the first request's series and window, but uses the readings, priorities and

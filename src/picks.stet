@@ -13,15 +13,18 @@ pub type Picks {
 // Starts from the readings at the times in `held`, and picks at most `limit` more.
 //
 // Two aims take turns: the reading that's farthest from the curve, and an edge of the longest
-// outage that's still hidden. So a flaky instrument's outages can't use up its whole share.
-pub fn Picks.new(history: History, held: [Int], limit: Int) -> Picks {
+// outage that's still hidden. So a flaky instrument's outages can't use up its whole share. The
+// turns go on from the `earlier` picks of the chain, or each small reply would start with an
+// outage.
+pub fn Picks.new(history: History, held: [Int], limit: Int, earlier: Size = 0) -> Picks {
   required = required_positions(history, held)
   var stretches = Stretches {}
   for k in 1..required.size { stretches.add(history, required[k - 1], required[k], 0) }
 
   var order = List<Size>(), errors: List<Int> = [stretches.error()]
   while order.size < limit {
-    order.push(stretches.split_next(history, prefers_outage: order.size % 2 == 0) else break)
+    prefers_outage = (earlier + order.size) % 2 == 0
+    order.push(stretches.split_next(history, prefers_outage) else break)
     errors.push(stretches.error())
   }
 

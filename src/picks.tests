@@ -63,3 +63,39 @@ test "picks are new, their errors are the curve's, and they end exact" (
     expect is_exact == (count == picks.count())
   }
 }
+
+// How far the reading at `i` is from the curve through `chosen`, rounded up, and how long an outage
+// that the curve hides on either side of it is.
+fn needs_at(history: History, chosen: [Size], i: Size) -> (Int, Int) {
+  readings = history.readings
+  a = readings[chosen.filter(k => k < i).max() else panic("it's inside the curve")]
+  b = readings[chosen.filter(k => k > i).min() else panic("it's inside the curve")]
+  off = (readings[i].value - a.value) * (b.at - a.at)
+    - (b.value - a.value) * (readings[i].at - a.at)
+  silence = max(readings[i].at - readings[i - 1].at, readings[i + 1].at - readings[i].at)
+  (off.abs().ceil_div(b.at - a.at), if silence > history.max_gap_ms { silence } else { 0 })
+}
+
+type FewSteps = List<Step> where it.size <= short_stretch
+type Batch = Int where 1 <= it <= 4
+
+test "however picks are split among replies, they alternate between outage and error" (
+  steps: FewSteps,
+  batches: [Batch; 3],
+) {
+  history = history_from(steps)
+  var chosen = Picks.new(history, [], 0).chosen(0), turn = 0
+  for reply in 0..steps.size {
+    held = chosen.map(i => Int(history.readings[i].at))
+    for pick in Picks.new(history, held, batches[reply % 3], earlier: turn).order {
+      left = List.filled_by(steps.size, i => i).filter(i => not chosen.has(i))
+      worst = left.map(i => needs_at(history, chosen, i).0).max() else 0
+      longest = left.map(i => needs_at(history, chosen, i).1).max() else 0
+      (distance, outage) = needs_at(history, chosen, pick)
+      is_outages_turn = longest > 0 and (turn % 2 == 0 or worst == 0)
+      expect if is_outages_turn { outage == longest } else { distance == worst }
+      chosen.push(pick)
+      turn += 1
+    }
+  }
+}

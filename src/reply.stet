@@ -31,8 +31,10 @@ pub fn Reply.new(
       or every part in result.parts { part.sent.done }
   }
 
-  all_picks = sources.map(source => {
-    Picks.new(source.history, source.held.keys(), max(max_size / min_point_size, min_picks))
+  limit = max(max_size / min_point_size, min_picks)
+  all_picks = List.filled_by(sources.size, i => {
+    earlier = past.sum(reply => Int(reply[i].picks))
+    Picks.new(sources[i].history, sources[i].held.keys(), limit, earlier)
   })
 
   var parts = List<Part>()
@@ -70,6 +72,7 @@ pub fn Reply.new(
     priority: sources[i].priority,
     size: parts[i].lists_size(),
     is_done: parts[i].sent.done,
+    picks: parts[i].curve.points.size - all_picks[i].chosen(0).size,
   })
 
   Reply { body: body_of(cursor, parts), parts, served }

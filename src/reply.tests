@@ -95,8 +95,8 @@ fn bulky(size: Size) -> History {
   )
 }
 
-fn needed_for(sources: [Source]) -> Int {
-  Reply.new(sources, "c", 0).body.size catch e { e.needed }
+fn needed_for(sources: [Source], past: [List<Served>] = []) -> Int {
+  Reply.new(sources, "c", 0, past).body.size catch e { e.needed }
 }
 
 test "if the higher priority's point doesn't fit, the lower one gets the space" {
@@ -124,6 +124,48 @@ test "what a series missed while its point didn't fit is made up once it does" {
 
   for _ in 0..10 { refine(edit sources, edit past, 300) }
   expect (total_of(past, 0) - total_of(past, 1)).abs() <= 100
+}
+
+// Refines one series at the least size that brings a point, until its reader has `count` of them.
+fn point_by_point(history: History, count: Size) -> Held {
+  var sources: List<Source> = [begun(history)], past = List<List<Served>>()
+  while sources[0].held.size < count { refine(edit sources, edit past, needed_for(sources, past)) }
+  sources[0].held
+}
+
+test "one-point follow-ups work on the error as well as on outages, as one reply does" {
+  history = wandering(2_000, seed: each(1..4), run: 10)
+  held = point_by_point(history, 16).keys().sorted()
+  chosen: List<Size> = held.map(at => history.readings.count(reading => reading.at < at))
+  at_once = history.curve(Picks.new(history, [], 14).chosen(14))
+
+  // They may not be the same points, since these outages are all as long as each other.
+  expect history.curve(chosen).error * 4 <= at_once.error * 5
+  expect history.curve(chosen).points.count(point => point.link is :outage) >= 3
+}
+
+test "a new last reading in each follow-up doesn't use up a turn" {
+  // The outages get shorter, and the spikes are far from the longest of them.
+  var readings = List<(Int, Int)>(), at = 0
+  for i in 0..220 {
+    at += if i % 10 == 0 { 900 - i } else { 5 }
+    readings.push((at, if i is 115 | 155 | 195 { 1_000 } else { 0 }))
+  }
+
+  var sources: List<Source> = [begun(history_of(readings[..200]))], past = List<List<Served>>()
+  var is_at_outage = List<Bool>()
+  for size in 201..207 {
+    sources[0].history = history_of(readings[..size])
+    var max_size = needed_for(sources, past)
+    while Reply.new(sources, "c", max_size, past).parts[0].update.times.size < 2 { max_size += 1 }
+    [pick, _] = Reply.new(sources, "c", max_size, past).parts[0].update.times
+      else panic("it has one pick and the new end")
+
+    is_at_outage.push(pick < readings[50].0)
+    refine(edit sources, edit past, max_size)
+  }
+
+  expect is_at_outage == [true, false, true, false, true, false]
 }
 
 test "what a high priority leaves of each reply doesn't put a low one ever further ahead" {

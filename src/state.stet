@@ -21,8 +21,9 @@ pub data Series { unit: Label, instrument: Label, max_gap_ms: Gap, priority: Pri
 // What a reader asked for. `from` and `to` are both included.
 pub data Window { series: List<Name>, from: Time, to: Time }
 
-// What one series had in one reply: its priority then, and the bytes of its lists.
-pub data Served { priority: Priority, size: Size, is_done: Bool }
+// What one series had in one reply: its priority then, and the bytes of its lists. `picks` counts
+// its new points apart from the curve's ends, and is 0 if an older release wrote it.
+pub data Served { priority: Priority, size: Size, is_done: Bool, picks: Size = 0 }
 
 // What one reply sent, with an update for each of the window's series. Its key is the reply's
 // cursor, and `earlier` is the cursor of the reply that it followed up.
