@@ -87,29 +87,66 @@ pub fn History.link_between(self, from: Size, to: Size) -> Link {
 
 spec fn Point.reading(self) -> Reading { Reading { at: @at, value: @value } }
 
-// Whether the stretch of a curve from `a` to `b` tells the truth about the readings under it.
-spec fn is_true_stretch(history: History, a: Point, b: Point, error: Int) -> Bool {
+spec fn has_outage_between(history: History, a: Point, b: Point) -> Bool {
+  any i, reading in history.readings { a.at <= reading.at < b.at and is_outage_after(history, i) }
+}
+
+spec fn has_reading_between(history: History, a: Point, b: Point) -> Bool {
+  any reading in history.readings { a.at < reading.at < b.at }
+}
+
+// Whether every reading from `a` to `b` is within `error` of the straight line between them.
+spec fn is_within(history: History, a: Point, b: Point, error: Int) -> Bool {
   opaque
-  a.at < b.at and every i, reading in history.readings {
+  every reading in history.readings {
     if a.at <= reading.at <= b.at { is_near(reading, a.reading(), b.reading(), error) }
-      and if a.at <= reading.at < b.at and is_outage_after(history, i) { a.link is not :line }
-      and if a.at < reading.at < b.at { a.link is not :outage }
   }
 }
 
-// What a reader relies on. The points are real readings, and they span all of the readings. None of
-// those is farther from the curve than its error, no line crosses an outage, and no reading is
-// hidden in what's shown as an outage.
+// Whether `a` has the one link that describes what lies between it and `b`.
+spec fn has_true_link(history: History, a: Point, b: Point) -> Bool {
+  opaque
+  match a.link {
+    :line => not has_outage_between(history, a, b)
+    :outage => has_outage_between(history, a, b) and not has_reading_between(history, a, b)
+    :patchy => has_outage_between(history, a, b) and has_reading_between(history, a, b)
+  }
+}
+
+// Whether no reading is farther than `error` from the curve through `points`.
+spec fn is_close(history: History, points: [Point], error: Int) -> Bool {
+  every k in 1..points.size { is_within(history, points[k - 1], points[k], error) }
+}
+
+// What a reader relies on. The points are real readings in order of time, and they span all of the
+// readings. Each link is the true one, and the error is the least that no reading is beyond.
 pub spec fn is_faithful(history: History, curve: Curve) -> Bool {
   opaque
-  points = curve.points
+  Curve { points, error } = curve
   (every point in points { history.readings.has(point.reading()) })
+    and (every k in 1..points.size { points[k - 1].at < points[k].at })
     and (every reading in history.readings {
       points.size > 0 and points[0].at <= reading.at <= points[points.size - 1].at
     })
-    and every k in 1..points.size {
-      is_true_stretch(history, points[k - 1], points[k], curve.error)
-    }
+    and (every k in 1..points.size { has_true_link(history, points[k - 1], points[k]) })
+    and (points.size == 0 or points[points.size - 1].link is :line)
+    and error >= 0
+    and is_close(history, points, error)
+    and (error == 0 or not is_close(history, points, error - 1))
+}
+
+// Whether more points would tell a reader nothing: every reading lies on the curve, and no stretch
+// has both an outage and a reading. This looks at the readings, and not at the links or the error.
+pub spec fn leaves_nothing_out(history: History, points: [Point]) -> Bool {
+  opaque
+  is_close(history, points, 0) and every k in 1..points.size {
+    not has_outage_between(history, points[k - 1], points[k])
+      or not has_reading_between(history, points[k - 1], points[k])
+  }
+}
+
+pub fn Curve.is_exact(self) -> Bool {
+  @error == 0 and @points.all(point => point.link is not :patchy)
 }
 
 // Whether these positions rise from the first of `count` readings to the last.
@@ -125,10 +162,14 @@ fn spans(chosen: [Size], count: Size) -> Bool {
 pub fn History.curve(self, chosen: [Size]) -> Curve {
   require spans(chosen, @readings.size)
   claim is_faithful(self, result)
+  claim result.is_exact() == leaves_nothing_out(self, result.points) by {
+    exact_leaves_nothing_out(self, result)
+  }
 
   var error = 0
   for k in 1..chosen.size {
     invariant every j in 1..k { @error_between(chosen[j - 1], chosen[j]) <= error }
+    invariant error == 0 or any j in 1..k { @error_between(chosen[j - 1], chosen[j]) == error }
 
     error = max(error, @error_between(chosen[k - 1], chosen[k]))
   }
@@ -141,26 +182,98 @@ pub fn History.curve(self, chosen: [Size]) -> Curve {
       points[j - 1].link == @link_between(chosen[j - 1], chosen[j])
     }
 
+    invariant k == 0 or k < chosen.size or points[k - 1].link is :line
+
     link = if chosen.get(k + 1) is some(to) { @link_between(from, to) } else { :line }
     points.push(Point { at: @readings[from].at, value: @readings[from].value, link })
   }
 
-  prove every k in 1..points.size { is_true_stretch(self, points[k - 1], points[k], error) } by {
-    stretch_is_true(self, chosen[k - 1], chosen[k], points[k - 1], points[k], error)
+  prove every k in 1..points.size { has_true_link(self, points[k - 1], points[k]) } by {
+    link_is_true(self, chosen[k - 1], chosen[k], points[k - 1], points[k])
+  }
+
+  prove is_close(self, points, error) by {
+    prove every k in 1..points.size { is_within(self, points[k - 1], points[k], error) } by {
+      error_is_least(self, chosen[k - 1], chosen[k], points[k - 1], points[k], error)
+    }
+  }
+
+  prove every k in 1..points.size {
+    if error > 0 and @error_between(chosen[k - 1], chosen[k]) == error {
+      not is_within(self, points[k - 1], points[k], error - 1)
+    }
+  } by {
+    error_is_least(self, chosen[k - 1], chosen[k], points[k - 1], points[k], error - 1)
   }
 
   Curve { points, error }
 }
 
-proof fn stretch_is_true(history: History, from: Size, to: Size, a: Point, b: Point, error: Int) {
+proof fn link_is_true(history: History, from: Size, to: Size, a: Point, b: Point) {
   require from < to < history.readings.size
   require a.reading() == history.readings[from], b.reading() == history.readings[to]
-  require a.link == history.link_between(from, to), history.error_between(from, to) <= error
-  claim is_true_stretch(history, a, b, error)
+  require a.link == history.link_between(from, to)
+  claim has_true_link(history, a, b)
 
   readings = history.readings
-  prove every i in from..=to { is_near(readings[i], a.reading(), b.reading(), error) } by {
-    still_near(readings[i], a.reading(), b.reading(), history.error_between(from, to), error)
+  prove every i in 0..readings.size { (a.at <= readings[i].at < b.at) == (from <= i < to) }
+  prove if to > from + 1 { a.at < readings[from + 1].at < b.at }
+  prove has_reading_between(history, a, b) == (to > from + 1)
+}
+
+proof fn error_is_least(history: History, from: Size, to: Size, a: Point, b: Point, error: Int) {
+  require from < to < history.readings.size, error >= 0
+  require a.reading() == history.readings[from], b.reading() == history.readings[to]
+  claim is_within(history, a, b, error) == (history.error_between(from, to) <= error)
+
+  (readings, least) = (history.readings, history.error_between(from, to))
+  prove every i in 0..readings.size { (a.at <= readings[i].at <= b.at) == (from <= i <= to) }
+  if least <= error {
+    prove every i in from..=to { is_near(readings[i], a.reading(), b.reading(), error) } by {
+      still_near(readings[i], a.reading(), b.reading(), least, error)
+    }
+  } else {
+    prove every i in from..=to {
+      if is_near(readings[i], a.reading(), b.reading(), error) {
+        is_near(readings[i], a.reading(), b.reading(), least - 1)
+      }
+    } by {
+      still_near(readings[i], a.reading(), b.reading(), error, least - 1)
+    }
+  }
+}
+
+proof fn exact_leaves_nothing_out(history: History, curve: Curve) {
+  require is_faithful(history, curve)
+  claim curve.is_exact() == leaves_nothing_out(history, curve.points)
+
+  Curve { points, error } = curve
+  if error > 0 and is_close(history, points, 0) {
+    prove every k in 1..points.size { is_within(history, points[k - 1], points[k], error - 1) } by {
+      still_within(history, points[k - 1], points[k], 0, error - 1)
+    }
+  }
+
+  prove every k in 1..points.size {
+    (points[k - 1].link is :patchy)
+      == (has_outage_between(history, points[k - 1], points[k])
+        and has_reading_between(history, points[k - 1], points[k]))
+  }
+
+  prove every k in 0..points.size {
+    points[k].link is not :patchy
+      or (k + 1 < points.size and has_true_link(history, points[k], points[k + 1]))
+  }
+}
+
+proof fn still_within(history: History, a: Point, b: Point, error: Int, larger: Int) {
+  require a.at < b.at, error <= larger, is_within(history, a, b, error)
+  claim is_within(history, a, b, larger)
+
+  prove every reading in history.readings {
+    if a.at <= reading.at <= b.at { is_near(reading, a.reading(), b.reading(), larger) }
+  } by {
+    still_near(reading, a.reading(), b.reading(), error, larger)
   }
 }
 

@@ -1,6 +1,6 @@
 // One series' part of a reply, as the JSON that's sent.
 import json { Json }
-import ./curve { Curve, History, is_faithful }
+import ./curve { Curve, History, is_faithful, leaves_nothing_out }
 import ./packed { pack, unpacks_to }
 import ./state { Priority }
 import ./update { Held, Update, leads_to }
@@ -24,8 +24,8 @@ pub data Sent is Json {
 // `curve` is what the reader has once they've read `text`.
 pub data Part { curve: Curve, update: Update, sent: Sent, text: Text }
 
-// Whether the part's text gives the reader a faithful curve, states its error, and repeats no
-// point.
+// Whether the part's text gives the reader a faithful curve, states its error, repeats no point,
+// and says that it's done just when nothing is left out.
 pub spec fn is_honest(part: Part, source: Source) -> Bool {
   opaque
   Part { curve, update, sent, text } = part
@@ -34,6 +34,7 @@ pub spec fn is_honest(part: Part, source: Source) -> Bool {
     and json.spells(text, sent)
     and sent.name == source.name
     and sent.error == curve.error
+    and sent.done == leaves_nothing_out(source.history, curve.points)
     and carries(sent.times, update.times)
     and carries(sent.values, update.values)
     and carries(sent.line, update.line)
@@ -54,7 +55,7 @@ pub fn Part.new(source: Source, chosen: [Size]) -> Part {
   sent = Sent {
     name: source.name,
     error: curve.error,
-    done: curve.error == 0 and curve.points.all(point => point.link is not :patchy),
+    done: curve.is_exact(),
     times: field(update.times),
     values: field(update.values),
     line: field(update.line),
