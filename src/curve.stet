@@ -118,13 +118,19 @@ spec fn is_close(history: History, points: [Point], error: Int) -> Bool {
   every k in 1..points.size { is_within(history, points[k - 1], points[k], error) }
 }
 
+pub spec fn is_in_order(points: [Point]) -> Bool {
+  every j in 0..points.size {
+    every i in 0..j { points[i].at < points[j].at }
+  }
+}
+
 // What a reader relies on. The points are real readings in order of time, and they span all of the
 // readings. Each link is the true one, and the error is the least that no reading is beyond.
 pub spec fn is_faithful(history: History, curve: Curve) -> Bool {
   opaque
   Curve { points, error } = curve
   (every point in points { history.readings.has(point.reading()) })
-    and (every k in 1..points.size { points[k - 1].at < points[k].at })
+    and is_in_order(points)
     and (every reading in history.readings {
       points.size > 0 and points[0].at <= reading.at <= points[points.size - 1].at
     })

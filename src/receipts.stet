@@ -2,9 +2,10 @@
 import error
 import server/jobs
 import server/saved_state { Tx }
+import ./curve { Link }
 import ./reply { Reply }
 import ./state { database, Receipt, Served, State, Window }
-import ./update { Held }
+import ./update { Held, link_after }
 
 const lifetime = 720h
 
@@ -13,6 +14,13 @@ const quota = 500_000_000
 
 // Fails with 507, as a full disk does, if the reader has used their quota.
 pub fn add(edit state: State, tx: Tx, cursor: Str, window: Window, earlier: Text?, reply: Reply) {
+  claim if succeeds {
+    state.receipts.row(cursor) is some(receipt)
+      and receipt.reader == tx.user_id
+      and (receipt.window, receipt.earlier, receipt.served) == (window, earlier, reply.served)
+      and receipt.updates == reply.parts.map(part => part.update)
+  }
+
   reader = tx.user_id
   expires = if earlier is some(id) { find(state, reader, id).expires } else { tx.now + lifetime }
   if expires <= tx.now { fail unknown_cursor() }
@@ -27,6 +35,9 @@ pub fn add(edit state: State, tx: Tx, cursor: Str, window: Window, earlier: Text
 
 // Someone else's cursor gets 404, as if it didn't exist.
 pub fn find(state: State, reader: Str, cursor: Str) -> Receipt {
+  claim succeeds == (state.receipts.row(cursor)?.reader == reader)
+  claim if succeeds { state.receipts.row(cursor) == result }
+
   if state.receipts.get(cursor) is some(receipt) and receipt.reader == reader { return receipt }
   fail unknown_cursor()
 }
@@ -37,24 +48,100 @@ fn unknown_cursor() -> error.Error {
 
 // What a chain of replies has brought a reader. `held` has an item for each series, and `served`
 // has one for each reply that recorded it, oldest first.
-pub data Chain { held: List<Held>, served: List<List<Served>> }
+pub data Chain {
+  held: List<Held>,
+  served: List<List<Served>>,
+  receipts: ProofOnly<List<Receipt>>,  // newest first
+}
+
+// Whether `receipts` are the reader's stored ones, from `cursor` back to the first reply.
+spec fn lead_back(state: State, reader: Str, cursor: Text?, receipts: [Receipt]) -> Bool {
+  every k in 0..receipts.size {
+    cursor_at(cursor, receipts, k) is some(id)
+      and state.receipts.row(id) == receipts[k]
+      and receipts[k].reader == reader
+  }
+}
+
+spec fn cursor_at(newest: Text?, receipts: [Receipt], k: Int) -> Text? {
+  if receipts.get(k - 1) is some(later) { later.earlier } else { newest }
+}
+
+// The link that these replies left a reader with, at a time of the series at position `i`.
+spec fn link_from(newest_first: [Receipt], i: Int, at: Int) -> Link? {
+  newest = try newest_first.first()
+  before = link_from(newest_first[1..], i, at)
+  if newest.updates.get(i) is some(update) { link_after(update, at, before) } else { before }
+}
+
+spec fn was_sent(receipt: Receipt, i: Int, at: Int) -> Bool {
+  receipt.updates.get(i) is some(update) and update.times.has(at)
+}
+
+// Whether `chain` has just what the reader was sent in the reply with this cursor and all before
+// it.
+pub spec fn is_chain_to(state: State, reader: Str, cursor: Text?, chain: Chain) -> Bool {
+  opaque
+  lead_back(state, reader, cursor, chain.receipts)
+    and cursor_at(cursor, chain.receipts, chain.receipts.size) is none
+    and chain.served == served_in(chain.receipts)
+    and every i, held in chain.held {
+      every at: Int {
+        held.get(at) == link_from(chain.receipts, i, at)
+          and held.has(at) == any receipt in chain.receipts { was_sent(receipt, i, at) }
+      }
+    }
+}
+
+spec fn served_in(newest_first: [Receipt]) -> [List<Served>] {
+  newest = newest_first.first() else return []
+  served_in(newest_first[1..]) + if newest.served.size == 0 { [] } else { [newest.served] }
+}
 
 // The chain that ends at the reply with this cursor.
 pub fn chain_to(state: State, reader: Str, cursor: Text?, series_count: Size) -> Chain {
+  claim if succeeds {
+    is_chain_to(state, reader, cursor, result) and result.held.size == series_count
+  }
+
   var newest_first = List<Receipt>(), next = copy cursor
   while next is some(id) {
+    invariant lead_back(state, reader, cursor, newest_first)
+    invariant next == cursor_at(cursor, newest_first, newest_first.size)
+
     receipt = find(state, reader, id)
     next = receipt.earlier
     newest_first.push(receipt)
   }
 
-  var chain = Chain { held: List.filled(series_count, Map()), served: [] }
-  for receipt in reverse newest_first {
-    for i, update in receipt.updates { update.apply_to(edit chain.held[i]) }
-    if not receipt.served.is_empty() { chain.served.push(receipt.served) }
+  var served = List<List<Served>>()
+  for k, receipt in reverse newest_first {
+    invariant served == served_in(newest_first[k..])
+
+    if not receipt.served.is_empty() { served.push(receipt.served) }
   }
 
-  chain
+  held = List.filled_by(series_count, i => held_after(newest_first, i))
+  Chain { held, served, receipts: proof_only(newest_first) }
+}
+
+fn held_after(newest_first: [Receipt], i: Size) -> Held {
+  claim every at: Int { result.get(at) == link_from(newest_first, i, at) }
+  claim every at: Int {
+    result.has(at) == any receipt in newest_first { was_sent(receipt, i, at) }
+  }
+
+  var held: Held = Map()
+  for k, receipt in reverse newest_first {
+    invariant every at: Int { held.get(at) == link_from(newest_first[k..], i, at) }
+    invariant every at: Int {
+      held.has(at) == any j in k..newest_first.size { was_sent(newest_first[j], i, at) }
+    }
+
+    if receipt.updates.get(i) is some(update) { update.apply_to(edit held) }
+  }
+
+  held
 }
 
 pub fn remove_as_they_expire() {

@@ -1,5 +1,5 @@
 // The difference between the curve that a reader holds and a better one.
-import ./curve { Curve, Link, Point }
+import ./curve { Curve, Link, Point, is_in_order }
 
 // The times of the points that a reader holds, each with the link that follows it.
 pub type Held = Map<Int, Link>
@@ -15,6 +15,7 @@ pub data Update {
 }
 
 pub fn Update.new(held: Held, curve: Curve) -> Update {
+  proved require is_in_order(curve.points)
   claim leads_to(result, held, curve)
 
   on_curve = Set.of(curve.points.map(point => Int(point.at)))
@@ -30,15 +31,52 @@ pub fn Update.new(held: Held, curve: Curve) -> Update {
   }
 }
 
+// The link that a reader has at a time once they've read `update`, by README.md's steps, if they
+// had `before` there. It's none where they have no point.
+pub spec fn link_after(update: Update, at: Int, before: Link?) -> Link? {
+  if before is none and not update.times.has(at) { return none }
+  if update.patchy.has(at) { return :patchy }
+  if update.outage.has(at) { return :outage }
+  if update.line.has(at) or update.times.has(at) { :line } else { before }
+}
+
 // Changes `held` as the reader does when they get this update.
 pub fn Update.apply_to(self, edit held: Held) {
-  claim every at: Int {
-    if (old held).has(at) or @times.has(at) { held.has(at) }
+  claim every at: Int { held.get(at) == link_after(self, at, (old held).get(at)) }
+
+  for done, sent in @times {
+    invariant every at: Int {
+      held.get(at) == if @times[..done].has(at) { :line } else { (old held).get(at) }
+    }
+
+    held[sent] = :line
   }
 
-  for at in @times + @line { held[at] = :line }
-  for at in @outage { held[at] = :outage }
-  for at in @patchy { held[at] = :patchy }
+  set_links(edit held, @line, :line)
+  set_links(edit held, @outage, :outage)
+  set_links(edit held, @patchy, :patchy)
+}
+
+fn set_links(edit held: Held, times: [Int], link: Link) {
+  claim every at: Int {
+    held.get(at) == if (old held).has(at) and times.has(at) { link } else { (old held).get(at) }
+  }
+
+  for at in times {
+    if held.put(at, link) is none { panic("a link is only set on a point that was sent") }
+  }
+}
+
+// What's recorded of a reader is exactly the curve that they were sent, with each of its links.
+pub proof fn records_the_curve(update: Update, held: Held, curve: Curve) {
+  require leads_to(update, held, curve), is_in_order(curve.points)
+  claim every point in curve.points {
+    link_after(update, point.at, held.get(point.at)) == point.link
+  }
+
+  claim every at: Int {
+    link_after(update, at, held.get(at)) is none or any point in curve.points { point.at == at }
+  }
 }
 
 fn relinked(held: Held, points: [Point], link: Link) -> List<Int> {
@@ -53,6 +91,9 @@ fn relinked(held: Held, points: [Point], link: Link) -> List<Int> {
 pub spec fn leads_to(update: Update, held: Held, curve: Curve) -> Bool {
   opaque
   (every at in update.times { not held.has(at) })
+    and (every j in 0..update.times.size {
+      every i in 0..j { update.times[i] < update.times[j] }
+    })
     and (every point in curve.points { held.has(point.at) or update.times.has(point.at) })
     and (every at, _ in held {
       any point in curve.points { point.at == at }

@@ -12,3 +12,9 @@ test "a later update has only the new points, and the links that changed" {
   expect Update.new(held, curve)
     == Update { times: [1], values: [6], line: [0], outage: [1], patchy: [] }
 }
+
+test "an update is recorded as its reader takes it" {
+  var held: Held = Map.of_pairs([(0, :patchy), (30, :outage), (60, :line)])
+  Update { times: [1, 2], values: [6, 7], line: [0], outage: [2], patchy: [] }.apply_to(edit held)
+  expect held == Map.of_pairs([(0, :line), (1, :line), (2, :outage), (30, :outage), (60, :line)])
+}
