@@ -12,6 +12,7 @@ pub fn History.new(max_gap_ms: Int) -> History { History { readings: [], max_gap
 
 pub fn History.push(edit self, reading: Reading) {
   require @readings.is_empty() or @readings[@readings.size - 1].at < reading.at
+  claim @readings == old @readings + [reading] and @max_gap_ms == old @max_gap_ms
 
   @readings.push(reading)
 }

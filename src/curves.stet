@@ -80,27 +80,87 @@ fn send(
   http.json(200, reply.body)
 }
 
+// Whether `history` has each stored reading of this series in the window, and no others.
+spec fn has_stored_readings(history: History, state: State, name: Text, window: Window) -> Bool {
+  opaque
+  (every reading in history.readings {
+    window.from <= reading.at <= window.to
+      and state.readings.row((name, reading.at)) == reading.value
+  })
+    and every at: Time {
+      if window.from <= at <= window.to and state.readings.row((name, at)) is some(value) {
+        history.readings.has(Reading { at, value })
+      }
+    }
+}
+
+// Whether `source` is the named series as it's stored, with the manager's settings for it.
+spec fn is_stored(source: Source, state: State, name: Text, window: Window) -> Bool {
+  opaque
+  source.name == name
+    and has_stored_readings(source.history, state, name, window)
+    and state.series.row(name) is some(series)
+    and source.priority == series.priority
+    and source.history.max_gap_ms == series.max_gap_ms
+}
+
+spec fn are_stored(found: [Source], state: State, window: Window, held: [Held]) -> Bool {
+  every i, source in found {
+    i < window.series.size
+      and i < held.size
+      and is_stored(source, state, window.series[i], window)
+      and identical(source.held, held[i])
+  }
+}
+
 // Reads each series as it's stored now, so a follow-up accounts for readings that came since.
 fn sources(state: State, window: Window, held: [Held], limit: Int) -> List<Source> {
+  claim if succeeds {
+    result.size == window.series.size and are_stored(result, state, window, held)
+  }
+
   var found = List<Source>(), count = 0
   for i, name in window.series {
+    invariant found.size == i and are_stored(found, state, window, held)
+
     series = state.series.get(name)
       else fail error.new(404, "There's no series with the name at {i}.", code: "unknown_series")
 
-    var history = History.new(series.max_gap_ms)
-    for row in state.readings.all().from((name, window.from)).through((name, window.to)) {
-      count += 1
-      if count > limit {
-        fail error.new(422, "This covers over {limit} readings.", code: "too_many_readings")
-      }
+    history = load(state, name, window, series.max_gap_ms, limit - count)
+      else fail error.new(422, "This covers over {limit} readings.", code: "too_many_readings")
 
-      history.push(Reading { at: row.key().1, value: row.value() })
-    }
-
+    count += history.readings.size
     found.push(Source { name, priority: series.priority, history, held: held[i] })
   }
 
   found
+}
+
+// Returns none if the series has over `limit` readings in the window.
+fn load(state: State, name: Text, window: Window, max_gap_ms: Int, limit: Int) -> History? {
+  claim if result is some(history) {
+    has_stored_readings(history, state, name, window) and history.max_gap_ms == max_gap_ms
+  }
+
+  var history = History.new(max_gap_ms)
+  for row in state.readings.all().from((name, window.from)).through((name, window.to)) {
+    invariant history.max_gap_ms == max_gap_ms
+    invariant every reading in history.readings {
+      window.from <= reading.at <= window.to
+        and state.readings.row((name, reading.at)) == reading.value
+    }
+
+    invariant every at: Time {
+      if window.from <= at <= window.to and state.readings.row((name, at)) is some(value) {
+        history.readings.has(Reading { at, value }) or _rest.rows_left().has((name, at))
+      }
+    }
+
+    if history.readings.size >= limit { return none }
+    history.push(Reading { at: row.key().1, value: row.value() })
+  }
+
+  history
 }
 
 // The library's refusals can quote the request, as they do an unknown field's name.
