@@ -3,12 +3,13 @@ import codec
 import error
 import json { Json }
 import server/http { Request, Response, SignedIn }
+import server/saved_state
 import server/verbs { Verbs }
 import ./curve { History }
 import ./part { Source }
 import ./reading { Reading, Time, first_time, last_time }
 import ./receipts
-import ./reply { Reply, TooSmall }
+import ./reply { Reply, TooSmall, are_honest }
 import ./state { database, Name, State, Window }
 import ./update { Held }
 
@@ -60,11 +61,29 @@ fn send(
 ) -> Response {
   claim before http.json(_, body) { max_head_size + body.size <= budget }
 
+  // What's sent is the reply that was worked out for this reader and this cursor.
+  claim before http.json(_, body) {
+    any reply_to(_, reader, asked, after, _, _) returned reply {
+      (reader, asked, after) == (caller.id, window, earlier)
+        and (body == reply.body or body == reply.body_without_cursor())
+    }
+  }
+
+  // A reply has a cursor only once a change has saved its receipt.
+  claim before http.json(_, body) {
+    any reply_to(_, _, _, _, cursor, _) returned reply {
+      body == reply.body_without_cursor()
+        or any receipts.add(_, _, id, asked, after, saved) returned _ {
+          (id, asked, after) == (cursor, window, earlier)
+            and identical(saved, reply)
+            and saved_state.Database.change returned _
+        }
+    }
+  }
+
   cursor = codec.base64_url(Random.bytes(12))
   reply = database.read(request, state => {
-    chain = receipts.chain_to(state, caller.id, earlier, window.series.size)
-    found = sources(state, window, chain.held, max_readings)
-    Reply.new(found, cursor, budget - max_head_size, past: chain.served)
+    reply_to(state, caller.id, window, earlier, cursor, budget - max_head_size)
   }) catch TooSmall(small) {
     needed = small.needed + max_head_size
     fail error.new(422, "This needs a budget of at least {needed}.", code: "budget_too_small")
@@ -78,6 +97,35 @@ fn send(
   }
 
   http.json(200, reply.body)
+}
+
+fn reply_to(
+  state: State,
+  reader: Str,
+  window: Window,
+  earlier: Text?,
+  cursor: Str,
+  max_size: Int,
+) -> Reply {
+  claim if succeeds {
+    result.body.size <= max_size and result.body_without_cursor().size <= max_size
+  }
+
+  // The reply is honest about the stored readings, and about what the stored receipts say was sent.
+  claim if succeeds {
+    any receipts.chain_to(_, _, _, _) returned chain {
+      receipts.is_chain_to(state, reader, earlier, chain)
+        and any sources(_, _, _, _) returned found {
+          found.size == window.series.size
+            and are_stored(found, state, window, chain.held)
+            and are_honest(result.parts, found)
+        }
+    }
+  }
+
+  chain = receipts.chain_to(state, reader, earlier, window.series.size)
+  found = sources(state, window, chain.held, max_readings)
+  Reply.new(found, cursor, max_size, past: chain.served)
 }
 
 // Whether `history` has each stored reading of this series in the window, and no others.
