@@ -157,8 +157,8 @@ pub fn Curve.is_exact(self) -> Bool {
 }
 
 // Whether these positions rise from the first of `count` readings to the last.
-fn spans(chosen: [Size], count: Size) -> Bool {
-  if chosen.is_empty() { return count == 0 }
+pub spec fn spans(chosen: [Size], count: Int) -> Bool {
+  if chosen.size == 0 { return count == 0 }
   chosen[0] == 0
     and chosen[chosen.size - 1] == count - 1
     and (every k in 0..chosen.size { chosen[k] < count })
@@ -167,8 +167,10 @@ fn spans(chosen: [Size], count: Size) -> Bool {
 
 // The curve through the readings at the positions in `chosen`.
 pub fn History.curve(self, chosen: [Size]) -> Curve {
-  require spans(chosen, @readings.size)
+  proved require spans(chosen, @readings.size)
   claim is_faithful(self, result)
+  claim result.points.size == chosen.size
+  claim every k in 0..chosen.size { result.points[k].at == @readings[chosen[k]].at }
   claim result.is_exact() == leaves_nothing_out(self, result.points) by {
     exact_leaves_nothing_out(self, result)
   }

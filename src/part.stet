@@ -2,6 +2,7 @@
 import json { Json }
 import ./curve { Curve, History, is_faithful, leaves_nothing_out }
 import ./packed { pack, unpacks_to }
+import ./picks { Picks, can_follow, chosen_can_follow }
 import ./state { Priority }
 import ./update { Held, Update, leads_to }
 
@@ -46,8 +47,19 @@ spec fn carries(field: List<Int>?, numbers: [Int]) -> Bool {
   if field is some(packed) { unpacks_to(packed, numbers) } else { numbers.size == 0 }
 }
 
+// The part that has the first `count` picks.
+pub fn Part.of_picks(source: Source, picks: Picks, count: Size) -> Part {
+  proved require picks.suits(source.history, source.held)
+  require count <= picks.count()
+  claim is_honest(result, source)
+
+  proof chosen_can_follow(picks, count, source.history, source.held)
+  Part.new(source, picks.chosen(count))
+}
+
 // The part that brings the reader to the curve through the readings at the positions in `chosen`.
 pub fn Part.new(source: Source, chosen: [Size]) -> Part {
+  proved require can_follow(chosen, source.history, source.held)
   claim is_honest(result, source)
 
   curve = source.history.curve(chosen)

@@ -1,6 +1,7 @@
 // Chooses which readings to send, most useful first. It only proposes: curve.stet works out the
 // error and the outages, so a mistake here can make a curve coarser, but not untrue.
-import ./curve { History, scaled_distance }
+import ./curve { History, scaled_distance, spans }
+import ./update { Held }
 
 // All of these are positions in a history's readings.
 pub type Picks {
@@ -9,6 +10,39 @@ pub type Picks {
   errors: List<Int>,               // the curve's error with none of `order`, with one, and so on
   pub readonly is_complete: Bool,  // whether the curve is exact with all of `order`
 }
+  claim is_rising(@required) and are_new(@order, @required)
+
+spec fn is_rising(positions: [Size]) -> Bool {
+  every j in 0..positions.size {
+    every i in 0..j { positions[i] < positions[j] }
+  }
+}
+
+spec fn are_new(order: [Size], required: [Size]) -> Bool {
+  every j in 0..order.size {
+    not required.has(order[j]) and every i in 0..j { order[i] != order[j] }
+  }
+}
+
+// Whether these positions rise from the first reading to the last, by way of each point in `held`.
+pub spec fn can_follow(chosen: [Size], history: History, held: Held) -> Bool {
+  opaque
+  spans(chosen, history.readings.size) and every at, _ in held {
+    any position in chosen { history.readings[position].at == at }
+  }
+}
+
+// Whether these picks were made for this history and this reader.
+pub spec fn Picks.suits(self, history: History, held: Held) -> Bool {
+  opaque
+  can_follow(@required, history, held)
+    and every position in @order { position < history.readings.size }
+}
+
+pub proof fn chosen_can_follow(picks: Picks, count: Size, history: History, held: Held) {
+  require picks.suits(history, held), count <= picks.count()
+  claim can_follow(picks.chosen(count), history, held)
+}
 
 // Starts from the readings at the times in `held`, and picks at most `limit` more.
 //
@@ -16,13 +50,30 @@ pub type Picks {
 // outage that's still hidden. So a flaky instrument's outages can't use up its whole share. The
 // turns go on from the `earlier` picks of the chain, or each small reply would start with an
 // outage.
-pub fn Picks.new(history: History, held: [Int], limit: Int, earlier: Size = 0) -> Picks {
+pub fn Picks.new(history: History, held: Held, limit: Int, earlier: Size = 0) -> Picks {
+  claim result.suits(history, held)
+
   required = required_positions(history, held)
   var stretches = Stretches {}
-  for k in 1..required.size { stretches.add(history, required[k - 1], required[k], 0) }
+  for k in 1..required.size {
+    invariant stretches.is_valid(history.readings.size)
+    invariant every stretch in stretches.all {
+      not stretch.is_split and stretch.to <= required[k - 1]
+    }
+
+    invariant every position in required { not stretches.hides(position) }
+
+    stretches.add(history, required[k - 1], required[k], 0)
+  }
 
   var order = List<Size>(), errors: List<Int> = [stretches.error()]
   while order.size < limit {
+    invariant stretches.is_valid(history.readings.size) and stretches.is_ready()
+    invariant every position in required { not stretches.hides(position) }
+    invariant every position in order { not stretches.hides(position) }
+    invariant are_new(order, required)
+      and every position in order { position < history.readings.size }
+
     prefers_outage = (earlier + order.size) % 2 == 0
     order.push(stretches.split_next(history, prefers_outage) else break)
     errors.push(stretches.error())
@@ -34,7 +85,15 @@ pub fn Picks.new(history: History, held: [Int], limit: Int, earlier: Size = 0) -
 pub fn Picks.count(self) -> Size { @order.size }
 
 // The required positions and the first `count` picks, in order of time.
-pub fn Picks.chosen(self, count: Size) -> List<Size> { (@required + @order[..count]).sorted() }
+pub fn Picks.chosen(self, count: Size) -> List<Size> {
+  require count <= @order.size
+  claim is_rising(result)
+  claim every position: Size {
+    result.has(position) == (@required.has(position) or @order[..count].has(position))
+  }
+
+  (@required + @order[..count]).sorted()
+}
 
 // How many picks to send, if there's room for `room`. One more point can raise the error until the
 // next few bring it down, as at a spike, so this stops where it's lowest in the last quarter.
@@ -47,13 +106,23 @@ pub fn Picks.best_stop(self, room: Size) -> Size {
   best
 }
 
-fn required_positions(history: History, held: [Int]) -> List<Size> {
-  readings = history.readings
-  var positions: List<Size> = held.map(at => readings.partition_point(reading => reading.at < at))
-  if not readings.is_empty() { positions.extend([0, readings.size - 1]) }
+fn required_positions(history: History, held: Held) -> List<Size> {
+  claim can_follow(result, history, held)
+  claim is_rising(result)
+
+  var positions: List<Size> = held.keys().map(at => position_of(history, at))
+  if not history.readings.is_empty() { positions.extend([0, history.readings.size - 1]) }
   positions.sort()
   positions.dedup()
   positions
+}
+
+fn position_of(history: History, at: Int) -> Size {
+  claim result < history.readings.size and history.readings[result].at == at
+
+  position = history.readings.partition_point(reading => reading.at < at)
+  if history.readings.get(position)?.at != at { panic("a reader's points are stored readings") }
+  position
 }
 
 // The readings between two neighboring points of the curve. `lopsided` counts the splits in a row
@@ -65,17 +134,61 @@ data Candidate { rank: Int, stretch: Size, position: Size }
 
 fn goes_before(a: Candidate, b: Candidate) -> Bool { (a.rank, b.stretch) > (b.rank, a.stretch) }
 
-// The top of each heap is always a stretch that hasn't been split.
 type Stretches {
   all: List<Stretch> = [],
   by_error: Heap<Candidate> = Heap(),
   by_outage: Heap<Candidate> = Heap(),
 }
 
+// Whether the stretches that haven't been split are apart, and each candidate is inside its own.
+spec fn Stretches.is_valid(self, count: Int) -> Bool {
+  (every stretch in @all { stretch.from < stretch.to < count })
+    and (every j in 0..@all.size {
+      every i in 0..j {
+        @all[i].is_split
+          or @all[j].is_split
+          or @all[i].to <= @all[j].from
+          or @all[j].to <= @all[i].from
+      }
+    })
+    and are_inside(@by_error, @all)
+    and are_inside(@by_outage, @all)
+}
+
+spec fn are_inside(candidates: Heap<Candidate>, stretches: [Stretch]) -> Bool {
+  every candidate in candidates.items() {
+    candidate.stretch < stretches.size
+      and stretches[candidate.stretch].from < candidate.position < stretches[candidate.stretch].to
+  }
+}
+
+// Whether the top of each heap is a stretch that hasn't been split.
+spec fn Stretches.is_ready(self) -> Bool {
+  has_whole_top(@by_error, @all) and has_whole_top(@by_outage, @all)
+}
+
+spec fn has_whole_top(candidates: Heap<Candidate>, stretches: [Stretch]) -> Bool {
+  if candidates.peek() is some(top) {
+    top.stretch < stretches.size and not stretches[top.stretch].is_split
+  }
+}
+
+// Whether the reading at this position is still left off the curve.
+spec fn Stretches.hides(self, position: Int) -> Bool {
+  any stretch in @all {
+    not stretch.is_split and stretch.from < position < stretch.to
+  }
+}
+
 fn Stretches.error(self) -> Int { @by_error.peek()?.rank else 0 }
 fn Stretches.is_exact(self) -> Bool { @by_error.is_empty() and @by_outage.is_empty() }
 
 fn Stretches.add(edit self, history: History, from: Size, to: Size, lopsided: Int) {
+  proved require @is_valid(history.readings.size) and from < to < history.readings.size
+  proved require every other in @all { other.is_split or other.to <= from or to <= other.from }
+  claim @is_valid(history.readings.size)
+  claim @all == if to == from + 1 { old @all } else { old @all + [Stretch { from, to, lopsided }] }
+
   if to == from + 1 { return }
   stretch = @all.size
   @all.push(Stretch { from, to, lopsided })
@@ -104,6 +217,11 @@ const short_stretch = 64
 
 // Returns the position that it split at, or none if the curve is exact.
 fn Stretches.split_next(edit self, history: History, prefers_outage: Bool) -> Size? {
+  proved require @is_valid(history.readings.size) and @is_ready()
+  claim @is_valid(history.readings.size) and @is_ready()
+  claim if result is some(position) { (old self).hides(position) and not @hides(position) }
+  claim every position: Int { (old self).hides(position) or not @hides(position) }
+
   (worst, longest) = (@by_error.peek(), @by_outage.peek())
   next: Candidate = try if prefers_outage { longest else worst } else { worst else longest }
   Stretch { from, to, lopsided, .. } = @all[next.stretch]
@@ -115,16 +233,20 @@ fn Stretches.split_next(edit self, history: History, prefers_outage: Bool) -> Si
   }
 
   @all[next.stretch].is_split = true
-  for (start, end) in [(from, position), (position, to)] {
-    @add(history, start, end, if (end - start) * 8 > length * 7 { lopsided + 1 } else { 0 })
-  }
+  @add(history, from, position, if is_most(position - from, length) { lopsided + 1 } else { 0 })
+  @add(history, position, to, if is_most(to - position, length) { lopsided + 1 } else { 0 })
 
   drop_split(edit @by_error, @all)
   drop_split(edit @by_outage, @all)
   position
 }
 
+fn is_most(part: Int, whole: Int) -> Bool { part * 8 > whole * 7 }
+
 fn drop_split(edit candidates: Heap<Candidate>, stretches: [Stretch]) {
+  proved require are_inside(candidates, stretches)
+  claim are_inside(candidates, stretches) and has_whole_top(candidates, stretches)
+
   while candidates.peek() is some(top) and stretches[top.stretch].is_split {
     candidates.pop(goes_before)
   }
@@ -132,6 +254,9 @@ fn drop_split(edit candidates: Heap<Candidate>, stretches: [Stretch]) {
 
 // The reading that's farthest from the line between two others, and at least `margin` from both.
 fn farthest(history: History, from: Size, to: Size, margin: Size) -> Size {
+  proved require from + margin <= to - margin
+  claim from + margin <= result <= to - margin
+
   (a, b) = (history.readings[from], history.readings[to])
   var position = from + margin, worst: i128 = 0
   for i in from + margin..=to - margin {

@@ -1,3 +1,4 @@
+import ./curve { Link }
 import ./samples { Step, history_from, history_of }
 
 fn flat_with(spikes: [(Int, Int)], size: Int) -> History {
@@ -6,30 +7,30 @@ fn flat_with(spikes: [(Int, Int)], size: Int) -> History {
 }
 
 test "a straight line needs only its ends" {
-  picks = Picks.new(history_of([(0, 0), (1, 2), (4, 8), (5, 10)]), [], 9)
+  picks = Picks.new(history_of([(0, 0), (1, 2), (4, 8), (5, 10)]), Map(), 9)
   expect picks.is_complete and picks.count() == 0 and picks.chosen(0) == [0, 3]
 }
 
 test "no readings need no points, and one needs one" {
-  expect Picks.new(history_of([]), [], 9).chosen(0).is_empty()
-  expect Picks.new(history_of([(5, 5)]), [], 9).chosen(0) == [0]
+  expect Picks.new(history_of([]), Map(), 9).chosen(0).is_empty()
+  expect Picks.new(history_of([(5, 5)]), Map(), 9).chosen(0) == [0]
 }
 
 test "the tallest spike goes first, and a flat run isn't sent" {
-  picks = Picks.new(flat_with([(20, 5), (70, -900)], 100), [], 99)
+  picks = Picks.new(flat_with([(20, 5), (70, -900)], 100), Map(), 99)
   expect picks.order[0] == 70
   expect picks.chosen(picks.count()) == [0, 19, 20, 21, 69, 70, 71, 99]
 }
 
 test "the longest outage is shown first" {
   times = [0, 1, 2, 30, 31, 32, 90, 91, 92]
-  picks = Picks.new(history_of(times.map(at => (at, 7))), [], 99)
+  picks = Picks.new(history_of(times.map(at => (at, 7))), Map(), 99)
   expect picks.order == [5, 6, 2, 3] and picks.is_complete
 }
 
 test "many outages don't keep a spike waiting" {
   readings = List.filled_by(200, i => (i * 10 + i / 2 * 5, if i == 150 { 999 } else { 0 }))
-  expect Picks.new(history_of(readings), [], 2).order.has(150)
+  expect Picks.new(history_of(readings), Map(), 2).order.has(150)
 }
 
 test "a reply doesn't end on a point that made the curve worse" {
@@ -42,23 +43,24 @@ test "a growing wave doesn't take quadratic time" {
   set_time_limit(60s)
   size = 100_000
   history = history_of(List.filled_by(size, at => (at, if at % 2 == 0 { at } else { -at })))
-  expect Picks.new(history, [], size).count() == size - 2
+  expect Picks.new(history, Map(), size).count() == size - 2
 }
 
 test "picks are new, their errors are the curve's, and they end exact" (
   marked: List<(Step, Bool)>,
 ) {
   history = history_from(marked.map(((step, _)) => step))
-  var held = List<Int>()
+  var held: Held = Map()
   for i, (_, is_held) in marked {
-    if is_held { held.push(history.readings[i].at) }
+    if is_held { held[history.readings[i].at] = :line }
   }
 
   picks = Picks.new(history, held, marked.size)
   for count in 0..=picks.count() {
-    curve = history.curve(picks.chosen(count))  // This panics at a position that's there twice.
+    curve = history.curve(picks.chosen(count))
+    expect Set.of(picks.chosen(count)).size == picks.chosen(0).size + count
     expect curve.error == picks.errors[count]
-    expect held.all(at => curve.points.any(point => point.at == at))
+    expect held.all((at, _) => curve.points.any(point => point.at == at))
     is_exact = curve.error == 0 and curve.points.all(point => point.link is not :patchy)
     expect is_exact == (count == picks.count())
   }
@@ -84,9 +86,9 @@ test "however picks are split among replies, they alternate between outage and e
   batches: [Batch; 3],
 ) {
   history = history_from(steps)
-  var chosen = Picks.new(history, [], 0).chosen(0), turn = 0
+  var chosen = Picks.new(history, Map(), 0).chosen(0), turn = 0
   for reply in 0..steps.size {
-    held = chosen.map(i => Int(history.readings[i].at))
+    held: Held = Map.of(chosen, i => (Int(history.readings[i].at), Link.line))
     for pick in Picks.new(history, held, batches[reply % 3], earlier: turn).order {
       left = List.filled_by(steps.size, i => i).filter(i => not chosen.has(i))
       worst = left.map(i => needs_at(history, chosen, i).0).max() else 0

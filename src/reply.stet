@@ -34,14 +34,14 @@ pub fn Reply.new(
   limit = max(max_size / min_point_size, min_picks)
   all_picks = List.filled_by(sources.size, i => {
     earlier = past.sum(reply => Int(reply[i].picks))
-    Picks.new(sources[i].history, sources[i].held.keys(), limit, earlier)
+    Picks.new(sources[i].history, sources[i].held, limit, earlier)
   })
 
   var parts = List<Part>()
   for i, source in sources {
     invariant are_honest(parts, sources[..i])
 
-    parts.push(Part.new(source, all_picks[i].chosen(0)))
+    parts.push(Part.of_picks(source, all_picks[i], 0))
   }
 
   needs = List.filled_by(sources.size, i => Need.new(sources[i], all_picks[i], parts[i]))
@@ -93,10 +93,12 @@ fn is_worth_sending(parts: [Part]) -> Bool {
 data Need { for_next: Size?, for_all: Int? }
 
 fn Need.new(source: Source, picks: Picks, smallest: Part) -> Need {
+  proved require picks.suits(source.history, source.held)
+
   if smallest.sent.done { return Need { for_next: none, for_all: 0 } }
-  for_one = Part.new(source, picks.chosen(1)).text.size - smallest.text.size
+  for_one = Part.of_picks(source, picks, 1).text.size - smallest.text.size
   for_all = if picks.is_complete {
-    Part.new(source, picks.chosen(picks.count())).text.size - smallest.text.size
+    Part.of_picks(source, picks, picks.count()).text.size - smallest.text.size
   } else {
     none
   }
@@ -124,6 +126,7 @@ fn bids(sources: [Source], needs: [Need], spare: Int) -> List<Bid> {
 // The best part that fits in `max_size` bytes. Each one is measured as it would be sent, because a
 // point's size depends on its neighbors.
 fn largest_part(source: Source, picks: Picks, max_size: Int) -> Part? {
+  proved require picks.suits(source.history, source.held)
   claim if result is some(part) { part.text.size <= max_size and is_honest(part, source) }
 
   var low = 0, high = picks.count()
@@ -143,7 +146,9 @@ fn largest_part(source: Source, picks: Picks, max_size: Int) -> Part? {
 }
 
 fn part_within(source: Source, picks: Picks, count: Size, max_size: Int) -> Part? {
-  part = Part.new(source, picks.chosen(count))
+  proved require picks.suits(source.history, source.held)
+
+  part = Part.of_picks(source, picks, count)
   if part.text.size <= max_size { part } else { none }
 }
 

@@ -137,7 +137,7 @@ test "one-point follow-ups work on the error as well as on outages, as one reply
   history = wandering(2_000, seed: each(1..4), run: 10)
   held = point_by_point(history, 16).keys().sorted()
   chosen: List<Size> = held.map(at => history.readings.count(reading => reading.at < at))
-  at_once = history.curve(Picks.new(history, [], 14).chosen(14))
+  at_once = history.curve(Picks.new(history, Map(), 14).chosen(14))
 
   // They may not be the same points, since these outages are all as long as each other.
   expect history.curve(chosen).error * 4 <= at_once.error * 5

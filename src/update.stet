@@ -16,10 +16,11 @@ pub data Update {
 
 pub fn Update.new(held: Held, curve: Curve) -> Update {
   proved require is_in_order(curve.points)
-  claim leads_to(result, held, curve)
+  proved require every at, _ in held {
+    any point in curve.points { point.at == at }
+  }
 
-  on_curve = Set.of(curve.points.map(point => Int(point.at)))
-  if not held.all((at, _) => on_curve.has(at)) { panic("a reader's points stay on the curve") }
+  claim leads_to(result, held, curve)
 
   fresh = curve.points.filter(point => not held.has(point.at))
   Update {
