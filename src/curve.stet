@@ -165,10 +165,47 @@ pub spec fn spans(chosen: [Size], count: Int) -> Bool {
     and every k in 1..chosen.size { chosen[k - 1] < chosen[k] }
 }
 
+// Whether two readings say all there is to say about those between them.
+pub spec fn is_settled(history: History, from: Int, to: Int) -> Bool {
+  opaque
+  readings = history.readings
+  0 <= from < to < readings.size
+    and (every i in from..=to { is_near(readings[i], readings[from], readings[to], 0) })
+    and (to == from + 1 or every i in from..to { not is_outage_after(history, i) })
+}
+
+pub spec fn are_settled(history: History, chosen: [Size]) -> Bool {
+  every k in 1..chosen.size { is_settled(history, chosen[k - 1], chosen[k]) }
+}
+
+pub proof fn settles(history: History, from: Size, to: Size) {
+  require from < to < history.readings.size
+  claim is_settled(history, from, to)
+    == (history.error_between(from, to) == 0 and history.link_between(from, to) is not :patchy)
+
+  (readings, error) = (history.readings, history.error_between(from, to))
+  prove every i in from..=to {
+    if error > 0 and is_near(readings[i], readings[from], readings[to], 0) {
+      is_near(readings[i], readings[from], readings[to], error - 1)
+    }
+  } by {
+    still_near(readings[i], readings[from], readings[to], 0, error - 1)
+  }
+}
+
+pub proof fn neighbors_are_settled(history: History, from: Size) {
+  require from + 1 < history.readings.size
+  claim is_settled(history, from, from + 1)
+
+  (a, b) = (history.readings[from], history.readings[from + 1])
+  prove is_near(a, a, b, 0) and is_near(b, a, b, 0)
+}
+
 // The curve through the readings at the positions in `chosen`.
 pub fn History.curve(self, chosen: [Size]) -> Curve {
   proved require spans(chosen, @readings.size)
   claim is_faithful(self, result)
+  claim if are_settled(self, chosen) { result.is_exact() }
   claim result.points.size == chosen.size
   claim every k in 0..chosen.size { result.points[k].at == @readings[chosen[k]].at }
   claim result.is_exact() == leaves_nothing_out(self, result.points) by {
@@ -213,6 +250,14 @@ pub fn History.curve(self, chosen: [Size]) -> Curve {
     }
   } by {
     error_is_least(self, chosen[k - 1], chosen[k], points[k - 1], points[k], error - 1)
+  }
+
+  prove every k in 1..points.size {
+    if is_settled(self, chosen[k - 1], chosen[k]) {
+      @error_between(chosen[k - 1], chosen[k]) == 0 and points[k - 1].link is not :patchy
+    }
+  } by {
+    settles(self, chosen[k - 1], chosen[k])
   }
 
   Curve { points, error }

@@ -1,6 +1,6 @@
 // One series' part of a reply, as the JSON that's sent.
 import json { Json }
-import ./curve { Curve, History, is_faithful, leaves_nothing_out }
+import ./curve { Curve, History, are_settled, is_faithful, leaves_nothing_out }
 import ./packed { pack, unpacks_to }
 import ./picks { Picks, can_follow, chosen_can_follow }
 import ./state { Priority }
@@ -52,6 +52,8 @@ pub fn Part.of_picks(source: Source, picks: Picks, count: Size) -> Part {
   proved require picks.suits(source.history, source.held)
   require count <= picks.count()
   claim is_honest(result, source)
+  claim if count > 0 { result.brings_a_point() }
+  claim if count == 0 and are_settled(source.history, picks.required) { result.sent.done }
 
   proof chosen_can_follow(picks, count, source.history, source.held)
   Part.new(source, picks.chosen(count))
@@ -61,6 +63,10 @@ pub fn Part.of_picks(source: Source, picks: Picks, count: Size) -> Part {
 pub fn Part.new(source: Source, chosen: [Size]) -> Part {
   proved require can_follow(chosen, source.history, source.held)
   claim is_honest(result, source)
+  claim if are_settled(source.history, chosen) { result.sent.done }
+  claim every position in chosen {
+    source.held.has(source.history.readings[position].at) or result.brings_a_point()
+  }
 
   curve = source.history.curve(chosen)
   update = Update.new(source.held, curve)
@@ -77,6 +83,8 @@ pub fn Part.new(source: Source, chosen: [Size]) -> Part {
 
   Part { text: json.encode(sent), curve, update, sent }
 }
+
+pub fn Part.brings_a_point(self) -> Bool { not @update.times.is_empty() }
 
 // The bytes of its lists, each with its name and the comma before it.
 pub fn Part.lists_size(self) -> Size {

@@ -1,11 +1,13 @@
 // Chooses which readings to send, most useful first. It only proposes: curve.stet works out the
 // error and the outages, so a mistake here can make a curve coarser, but not untrue.
-import ./curve { History, scaled_distance, spans }
+import ./curve {
+  History, are_settled, is_settled, neighbors_are_settled, scaled_distance, settles, spans,
+}
 import ./update { Held }
 
 // All of these are positions in a history's readings.
 pub type Picks {
-  required: List<Size>,  // the two ends, and what the reader already holds
+  pub readonly required: List<Size>,  // the two ends, and what the reader already holds
   order: List<Size>,
   errors: List<Int>,               // the curve's error with none of `order`, with one, and so on
   pub readonly is_complete: Bool,  // whether the curve is exact with all of `order`
@@ -42,6 +44,13 @@ pub spec fn Picks.suits(self, history: History, held: Held) -> Bool {
 pub proof fn chosen_can_follow(picks: Picks, count: Size, history: History, held: Held) {
   require picks.suits(history, held), count <= picks.count()
   claim can_follow(picks.chosen(count), history, held)
+  claim if count > 0 {
+    any position in picks.chosen(count) { not held.has(history.readings[position].at) }
+  }
+
+  prove if count > 0 {
+    picks.chosen(count).has(picks.order[0]) and not held.has(history.readings[picks.order[0]].at)
+  }
 }
 
 // Starts from the readings at the times in `held`, and picks at most `limit` more.
@@ -53,6 +62,9 @@ pub proof fn chosen_can_follow(picks: Picks, count: Size, history: History, held
 pub fn Picks.new(history: History, held: Held, limit: Int, earlier: Size = 0) -> Picks {
   claim result.suits(history, held)
 
+  // It has a pick unless the reader needs none.
+  claim if limit > 0 and result.count() == 0 { are_settled(history, result.required) }
+
   required = required_positions(history, held)
   var stretches = Stretches {}
   for k in 1..required.size {
@@ -62,6 +74,9 @@ pub fn Picks.new(history: History, held: Held, limit: Int, earlier: Size = 0) ->
     }
 
     invariant every position in required { not stretches.hides(position) }
+    invariant if stretches.is_exact() {
+      every j in 1..k { is_settled(history, required[j - 1], required[j]) }
+    }
 
     stretches.add(history, required[k - 1], required[k], 0)
   }
@@ -73,6 +88,7 @@ pub fn Picks.new(history: History, held: Held, limit: Int, earlier: Size = 0) ->
     invariant every position in order { not stretches.hides(position) }
     invariant are_new(order, required)
       and every position in order { position < history.readings.size }
+    invariant if order.size == 0 and stretches.is_exact() { are_settled(history, required) }
 
     prefers_outage = (earlier + order.size) % 2 == 0
     order.push(stretches.split_next(history, prefers_outage) else break)
@@ -88,6 +104,7 @@ pub fn Picks.count(self) -> Size { @order.size }
 pub fn Picks.chosen(self, count: Size) -> List<Size> {
   require count <= @order.size
   claim is_rising(result)
+  claim if count == 0 { result == @required }
   claim every position: Size {
     result.has(position) == (@required.has(position) or @order[..count].has(position))
   }
@@ -188,7 +205,10 @@ fn Stretches.add(edit self, history: History, from: Size, to: Size, lopsided: In
   proved require every other in @all { other.is_split or other.to <= from or to <= other.from }
   claim @is_valid(history.readings.size)
   claim @all == if to == from + 1 { old @all } else { old @all + [Stretch { from, to, lopsided }] }
+  claim if @is_exact() { (old self).is_exact() and is_settled(history, from, to) }
 
+  proof neighbors_are_settled(history, from)
+  proof settles(history, from, to)
   if to == from + 1 { return }
   stretch = @all.size
   @all.push(Stretch { from, to, lopsided })
@@ -201,6 +221,9 @@ fn Stretches.add(edit self, history: History, from: Size, to: Size, lopsided: In
 
   var longest = from
   for i in from + 1..to {
+    invariant from <= longest < i
+    invariant every j in from..i { history.gap_after(j) <= history.gap_after(longest) }
+
     if history.gap_after(i) > history.gap_after(longest) { longest = i }
   }
 
@@ -220,6 +243,7 @@ fn Stretches.split_next(edit self, history: History, prefers_outage: Bool) -> Si
   proved require @is_valid(history.readings.size) and @is_ready()
   claim @is_valid(history.readings.size) and @is_ready()
   claim if result is some(position) { (old self).hides(position) and not @hides(position) }
+  claim (result is none) == (old self).is_exact()
   claim every position: Int { (old self).hides(position) or not @hides(position) }
 
   (worst, longest) = (@by_error.peek(), @by_outage.peek())
