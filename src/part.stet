@@ -23,13 +23,14 @@ pub data Sent is Json {
 }
 
 // `curve` is what the reader has once they've read `text`.
-pub data Part { curve: Curve, update: Update, sent: Sent, text: Text }
+pub data Part { curve: ProofOnly<Curve>, update: Update, sent: Sent, text: Text }
 
 // Whether the part's text gives the reader a faithful curve, states its error, repeats no point,
 // and says that it's done just when nothing is left out.
 pub spec fn is_honest(part: Part, source: Source) -> Bool {
   opaque
-  Part { curve, update, sent, text } = part
+  Part { update, sent, text, .. } = part
+  curve: Curve = part.curve
   is_faithful(source.history, curve)
     and leads_to(update, source.held, curve)
     and json.spells(text, sent)
@@ -50,7 +51,7 @@ spec fn carries(field: List<Int>?, numbers: [Int]) -> Bool {
 // The part that has the first `count` picks.
 pub fn Part.of_picks(source: Source, picks: Picks, count: Size) -> Part {
   proved require picks.suits(source.history, source.held)
-  require count <= picks.count()
+  proved require count <= picks.count()
   claim is_honest(result, source)
   claim if count > 0 { result.brings_a_point() }
   claim if count == 0 and are_settled(source.history, picks.required) { result.sent.done }
@@ -81,7 +82,7 @@ pub fn Part.new(source: Source, chosen: [Size]) -> Part {
     patchy: field(update.patchy),
   }
 
-  Part { text: json.encode(sent), curve, update, sent }
+  Part { text: json.encode(sent), curve: proof_only(curve), update, sent }
 }
 
 pub fn Part.brings_a_point(self) -> Bool { not @update.times.is_empty() }

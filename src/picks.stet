@@ -5,14 +5,17 @@ import ./curve {
 }
 import ./update { Held }
 
-// All of these are positions in a history's readings.
+// `required` and `order` are positions in a history's readings.
 pub type Picks {
   pub readonly required: List<Size>,  // the two ends, and what the reader already holds
-  order: List<Size>,
-  errors: List<Int>,               // the curve's error with none of `order`, with one, and so on
+  order: List<Size> = [],
+  errors: List<Int>,  // the curve's error with none of `order`, with one, and so on
   pub readonly is_complete: Bool,  // whether the curve is exact with all of `order`
+  earlier: Size = 0,  // how many picks the chain had before these
+  stretches: Stretches = Stretches {},  // what's left to pick from
 }
   claim is_rising(@required) and are_new(@order, @required)
+  claim @stretches.is_ready() and @stretches.shows(@required) and @stretches.shows(@order)
 
 spec fn is_rising(positions: [Size]) -> Bool {
   every j in 0..positions.size {
@@ -36,8 +39,12 @@ pub spec fn can_follow(chosen: [Size], history: History, held: Held) -> Bool {
 
 // Whether these picks were made for this history and this reader.
 pub spec fn Picks.suits(self, history: History, held: Held) -> Bool {
+  can_follow(@required, history, held) and @is_for(history)
+}
+
+pub spec fn Picks.is_for(self, history: History) -> Bool {
   opaque
-  can_follow(@required, history, held)
+  @stretches.is_valid(history.readings.size)
     and every position in @order { position < history.readings.size }
 }
 
@@ -73,7 +80,7 @@ pub fn Picks.new(history: History, held: Held, limit: Int, earlier: Size = 0) ->
       not stretch.is_split and stretch.to <= required[k - 1]
     }
 
-    invariant every position in required { not stretches.hides(position) }
+    invariant stretches.shows(required)
     invariant if stretches.is_exact() {
       every j in 1..k { is_settled(history, required[j - 1], required[j]) }
     }
@@ -81,21 +88,44 @@ pub fn Picks.new(history: History, held: Held, limit: Int, earlier: Size = 0) ->
     stretches.add(history, required[k - 1], required[k], 0)
   }
 
-  var order = List<Size>(), errors: List<Int> = [stretches.error()]
-  while order.size < limit {
-    invariant stretches.is_valid(history.readings.size) and stretches.is_ready()
-    invariant every position in required { not stretches.hides(position) }
-    invariant every position in order { not stretches.hides(position) }
-    invariant are_new(order, required)
-      and every position in order { position < history.readings.size }
-    invariant if order.size == 0 and stretches.is_exact() { are_settled(history, required) }
-
-    prefers_outage = (earlier + order.size) % 2 == 0
-    order.push(stretches.split_next(history, prefers_outage) else break)
-    errors.push(stretches.error())
+  var picks = Picks {
+    required,
+    errors: [stretches.error()],
+    is_complete: stretches.is_exact(),
+    earlier,
+    stretches,
   }
 
-  Picks { required, order, errors, is_complete: stretches.is_exact() }
+  picks.pick_up_to(history, limit)
+  picks
+}
+
+// Picks more, up to `limit` in all, and then frees the memory that picking takes.
+pub fn Picks.finish(edit self, history: History, limit: Int) {
+  proved require @is_for(history)
+  claim @is_for(history) and @required == old @required
+
+  @pick_up_to(history, limit)
+  @stretches = Stretches {}
+}
+
+fn Picks.pick_up_to(edit self, history: History, limit: Int) {
+  proved require @is_for(history)
+  claim @is_for(history) and @required == old @required
+  claim if limit > 0 and @order.size == 0 { (old @stretches).is_exact() }
+
+  while @order.size < limit {
+    invariant @stretches.is_valid(history.readings.size) and @stretches.is_ready()
+    invariant @stretches.shows(@required) and @stretches.shows(@order)
+    invariant are_new(@order, @required)
+    invariant every position in @order { position < history.readings.size }
+    invariant if @order.size == 0 { @stretches.is_exact() == (old @stretches).is_exact() }
+
+    prefers_outage = (@earlier + @order.size) % 2 == 0
+    @order.push(@stretches.split_next(history, prefers_outage) else break)
+    @errors.push(@stretches.error())
+    @is_complete = @stretches.is_exact()
+  }
 }
 
 pub fn Picks.count(self) -> Size { @order.size }
@@ -115,6 +145,8 @@ pub fn Picks.chosen(self, count: Size) -> List<Size> {
 // How many picks to send, if there's room for `room`. One more point can raise the error until the
 // next few bring it down, as at a spike, so this stops where it's lowest in the last quarter.
 pub fn Picks.best_stop(self, room: Size) -> Size {
+  claim room - room / 4 <= result <= room
+
   var best = room
   for count in reverse room - room / 4..room {
     if @errors[count] < @errors[best] { best = count }
@@ -195,6 +227,10 @@ spec fn Stretches.hides(self, position: Int) -> Bool {
   any stretch in @all {
     not stretch.is_split and stretch.from < position < stretch.to
   }
+}
+
+spec fn Stretches.shows(self, positions: [Size]) -> Bool {
+  every position in positions { not @hides(position) }
 }
 
 fn Stretches.error(self) -> Int { @by_error.peek()?.rank else 0 }

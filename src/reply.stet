@@ -1,6 +1,6 @@
 // Fits several series into one reply, sharing its bytes by their priorities.
+import ./draft { Draft }
 import ./part { Part, Source, is_honest }
-import ./picks { Picks }
 import ./shares { Bid, Queue }
 import ./state { Served }
 
@@ -11,9 +11,6 @@ pub data TooSmall { needed: Int }
 
 // A point takes at least a digit and a comma for its time, and the same for its value.
 const min_point_size = 4
-
-// However small the reply, this many points are picked, so that a refusal knows what would fit.
-const min_picks = 64
 
 // `past` is what the series had in the earlier replies of the same chain, oldest first.
 pub fn Reply.new(
@@ -26,53 +23,29 @@ pub fn Reply.new(
   claim if succeeds { result.body_without_cursor().size <= max_size }
   claim if succeeds { result.body == body_of(cursor, result.parts) }
   claim if succeeds { are_honest(result.parts, sources) }
-  claim if succeeds {
-    (any part in result.parts { part.sent.times is not none })
-      or every part in result.parts { part.sent.done }
-  }
+  claim if succeeds { is_worth_sending(result.parts) }
 
-  limit = max(max_size / min_point_size, min_picks)
-  all_picks = List.filled_by(sources.size, i => {
-    earlier = past.sum(reply => Int(reply[i].picks))
-    Picks.new(sources[i].history, sources[i].held, limit, earlier)
-  })
+  // Only a size that's too small is refused, and the refusal names the least that isn't.
+  claim fails == (max_size < least_size(sources, cursor.size, past))
+  claim if fails TooSmall(small) { small.needed == least_size(sources, cursor.size, past) }
 
-  var parts = List<Part>()
-  for i, source in sources {
-    invariant are_honest(parts, sources[..i])
-
-    parts.push(Part.of_picks(source, all_picks[i], 0))
-  }
-
-  needs = List.filled_by(sources.size, i => Need.new(sources[i], all_picks[i], parts[i]))
-  smallest = body_of(cursor, parts).size
-  needed = smallest + if is_worth_sending(parts) { 0 } else { cheapest_point(needs) }
+  var drafts = drafts_of(sources, past)
+  needed = size_needed(drafts, cursor.size)
   if needed > max_size { fail TooSmall { needed } }
 
-  // Each series is offered its share of what's spare, and leaves the rest to the others.
-  // The last is offered all that's left, so if no other took a point, it has room for one.
-  var spare = max_size - smallest
-  var queue = Queue.new(bids(sources, needs, spare), past)
-  loop {
-    invariant are_honest(parts, sources)
+  spec first_drafts = drafts
+  for i in 0..drafts.size {
+    invariant are_for(drafts, sources) and keeps_costs(drafts, first_drafts)
 
-    // Every byte is either used or spare, which is why the body fits.
-    invariant spare >= 0 and frame_size(cursor, parts.size) + texts_size(parts) + spare == max_size
-
-    (i, offer) = queue.next_offer(spare) else break
-    size = parts[i].text.size
-    if largest_part(sources[i], all_picks[i], size + offer) is some(part) {
-      spare -= part.text.size - size
-      parts[i] = part
-    }
+    drafts[i].finish(sources[i], max_size / min_point_size)
   }
 
-  if not is_worth_sending(parts) { panic("a reply that has room for a point brings one") }
+  parts = fill(sources, drafts, cursor, max_size, past)
   served = List.filled_by(parts.size, i => Served {
     priority: sources[i].priority,
     size: parts[i].lists_size(),
     is_done: parts[i].sent.done,
-    picks: parts[i].curve.points.size - all_picks[i].chosen(0).size,
+    picks: parts[i].update.times.size - drafts[i].smallest.update.times.size,
   })
 
   Reply { body: body_of(cursor, parts), parts, served }
@@ -84,76 +57,136 @@ pub spec fn are_honest(parts: [Part], sources: [Source]) -> Bool {
   parts.size == sources.size and every i in 0..parts.size { is_honest(parts[i], sources[i]) }
 }
 
-fn is_worth_sending(parts: [Part]) -> Bool {
-  parts.any(part => part.sent.times is not none) or parts.all(part => part.sent.done)
+// Whether the reply brings a point, or else has nothing left to bring.
+pub spec fn is_worth_sending(parts: [Part]) -> Bool {
+  (any part in parts { part.brings_a_point() }) or every part in parts { part.sent.done }
 }
 
-// The bytes that a series needs beyond its smallest part. `for_next` brings its next point, and is
-// none if it's done. `for_all` makes it done, and is none if no reply of this size could.
-data Need { for_next: Size?, for_all: Int? }
+// The smallest body that keeps every curve true and is worth sending. It doesn't depend on the size
+// that was asked for, or on which cursor the reply gets, so asking again with it works.
+pub fn least_size(sources: [Source], cursor_size: Size, past: [List<Served>]) -> Int {
+  size_needed(drafts_of(sources, past), cursor_size)
+}
 
-fn Need.new(source: Source, picks: Picks, smallest: Part) -> Need {
-  proved require picks.suits(source.history, source.held)
+fn drafts_of(sources: [Source], past: [List<Served>]) -> List<Draft> {
+  claim are_for(result, sources)
 
-  if smallest.sent.done { return Need { for_next: none, for_all: 0 } }
-  for_one = Part.of_picks(source, picks, 1).text.size - smallest.text.size
-  for_all = if picks.is_complete {
-    Part.of_picks(source, picks, picks.count()).text.size - smallest.text.size
-  } else {
-    none
+  List.filled_by(sources.size, i => Draft.new(sources[i], past.sum(reply => Int(reply[i].picks))))
+}
+
+spec fn are_for(drafts: [Draft], sources: [Source]) -> Bool {
+  drafts.size == sources.size and every i in 0..drafts.size { drafts[i].is_for(sources[i]) }
+}
+
+spec fn keeps_costs(drafts: [Draft], before: [Draft]) -> Bool {
+  drafts.size == before.size and every i in 0..drafts.size {
+    identical(drafts[i].smallest, before[i].smallest) and identical(drafts[i].next, before[i].next)
+  }
+}
+
+fn size_needed(drafts: [Draft], cursor_size: Size) -> Int {
+  claim every max_size: Int {
+    (result <= max_size) == has_room(drafts, max_size - smallest_size(drafts, cursor_size))
   }
 
-  // The last few points may cost less than one, since they can save links and digits of the error.
-  Need { for_next: max(min(for_one, for_all else for_one), 0), for_all }
+  smallest =
+    frame_size(cursor_size, drafts.size) + drafts.sum(draft => Int(draft.smallest.text.size))
+  if drafts.any(draft => draft.smallest.brings_a_point()) { return smallest }
+  smallest + (drafts.filter_map(draft => draft.cost_of_next()).min() else 0)
 }
 
-fn cheapest_point(needs: [Need]) -> Size {
-  needs.filter_map(need => need.for_next).min() else panic("some series isn't done")
+spec fn smallest_size(drafts: [Draft], cursor_size: Size) -> Int {
+  frame_size(cursor_size, drafts.size) + drafts.sum(draft => draft.smallest.text.size)
+}
+
+// Whether `spare` bytes beyond the smallest parts are enough for a reply that's worth sending.
+spec fn has_room(drafts: [Draft], spare: Int) -> Bool {
+  spare >= 0
+    and ((any draft in drafts { draft.smallest.brings_a_point() or next_fits(draft, spare) })
+      or every draft in drafts { draft.smallest.sent.done })
+}
+
+spec fn next_fits(draft: Draft, spare: Int) -> Bool {
+  draft.next is some(part) and part.text.size <= draft.smallest.text.size + spare
+}
+
+// Each series is offered its share of what's spare, and leaves the rest to the others. The last is
+// offered all that's left, so if no other took a point, it has room for one.
+fn fill(
+  sources: [Source],
+  drafts: [Draft],
+  cursor: Str,
+  max_size: Int,
+  past: [List<Served>],
+) -> List<Part> {
+  proved require are_for(drafts, sources)
+    and has_room(drafts, max_size - smallest_size(drafts, cursor.size))
+  claim are_honest(result, sources) and is_worth_sending(result)
+  claim frame_size(cursor.size, result.size) + texts_size(result) <= max_size
+
+  var parts = drafts.map(draft => draft.smallest)
+  var spare = max_size - body_of(cursor, parts).size
+  var queue = Queue.new(bids(sources, drafts, spare), past)
+  spec first_spare = spare
+  loop {
+    invariant are_honest(parts, sources)
+
+    // Every byte is either used or spare, which is why the body fits.
+    invariant spare >= 0
+      and frame_size(cursor.size, parts.size) + texts_size(parts) + spare == max_size
+
+    // Until some series takes a point, one that has room for a point is still waiting.
+    invariant every i: Size {
+      if queue.has(i) { i < drafts.size and next_fits(drafts[i], first_spare) }
+    }
+
+    invariant is_worth_sending(parts)
+      or (not queue.is_empty()
+        and spare == first_spare
+        and every i in 0..parts.size { parts[i].text.size == drafts[i].smallest.text.size })
+
+    (i, offer) = queue.next_offer(spare) else break
+    size = parts[i].text.size
+    if drafts[i].largest_part(sources[i], size + offer) is some(part) {
+      spare -= part.text.size - size
+      parts[i] = part
+    }
+  }
+
+  parts
 }
 
 // The series whose next point fits in `spare` bytes.
-fn bids(sources: [Source], needs: [Need], spare: Int) -> List<Bid> {
+fn bids(sources: [Source], drafts: [Draft], spare: Int) -> List<Bid> {
+  proved require are_for(drafts, sources) and spare >= 0
+  claim every bid in result {
+    bid.series < drafts.size
+      and next_fits(drafts[bid.series], spare)
+      and bid.priority == sources[bid.series].priority
+  }
+
+  claim every i in 0..drafts.size {
+    if next_fits(drafts[i], spare) {
+      any bid in result { bid.series == i }
+    }
+  }
+
   var found = List<Bid>()
-  for i, need in needs {
-    if need.for_next is some(size) and size <= spare {
-      found.push(Bid { series: i, priority: sources[i].priority, wanted: need.for_all })
+  for i, draft in drafts {
+    if draft.cost_of_next() is some(size) and size <= spare {
+      found.push(Bid {
+        series: i,
+        priority: sources[i].priority,
+        wanted: draft.cost_of_all(sources[i]),
+      })
     }
   }
 
   found
 }
 
-// The best part that fits in `max_size` bytes. Each one is measured as it would be sent, because a
-// point's size depends on its neighbors.
-fn largest_part(source: Source, picks: Picks, max_size: Int) -> Part? {
-  proved require picks.suits(source.history, source.held)
-  claim if result is some(part) { part.text.size <= max_size and is_honest(part, source) }
-
-  var low = 0, high = picks.count()
-  if picks.is_complete and part_within(source, picks, high, max_size) is some(part) { return part }
-  while low < high {
-    middle = (low + high + 1) / 2
-    if part_within(source, picks, middle, max_size) is none {
-      high = middle - 1
-    } else {
-      low = middle
-    }
-  }
-
-  // Once in a while fewer points take more bytes, since they may need more links.
-  part_within(source, picks, picks.best_stop(low), max_size)
-    else part_within(source, picks, low, max_size)
-}
-
-fn part_within(source: Source, picks: Picks, count: Size, max_size: Int) -> Part? {
-  proved require picks.suits(source.history, source.held)
-
-  part = Part.of_picks(source, picks, count)
-  if part.text.size <= max_size { part } else { none }
-}
-
 fn body_of(cursor: Str, parts: [Part]) -> Text {
-  claim result.size == frame_size(cursor, parts.size) + texts_size(parts)
+  claim result.size == frame_size(cursor.size, parts.size) + texts_size(parts)
 
   var body = `{"cursor":"` + cursor + `","series":[`
   for i, part in parts {
@@ -165,8 +198,8 @@ fn body_of(cursor: Str, parts: [Part]) -> Text {
 }
 
 // The bytes of a body that aren't in its parts.
-spec fn frame_size(cursor: Str, count: Int) -> Int {
-  `{"cursor":"","series":[]}`.size + cursor.size + max(count - 1, 0)
+fn frame_size(cursor_size: Size, count: Size) -> Int {
+  `{"cursor":"","series":[]}`.size + cursor_size + max(count - 1, 0)
 }
 
 spec fn texts_size(parts: [Part]) -> Int { parts.sum(part => part.text.size) }

@@ -1,5 +1,6 @@
 import json
 import ./curve { History }
+import ./picks { Picks }
 import ./samples { Drawing, Step, history_from, history_of, squares, wandering }
 import ./state { Priority }
 import ./update { Held }
@@ -46,7 +47,7 @@ test "a series with more outages than fit still gets a curve, with no line acros
 test "more bytes give a closer curve" {
   sources = [source(wandering(5_000, seed: 5))]
   errors = [300, 1_000, 3_000, 10_000, 100_000].map(size => {
-    Reply.new(sources, "c", size).parts[0].curve.error
+    Reply.new(sources, "c", size).parts[0].sent.error
   })
 
   expect errors.reversed().is_sorted() and errors[1] * 2 < errors[0] and errors[4] == 0

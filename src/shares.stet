@@ -14,6 +14,12 @@ data Account { bid: Bid, owed: Int }
 
 pub type Queue { waiting: List<Account> }
 
+pub spec fn Queue.is_empty(self) -> Bool { @waiting.size == 0 }
+
+pub spec fn Queue.has(self, series: Int) -> Bool {
+  any account in @waiting { account.bid.series == series }
+}
+
 // What one series leaves goes to those after it, so the one that's furthest behind goes last, and
 // scraps don't put the others further ahead. Among equals, those that want the least for their
 // priority go first, and then the lower priorities.
@@ -21,6 +27,11 @@ pub type Queue { waiting: List<Account> }
 // Debts are worked out among the bidders alone. Else what they all owe to a series that has no room
 // would tilt their own shares, once their priorities had changed.
 pub fn Queue.new(bids: [Bid], past: [List<Served>]) -> Queue {
+  claim result.is_empty() == bids.is_empty()
+  claim every series: Size {
+    result.has(series) == any bid in bids { bid.series == series }
+  }
+
   var owed = List.filled(bids.size, 0)
   for reply in past { settle(edit owed, bids.map(bid => reply[bid.series])) }
 
@@ -40,6 +51,12 @@ pub fn Queue.new(bids: [Bid], past: [List<Served>]) -> Queue {
 pub fn Queue.next_offer(edit self, spare: Int) -> (Size, Int)? {
   require spare >= 0
   claim if result is some((_, offer)) { 0 <= offer <= spare }
+  claim (result is none) == (old self).is_empty()
+  claim if result is some((series, offer)) {
+    (old self).has(series) and (offer == spare or not @is_empty())
+  }
+
+  claim every series: Size { (old self).has(series) or not @has(series) }
 
   if @waiting.is_empty() { return none }
   place = @waiting.find_where(account => {
@@ -53,6 +70,8 @@ pub fn Queue.next_offer(edit self, spare: Int) -> (Size, Int)? {
 // What a series is owed, and its priority's share of what's left once all the debts are paid.
 fn share(account: Account, waiting: [Account], spare: Int) -> Int {
   require spare >= 0
+  claim 0 <= result <= spare
+  claim if waiting.size == 1 and waiting[0] == account { result == spare }
 
   left = spare * one_byte - waiting.sum(other => other.owed)
   due = account.owed + left * account.bid.priority / waiting.sum(other => Int(other.bid.priority))
