@@ -23,6 +23,7 @@ pub spec fn Draft.is_for(self, source: Source) -> Bool {
 // `earlier` is how many picks the series has had in this chain.
 pub fn Draft.new(source: Source, earlier: Size) -> Draft {
   claim result.is_for(source)
+  claim never panics except [picks.position_of]
 
   picks = Picks.new(source.history, source.held, min_picks, earlier)
   smallest = Part.of_picks(source, picks, 0)
@@ -38,6 +39,7 @@ pub fn Draft.new(source: Source, earlier: Size) -> Draft {
 pub fn Draft.finish(edit self, source: Source, limit: Int) {
   proved require @is_for(source)
   claim @is_for(source) and identical(@smallest, old @smallest) and identical(@next, old @next)
+  claim never panics
 
   @picks.finish(source.history, limit)
 }
@@ -50,6 +52,7 @@ pub fn Draft.cost_of_next(self) -> Size? {
 // The bytes beyond the smallest part that make the series done, or none if its picks can't.
 pub fn Draft.cost_of_all(self, source: Source) -> Int? {
   proved require @is_for(source)
+  claim never panics
 
   whole_part(source, @picks).map(part => part.text.size - @smallest.text.size)
 }
@@ -62,6 +65,8 @@ pub fn Draft.largest_part(self, source: Source, max_size: Int) -> Part? {
   claim if result is some(part) {
     part.text.size <= max_size and is_honest(part, source) and part.brings_a_point()
   }
+
+  claim never panics
 
   var best = try @next
   if best.text.size > max_size { return none }

@@ -9,13 +9,20 @@ pub spec fn unpacks_to(packed: [Int], numbers: [Int]) -> Bool {
     and every i in 0..numbers.size { packed[0] * packed[1..i + 2].sum() == numbers[i] }
 }
 
+// Whether no step between two of these numbers could overflow.
+pub spec fn can_pack(numbers: [Int]) -> Bool {
+  every number in numbers { -(1 << 60) <= number <= 1 << 60 }
+}
+
 pub fn pack(numbers: [Int]) -> List<Int> {
+  proved require can_pack(numbers)
   claim unpacks_to(result, numbers)
 
   unit = common_unit(numbers)
   var packed: List<Int> = [unit], total = 0
   for done, number in numbers {
     invariant packed.size == done + 1 and packed[0] == unit and packed[1..].sum() == total
+    invariant -(1 << 60) <= total <= 1 << 60
     invariant every i in 0..done { unit * packed[1..i + 2].sum() == numbers[i] }
 
     packed.push(number / unit - total)

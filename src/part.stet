@@ -1,7 +1,7 @@
 // One series' part of a reply, as the JSON that's sent.
 import json { Json }
 import ./curve { Curve, History, are_settled, is_faithful, leaves_nothing_out }
-import ./packed { pack, unpacks_to }
+import ./packed { can_pack, pack, unpacks_to }
 import ./picks { Picks, can_follow, chosen_can_follow }
 import ./state { Priority }
 import ./update { Held, Update, leads_to }
@@ -93,5 +93,7 @@ pub fn Part.lists_size(self) -> Size {
 }
 
 fn field(numbers: [Int]) -> List<Int>? {
+  proved require can_pack(numbers)
+
   if numbers.is_empty() { none } else { pack(numbers) }
 }

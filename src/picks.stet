@@ -14,7 +14,7 @@ pub type Picks {
   earlier: Size = 0,  // how many picks the chain had before these
   stretches: Stretches = Stretches {},  // what's left to pick from
 }
-  claim is_rising(@required) and are_new(@order, @required)
+  claim is_rising(@required) and are_new(@order, @required) and @errors.size == @order.size + 1
   claim @stretches.is_ready() and @stretches.shows(@required) and @stretches.shows(@order)
 
 spec fn is_rising(positions: [Size]) -> Bool {
@@ -117,7 +117,7 @@ fn Picks.pick_up_to(edit self, history: History, limit: Int) {
   while @order.size < limit {
     invariant @stretches.is_valid(history.readings.size) and @stretches.is_ready()
     invariant @stretches.shows(@required) and @stretches.shows(@order)
-    invariant are_new(@order, @required)
+    invariant are_new(@order, @required) and @errors.size == @order.size + 1
     invariant every position in @order { position < history.readings.size }
     invariant if @order.size == 0 { @stretches.is_exact() == (old @stretches).is_exact() }
 
@@ -293,8 +293,9 @@ fn Stretches.split_next(edit self, history: History, prefers_outage: Bool) -> Si
   }
 
   @all[next.stretch].is_split = true
-  @add(history, from, position, if is_most(position - from, length) { lopsided + 1 } else { 0 })
-  @add(history, position, to, if is_most(to - position, length) { lopsided + 1 } else { 0 })
+  in_a_row = min(lopsided, max_lopsided) + 1
+  @add(history, from, position, if is_most(position - from, length) { in_a_row } else { 0 })
+  @add(history, position, to, if is_most(to - position, length) { in_a_row } else { 0 })
 
   drop_split(edit @by_error, @all)
   drop_split(edit @by_outage, @all)

@@ -34,7 +34,8 @@ test "many outages don't keep a spike waiting" {
 }
 
 test "a reply doesn't end on a point that made the curve worse" {
-  picks = Picks { required: [], order: [], errors: [1, 9, 8, 7, 6, 5, 4, 4, 8], is_complete: false }
+  order: List<Size> = [1, 2, 3, 4, 5, 6, 7, 8]
+  picks = Picks { required: [], order, errors: [1, 9, 8, 7, 6, 5, 4, 4, 8], is_complete: false }
   expect picks.best_stop(8) == 7
   expect picks.best_stop(1) == 1  // It always gets somewhere.
 }
