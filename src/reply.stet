@@ -25,6 +25,14 @@ pub fn Reply.new(
   claim if succeeds { are_honest(result.parts, sources) }
   claim if succeeds { is_worth_sending(result.parts) }
 
+  claim if succeeds {
+    result.served.size == sources.size and every i, served in result.served {
+      served.priority == sources[i].priority
+        and served.is_done == result.parts[i].sent.done
+        and served.size == result.parts[i].lists_size()
+    }
+  }
+
   // Only a size that's too small is refused, and the refusal names the least that isn't.
   claim fails == (max_size < least_size(sources, cursor.size, past))
   claim if fails TooSmall(small) { small.needed == least_size(sources, cursor.size, past) }

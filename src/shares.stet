@@ -32,9 +32,13 @@ pub fn Queue.new(bids: [Bid], past: [List<Served>]) -> Queue {
     result.has(series) == any bid in bids { bid.series == series }
   }
 
-  var owed = List.filled(bids.size, 0)
-  for reply in past { settle(edit owed, bids.map(bid => reply[bid.series])) }
+  // Each bidder waits with what it's owed from the whole chain.
+  claim result.waiting.size == bids.size
+  claim every account in result.waiting {
+    any i, bid in bids { account.bid == bid and is_owed(account.owed, i, bids, past) }
+  }
 
+  owed = debts(bids, past)
   var waiting = List.filled_by(bids.size, i => Account { bid: bids[i], owed: owed[i] })
   waiting.sort_by(account => {
     priority = F64(account.bid.priority)
@@ -43,6 +47,36 @@ pub fn Queue.new(bids: [Bid], past: [List<Served>]) -> Queue {
   })
 
   Queue { waiting }
+}
+
+fn debts(bids: [Bid], past: [List<Served>]) -> List<Int> {
+  claim result.size == bids.size and every i in 0..bids.size { is_owed(result[i], i, bids, past) }
+
+  var owed = List.filled(bids.size, 0)
+  for k, reply in past {
+    invariant owed.size == bids.size
+      and every i in 0..bids.size { is_owed(owed[i], i, bids, past[..k]) }
+
+    had = bids.map(bid => reply[bid.series])
+    prove had == among(bids, reply)
+    settle(edit owed, had)
+  }
+
+  owed
+}
+
+// What the bidders had in one reply.
+spec fn among(bids: [Bid], reply: [Served]) -> [Served] {
+  bids.map(bid => reply.get(bid.series) else Served { priority: 1, size: 0, is_done: true })
+}
+
+// Whether `owed` makes up all that the bidder at `i` has missed, if it was never done. If no bidder
+// ever was, it's no more than that, apart from a few millionths of a byte for each reply.
+spec fn is_owed(owed: Int, i: Int, bids: [Bid], past: [List<Served>]) -> Bool {
+  missed = past.sum(reply => shortfall(among(bids, reply), i))
+  was_busy = every reply in past { among(bids, reply).get(i)?.is_done == false }
+  all_were_busy = every reply in past { none_is_done(among(bids, reply)) }
+  (if was_busy { owed >= missed }) and if all_were_busy { owed <= missed + bids.size * past.size }
 }
 
 // The next series, and how many of the `spare` bytes it may use. The last may use them all. One
@@ -58,6 +92,15 @@ pub fn Queue.next_offer(edit self, spare: Int) -> (Size, Int)? {
 
   claim every series: Size { (old self).has(series) or not @has(series) }
 
+  // One series has its turn, and the others go on waiting as they were.
+  claim if result is some((series, offer)) {
+    any place, account in old @waiting {
+      account.bid.series == series
+        and @waiting == (old @waiting).without(place)
+        and is_fair(offer, account, old @waiting, spare)
+    }
+  }
+
   if @waiting.is_empty() { return none }
   place = @waiting.find_where(account => {
     account.bid.wanted is some(size) and size <= share(account, @waiting, spare)
@@ -67,11 +110,29 @@ pub fn Queue.next_offer(edit self, spare: Int) -> (Size, Int)? {
   (@waiting.remove(place).bid.series, offer)
 }
 
+// Whether `offer` is, to within a byte, what would leave this series level with those that are
+// waiting once they've used all of `spare`. It may be 0 or `spare` if that isn't enough to.
+spec fn is_fair(offer: Int, account: Account, waiting: [Account], spare: Int) -> Bool {
+  opaque
+  (priority, all) = (account.bid.priority, waiting.sum(other => Int(other.bid.priority)))
+  all_owed = waiting.sum(other => other.owed) - spare * one_byte
+  (offer == 0 or (account.owed - (offer - 1) * one_byte) * all > all_owed * priority)
+    and (offer == spare or (account.owed - (offer + 1) * one_byte) * all < all_owed * priority)
+}
+
 // What a series is owed, and its priority's share of what's left once all the debts are paid.
 fn share(account: Account, waiting: [Account], spare: Int) -> Int {
   require spare >= 0
+  proved require waiting.has(account)
   claim 0 <= result <= spare
-  claim if waiting.size == 1 and waiting[0] == account { result == spare }
+  claim if waiting.size == 1 { result == spare }
+  claim is_fair(result, account, waiting, spare)
+
+  // However low its priority, one that's no further ahead than the others gets at least its share.
+  spec all = waiting.sum(other => Int(other.bid.priority))
+  claim if account.owed * all >= waiting.sum(other => other.owed) * account.bid.priority {
+    result >= spare * account.bid.priority / all
+  }
 
   left = spare * one_byte - waiting.sum(other => other.owed)
   due = account.owed + left * account.bid.priority / waiting.sum(other => Int(other.bid.priority))
@@ -86,20 +147,91 @@ fn share(account: Account, waiting: [Account], spare: Int) -> Int {
 // One that's done is credited only until it's level, and the others get the rest. If it were also
 // let off being ahead, a trickle of late readings could win it a fresh turn each time.
 fn settle(edit owed: List<Int>, reply: [Served]) {
-  for i, served in reply { owed[i] -= served.size * one_byte }
+  proved require owed.size == reply.size
+  claim owed.size == reply.size
+
+  // One that isn't done is never shortchanged, and one that's done builds up no claim.
+  claim every i, served in reply {
+    if served.is_done { owed[i] <= 0 } else { owed[i] >= (old owed)[i] + shortfall(reply, i) }
+  }
+
+  // While none is done, none gets more than its share either, apart from rounding.
+  claim if none_is_done(reply) {
+    every i in 0..reply.size { owed[i] <= (old owed)[i] + shortfall(reply, i) + reply.size }
+  }
+
   var credit = reply.sum(served => Int(served.size)) * one_byte
   var priorities = reply.sum(served => Int(served.priority))
+  spec (all_credit, all_priorities) = (credit, priorities)
+  for i, served in reply { owed[i] -= served.size * one_byte }
+  spec charged = owed
 
   // Those that can take the least go first, so that what they leave is shared among the rest.
   order = List.filled_by(reply.size, i => i).sorted_by(i => {
     (not reply[i].is_done, F64(-owed[i]) / F64(reply[i].priority))
   })
 
-  for i in order {
+  prove order.sum(i => Int(reply.get(i)?.priority else 0)) == priorities
+  for k, i in order {
+    invariant owed.size == reply.size and credit >= 0
+    invariant priorities == order[k..].sum(j => Int(reply.get(j)?.priority else 0))
+    invariant credit * all_priorities >= all_credit * priorities
+    invariant if none_is_done(reply) {
+      credit * all_priorities <= all_credit * priorities + k * all_priorities
+    }
+
+    invariant every j in order[k..] { owed[j] == charged[j] }
+    invariant every j in order[..k] {
+      if reply[j].is_done {
+        owed[j] <= 0
+      } else {
+        owed[j] >= charged[j] + all_credit * reply[j].priority / all_priorities
+      }
+    }
+
+    invariant if none_is_done(reply) {
+      every j in order[..k] {
+        owed[j] <= charged[j] + all_credit * reply[j].priority / all_priorities + reply.size
+      }
+    }
+
+    proof splits_fairly(all_credit, all_priorities, credit, priorities, reply[i].priority, k)
     by_priority = credit * reply[i].priority / priorities
     due = if reply[i].is_done { min(by_priority, -owed[i]) } else { by_priority }
     owed[i] += due
     credit -= due
     priorities -= reply[i].priority
   }
+}
+
+spec fn none_is_done(reply: [Served]) -> Bool {
+  every served in reply { not served.is_done }
+}
+
+// How far the series at `i` fell short of its priority's share of one reply's lists.
+spec fn shortfall(reply: [Served], i: Int) -> Int {
+  served = reply.get(i) else return 0
+  sent = reply.sum(other => Int(other.size)) * one_byte
+  sent * served.priority / reply.sum(other => Int(other.priority)) - served.size * one_byte
+}
+
+// If `left` of `whole` is to be shared among `rest` of `all` the priorities, then the next one's
+// part is its share of the whole, and leaves the others theirs. Rounding adds under 1 to `extra`.
+proof fn splits_fairly(whole: Int, all: Int, left: Int, rest: Int, priority: Int, extra: Int) {
+  require whole >= 0, left >= 0, 1 <= priority <= rest, all >= 1, extra >= 0
+  require left * all >= whole * rest
+
+  spec part = left * priority / rest
+  claim whole * priority / all <= part <= left
+  claim (left - part) * all >= whole * (rest - priority)
+  claim if left * all <= whole * rest + extra * all {
+    part <= whole * priority / all + extra
+      and (left - part) * all <= whole * (rest - priority) + (extra + 1) * all
+  }
+
+  spec due = whole * priority / all
+  prove due * rest * all <= whole * priority * rest <= left * priority * all
+  prove due * rest <= left * priority
+  prove due <= part
+  prove part <= left
 }
