@@ -21,6 +21,13 @@ pub fn Tokens.from_settings() -> Tokens {
 }
 
 pub fn Tokens.sign_in(self, request: http.SignInRequest) -> auth.SignIn<Text> {
+  // Only a token from MANAGER_TOKENS gives a manager's role.
+  claim before auth.by_proof(given, role) {
+    role < manager_role or any auth.verify_token(_, tokens) returned found {
+      identical(tokens, @managers) and identical(found, given)
+    }
+  }
+
   if auth.verify_token(request.bearer(), @managers) is some(proof) {
     return auth.by_proof(proof, manager_role)
   }

@@ -148,4 +148,8 @@ pub fn remove_as_they_expire() {
   jobs.when_due(database, state => state.receipts.times(it => it.expiry), remove)
 }
 
-fn remove(edit state: State, edit _tx: Tx, cursor: Str) { state.receipts.remove(cursor) }
+fn remove(edit state: State, edit tx: Tx, cursor: Str) {
+  if state.receipts.get(cursor) is some(receipt) and receipt.expires <= tx.now {
+    state.receipts.remove(cursor)
+  }
+}

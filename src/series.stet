@@ -1,7 +1,9 @@
 // The routes that set up and list series.
+import error
 import json { Json }
 import server/http { Request, Response, SignedIn, Staff }
 import server/verbs { Verbs }
+import ./access
 import ./state { database, Gap, Label, Name, Priority, Series }
 
 pub fn add_routes(edit router: http.Router<Text>) {
@@ -13,7 +15,10 @@ data Setup is Json { unit: Label, instrument: Label, max_gap_ms: Gap, priority: 
 
 fn set_up(caller: Staff<Text>, request: Request, name: Name, setup: Setup) -> Response {
   Setup { unit, instrument, max_gap_ms, priority } = setup
-  database.write(request, caller, (state, _) => {
+  database.write(request, caller, (state, tx) => {
+    // `Staff` depends on a setting of the server's, which the proof of `State.rules` can't see.
+    if tx.role < access.manager_role { fail error.forbidden() }
+
     status: u16 = if state.series.has(name) { 200 } else { 201 }
     state.series.put(name, Series { unit, instrument, max_gap_ms, priority })
     http.json_of(status, setup)

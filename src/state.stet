@@ -66,7 +66,8 @@ pub State is saved_state.Stored {
     State { series, readings, receipts } = after
 
     by_manager = series.all_changes(before.series, (_, _, _) => tx.role >= access.manager_role)
-    tx.guard_rule("only a manager sets up a series", by_manager)
+    kept_by_manager = tx.keeps_rule("only a manager sets up a series", by_manager)
+    proved require kept_by_manager
 
     by_instrument = readings.all_changes(before.readings, ((name, _), _, _) => {
       series.get(name) is some(posted_to) and posted_to.instrument == tx.user_id
@@ -85,6 +86,7 @@ pub State is saved_state.Stored {
       if was is some(receipt) { now is none and receipt.expires <= tx.now } else { true }
     })
 
-    tx.guard_rule("a receipt stays as it is until it expires", receipts_stay)
+    kept_receipts_stay = tx.keeps_rule("a receipt stays as it is until it expires", receipts_stay)
+    proved require kept_receipts_stay
   }
 }
