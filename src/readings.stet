@@ -4,7 +4,7 @@ import json { Json }
 import server/http { Request, Response, SignedIn }
 import server/verbs { Verbs }
 import ./reading { Time }
-import ./state { database, Name }
+import ./state { database, Name, State }
 
 const max_batch = 10_000
 
@@ -26,21 +26,50 @@ data Stored is Json { added: Int }
 // Readings may come late, out of order or twice. The whole batch is saved, or none of it is.
 fn post(caller: SignedIn<Text>, request: Request, name: Name, posting: Posting) -> Response {
   database.write(request, caller, (state, tx) => {
-    series = error.found(state.series.get(name))
-    if series.instrument != tx.user_id { fail error.forbidden() }
+    http.json_of(200, Stored { added: add(edit state, tx.user_id, name, posting.readings) })
+  })
+}
 
-    var added = 0
-    for posted in posting.readings {
-      if state.readings.get((name, posted.at)) is some(stored) {
-        if stored != posted.value.units {
-          fail error.conflict("There's another value at {posted.at}.", code: "reading_differs")
-        }
-      } else {
-        state.readings.insert((name, posted.at), posted.value.units)
-        added += 1
-      }
+// Returns how many of the readings are new.
+fn add(edit state: State, user: Str, name: Name, batch: [Posted]) -> Int {
+  claim if succeeds {
+    every posted in batch { state.readings.row((name, posted.at)) == posted.value.units }
+  }
+
+  // A series' instrument is refused only for contradicting a stored reading, or its own batch.
+  claim if (old state).series.row(name)?.instrument == user and agrees(old state, name, batch) {
+    succeeds
+  }
+
+  series = error.found(state.series.get(name))
+  if series.instrument != user { fail error.forbidden() }
+
+  var added = 0
+  for done, posted in batch {
+    invariant every earlier in batch[..done] {
+      state.readings.row((name, earlier.at)) == earlier.value.units
     }
 
-    http.json_of(200, Stored { added })
-  })
+    invariant if agrees(old state, name, batch) { agrees(state, name, batch) }
+
+    if state.readings.get((name, posted.at)) is some(stored) {
+      if stored != posted.value.units {
+        fail error.conflict("There's another value at {posted.at}.", code: "reading_differs")
+      }
+    } else {
+      state.readings.insert((name, posted.at), posted.value.units)
+      added += 1
+    }
+  }
+
+  added
+}
+
+spec fn agrees(state: State, name: Text, batch: [Posted]) -> Bool {
+  every posted in batch {
+    (state.readings.row((name, posted.at)) else posted.value.units) == posted.value.units
+      and every other in batch {
+        other.at != posted.at or other.value.units == posted.value.units
+      }
+  }
 }
