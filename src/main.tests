@@ -4,6 +4,7 @@ import tasks
 import server/scenarios {
   Reply, TestClient, anonymous, as_user, day, kill, set_disk_fault, start, wait,
 }
+import server/two_worlds
 import ./curve { History }
 import ./samples { Drawing, history_of, squares, wandering }
 import ./state { Priority }
@@ -249,6 +250,22 @@ test "a cursor can be used again after a lost reply, even twice at once, but onl
       for reply in [first, second, follow(second, 512)] { drawing.read(reply) }
       drawing.expect_faithful_to(history)
     }
+  })
+}
+
+test "one reader can't tell that another has asked for a curve" {
+  set_time_limit(120s)
+  two_worlds.run(with_server, worlds => {
+    add_series("air", history_of([(0, 1), (5, 1)]))
+    outsiders = [user("bo"), user("boss")]
+    first = worlds.secretly(owner: user("ann"), outsiders, () => ask(["air"], 512))
+    for reader in ["bo", "boss"] { _ = follow(first, 512, reader) }
+
+    // Ann's follow-up takes time to save in just one world, so the clocks are brought level after
+    // it.
+    level_at = Clock.now() + 1s
+    _ = follow(first, 512)
+    wait(level_at - Clock.now())
   })
 }
 

@@ -42,6 +42,26 @@ pub fn find(state: State, reader: Str, cursor: Str) -> Receipt {
   fail unknown_cursor()
 }
 
+type Lookup = found(Receipt) | refused(error.Error)
+
+fn look_up(state: State, reader: Str, cursor: Str) -> Lookup {
+  :found(find(state, reader, cursor) catch refusal { return :refused(refusal) })
+}
+
+// Removing someone else's receipt makes no difference to what a reader finds, or to their refusal.
+// This is only here to be proved.
+pub fn hides_others(edit state: State, reader: Str, asked: Str, secret: Str) -> ProofOnly<Bool>
+    fails nothing {
+  claim result
+
+  receipt = state.receipts.get(secret) else return proof_only(true)
+  if receipt.reader == reader { return proof_only(true) }
+  before = look_up(state, reader, asked)
+  state.receipts.remove(secret)
+  after = look_up(state, reader, asked)
+  proof_only(identical(before, after))
+}
+
 fn unknown_cursor() -> error.Error {
   error.new(404, "That cursor is unknown or has expired. Start again.", code: "unknown_cursor")
 }
