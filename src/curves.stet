@@ -9,7 +9,7 @@ import ./curve { History }
 import ./part { Source }
 import ./reading { Reading, Time, first_time, last_time }
 import ./receipts
-import ./reply { Reply, TooSmall, are_honest }
+import ./reply { Reply, TooSmall, are_honest, is_body_of, is_worth_sending }
 import ./state { database, Name, State, Window }
 import ./update { Held }
 
@@ -109,6 +109,10 @@ fn reply_to(
 ) -> Reply {
   claim if succeeds {
     result.body.size <= max_size and result.body_without_cursor().size <= max_size
+  }
+
+  claim if succeeds {
+    is_body_of(result.body, cursor, result.parts) and is_worth_sending(result.parts)
   }
 
   // The reply is honest about the stored readings, and about what the stored receipts say was sent.

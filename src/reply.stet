@@ -21,7 +21,7 @@ pub fn Reply.new(
 ) -> Reply {
   claim if succeeds { result.body.size <= max_size }
   claim if succeeds { result.body_without_cursor().size <= max_size }
-  claim if succeeds { result.body == body_of(cursor, result.parts) }
+  claim if succeeds { is_body_of(result.body, cursor, result.parts) }
   claim if succeeds { are_honest(result.parts, sources) }
   claim if succeeds { is_worth_sending(result.parts) }
 
@@ -59,7 +59,11 @@ pub fn Reply.new(
   Reply { body: body_of(cursor, parts), parts, served }
 }
 
-pub fn Reply.body_without_cursor(self) -> Text { body_of("", @parts) }
+pub fn Reply.body_without_cursor(self) -> Text {
+  claim is_body_of(result, "", @parts)
+
+  body_of("", @parts)
+}
 
 pub spec fn are_honest(parts: [Part], sources: [Source]) -> Bool {
   parts.size == sources.size and every i in 0..parts.size { is_honest(parts[i], sources[i]) }
@@ -193,11 +197,27 @@ fn bids(sources: [Source], drafts: [Draft], spare: Int) -> List<Bid> {
   found
 }
 
+// Whether `body` has this cursor, and then the text of each part, in order, as a JSON array.
+pub spec fn is_body_of(body: [u8], cursor: Str, parts: [Part]) -> Bool {
+  opaque
+  body == `{"cursor":"`.bytes + cursor.bytes + `","series":[`.bytes + listed(parts) + "]}".bytes
+}
+
+spec fn listed(parts: [Part]) -> [u8] {
+  last = parts.last() else return []
+  if parts.size == 1 { return last.text.bytes }
+  listed(parts[..parts.size - 1]) + [','] + last.text.bytes
+}
+
 fn body_of(cursor: Str, parts: [Part]) -> Text {
+  claim is_body_of(result, cursor, parts)
   claim result.size == frame_size(cursor.size, parts.size) + texts_size(parts)
 
   var body = `{"cursor":"` + cursor + `","series":[`
   for i, part in parts {
+    invariant body.bytes
+      == `{"cursor":"`.bytes + cursor.bytes + `","series":[`.bytes + listed(parts[..i])
+
     if i > 0 { body.push(',') }
     body.add(part.text)
   }

@@ -101,6 +101,7 @@ fn unpacked(part: json.Node, name: Str) -> List<Int> {
 
 pub fn Drawing.expect_faithful_to(self, history: History) {
   expect_faithful(history, @points.values().sorted_by(point => point.at), @error)
+  expect @is_done == (@error == 0 and @points.all((_, point) => point.link is not :patchy))
 }
 
 // A reading every minute, with values that jump about so that nearly every one is needed.
