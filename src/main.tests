@@ -498,3 +498,116 @@ test "a series with outages to list gets no more and no less than its equal" {
   steady = Plan { priority: 1, later_priority: 1, is_flaky: false }
   expect_shares_kept([Plan { ..steady, is_flaky: true }, steady], [120, 120, 120])
 }
+
+type Which = air | wind
+type Tick = Int where 0 <= it <= 60
+type ShortGap = Int where 1 <= it <= 12
+type Extra = Int where 0 <= it <= 60
+
+// `lose` is a follow-up whose reply doesn't arrive.
+type Action = measure(Which, Tick) | set_gap(Which, ShortGap) | refine(Extra) | lose | crash
+
+type Actions = List<Action> where it.size <= 12
+
+// What the base has stored of one series.
+data Model { times: Set<Int>, max_gap_ms: Int = 10 }
+
+// These take many digits, so that the smallest budget holds only a point or two.
+fn value_at(at: Int) -> Int { at * at % 23 * 9_999_999_999_977 }
+
+fn Model.history(self, from: Int = 0, to: Int = 60) -> History {
+  times = @times.keys().filter(at => from <= at <= to).sorted()
+  history_of(times.map(at => (at, value_at(at))), @max_gap_ms)
+}
+
+// Asks with `budget`, or else with the one that its refusal names, which has to be the least.
+fn insist(budget: Int, ask_with: fn(Int) -> Reply) -> Reply {
+  var reply = ask_with(budget), paid = budget
+  if reply.status() != 200 {
+    paid = named_budget(reply)
+    expect paid > budget and named_budget(ask_with(paid - 1)) == paid
+    reply = ask_with(paid)
+  }
+
+  expect reply.status() == 200 and wire_size(reply) <= paid
+  reply
+}
+
+fn expect_curves_follow(actions: [Action], from: Tick, to: Tick) {
+  with_server(() => {
+    // Long names leave little of a budget for points.
+    names = Which.all.map(which => which.name.pad_end(40, '_'))
+    var models = List.filled(2, Model { times: Set.of([3, 8, 9, 24, 25, 30, 47, 52]) })
+    for i, name in names { add_series(name, models[i].history()) }
+
+    var drawings = List.filled(2, Drawing {})
+    var reply = insist(512, budget => {
+      asked = json.object().put("series", names).put("from", from).put("to", to)
+      user("ann").post("/curves", asked.put("budget", budget).finish())
+    })
+
+    for i, edit drawing in drawings { drawing.read(reply, i) }
+    for action in actions + [Action.refine(0)] {
+      match action {
+        :measure(which, at) => {
+          models[Int(which)].times.add(at)
+          post_history(names[Int(which)], models[Int(which)].history(at, at))
+        }
+        :set_gap(which, max_gap_ms) => {
+          models[Int(which)].max_gap_ms = max_gap_ms
+          _ = set_up(names[Int(which)], max_gap_ms: max_gap_ms)
+        }
+        :refine(extra) => {
+          reply = insist(512 + extra, budget => follow(reply, budget))
+          for i, edit drawing in drawings {
+            drawing.read(reply, i)
+            drawing.expect_faithful_to(models[i].history(from, to))
+          }
+
+          expect brings_a_point(reply) or drawings.all(drawing => drawing.is_done)
+        }
+        :lose => expect follow(reply, 700).status() == 200
+        :crash => {
+          kill()
+          start([])
+        }
+      }
+    }
+  })
+}
+
+test "whatever happens between follow-ups, each is true of the window's readings by then" (
+  actions: Actions,
+  ends: (Tick, Tick),
+  is_whole: Bool,
+) {
+  set_time_limit(120s)
+  (from, to) = if is_whole { (0, 60) } else { (min(ends.0, ends.1), max(ends.0, ends.1)) }
+  expect_curves_follow(actions, from, to)
+}
+
+test "a follow-up at the same time as a batch is true of all of that batch or of none" {
+  set_time_limit(120s)
+  with_server(() => {
+    early = [(10, 0), (20, 5), (50, 0)]
+    (before, after) = (history_of(early), history_of([(0, 7)] + early + [(55, 9), (70, 1)]))
+    add_series("air", before)
+    first = ask(["air"], 512)
+    replies = simulate(only: [], () => tasks.map_index(3, i => {
+      if i == 1 {
+        post("air", [(70, "1e-6"), (0, "7e-6"), (55, "9e-6")])
+      } else {
+        follow(first, 512)
+      }
+    }))
+
+    expect replies[1].status() == 200
+    for second in [replies[0], replies[2]] {
+      var drawing = Drawing {}
+      for reply in [first, second] { drawing.read(reply) }
+      drawing.expect_faithful_to(if drawing.points.size == 3 { before } else { after })
+      drawing.read(follow(second, 512))
+      drawing.expect_faithful_to(after)
+    }
+  })
+}
