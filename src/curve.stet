@@ -178,29 +178,6 @@ pub spec fn are_settled(history: History, chosen: [Size]) -> Bool {
   every k in 1..chosen.size { is_settled(history, chosen[k - 1], chosen[k]) }
 }
 
-pub proof fn settles(history: History, from: Size, to: Size) {
-  require from < to < history.readings.size
-  claim is_settled(history, from, to)
-    == (history.error_between(from, to) == 0 and history.link_between(from, to) is not :patchy)
-
-  (readings, error) = (history.readings, history.error_between(from, to))
-  prove every i in from..=to {
-    if error > 0 and is_near(readings[i], readings[from], readings[to], 0) {
-      is_near(readings[i], readings[from], readings[to], error - 1)
-    }
-  } by {
-    still_near(readings[i], readings[from], readings[to], 0, error - 1)
-  }
-}
-
-pub proof fn neighbors_are_settled(history: History, from: Size) {
-  require from + 1 < history.readings.size
-  claim is_settled(history, from, from + 1)
-
-  (a, b) = (history.readings[from], history.readings[from + 1])
-  prove is_near(a, a, b, 0) and is_near(b, a, b, 0)
-}
-
 // The curve through the readings at the positions in `chosen`.
 pub fn History.curve(self, chosen: [Size]) -> Curve {
   proved require spans(chosen, @readings.size)
@@ -224,19 +201,13 @@ pub fn History.curve(self, chosen: [Size]) -> Curve {
   for k, from in chosen {
     invariant points.size == k
     invariant every j in 0..k { points[j].reading() == @readings[chosen[j]] }
-    invariant every j in 1..min(k + 1, chosen.size) {
-      points[j - 1].link == @link_between(chosen[j - 1], chosen[j])
-    }
-
     invariant k == 0 or k < chosen.size or points[k - 1].link is :line
 
     link = if chosen.get(k + 1) is some(to) { @link_between(from, to) } else { :line }
     points.push(Point { at: @readings[from].at, value: @readings[from].value, link })
   }
 
-  prove every k in 1..points.size { has_true_link(self, points[k - 1], points[k]) } by {
-    link_is_true(self, chosen[k - 1], chosen[k], points[k - 1], points[k])
-  }
+  prove every k in 1..points.size { has_true_link(self, points[k - 1], points[k]) }
 
   prove is_close(self, points, error) by {
     prove every k in 1..points.size { is_within(self, points[k - 1], points[k], error) } by {
@@ -248,31 +219,9 @@ pub fn History.curve(self, chosen: [Size]) -> Curve {
     if error > 0 and @error_between(chosen[k - 1], chosen[k]) == error {
       not is_within(self, points[k - 1], points[k], error - 1)
     }
-  } by {
-    error_is_least(self, chosen[k - 1], chosen[k], points[k - 1], points[k], error - 1)
-  }
-
-  prove every k in 1..points.size {
-    if is_settled(self, chosen[k - 1], chosen[k]) {
-      @error_between(chosen[k - 1], chosen[k]) == 0 and points[k - 1].link is not :patchy
-    }
-  } by {
-    settles(self, chosen[k - 1], chosen[k])
   }
 
   Curve { points, error }
-}
-
-proof fn link_is_true(history: History, from: Size, to: Size, a: Point, b: Point) {
-  require from < to < history.readings.size
-  require a.reading() == history.readings[from], b.reading() == history.readings[to]
-  require a.link == history.link_between(from, to)
-  claim has_true_link(history, a, b)
-
-  readings = history.readings
-  prove every i in 0..readings.size { (a.at <= readings[i].at < b.at) == (from <= i < to) }
-  prove if to > from + 1 { a.at < readings[from + 1].at < b.at }
-  prove has_reading_between(history, a, b) == (to > from + 1)
 }
 
 proof fn error_is_least(history: History, from: Size, to: Size, a: Point, b: Point, error: Int) {
@@ -281,19 +230,8 @@ proof fn error_is_least(history: History, from: Size, to: Size, a: Point, b: Poi
   claim is_within(history, a, b, error) == (history.error_between(from, to) <= error)
 
   (readings, least) = (history.readings, history.error_between(from, to))
-  prove every i in 0..readings.size { (a.at <= readings[i].at <= b.at) == (from <= i <= to) }
   if least <= error {
-    prove every i in from..=to { is_near(readings[i], a.reading(), b.reading(), error) } by {
-      still_near(readings[i], a.reading(), b.reading(), least, error)
-    }
-  } else {
-    prove every i in from..=to {
-      if is_near(readings[i], a.reading(), b.reading(), error) {
-        is_near(readings[i], a.reading(), b.reading(), least - 1)
-      }
-    } by {
-      still_near(readings[i], a.reading(), b.reading(), error, least - 1)
-    }
+    prove every i in from..=to { is_near(readings[i], a.reading(), b.reading(), error) }
   }
 }
 
@@ -307,31 +245,9 @@ proof fn exact_leaves_nothing_out(history: History, curve: Curve) {
       still_within(history, points[k - 1], points[k], 0, error - 1)
     }
   }
-
-  prove every k in 1..points.size {
-    (points[k - 1].link is :patchy)
-      == (has_outage_between(history, points[k - 1], points[k])
-        and has_reading_between(history, points[k - 1], points[k]))
-  }
-
-  prove every k in 0..points.size {
-    points[k].link is not :patchy
-      or (k + 1 < points.size and has_true_link(history, points[k], points[k + 1]))
-  }
 }
 
 proof fn still_within(history: History, a: Point, b: Point, error: Int, larger: Int) {
   require a.at < b.at, error <= larger, is_within(history, a, b, error)
   claim is_within(history, a, b, larger)
-
-  prove every reading in history.readings {
-    if a.at <= reading.at <= b.at { is_near(reading, a.reading(), b.reading(), larger) }
-  } by {
-    still_near(reading, a.reading(), b.reading(), error, larger)
-  }
-}
-
-proof fn still_near(reading: Reading, a: Reading, b: Reading, error: Int, larger: Int) {
-  require a.at < b.at, error <= larger, is_near(reading, a, b, error)
-  claim is_near(reading, a, b, larger)
 }

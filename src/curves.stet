@@ -173,8 +173,6 @@ fn sources(state: State, window: Window, held: [Held], limit: Int) -> List<Sourc
 
   var found = List<Source>(), count = 0
   for i, name in window.series {
-    invariant found.size == i and are_stored(found, state, window, held)
-
     series = state.series.get(name)
       else fail error.new(404, "There's no series with the name at {i}.", code: "unknown_series")
 

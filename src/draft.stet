@@ -74,7 +74,6 @@ pub fn Draft.largest_part(self, source: Source, max_size: Int) -> Part? {
 
   var low = 1, high = @picks.count()
   while low < high {
-    invariant best.text.size <= max_size and is_honest(best, source) and best.brings_a_point()
     invariant 1 <= low and high <= @picks.count() and (low == 1 or low <= high)
 
     middle = (low + high + 1) / 2

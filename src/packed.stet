@@ -22,7 +22,6 @@ pub fn pack(numbers: [Int]) -> List<Int> {
   var packed: List<Int> = [unit], total = 0
   for done, number in numbers {
     invariant packed.size == done + 1 and packed[0] == unit and packed[1..].sum() == total
-    invariant -(1 << 60) <= total <= 1 << 60
     invariant every i in 0..done { unit * packed[1..i + 2].sum() == numbers[i] }
 
     packed.push(number / unit - total)

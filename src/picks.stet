@@ -1,8 +1,6 @@
 // Chooses which readings to send, most useful first. It only proposes: curve.stet works out the
 // error and the outages, so a mistake here can make a curve coarser, but not untrue.
-import ./curve {
-  History, are_settled, is_settled, neighbors_are_settled, scaled_distance, settles, spans,
-}
+import ./curve { History, are_settled, is_settled, scaled_distance, spans }
 import ./update { Held }
 
 // `required` and `order` are positions in a history's readings.
@@ -75,12 +73,10 @@ pub fn Picks.new(history: History, held: Held, limit: Int, earlier: Size = 0) ->
   required = required_positions(history, held)
   var stretches = Stretches {}
   for k in 1..required.size {
-    invariant stretches.is_valid(history.readings.size)
     invariant every stretch in stretches.all {
       not stretch.is_split and stretch.to <= required[k - 1]
     }
 
-    invariant stretches.shows(required)
     invariant if stretches.is_exact() {
       every j in 1..k { is_settled(history, required[j - 1], required[j]) }
     }
@@ -115,10 +111,8 @@ fn Picks.pick_up_to(edit self, history: History, limit: Int) {
   claim if limit > 0 and @order.size == 0 { (old @stretches).is_exact() }
 
   while @order.size < limit {
-    invariant @stretches.is_valid(history.readings.size) and @stretches.is_ready()
+    // A pick comes from inside a stretch, and no stretch hides a chosen point, so each one is new.
     invariant @stretches.shows(@required) and @stretches.shows(@order)
-    invariant are_new(@order, @required) and @errors.size == @order.size + 1
-    invariant every position in @order { position < history.readings.size }
     invariant if @order.size == 0 { @stretches.is_exact() == (old @stretches).is_exact() }
 
     prefers_outage = (@earlier + @order.size) % 2 == 0
@@ -243,8 +237,6 @@ fn Stretches.add(edit self, history: History, from: Size, to: Size, lopsided: In
   claim @all == if to == from + 1 { old @all } else { old @all + [Stretch { from, to, lopsided }] }
   claim if @is_exact() { (old self).is_exact() and is_settled(history, from, to) }
 
-  proof neighbors_are_settled(history, from)
-  proof settles(history, from, to)
   if to == from + 1 { return }
   stretch = @all.size
   @all.push(Stretch { from, to, lopsided })

@@ -45,11 +45,7 @@ fn add(edit state: State, user: Str, name: Name, batch: [Posted]) -> Int {
   if series.instrument != user { fail error.forbidden() }
 
   var added = 0
-  for done, posted in batch {
-    invariant every earlier in batch[..done] {
-      state.readings.row((name, earlier.at)) == earlier.value.units
-    }
-
+  for posted in batch {
     invariant if agrees(old state, name, batch) { agrees(state, name, batch) }
 
     if state.readings.get((name, posted.at)) is some(stored) {

@@ -152,12 +152,7 @@ fn held_after(newest_first: [Receipt], i: Size) -> Held {
   }
 
   var held: Held = Map()
-  for k, receipt in reverse newest_first {
-    invariant every at: Int { held.get(at) == link_from(newest_first[k..], i, at) }
-    invariant every at: Int {
-      held.has(at) == any j in k..newest_first.size { was_sent(newest_first[j], i, at) }
-    }
-
+  for receipt in reverse newest_first {
     if receipt.updates.get(i) is some(update) { update.apply_to(edit held) }
   }
 

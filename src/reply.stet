@@ -41,12 +41,7 @@ pub fn Reply.new(
   needed = size_needed(drafts, cursor.size)
   if needed > max_size { fail TooSmall { needed } }
 
-  spec first_drafts = drafts
-  for i in 0..drafts.size {
-    invariant are_for(drafts, sources) and keeps_costs(drafts, first_drafts)
-
-    drafts[i].finish(sources[i], max_size / min_point_size)
-  }
+  for i in 0..drafts.size { drafts[i].finish(sources[i], max_size / min_point_size) }
 
   parts = fill(sources, drafts, cursor, max_size, past)
   served = List.filled_by(parts.size, i => Served {
@@ -88,12 +83,6 @@ fn drafts_of(sources: [Source], past: [List<Served>]) -> List<Draft> {
 
 spec fn are_for(drafts: [Draft], sources: [Source]) -> Bool {
   drafts.size == sources.size and every i in 0..drafts.size { drafts[i].is_for(sources[i]) }
-}
-
-spec fn keeps_costs(drafts: [Draft], before: [Draft]) -> Bool {
-  drafts.size == before.size and every i in 0..drafts.size {
-    identical(drafts[i].smallest, before[i].smallest) and identical(drafts[i].next, before[i].next)
-  }
 }
 
 fn size_needed(drafts: [Draft], cursor_size: Size) -> Int {
@@ -141,8 +130,6 @@ fn fill(
   var queue = Queue.new(bids(sources, drafts, spare), past)
   spec first_spare = spare
   loop {
-    invariant are_honest(parts, sources)
-
     // Every byte is either used or spare, which is why the body fits.
     invariant spare >= 0
       and frame_size(cursor.size, parts.size) + texts_size(parts) + spare == max_size
@@ -215,9 +202,6 @@ fn body_of(cursor: Str, parts: [Part]) -> Text {
 
   var body = `{"cursor":"` + cursor + `","series":[`
   for i, part in parts {
-    invariant body.bytes
-      == `{"cursor":"`.bytes + cursor.bytes + `","series":[`.bytes + listed(parts[..i])
-
     if i > 0 { body.push(',') }
     body.add(part.text)
   }

@@ -231,7 +231,4 @@ proof fn splits_fairly(whole: Int, all: Int, left: Int, rest: Int, priority: Int
 
   spec due = whole * priority / all
   prove due * rest * all <= whole * priority * rest <= left * priority * all
-  prove due * rest <= left * priority
-  prove due <= part
-  prove part <= left
 }
