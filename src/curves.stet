@@ -127,6 +127,11 @@ fn reply_to(
     }
   }
 
+  // Shares go on from what that chain recorded.
+  claim before Reply.new(_, _, _, past) {
+    any receipts.chain_to(_, _, _, _) returned chain { past == chain.served }
+  }
+
   chain = receipts.chain_to(state, reader, earlier, window.series.size)
   found = sources(state, window, chain.held, max_readings)
   Reply.new(found, cursor, max_size, past: chain.served)

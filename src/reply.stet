@@ -25,6 +25,8 @@ pub fn Reply.new(
   claim if succeeds { are_honest(result.parts, sources) }
   claim if succeeds { is_worth_sending(result.parts) }
 
+  // Space is shared by what the chain's earlier replies recorded, and this one is recorded truly.
+  claim before Queue.new(_, recorded) { recorded == past }
   claim if succeeds {
     result.served.size == sources.size and every i, served in result.served {
       served.priority == sources[i].priority
