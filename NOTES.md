@@ -37,6 +37,7 @@
   the budget that's named is one that can't be asked for, and the reader has to start again.
 - The budget that a follow-up's refusal names is the least that holds some series' next point. It may
   not hold a point of the series whose turn it is.
+- Someone else's cursor gets the same 404 as one that never was, even for a manager.
 - Cursors last for 30 days from the first reply, and then get 404 `unknown_cursor`.
 - If the disk is full, or a reader's unexpired replies add up to about 500 MB, a reply still comes,
   but its cursor is "" and it can't be followed up.

@@ -86,29 +86,64 @@ changed priority applies from the next reply, and a lost reply counts for nothin
 
 ## What's proved, and what's tested
 
-Proved, for the readings that were loaded and the points that the reader is recorded to hold:
-- The body of a reply with curves is at least 256 bytes under its budget.
+The proofs take the store's and the libraries' word for what they do. Unless it says otherwise, a
+sentence is about requests that get an answer, and not those that panic or run out of time or
+memory.
+
+**Proved of each reply with curves,** from the stored rows to the body that's handed to HTTP:
+- Its body is at least 256 bytes under its budget, and is the cursor and each series' JSON in turn.
+- It's worked out from every stored reading in the window and no others, and from each series'
+  stored `max_gap_ms` and priority.
 - Every point is one of those readings, and the curve runs from the first of them to the last.
-- None of them is farther from the curve than the stated error.
-- No `line` crosses an outage, and no `outage` hides a reading.
-- No held point is sent again, and each series' packed JSON takes the reader to exactly that curve.
+- No reading is farther from the curve than the stated error, and no smaller error would be true.
+- Each link is the one in the table above, and a series is `done` just when every reading lies on
+  its curve and no outage is hidden.
+- No point is sent twice, in one reply or in a chain of cursors, and each series' packed JSON takes
+  the reader to exactly that curve.
+- It has a cursor only once its receipt is saved. What a reader is taken to hold is just the points
+  and links of their own receipts, from that cursor back to the first reply.
+- It brings a new point, unless every series is `done`.
 
-It's also proved that no route changes or removes a reading, or adds one for anyone but the series'
-instrument.
+**Proved of a budget that's too small.** For the same readings and chain there's one least size,
+whatever was asked for. A reply is refused as too small just when it has less room than that, and
+that's the size that the refusal carries. Allowing for the 256 bytes and wording the message are
+only tested. Picking and packing a series' points can't panic, apart from the first check below.
 
-Checked on every call:
-- The chosen points are in order, and include both ends and all that the reader holds. The proofs
-  above rest on this, and a request fails if it's false.
-- A reply brings a new point, unless every series in it is `done`.
-- Only a manager changes a series, and the record of a reply stays as it is until it expires.
+**Proved of shares,** among the series that have room for a point in a reply:
+- Each reply records the series' priorities then, and which were `done`.
+- A series that was never `done` is owed all that it fell short of its priority's share in the
+  chain's replies. If none was ever `done`, it's owed no more than that, apart from rounding.
+  Settling a reply leaves nothing owed to one that was `done` in it.
+- Each offer of space is, to within a byte, what would bring that series level with those still
+  waiting, so far as the space allows. One that's no further ahead than they are is offered at least
+  its priority's share, and the last is offered all that's left.
 
-Only tested:
+That's the arithmetic. That the bytes which are really sent stay near those shares is only tested.
+
+**Proved of every route and job:**
+- None changes or removes a reading, or adds one for anyone but the series' instrument.
+- None changes a series, and so its priority, without a manager's role. Sign-in gives that role only
+  for one of the managers' tokens.
+- None changes a receipt, or removes it before it expires.
+
+It's also proved that a batch that's accepted has every one of its readings stored, that the check
+of a batch refuses the series' instrument only for a contradiction, and that looking up someone
+else's cursor gives the same refusal as one that never was.
+
+**Checked on every call,** and the request fails if it's false:
+- Each point that a reader's receipts list is a stored reading, and each link is on such a point.
+- The store gives a series' readings in order of time.
+- The sums of bytes, picks and debts don't overflow.
+
+**Only tested:**
 - HTTP's status line and headers fit in those 256 bytes, and a refusal fits in 512.
-- Loading a window's readings, working out from a cursor what the reader holds, and the JSON around
-  the series.
-- Choosing good points, and that follow-ups end with an exact curve that's `done`.
-- Sharing space by priority, in one reply and over a chain.
-- Only a budget that's too small is refused, and the one that's named brings a point.
+- Reading the settings and a request, and passing on its window, cursor and budget. A follow-up
+  keeps the first request's window, and a good cursor is accepted until it expires.
+- Choosing good points, taking turns between outages and the error across replies, and that
+  follow-ups end with a curve that's `done`.
+- Counting a series' list bytes, the order in which series are offered space, and that each gets its
+  share in one reply and over a chain.
+- No route tells one reader of another's replies.
 - Acknowledged readings and cursors survive crashes, power failures and disk faults.
 
 test/link.py counts the built server's bytes on a real socket. slow/largest.sh does the same with
