@@ -3,40 +3,10 @@
 
 READINGS is how many readings to post, over four series.
 """
-import itertools, json, math, os, random, socket, subprocess, time
+import itertools, math, os, random, time
+from client import MAX_GAP, START, call, post, set_up, start_server
 
 COUNT = int(os.environ.get("READINGS", 200_000)) // 4
-PORT = int(os.environ["PORT"])
-START, MAX_GAP = 1_798_761_600_000, 5_000
-
-
-def token(name):
-    return f"{name}-0123456789abcdef"
-
-
-def start_server():
-    settings = {
-        "MANAGER_TOKENS": f"boss:{token('boss')}",
-        "USER_TOKENS": f"mast:{token('mast')},ann:{token('ann')}",
-        "STET_BEHIND_PROXY": "https",  # This gives replies their longest headers.
-    }
-    server = subprocess.Popen([os.environ["PROGRAM"]], env=os.environ | settings, stdout=subprocess.PIPE)
-    assert server.stdout.readline().startswith(b"ready")
-    return server
-
-
-def call(user, method, path, body):
-    """Returns the status, the JSON, and the size of the whole reply."""
-    data = json.dumps(body).encode()
-    head = (
-        f"{method} {path} HTTP/1.1\r\nhost: localhost\r\nx-forwarded-for: 192.0.2.1\r\n"
-        f"authorization: Bearer {token(user)}\r\ncontent-type: application/json\r\n"
-        f"connection: close\r\ncontent-length: {len(data)}\r\n\r\n"
-    )
-    with socket.create_connection(("127.0.0.1", PORT), timeout=300) as link:
-        link.sendall(head.encode() + data)
-        reply = link.makefile("rb").read()
-    return int(reply[9:12]), json.loads(reply.partition(b"\r\n\r\n")[2]), len(reply)
 
 
 def make_series():
@@ -50,13 +20,6 @@ def make_series():
         "growing": [(START + i * 1_000, i * (-1) ** i) for i in steps],
         "noise": [(START + i * 1_000 + rng.randrange(999), rng.randint(-10**15, 10**15)) for i in steps],
     }
-
-
-def post(name, readings):
-    for at in range(0, len(readings), 10_000):
-        batch = [{"at": t, "value": v / 10**6} for t, v in readings[at : at + 10_000]]
-        status, reply, _ = call("mast", "POST", f"/series/{name}/readings", {"readings": batch})
-        assert (status, reply) == (200, {"added": len(batch)}), reply
 
 
 def unpack(packed):
@@ -86,8 +49,7 @@ def check(curve, error, readings):
 series, server = make_series(), start_server()
 try:
     for priority, (name, readings) in enumerate(reversed(series.items()), 1):
-        setup = {"unit": "C", "instrument": "mast", "max_gap_ms": MAX_GAP, "priority": priority}
-        assert call("boss", "PUT", f"/series/{name}", setup)[0] == 201
+        set_up(name, priority)
         post(name, readings)
 
     server.kill()
