@@ -20,18 +20,25 @@ def start_server():
     return server
 
 
-def call(user, method, path, body):
-    """Returns the status, the JSON, and the size of the whole reply."""
+def call(user, method, path, body, asks_first=False):
+    """Returns the status, the JSON, and the size of all that the server sent.
+
+    With `asks_first`, it waits for "100 Continue" before it sends the body, as some clients do.
+    """
     data = json.dumps(body).encode()
     head = (
         f"{method} {path} HTTP/1.1\r\nhost: localhost\r\nx-forwarded-for: 192.0.2.1\r\n"
         f"authorization: Bearer {token(user)}\r\ncontent-type: application/json\r\n"
-        f"connection: close\r\ncontent-length: {len(data)}\r\n\r\n"
+        f"connection: close\r\ncontent-length: {len(data)}\r\n"
+        + ("expect: 100-continue\r\n\r\n" if asks_first else "\r\n")
     )
     with socket.create_connection(("127.0.0.1", PORT), timeout=300) as link:
-        link.sendall(head.encode() + data)
-        reply = link.makefile("rb").read()
-    return int(reply[9:12]), json.loads(reply.partition(b"\r\n\r\n")[2]), len(reply)
+        incoming = link.makefile("rb")
+        link.sendall(head.encode())
+        go_ahead = incoming.readline() + incoming.readline() if asks_first else b""
+        link.sendall(data)
+        reply = incoming.read()
+    return int(reply[9:12]), json.loads(reply.partition(b"\r\n\r\n")[2]), len(go_ahead + reply)
 
 
 def set_up(name, priority=1):
