@@ -1,8 +1,9 @@
 """What the scripts share: it starts the built server, and calls it over a real socket."""
-import json, os, socket, subprocess
+import json, os, re, socket, subprocess
 
 PORT = int(os.environ["PORT"])
 START, MAX_GAP = 1_798_761_600_000, 5_000
+ASKS_FIRST = "expect: 100-continue"  # The client waits for "100 Continue" before it sends its body.
 
 
 def token(name):
@@ -20,25 +21,35 @@ def start_server():
     return server
 
 
-def call(user, method, path, body, asks_first=False):
-    """Returns the status, the JSON, and the size of all that the server sent.
-
-    With `asks_first`, it waits for "100 Continue" before it sends the body, as some clients do.
-    """
+def call(user, method, path, body, headers=("connection: close",), version="1.1"):
+    """Returns the status, the JSON, and the size of all that the server sent."""
     data = json.dumps(body).encode()
-    head = (
-        f"{method} {path} HTTP/1.1\r\nhost: localhost\r\nx-forwarded-for: 192.0.2.1\r\n"
-        f"authorization: Bearer {token(user)}\r\ncontent-type: application/json\r\n"
-        f"connection: close\r\ncontent-length: {len(data)}\r\n"
-        + ("expect: 100-continue\r\n\r\n" if asks_first else "\r\n")
-    )
+    lines = [
+        f"{method} {path} HTTP/{version}",
+        "host: localhost",
+        "x-forwarded-for: 192.0.2.1",
+        f"authorization: Bearer {token(user)}",
+        "content-type: application/json",
+        f"content-length: {len(data)}",
+        *headers,
+    ]
     with socket.create_connection(("127.0.0.1", PORT), timeout=300) as link:
         incoming = link.makefile("rb")
-        link.sendall(head.encode())
-        go_ahead = incoming.readline() + incoming.readline() if asks_first else b""
+        link.sendall("\r\n".join(lines).encode() + b"\r\n\r\n")
+        go_ahead = read_head(incoming) if ASKS_FIRST in headers else b""
         link.sendall(data)
-        reply = incoming.read()
-    return int(reply[9:12]), json.loads(reply.partition(b"\r\n\r\n")[2]), len(go_ahead + reply)
+        head = read_head(incoming)
+        reply = incoming.read(int(re.search(rb"content-length: (\d+)", head)[1]))
+    return int(head[9:12]), json.loads(reply), len(go_ahead + head + reply)
+
+
+def read_head(incoming):
+    head = b""
+    while not head.endswith(b"\r\n\r\n"):
+        line = incoming.readline()
+        assert line, "the server hung up"
+        head += line
+    return head
 
 
 def set_up(name, priority=1):
