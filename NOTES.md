@@ -22,6 +22,8 @@
    that will.
 
 ## Other rules
+- A budget covers what this server sends, including any "100 Continue". Headers that a proxy in front
+  of it adds aren't counted.
 - Each series first gets its two ends and any corrected links, whatever its priority. They count
   toward its share of the chain, as do all of its lists from the first reply on.
 - A few bytes of a reply may go unused, if they'd only put a series further ahead of its share.

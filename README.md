@@ -91,7 +91,7 @@ sentence is about requests that get an answer, and not those that panic or run o
 memory.
 
 **Proved of each reply with curves,** from the stored rows to the body that's handed to HTTP:
-- Its body is at least 256 bytes under its budget, and is the cursor and each series' JSON in turn.
+- Its body is at least 260 bytes under its budget, and is the cursor and each series' JSON in turn.
 - It's worked out from every stored reading in the window and no others, and from each series'
   stored `max_gap_ms` and priority.
 - Every point is one of those readings, and the curve runs from the first of them to the last.
@@ -106,7 +106,7 @@ memory.
 
 **Proved of a budget that's too small.** For the same readings and chain there's one least size,
 whatever was asked for. A reply is refused as too small just when it has less room than that, and
-that's the size that the refusal carries. Allowing for the 256 bytes and wording the message are
+that's the size that the refusal carries. Allowing for the 260 bytes and wording the message are
 only tested. Picking and packing a series' points can't panic, apart from the first check below.
 
 **Proved of shares,** among the series that have room for a point in a reply:
@@ -136,7 +136,8 @@ else's cursor gives the same refusal as one that never was.
 - The sums of bytes, picks and debts don't overflow.
 
 **Only tested:**
-- HTTP's status line and headers fit in those 256 bytes, and a refusal fits in 512.
+- HTTP's status line and headers fit in those 260 bytes, and a refusal fits in 512. test/headers.py
+  tries that with each mix of the request headers that could add to them.
 - Reading the settings and a request, and passing on its window, cursor and budget. A follow-up
   keeps the first request's window, and a good cursor is accepted until it expires.
 - Choosing good points, taking turns between outages and the error across replies, and that

@@ -14,8 +14,9 @@ import ./state { database, Name, State, Window }
 import ./update { Held }
 
 // The status line and the headers cross the link too, so this much of a budget is kept for them.
-// They take up to about 240 bytes, when the server has TLS in front of it and so sends HSTS.
-pub const max_head_size = 256
+// They take up to 234 bytes, when the server has TLS in front of it and so sends HSTS, and a client
+// that waits for "100 Continue" is sent 25 more.
+pub const max_head_size = 260
 
 type Budget = Int where 512 <= it <= 1_000_000
 

@@ -483,7 +483,7 @@ fn expect_shares_kept(plans: Plans, rooms: [Room; 3]) {
         for i, name in names { _ = set_up(name, priorities[i], max_gap_ms: 10) }
       }
 
-      reply = follow(reply, max(512, 295 + 38 * plans.size + rooms[turn % 3]))
+      reply = follow(reply, max(512, 299 + 38 * plans.size + rooms[turn % 3]))
     }
   })
 }
