@@ -393,6 +393,26 @@ test "the smallest follow-ups each bring a point until the curves are exact, and
   })
 }
 
+test "a follow-up whose corrections fit in no budget is told to start again" {
+  set_time_limit(120s)
+  with_server(() => {
+    // These times take 11 bytes each, so listing them all as outages takes over 1,000,000.
+    readings = List.filled_by(100_000, i => (i * 2_000_000_000 + i % 2, i % 2))
+    for some_readings in readings.chunks(10_000) {
+      add_series("air", history_of(some_readings, max_gap_ms: 3_000_000_000))
+    }
+
+    whole = follow(ask(["air"], 1_000_000), 1_000_000)
+    expect whole.json_at("series.0.done") == "true"
+
+    _ = set_up("air", max_gap_ms: 1)
+    refusal = follow(whole, 512)
+    expect refusal.text_at("error") == "too_many_corrections"
+    expect refusal.status() == 422 and wire_size(refusal) <= 512
+    expect brings_a_point(ask(["air"], 512))
+  })
+}
+
 // The bytes of each series' lists, each with its name and the comma before it.
 fn list_bytes(reply: Reply) -> List<Int> {
   json.parse(reply.body).at("series").items().map(part => {
