@@ -82,12 +82,16 @@ fn send(
     }
   }
 
+  // The budget that a refusal names leaves the body just the room that it was found to need.
+  claim before budget_too_small(named) {
+    any reply_to(_, _, _, _, _, _) failed TooSmall(small) { named - max_head_size == small.needed }
+  }
+
   cursor = codec.base64_url(Random.bytes(12))
   reply = database.read(request, state => {
     reply_to(state, caller.id, window, earlier, cursor, budget - max_head_size)
   }) catch TooSmall(small) {
-    needed = small.needed + max_head_size
-    fail error.new(422, "This needs a budget of at least {needed}.", code: "budget_too_small")
+    fail budget_too_small(small.needed + max_head_size)
   }
 
   database.change(caller, (state, tx) => {
@@ -98,6 +102,13 @@ fn send(
   }
 
   http.json(200, reply.body)
+}
+
+fn budget_too_small(needed: Int) -> error.Error {
+  // A reader can ask again with the budget that's named.
+  proved require Budget.of(needed) is not none
+
+  error.new(422, "This needs a budget of at least {needed}.", code: "budget_too_small")
 }
 
 fn reply_to(
@@ -115,6 +126,8 @@ fn reply_to(
   claim if succeeds {
     is_body_of(result.body, cursor, result.parts) and is_worth_sending(result.parts)
   }
+
+  claim if fails TooSmall(small) { small.needed > max_size }
 
   // The reply is honest about the stored readings, and about what the stored receipts say was sent.
   claim if succeeds {
