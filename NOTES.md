@@ -4,6 +4,10 @@
 - **Is a series owed the space that it had no room in?** If its next point doesn't fit a follow-up,
   another series gets the space. Here that counts as missed, and not as space that it couldn't use,
   so it's made up once its point fits. The others may then wait for several replies.
+- **May a chain end before it's exact, despite rule 8?** In two cases no budget brings a point, and
+  the reader has to start again: its corrected links take over 1,000,000 bytes, or new readings take
+  its window past 10,000,000. To go on, the first would need larger budgets, and the second a server
+  that doesn't load the whole window.
 
 ## Rules that must always hold
 1. A reply never exceeds my byte budget. That covers HTTP's headers, but not the bytes below HTTP,
@@ -35,8 +39,7 @@
   follow-up can state a larger error than the reply before it, most often on noise.
 - A follow-up keeps the first request's series and window, but uses the readings, priorities and
   `max_gap_ms` that are stored when it's asked. So it brings late readings, and corrects links. If
-  those corrections don't fit, it gets `budget_too_small`. If they alone take over 1,000,000 bytes,
-  the budget that's named is one that can't be asked for, and the reader has to start again.
+  those corrections don't fit, it gets `budget_too_small`.
 - The budget that a follow-up's refusal names is the least that holds some series' next point. It may
   not hold a point of the series whose turn it is.
 - Someone else's cursor gets the same 404 as one that never was, even for a manager.

@@ -76,7 +76,9 @@ Sort the points by time. A point's link says what lies between it and the next:
 For more detail, post a budget to `/curves/CURSOR` with the cursor of the last reply that you got,
 until each series is `done`. If a reply is lost, use the same cursor again. A follow-up brings at
 least one new point, unless every series is `done`. If its budget can't hold one, it gets 422
-`budget_too_small`, which names a budget that can, and the cursor stays good.
+`budget_too_small`, which names a budget that can, and the cursor stays good. If even 1,000,000 bytes
+can't hold the links that have to be corrected, as when a manager shortens the `max_gap_ms` of a
+series that you hold much of, it gets 422 `too_many_corrections`, and you have to start again.
 
 Over a chain of cursors, the bytes of each unfinished series' lists are in proportion to its
 priority. What a series misses in one reply is made up in later ones, so a small reply may have
@@ -106,8 +108,10 @@ memory.
 
 **Proved of a budget that's too small.** For the same readings and chain there's one least size,
 whatever was asked for. A reply is refused as too small just when it has less room than that, and
-that's the size that the refusal carries. Allowing for the 260 bytes and wording the message are
-only tested. Picking and packing a series' points can't panic, apart from the first check below.
+the budget that the refusal names is that size and the 260 bytes. It's always one that can be asked
+for, and a reader is told to start again only if none would do. That the least size is no more than
+a point needs, and the wording of the message, are only tested. Picking and packing a series' points
+can't panic, apart from the first check below.
 
 **Proved of shares,** among the series that have room for a point in a reply:
 - Each reply records the series' priorities then, and which were `done`.

@@ -87,11 +87,18 @@ fn send(
     any reply_to(_, _, _, _, _, _) failed TooSmall(small) { named - max_head_size == small.needed }
   }
 
+  // A reader is told to start again only if the largest budget wouldn't do.
+  claim before too_many_corrections() {
+    any reply_to(_, _, _, _, _, _) failed TooSmall(small) {
+      every other: Budget { other - max_head_size < small.needed }
+    }
+  }
+
   cursor = codec.base64_url(Random.bytes(12))
   reply = database.read(request, state => {
     reply_to(state, caller.id, window, earlier, cursor, budget - max_head_size)
   }) catch TooSmall(small) {
-    fail budget_too_small(small.needed + max_head_size)
+    fail budget_too_small(Budget.of(small.needed + max_head_size) else fail too_many_corrections())
   }
 
   database.change(caller, (state, tx) => {
@@ -109,6 +116,12 @@ fn budget_too_small(needed: Int) -> error.Error {
   proved require Budget.of(needed) is not none
 
   error.new(422, "This needs a budget of at least {needed}.", code: "budget_too_small")
+}
+
+// Nothing else can outgrow the largest budget, and corrections can't be put off to a later reply,
+// since the reader would go on drawing lines across outages.
+fn too_many_corrections() -> error.Error {
+  error.new(422, "No budget can correct your links. Start again.", code: "too_many_corrections")
 }
 
 fn reply_to(
