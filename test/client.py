@@ -10,11 +10,12 @@ def token(name):
     return f"{name}-0123456789abcdef"
 
 
-def start_server():
+def start_server(**more_settings):
     settings = {
         "MANAGER_TOKENS": f"boss:{token('boss')}",
-        "USER_TOKENS": f"mast:{token('mast')},ann:{token('ann')}",
+        "USER_TOKENS": ",".join(f"{name}:{token(name)}" for name in ("mast", "ann", "bo", "cy")),
         "STET_BEHIND_PROXY": "https",  # This gives replies their longest headers.
+        **more_settings,
     }
     server = subprocess.Popen([os.environ["PROGRAM"]], env=os.environ | settings, stdout=subprocess.PIPE)
     assert server.stdout.readline().startswith(b"ready")
