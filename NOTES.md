@@ -47,6 +47,8 @@
 - If the disk is full, or a reader's unexpired replies add up to about 500 MB, a reply still comes,
   but its cursor is "" and it can't be followed up.
 - One request covers at most 10,000,000 readings. More get 422 `too_many_readings`.
+- Requests for curves wait their turn if, by an estimate, they'd take over half of the server's memory
+  together. One reader can't take every turn. After 3 minutes of waiting, a request gets 429 `busy`.
 - Posting a reading again does nothing. A different value for a stored time gets 409
   `reading_differs`, and none of its batch is saved.
 - A value with more than six decimal places is refused, and never rounded.

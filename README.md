@@ -12,6 +12,7 @@ its worst error. Each follow-up adds detail and repeats no point.
 
 Both settings are lists of `name:token`, and real tokens should be random. A user is an instrument
 or a reader. It listens on `HOST` and `PORT` (127.0.0.1:8080), and keeps its data in `DATA` (data/).
+`STET_MEMORY` limits its memory, and the largest requests need about `2G`.
 
 The manager sets up a series, its instrument posts readings, and anyone with a token reads them:
 
@@ -150,6 +151,7 @@ else's cursor gives the same refusal as one that never was.
   share in one reply and over a chain.
 - No route tells one reader of another's replies.
 - Acknowledged readings and cursors survive crashes, power failures and disk faults.
+- Requests that each fit in memory are all answered when they come together (test/crowd.py).
 
 test/link.py counts the built server's bytes on a real socket. slow/largest.sh does the same with
 10,000,000 readings in one request, where a reply took 4 to 10 seconds and the server under 300 MB.

@@ -12,6 +12,7 @@ import ./receipts
 import ./reply { Reply, TooSmall, are_honest, is_body_of, is_worth_sending }
 import ./state { database, Name, State, Window }
 import ./update { Held }
+import ./workload
 
 // The status line and the headers cross the link too, so this much of a budget is kept for them.
 // They take up to 234 bytes, when the server has TLS in front of it and so sends HSTS, and a client
@@ -43,12 +44,24 @@ data FollowUp is Json { budget: Budget }
 fn start(caller: SignedIn<Text>, request: Request, wanted: Start) -> Response {
   if wanted.from > wanted.to { fail error.bad_request("`from` is after `to`.") }
   window = Window { series: wanted.series, from: wanted.from, to: wanted.to }
-  send(caller, request, window, earlier: none, budget: wanted.budget)
+  send_in_turn(caller, request, window, earlier: none, budget: wanted.budget)
 }
 
 fn follow_up(caller: SignedIn<Text>, request: Request, cursor: Str, wanted: FollowUp) -> Response {
   window = database.read(request, state => receipts.find(state, caller.id, cursor).window)
-  send(caller, request, window, earlier: cursor, budget: wanted.budget)
+  send_in_turn(caller, request, window, earlier: cursor, budget: wanted.budget)
+}
+
+fn send_in_turn(
+  caller: SignedIn<Text>,
+  request: Request,
+  window: Window,
+  earlier: Text?,
+  budget: Budget,
+) -> Response {
+  workload.in_turn(request, caller.id, window, earlier, () => {
+    send(caller, request, window, earlier, budget)
+  })
 }
 
 // Sends what the reader lacks if they have the reply whose cursor is `earlier`, and all before it.

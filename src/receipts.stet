@@ -24,13 +24,17 @@ pub fn add(edit state: State, tx: Tx, cursor: Str, window: Window, earlier: Text
   reader = tx.user_id
   expires = if earlier is some(id) { find(state, reader, id).expires } else { tx.now + lifetime }
   if expires <= tx.now { fail unknown_cursor() }
-  if state.receipts.sum_by(it => it.sizes, reader) >= quota {
+  if quota_used(state, reader) >= quota {
     fail error.new(507, "A reader has used their quota of receipts.")
   }
 
   updates = reply.parts.map(part => part.update)
   (size, served) = (reply.body.size, reply.served)
   state.receipts.insert(cursor, Receipt { reader, window, earlier, updates, size, expires, served })
+}
+
+pub fn quota_used(state: State, reader: Str) -> Int {
+  state.receipts.sum_by(it => it.sizes, reader)
 }
 
 // Someone else's cursor gets 404, as if it didn't exist.

@@ -4,8 +4,8 @@ import random
 from concurrent.futures import ThreadPoolExecutor
 from client import START, call, post, set_up, start_server
 
-NAMES, COUNT = ["air", "wind", "snow", "ozone"], 250_000
-READERS, BUDGETS = ["ann", "bo", "cy"], [2_000, 20_000, 1_000_000]
+NAMES, COUNT = ["air", "wind", "snow", "ozone"], 100_000
+READERS, BUDGETS = ["ann", "bo", "cy"], [2_000, 20_000, 400_000]
 
 
 def expect_answers(requests):
@@ -16,7 +16,7 @@ def expect_answers(requests):
 
 
 def draw_start(rng):
-    window = {"series": rng.sample(NAMES, rng.randint(1, 4)), "to": START + rng.choice([100, COUNT // 2, COUNT]) * 1_000}
+    window = {"series": rng.sample(NAMES, rng.randint(2, 4)), "to": START + rng.choice([100, COUNT // 2, COUNT]) * 1_000}
     return rng.choice(READERS), "/curves", window | {"budget": rng.choice(BUDGETS)}
 
 
@@ -26,7 +26,7 @@ def draw_follow_up(rng):
     return reader, f"/curves/{cursor}", {"budget": rng.choice(BUDGETS)}
 
 
-server = start_server(STET_MEMORY="256M")
+server = start_server(STET_MEMORY="100M")
 try:
     for name in NAMES:
         set_up(name)
@@ -38,6 +38,6 @@ try:
 
     rng = random.Random(1)
     for draw in (draw_start, draw_follow_up):
-        expect_answers([draw(rng) for _ in range(12)] * 3)
+        expect_answers([draw(rng) for _ in range(6)] * 5)
 finally:
     server.kill()
