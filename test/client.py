@@ -22,8 +22,8 @@ def start_server(**more_settings):
     return server
 
 
-def call(user, method, path, body, headers=("connection: close",), version="1.1"):
-    """Returns the status, the JSON, and the size of all that the server sent."""
+def write_request(user, method, path, body, headers=(), version="1.1"):
+    """Returns its head and its body."""
     data = json.dumps(body).encode()
     lines = [
         f"{method} {path} HTTP/{version}",
@@ -34,9 +34,15 @@ def call(user, method, path, body, headers=("connection: close",), version="1.1"
         f"content-length: {len(data)}",
         *headers,
     ]
+    return "\r\n".join(lines).encode() + b"\r\n\r\n", data
+
+
+def call(user, method, path, body, headers=("connection: close",), version="1.1"):
+    """Returns the status, the JSON, and the size of all that the server sent."""
+    request_head, data = write_request(user, method, path, body, headers, version)
     with socket.create_connection(("127.0.0.1", PORT), timeout=300) as link:
         incoming = link.makefile("rb")
-        link.sendall("\r\n".join(lines).encode() + b"\r\n\r\n")
+        link.sendall(request_head)
         go_ahead = read_head(incoming) if ASKS_FIRST in headers else b""
         link.sendall(data)
         head = read_head(incoming)
