@@ -49,6 +49,8 @@
 - One request covers at most 10,000,000 readings. More get 422 `too_many_readings`.
 - Requests for curves wait their turn if, by an estimate, they'd take over half of the server's memory
   together. One reader can't take every turn. After 3 minutes of waiting, a request gets 429 `busy`.
+- A request for curves is dropped once its reader hangs up. Closing just the sending side of the
+  connection counts as that, and gets 504.
 - Posting a reading again does nothing. A different value for a stored time gets 409
   `reading_differs`, and none of its batch is saved.
 - A value with more than six decimal places is refused, and never rounded.

@@ -151,7 +151,8 @@ else's cursor gives the same refusal as one that never was.
   share in one reply and over a chain.
 - No route tells one reader of another's replies.
 - Acknowledged readings and cursors survive crashes, power failures and disk faults.
-- Requests that each fit in memory are all answered when they come together (test/crowd.py).
+- Requests that each fit in memory are all answered when they come together (test/crowd.py),
+  and work stops when its reader hangs up (test/hang_up.py).
 
 test/link.py counts the built server's bytes on a real socket. slow/largest.sh does the same with
 10,000,000 readings in one request, where a reply took 4 to 10 seconds and the server under 300 MB.

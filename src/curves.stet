@@ -29,7 +29,8 @@ const max_readings = 10_000_000
 
 pub fn add_routes(edit router: http.Router<Text>) {
   // Refining the largest window to its last reading takes about 1.4 GB.
-  router.with(http.Options { time_limit: 5m, cpu: 10s, memory: 2 << 30 }, group => {
+  options = http.Options { time_limit: 5m, cpu: 10s, memory: 2 << 30, cancel_on_disconnect: true }
+  router.with(options, group => {
     group.write("POST /curves", start)
     group.write("POST /curves/:cursor", follow_up)
   })
