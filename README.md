@@ -131,9 +131,9 @@ That's the arithmetic. That the bytes which are really sent stay near those shar
   for one of the managers' tokens.
 - None changes a receipt, or removes it before it expires.
 
-It's also proved that a batch that's accepted has every one of its readings stored, that the check
-of a batch refuses the series' instrument only for a contradiction, and that looking up someone
-else's cursor gives the same refusal as one that never was.
+It's also proved that a batch that's accepted has every one of its readings stored and adds no
+others, that the check of a batch refuses the series' instrument only for a contradiction, and that
+looking up someone else's cursor gives the same refusal as one that never was.
 
 **Checked on every call,** and the request fails if it's false:
 - Each point that a reader's receipts list is a stored reading, and each link is on such a point.
@@ -143,8 +143,9 @@ else's cursor gives the same refusal as one that never was.
 **Only tested:**
 - HTTP's status line and headers fit in those 260 bytes, and a refusal fits in 512. test/headers.py
   tries that with each mix of the request headers that could add to them.
-- Reading the settings and a request, and passing on its window, cursor and budget. A follow-up
-  keeps the first request's window, and a good cursor is accepted until it expires.
+- Reading the settings and a request, and passing on its batch, window, cursor and budget, and the
+  finished reply. A follow-up keeps the first request's window, and a good cursor is accepted until
+  it expires.
 - Choosing good points, taking turns between outages and the error across replies, and that
   follow-ups end with a curve that's `done`.
 - Counting a series' list bytes, the order in which series are offered space, and that each gets its

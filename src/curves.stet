@@ -76,6 +76,11 @@ fn send(
 ) -> Response {
   claim before http.json(_, body) { max_head_size + body.size <= budget }
 
+  // The claims here are about `http.json`, so no response is made another way, or changed after it.
+  claim if succeeds {
+    any http.json(_, _) returned response { identical(result, response) }
+  }
+
   // What's sent is the reply that was worked out for this reader and this cursor.
   claim before http.json(_, body) {
     any reply_to(_, reader, asked, after, _, _) returned reply {

@@ -36,6 +36,14 @@ fn add(edit state: State, user: Str, name: Name, batch: [Posted]) -> Int {
     every posted in batch { state.readings.row((name, posted.at)) == posted.value.units }
   }
 
+  // Readers take whatever is stored for a real reading, so nothing is added that wasn't posted.
+  claim every other: Text {
+    every at: Time {
+      state.readings.row((other, at)) == (old state).readings.row((other, at))
+        or (other == name and any posted in batch { posted.at == at })
+    }
+  }
+
   // A series' instrument is refused only for contradicting a stored reading, or its own batch.
   claim if (old state).series.row(name)?.instrument == user and agrees(old state, name, batch) {
     succeeds

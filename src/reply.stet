@@ -68,7 +68,7 @@ pub spec fn are_honest(parts: [Part], sources: [Source]) -> Bool {
 
 // Whether the reply brings a point, or else has nothing left to bring.
 pub spec fn is_worth_sending(parts: [Part]) -> Bool {
-  (any part in parts { part.brings_a_point() }) or every part in parts { part.sent.done }
+  (any part in parts { part.update.times.size > 0 }) or every part in parts { part.sent.done }
 }
 
 // The smallest body that keeps every curve true and is worth sending. It doesn't depend on the size
