@@ -1,6 +1,8 @@
 // These tests run the real server on a simulated network, disk and clock.
 import json
 import tasks
+import server/access_test { Customer }
+import server/request_search
 import server/scenarios {
   Reply, TestClient, anonymous, as_user, day, kill, set_disk_fault, start, wait,
 }
@@ -630,4 +632,15 @@ test "a follow-up at the same time as a batch is true of all of that batch or of
       drawing.expect_faithful_to(after)
     }
   })
+}
+
+fn set_up_customer(name: Str) -> Customer {
+  add_series(name, history_of([(0, 1), (5, 9), (30, 2)]))
+  _ = follow(ask([name], 512), 512)
+  Customer { people: [user("boss"), user("mast"), user("ann")] }
+}
+
+test "no run of requests breaks a rule or gets a 500" (seed: request_search.Seed) {
+  set_time_limit(120s)
+  request_search.run(with_server, seed, set_up_customer)
 }
