@@ -1,6 +1,18 @@
 # Notes
 
 ## Open questions about the spec
+- **When instruments are still posting, does rule 3 come before rule 6?** Here it does. Each follow-up
+  brings every series' newest reading, whatever its priority, and a small one may hold nothing else.
+  Beside three such series of priority 1, a series of priority 1,000 got no bytes in 30 follow-ups of
+  640. A reader can avoid that by passing a `to` that's in the past. The alternative is to end a
+  chain's window at its first reply, so that the stated error leaves out newer readings.
+- **Does "best preserve" mean the least error?** Points are chosen greedily, which follows peaks. On
+  pure noise of ±1, 16 of them had an error of 1.9, where 14 others have 1.2. A search for the least
+  error would be slower, and would draw noise as a nearly flat line.
+- **Is 10,000,000 readings enough for one request?** The spec has no limit. A series that's measured
+  every second passes it in 116 days, and then has to be asked for in shorter windows.
+- **May a manager change the `unit` of a series that has readings?** Here they may, and the old
+  readings are then listed under the new unit. Refusing it would also stop them mending a typo.
 - **Is a series owed the space that it had no room in?** If its next point doesn't fit a follow-up,
   another series gets the space. Here that counts as missed, and not as space that it couldn't use,
   so it's made up once its point fits. The others may then wait for several replies.
@@ -51,6 +63,7 @@
   together. One reader can't take every turn. After 3 minutes of waiting, a request gets 429 `busy`.
 - A request for curves is dropped once its reader hangs up. Closing just the sending side of the
   connection counts as that, and gets 504.
+- A large reply is cut off if its reader takes none of it for 60 seconds, as when the link drops.
 - Posting a reading again does nothing. A different value for a stored time gets 409
   `reading_differs`, and none of its batch is saved.
 - A value with more than six decimal places is refused, and never rounded.

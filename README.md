@@ -12,7 +12,7 @@ its worst error. Each follow-up adds detail and repeats no point.
 
 Both settings are lists of `name:token`, and real tokens should be random. A user is an instrument
 or a reader. It listens on `HOST` and `PORT` (127.0.0.1:8080), and keeps its data in `DATA` (data/).
-`STET_MEMORY` limits its memory, and the largest requests need about `2G`.
+`STET_MEMORY` limits its memory, and the largest requests need at least `2G`.
 
 The manager sets up a series, its instrument posts readings, and anyone with a token reads them:
 
@@ -81,11 +81,16 @@ least one new point, unless every series is `done`. If its budget can't hold one
 can't hold the links that have to be corrected, as when a manager shortens the `max_gap_ms` of a
 series that you hold much of, it gets 422 `too_many_corrections`, and you have to start again.
 
+A reply whose cursor is "" couldn't be recorded. Its curves are true, but the server doesn't know that
+you have them. So to go on from the cursor before it, go back to the curves that you had then.
+
 Over a chain of cursors, the bytes of each unfinished series' lists are in proportion to its
 priority. What a series misses in one reply is made up in later ones, so a small reply may have
 points for just one series. If it can't hold a point of the series whose turn it is, another gets
 the space. A series that's `done` builds up no claim, and what it doesn't need goes to the others. A
-changed priority applies from the next reply, and a lost reply counts for nothing.
+changed priority applies from the next reply, and a lost reply counts for nothing. A series' newest
+reading and its corrected links are sent whatever its priority, so while instruments are posting,
+they can fill a small follow-up. To spend it all on detail, pass a `to` that's in the past.
 
 ## What's proved, and what's tested
 
@@ -149,7 +154,7 @@ looking up someone else's cursor gives the same refusal as one that never was.
 - Choosing good points, taking turns between outages and the error across replies, and that
   follow-ups end with a curve that's `done`.
 - Counting a series' list bytes, the order in which series are offered space, and that each gets its
-  share in one reply and over a chain.
+  share in one reply and over a chain, if no new readings come.
 - No route tells one reader of another's replies.
 - Acknowledged readings and cursors survive crashes, power failures and disk faults.
 - Requests that each fit in memory are all answered when they come together (test/crowd.py),
@@ -157,5 +162,5 @@ looking up someone else's cursor gives the same refusal as one that never was.
 
 test/link.py counts the built server's bytes on a real socket. slow/largest.sh does the same with
 10,000,000 readings in one request, where a reply took 4 to 10 seconds and the server under 300 MB.
-That grows with the points that a reader holds, to about a minute and 1.4 GB if it's nearly all of
-them.
+Over 64 series, the largest budget took 13 seconds and 460 MB. That grows with the points that a
+reader holds, to about a minute and 1.4 GB if it's nearly all of them.
