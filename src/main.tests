@@ -8,7 +8,7 @@ import server/scenarios {
 }
 import server/two_worlds
 import ./curve { History }
-import ./samples { Drawing, history_of, squares, wandering }
+import ./samples { Drawing, history_of, squares, unpacked, wandering }
 import ./state { Priority }
 
 with scenarios
@@ -166,6 +166,12 @@ fn ask(names: [Text], budget: Int) -> Reply {
   user("ann").post("/curves", json.object().put("series", names).put("budget", budget).finish())
 }
 
+// The request has no `to` if that's none.
+fn ask_until(names: [Text], to: Int?, budget: Int) -> Reply {
+  asked = json.object().put("series", names).put("to", to else return ask(names, budget))
+  user("ann").post("/curves", asked.put("budget", budget).finish())
+}
+
 fn follow(reply: Reply, budget: Int, reader: Str = "ann") -> Reply {
   user(reader)
     .post("/curves/{reply.text_at("cursor")}", json.object().put("budget", budget).finish())
@@ -284,6 +290,7 @@ test "a request that can't be met is refused, within the smallest budget" {
       (400, ask(List.filled_by(64, i => "Bad name {i}"), 512)),
       (404, ask(["series-1", "other"], 512)),
       (400, user("ann").post("/curves", `{"series":["series-1"],"from":2,"to":1,"budget":512}`)),
+      (400, user("ann").post("/curves", `{"series":["series-1"],"to":null,"budget":512}`)),
       (400, user("ann").post("/curves", json.object().put(`"`.repeat(900), 1).finish())),
       (404, user("ann").post("/curves/nothing", `{"budget":512}`)),
       (401, anonymous().post("/curves", `{"series":["series-1"],"budget":512}`)),
@@ -519,6 +526,112 @@ test "a series with outages to list gets no more and no less than its equal" {
   set_time_limit(120s)
   steady = Plan { priority: 1, later_priority: 1, is_flaky: false }
   expect_shares_kept([Plan { ..steady, is_flaky: true }, steady], [120, 120, 120])
+}
+
+const last_square = 1_799_001_540_000
+
+// Follows up 30 times on four series of 4,000 squares, of which air has the top priority. Before
+// each, those in `live` post their next reading. Returns the replies, starting with the first.
+fn follow_while_posting(live: [Str], to: Int?, budget: Int) -> List<Reply> {
+  names: List<Text> = ["air", "wind", "snow", "ozone"]
+  for name in names {
+    add_series(name, squares(4_000), if name == "air" { 1_000 } else { 1 })
+  }
+
+  var replies: List<Reply> = [ask_until(names, to, 1_000)]
+  for turn, next in squares(4_030).readings[4_000..] {
+    for name in live { post_history(name, history_of([(next.at, next.value)])) }
+    reply = follow(replies[turn], budget)
+    expect reply.status() == 200
+    replies.push(reply)
+  }
+
+  replies
+}
+
+fn times_in(reply: Reply, position: Int) -> List<Int> {
+  unpacked(json.parse(reply.body).at("series").item(position), "times")
+}
+
+test "with no `to`, series that are still posting don't crowd out a higher priority" {
+  set_time_limit(120s)
+  var chains = List<List<Text>>()
+  for to in [none, some(last_square)] {
+    with_server(() => {
+      replies = follow_while_posting(["wind", "snow", "ozone"], to, 640)
+      expect replies[1..].sum(reply => Int(times_in(reply, 0).size)) >= 300
+      for reply in replies {
+        for i in 0..4 { expect times_in(reply, i).all(at => at <= last_square) }
+      }
+
+      chains.push(replies.map(reply => reply.json_at("series")))
+    })
+  }
+
+  expect chains[0] == chains[1]
+}
+
+test "with no `to`, new readings don't raise the budget that a follow-up needs" {
+  set_time_limit(120s)
+  with_server(() => {
+    replies = follow_while_posting(["air", "wind", "snow", "ozone"], none, 600)
+    expect replies.all(reply => not times_in(reply, 0).is_empty())
+  })
+}
+
+// After the first reply, air posts a late reading, wind catches up with it, and both go on.
+fn follow_after_catching_up(to: Int?) -> Reply {
+  for name in ["air", "wind"] { _ = set_up(name, max_gap_ms: 90_000) }
+  _ = post("air", [(0, "1"), (60_000, "1"), (120_000, "1"), (180_000, "1")])
+  _ = post("wind", [(0, "2"), (60_000, "2")])
+  first = ask_until(["air", "wind"], to, 2_000)
+  expect_exact(first, 2)
+
+  _ = post("air", [(30_000, "4"), (240_000, "7")])
+  _ = post("wind", [(120_000, "5"), (180_000, "2"), (240_000, "9")])
+  kill()
+  start([])
+  follow(first, 2_000)
+}
+
+fn expect_exact(reply: Reply, series_count: Int) {
+  for i in 0..series_count {
+    expect reply.json_at("series.{i}.done") == "true" and reply.int_at("series.{i}.error") == 0
+  }
+}
+
+test "with no `to`, every series' window ends at the first reply's last point" {
+  with_server(() => {
+    second = follow_after_catching_up(to: none)
+    expect times_in(second, 0) == [30_000, 60_000] and times_in(second, 1) == [120_000, 180_000]
+    expect_exact(second, 2)
+
+    anew = ask(["air", "wind"], 2_000)
+    for i in 0..2 { expect times_in(anew, i).last() == 240_000 }
+  })
+}
+
+test "a `to` in the future is kept, even if it's the last time there is" {
+  to = each(1_000_000, 253_402_300_799_999)
+  with_server(() => {
+    second = follow_after_catching_up(to)
+    expect times_in(second, 0) == [30_000, 60_000, 240_000]
+    expect times_in(second, 1) == [120_000, 180_000, 240_000]
+    expect_exact(second, 2)
+  })
+}
+
+test "a window stays open if its first reply has no points" {
+  with_server(() => {
+    _ = set_up("air", max_gap_ms: 90_000)
+    var reply = ask(["air"], 512)
+    expect reply.json_at("series.0") == `{"name":"air","error":0,"done":true}`
+    for (at, value) in [(0, "1"), (60_000, "2")] {
+      _ = post("air", [(at, value)])
+      reply = follow(reply, 512)
+      expect times_in(reply, 0) == [at]
+    }
+  })
 }
 
 type Which = air | wind

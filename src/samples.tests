@@ -95,7 +95,7 @@ pub fn Drawing.held(self) -> Held {
   Map.of(@points.values(), point => (Int(point.at), point.link))
 }
 
-fn unpacked(part: json.Node, name: Str) -> List<Int> {
+pub fn unpacked(part: json.Node, name: Str) -> List<Int> {
   if part.at(name).has_value() { unpack(part.at(name).decode<List<Int>>()) } else { [] }
 }
 
