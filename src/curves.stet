@@ -39,16 +39,49 @@ pub fn add_routes(edit router: http.Router<Text>) {
 type Names = List<Name>
   where 1 <= it.size <= 64 and Set.of(it).size == it.size, "must be 1 to 64 different names"
 
-data Start is Json { series: Names, from: Time = first_time, to: Time = last_time, budget: Budget }
+data Start { series: Names, from: Time = first_time, to: Time?, budget: Budget }
+Start is Json { null_is_none = false }
+
 data FollowUp is Json { budget: Budget }
 
 fn start(caller: SignedIn<Text>, request: Request, wanted: Start) -> Response {
-  if wanted.from > wanted.to { fail error.bad_request("`from` is after `to`.") }
-  window = Window { series: wanted.series, from: wanted.from, to: wanted.to }
+  // The first reply covers all that was asked for.
+  claim before reply_to(_, _, window, earlier, _, _) {
+    (window.series, window.from, window.to)
+        == (wanted.series, wanted.from, wanted.to else last_time)
+      and earlier is none
+  }
+
+  // So does the rest of the chain, but with no `to`, it ends at that reply's last point.
+  claim before receipts.add(_, _, _, kept, _, reply) {
+    (kept.series, kept.from) == (wanted.series, wanted.from)
+      and if wanted.to is some(to) { kept.to == to } else { is_newest_or_open(kept.to, reply) }
+  }
+
+  window = Window { series: wanted.series, from: wanted.from, to: wanted.to else last_time }
+  if window.from > window.to { fail error.bad_request("`from` is after `to`.") }
   send_in_turn(caller, request, window, earlier: none, budget: wanted.budget)
 }
 
+// Whether `end` is the latest time of any point in the reply, or leaves the window open if it has
+// none.
+spec fn is_newest_or_open(end: Time, reply: Reply) -> Bool {
+  if every part in reply.parts { part.update.times.size == 0 } { return end == last_time }
+  (any part in reply.parts { part.update.times.has(end) }) and every part in reply.parts {
+    every at in part.update.times { at <= end }
+  }
+}
+
 fn follow_up(caller: SignedIn<Text>, request: Request, cursor: Str, wanted: FollowUp) -> Response {
+  // A chain's window never moves.
+  claim before reply_to(_, _, window, _, _, _) {
+    any receipts.find(_, _, id) returned receipt { id == cursor and window == receipt.window }
+  }
+
+  claim before receipts.add(_, _, _, kept, _, _) {
+    any receipts.find(_, _, id) returned receipt { id == cursor and kept == receipt.window }
+  }
+
   window = database.read(request, state => receipts.find(state, caller.id, cursor).window)
   send_in_turn(caller, request, window, earlier: cursor, budget: wanted.budget)
 }

@@ -656,7 +656,8 @@ fn Model.history(self, from: Int = 0, to: Int = 60) -> History {
 }
 
 // Asks with `budget`, or else with the one that its refusal names, which has to be the least.
-fn insist(budget: Int, ask_with: fn(Int) -> Reply) -> Reply {
+// Returns the budget that worked, and its reply.
+fn insist(budget: Int, ask_with: fn(Int) -> Reply) -> (Int, Reply) {
   var reply = ask_with(budget), paid = budget
   if reply.status() != 200 {
     paid = named_budget(reply)
@@ -665,21 +666,40 @@ fn insist(budget: Int, ask_with: fn(Int) -> Reply) -> Reply {
   }
 
   expect reply.status() == 200 and wire_size(reply) <= paid
-  reply
+  (paid, reply)
 }
 
-fn expect_curves_follow(actions: [Action], from: Tick, to: Tick) {
+// Each series starts with those of these times that aren't after its item of `stored_until`.
+const first_times: List<Int> = [3, 8, 9, 24, 25, 30, 47, 52]
+
+// Where a chain's window should end, worked out from what's stored and not from a reply.
+fn end_of_window(stored_until: [Tick; 2], from: Tick, to: Tick?) -> Int {
+  newest = first_times.filter(at => from <= at <= max(stored_until[0], stored_until[1])).max()
+  if to is some(given) { given } else { newest else 60 }
+}
+
+// Returns each follow-up's budget and curves.
+fn expect_curves_follow(
+  actions: [Action],
+  from: Tick,
+  to: Tick?,
+  stored_until: [Tick; 2] = [60, 60],
+) -> List<(Int, Text)> {
+  end = end_of_window(stored_until, from, to)
+  var follow_ups = List<(Int, Text)>()
   with_server(() => {
     // Long names leave little of a budget for points.
     names = Which.all.map(which => which.name.pad_end(40, '_'))
-    var models = List.filled(2, Model { times: Set.of([3, 8, 9, 24, 25, 30, 47, 52]) })
+    var models =
+      stored_until.map(until => Model { times: Set.of(first_times.filter(at => at <= until)) })
     for i, name in names { add_series(name, models[i].history()) }
 
     var drawings = List.filled(2, Drawing {})
     var reply = insist(512, budget => {
-      asked = json.object().put("series", names).put("from", from).put("to", to)
+      var asked = json.object().put("series", names).put("from", from)
+      if to is some(given) { asked = asked.put("to", given) }
       user("ann").post("/curves", asked.put("budget", budget).finish())
-    })
+    }).1
 
     for i, edit drawing in drawings { drawing.read(reply, i) }
     for action in actions + [Action.refine(0)] {
@@ -693,10 +713,12 @@ fn expect_curves_follow(actions: [Action], from: Tick, to: Tick) {
           _ = set_up(names[Int(which)], max_gap_ms: max_gap_ms)
         }
         :refine(extra) => {
-          reply = insist(512 + extra, budget => follow(reply, budget))
+          (paid, next) = insist(512 + extra, budget => follow(reply, budget))
+          reply = next
+          follow_ups.push((paid, reply.json_at("series")))
           for i, edit drawing in drawings {
             drawing.read(reply, i)
-            drawing.expect_faithful_to(models[i].history(from, to))
+            drawing.expect_faithful_to(models[i].history(from, end))
           }
 
           expect brings_a_point(reply) or drawings.all(drawing => drawing.is_done)
@@ -709,6 +731,8 @@ fn expect_curves_follow(actions: [Action], from: Tick, to: Tick) {
       }
     }
   })
+
+  follow_ups
 }
 
 test "whatever happens between follow-ups, each is true of the window's readings by then" (
@@ -718,7 +742,24 @@ test "whatever happens between follow-ups, each is true of the window's readings
 ) {
   set_time_limit(120s)
   (from, to) = if is_whole { (0, 60) } else { (min(ends.0, ends.1), max(ends.0, ends.1)) }
-  expect_curves_follow(actions, from, to)
+  _ = expect_curves_follow(actions, from, to)
+}
+
+test "with no `to`, late readings count, and newer ones change no follow-up" (
+  actions: Actions,
+  from: Tick,
+  lags: [Tick; 2],
+  live: Which,
+) {
+  set_time_limit(120s)
+  stored_until: [Tick; 2] = [60 - lags[0], 60 - lags[1]]
+  end = end_of_window(stored_until, from, to: none)
+
+  // Few draws would have a newer reading by chance, so each begins with one.
+  with_newer = [Action.measure(live, 60)] + actions
+  without_newer = with_newer.filter(action => not (action is :measure(_, at) and at > end))
+  expect expect_curves_follow(with_newer, from, to: none, stored_until)
+    == expect_curves_follow(without_newer, from, to: Tick(end), stored_until)
 }
 
 test "a follow-up at the same time as a batch is true of all of that batch or of none" {
