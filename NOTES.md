@@ -1,11 +1,6 @@
 # Notes
 
 ## Open questions about the spec
-- **When instruments are still posting, does rule 3 come before rule 6?** Here it does. Each follow-up
-  brings every series' newest reading, whatever its priority, and a small one may hold nothing else.
-  Beside three such series of priority 1, a series of priority 1,000 got no bytes in 30 follow-ups of
-  640. A reader can avoid that by passing a `to` that's in the past. The alternative is to end a
-  chain's window at its first reply, so that the stated error leaves out newer readings.
 - **Does "best preserve" mean the least error?** Points are chosen greedily, which follows peaks. On
   pure noise of ±1, 16 of them had an error of 1.9, where 14 others have 1.2. A search for the least
   error would be slower, and would draw noise as a nearly flat line.
@@ -25,17 +20,19 @@
 1. A reply never exceeds my byte budget. That covers HTTP's headers, but not the bytes below HTTP,
    such as TLS and TCP.
 2. Every point that I'm sent is a real reading.
-3. No stored reading lies farther from my curve than the stated error, measured along the value axis
-   at the reading's own time.
+3. No stored reading in my window lies farther from my curve than the stated error, however late it
+   was posted. That's measured along the value axis at the reading's own time.
 4. An outage, which is a silence of over the series' `max_gap_ms`, is never drawn as continuous
    data. If the budget can't list every outage, the stretch is marked `patchy`, and isn't refused.
 5. A follow-up never resends a point that I already have.
 6. Space is shared by the priorities that the station manager set, and nobody else can set them.
    However small my follow-ups are, over a chain each series gets its share, so long as its points
-   fit in them.
+   fit in them. Rule 3 comes first, so a series' newest reading in my window doesn't wait its turn.
 7. A reading that was acknowledged is never lost or changed, even to correct it.
 8. Every follow-up that I pay for adds a point, unless my curves are exact, or else I'm told a budget
    that will.
+9. If I give no `to`, readings that are newer than my first reply's last point take none of my
+   budget, and change none of my follow-ups.
 
 ## Other rules
 - A budget covers what this server sends, including any "100 Continue". Headers that a proxy in front
@@ -49,9 +46,10 @@
   replies. A curve's ends don't take a turn.
 - A series may leave up to a quarter of its points unsent if they'd raise its error. Even so, a
   follow-up can state a larger error than the reply before it, most often on noise.
-- A follow-up keeps the first request's series and window, but uses the readings, priorities and
+- A follow-up keeps its chain's series and window, but uses the readings, priorities and
   `max_gap_ms` that are stored when it's asked. So it brings late readings, and corrects links. If
   those corrections don't fit, it gets `budget_too_small`.
+- A chain with no `to` that began before windows ended at the first reply keeps its open window.
 - The budget that a follow-up's refusal names is the least that holds some series' next point. It may
   not hold a point of the series whose turn it is.
 - Someone else's cursor gets the same 404 as one that never was, even for a manager.

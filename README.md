@@ -89,8 +89,21 @@ priority. What a series misses in one reply is made up in later ones, so a small
 points for just one series. If it can't hold a point of the series whose turn it is, another gets
 the space. A series that's `done` builds up no claim, and what it doesn't need goes to the others. A
 changed priority applies from the next reply, and a lost reply counts for nothing. A series' newest
-reading and its corrected links are sent whatever its priority, so while instruments are posting,
-they can fill a small follow-up. To spend it all on detail, pass a `to` that's in the past.
+reading in the window and its corrected links are sent whatever its priority.
+
+## Where a window ends
+
+A first request with no `to` means "up to the newest reading so far". The chain's window ends at the
+latest time of any point in its first reply, with that time included. That's one end for all of its
+series, and it never moves. Later readings aren't sent, and don't count in `error`, `done`, the links
+or the limit on readings, so make a new request to get them. A reading that's posted late, with a
+time inside the window, does count, as when one series catches up with the others. If the first
+reply has no points, the window stays open for the whole chain.
+
+**To follow live readings,** give a `to` in the future, since a `to` is kept as it's given. That has
+a cost. To keep the error true, each follow-up brings every series' newest reading before the
+priorities get any space. So those readings can fill a small follow-up and leave nothing for even the
+highest priority, or raise the budget that it needs. The same goes for a window that stayed open.
 
 ## What's proved, and what's tested
 
@@ -111,6 +124,11 @@ memory.
 - It has a cursor only once its receipt is saved. What a reader is taken to hold is just the points
   and links of their own receipts, from that cursor back to the first reply.
 - It brings a new point, unless every series is `done`.
+
+**Proved of a window.** A first reply covers the series, `from` and `to` that were asked for. Its
+receipt keeps them, but with no `to`, it ends at the latest point in that reply, or stays open if
+there's none. A follow-up is worked out for the window in its cursor's receipt, and records the same
+one. That newer readings then leave a follow-up's bytes just as they'd have been is only tested.
 
 **Proved of a budget that's too small.** For the same readings and chain there's one least size,
 whatever was asked for. A reply is refused as too small just when it has less room than that, and
@@ -148,13 +166,12 @@ looking up someone else's cursor gives the same refusal as one that never was.
 **Only tested:**
 - HTTP's status line and headers fit in those 260 bytes, and a refusal fits in 512. test/headers.py
   tries that with each mix of the request headers that could add to them.
-- Reading the settings and a request, and passing on its batch, window, cursor and budget, and the
-  finished reply. A follow-up keeps the first request's window, and a good cursor is accepted until
-  it expires.
+- Reading the settings and a request, and passing on its batch, cursor and budget, and the finished
+  reply. A good cursor is accepted until it expires.
 - Choosing good points, taking turns between outages and the error across replies, and that
   follow-ups end with a curve that's `done`.
 - Counting a series' list bytes, the order in which series are offered space, and that each gets its
-  share in one reply and over a chain, if no new readings come.
+  share in one reply and over a chain, if no new readings come in its window.
 - No route tells one reader of another's replies.
 - Acknowledged readings and cursors survive crashes, power failures and disk faults.
 - Requests that each fit in memory are all answered when they come together (test/crowd.py),

@@ -44,6 +44,10 @@ Start is Json { null_is_none = false }
 
 data FollowUp is Json { budget: Budget }
 
+// Where the window ends for the follow-ups of a reply. Each of them has to bring every series'
+// newest reading in the window, so one that's left open lets live series crowd out the priorities.
+type Ending = unchanged | at_last_point
+
 fn start(caller: SignedIn<Text>, request: Request, wanted: Start) -> Response {
   // The first reply covers all that was asked for.
   claim before reply_to(_, _, window, earlier, _, _) {
@@ -60,7 +64,8 @@ fn start(caller: SignedIn<Text>, request: Request, wanted: Start) -> Response {
 
   window = Window { series: wanted.series, from: wanted.from, to: wanted.to else last_time }
   if window.from > window.to { fail error.bad_request("`from` is after `to`.") }
-  send_in_turn(caller, request, window, earlier: none, budget: wanted.budget)
+  ending: Ending = if wanted.to is none { :at_last_point } else { :unchanged }
+  send_in_turn(caller, request, window, ending, earlier: none, budget: wanted.budget)
 }
 
 // Whether `end` is the latest time of any point in the reply, or leaves the window open if it has
@@ -83,18 +88,19 @@ fn follow_up(caller: SignedIn<Text>, request: Request, cursor: Str, wanted: Foll
   }
 
   window = database.read(request, state => receipts.find(state, caller.id, cursor).window)
-  send_in_turn(caller, request, window, earlier: cursor, budget: wanted.budget)
+  send_in_turn(caller, request, window, ending: :unchanged, earlier: cursor, budget: wanted.budget)
 }
 
 fn send_in_turn(
   caller: SignedIn<Text>,
   request: Request,
   window: Window,
+  ending: Ending,
   earlier: Text?,
   budget: Budget,
 ) -> Response {
   workload.in_turn(request, caller.id, window, earlier, () => {
-    send(caller, request, window, earlier, budget)
+    send(caller, request, window, ending, earlier, budget)
   })
 }
 
@@ -104,6 +110,7 @@ fn send(
   caller: SignedIn<Text>,
   request: Request,
   window: Window,
+  ending: Ending,
   earlier: Text?,
   budget: Budget,
 ) -> Response {
@@ -126,8 +133,8 @@ fn send(
   claim before http.json(_, body) {
     any reply_to(_, _, _, _, cursor, _) returned reply {
       body == reply.body_without_cursor()
-        or any receipts.add(_, _, id, asked, after, saved) returned _ {
-          (id, asked, after) == (cursor, window, earlier)
+        or any receipts.add(_, _, id, kept, after, saved) returned _ {
+          (id, kept, after) == (cursor, window_after(reply, window, ending), earlier)
             and identical(saved, reply)
             and saved_state.Database.change returned _
         }
@@ -153,14 +160,22 @@ fn send(
     fail budget_too_small(Budget.of(small.needed + max_head_size) else fail too_many_corrections())
   }
 
+  kept = window_after(reply, window, ending)
   database.change(caller, (state, tx) => {
-    receipts.add(edit state, tx, cursor, window, earlier, reply)
+    receipts.add(edit state, tx, cursor, kept, earlier, reply)
   }) catch error.Error { status: 507, .. } {
     // A full disk shouldn't cut readers off, but this reply can't be followed up.
     return http.json(200, reply.body_without_cursor())
   }
 
   http.json(200, reply.body)
+}
+
+// The end comes from the reply and not the store, which may have newer readings by now.
+fn window_after(reply: Reply, window: Window, ending: Ending) -> Window {
+  if ending is :unchanged { return window }
+  last = reply.parts.filter_map(part => part.update.times.max()).max() else return window
+  Window { ..window, to: last }
 }
 
 fn budget_too_small(needed: Int) -> error.Error {

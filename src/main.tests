@@ -231,7 +231,7 @@ test "a follow-up is shared by the priorities that the manager has set by then" 
 test "a follow-up accounts for readings that came late, and for a shorter gap" {
   with_server(() => {
     add_series("air", history_of([(10, 0), (20, 0), (50, 0), (60, 0)]))
-    var drawing = Drawing {}, reply = ask(["air"], 512)
+    var drawing = Drawing {}, reply = ask_until(["air"], 1_000, 512)
     drawing.read(reply)
     expect drawing.is_done and drawing.points[20].link is :outage
 
@@ -768,7 +768,7 @@ test "a follow-up at the same time as a batch is true of all of that batch or of
     early = [(10, 0), (20, 5), (50, 0)]
     (before, after) = (history_of(early), history_of([(0, 7)] + early + [(55, 9), (70, 1)]))
     add_series("air", before)
-    first = ask(["air"], 512)
+    first = ask_until(["air"], 1_000, 512)
     replies = simulate(only: [], () => tasks.map_index(3, i => {
       if i == 1 {
         post("air", [(70, "1e-6"), (0, "7e-6"), (55, "9e-6")])
@@ -784,6 +784,21 @@ test "a follow-up at the same time as a batch is true of all of that batch or of
       drawing.expect_faithful_to(if drawing.points.size == 3 { before } else { after })
       drawing.read(follow(second, 512))
       drawing.expect_faithful_to(after)
+    }
+  })
+}
+
+test "a reading that's posted during a first request is in that reply or outside the window" {
+  set_time_limit(120s)
+  with_server(() => {
+    add_series("air", history_of([(0, 1), (5, 2)]))
+    replies = simulate(only: [], () => tasks.map_index(3, i => {
+      if i == 1 { post("air", [(9, "7")]) } else { ask(["air"], 512) }
+    }))
+
+    expect replies[1].status() == 200
+    for first in [replies[0], replies[2]] {
+      expect follow(first, 512).json_at("series") == `[{"name":"air","error":0,"done":true}]`
     }
   })
 }

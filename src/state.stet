@@ -18,7 +18,7 @@ pub type Priority = Int where 1 <= it <= 1_000
 // `instrument` is the user who may post readings. A silence of over `max_gap_ms` is an outage.
 pub data Series { unit: Label, instrument: Label, max_gap_ms: Gap, priority: Priority }
 
-// What a reader asked for. `from` and `to` are both included.
+// What a chain of replies covers. `from` and `to` are both included.
 pub data Window { series: List<Name>, from: Time, to: Time }
 
 // What one series had in one reply: its priority then, and the bytes of its lists. `picks` counts
