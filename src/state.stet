@@ -82,6 +82,14 @@ pub State is saved_state.Stored {
     kept_only_added = tx.keeps_rule("a reading is never changed or removed", only_added)
     proved require kept_only_added
 
+    // A reading's unit is in its series' row, so that row can't be removed either.
+    units_stay = series.all_changes(before.series, (name, was, now) => {
+      was is none or now?.unit == was?.unit or before.readings.count_under(name) == 0
+    })
+
+    kept_units_stay = tx.keeps_rule("a reading's unit never changes", units_stay)
+    proved require kept_units_stay
+
     receipts_stay = receipts.all_changes(before.receipts, (_, was, now) => {
       if was is some(receipt) { now is none and receipt.expires <= tx.now } else { true }
     })

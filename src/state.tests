@@ -12,10 +12,10 @@ const receipt = Receipt {
 }
 
 // Returns whether the rules let this caller make the edit, in a State that has one reading of
-// "air".
+// "air", and none of "snow".
 fn is_allowed(user: Str, role: Int, make_edit: fn(edit State)) -> Bool {
   var before = State {}
-  before.series.put("air", air)
+  for name in ["air", "snow"] { before.series.put(name, air) }
   before.readings.put(("air", 0), 5)
   before.receipts.put("first", receipt)
   var after = copy before, tx = saved_state.fake_tx(user, Moment.epoch(), role)
@@ -40,6 +40,13 @@ test "only a series' instrument posts its readings" {
 test "a reading is never changed or removed" {
   expect not is_allowed("mast", 0, state => state.readings.put(("air", 0), 6))
   expect not is_allowed("mast", 0, state => state.readings.remove(("air", 0)))
+}
+
+test "a reading's unit never changes" {
+  (role, relabeled) = (access.manager_role, Series { ..air, unit: each("F", "c") })
+  expect not is_allowed("boss", role, state => state.series.put("air", relabeled))
+  expect not is_allowed("boss", role, state => state.series.remove("air"))
+  expect is_allowed("boss", role, state => state.series.put("snow", relabeled))
 }
 
 test "a receipt stays as it is until it expires" {
