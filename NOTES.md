@@ -6,8 +6,6 @@
   error would be slower, and would draw noise as a nearly flat line.
 - **Is 10,000,000 readings enough for one request?** The spec has no limit. A series that's measured
   every second passes it in 116 days, and then has to be asked for in shorter windows.
-- **May a manager change the `unit` of a series that has readings?** Here they may, and the old
-  readings are then listed under the new unit. Refusing it would also stop them mending a typo.
 - **Is a series owed the space that it had no room in?** If its next point doesn't fit a follow-up,
   another series gets the space. Here that counts as missed, and not as space that it couldn't use,
   so it's made up once its point fits. The others may then wait for several replies.
@@ -33,6 +31,7 @@
    that will.
 9. If I give no `to`, readings that are newer than my first reply's last point take none of my
    budget, and change none of my follow-ups.
+10. The unit of a reading that was acknowledged never changes.
 
 ## Other rules
 - A budget covers what this server sends, including any "100 Continue". Headers that a proxy in front

@@ -46,6 +46,10 @@ decimal places. A name is 1 to 64 of `a-z`, `0-9`, `_`, `-` and `.`. A refusal i
 `error` and a `message`. If the budget can't hold even the ends of each curve, it's 422
 `budget_too_small`, and names a budget that can.
 
+Once a series has a reading, its `unit` is fixed. A setup with another, even `c` for `C`, gets 409
+`unit_in_use`, and nothing in it is saved, so set up a new series instead. The instrument,
+`max_gap_ms` and priority may change at any time.
+
 ## Reading a curve
 
 Each list in a reply is packed: its first number is a unit, and the others are steps in that unit.
@@ -150,6 +154,7 @@ That's the arithmetic. That the bytes which are really sent stay near those shar
 
 **Proved of every route and job:**
 - None changes or removes a reading, or adds one for anyone but the series' instrument.
+- None changes the unit of a series that has a reading, or removes that series.
 - None changes a series, and so its priority, without a manager's role. Sign-in gives that role only
   for one of the managers' tokens.
 - None changes a receipt, or removes it before it expires.
@@ -168,6 +173,7 @@ looking up someone else's cursor gives the same refusal as one that never was.
   tries that with each mix of the request headers that could add to them.
 - Reading the settings and a request, and passing on its batch, cursor and budget, and the finished
   reply. A good cursor is accepted until it expires.
+- A setup that would change a unit in use gets `unit_in_use`, and any other valid one is accepted.
 - Choosing good points, taking turns between outages and the error across replies, and that
   follow-ups end with a curve that's `done`.
 - Counting a series' list bytes, the order in which series are offered space, and that each gets its

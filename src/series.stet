@@ -19,7 +19,15 @@ fn set_up(caller: Staff<Text>, request: Request, name: Name, setup: Setup) -> Re
     // `Staff` depends on a setting of the server's, which the proof of `State.rules` can't see.
     if tx.role < access.manager_role { fail error.forbidden() }
 
-    status: u16 = if state.series.has(name) { 200 } else { 201 }
+    stored = state.series.get(name)
+    if stored is some(series) and series.unit != unit and state.readings.count_under(name) > 0 {
+      fail error.conflict(
+        "This series has readings in another unit. Set up a new series for the new unit.",
+        code: "unit_in_use",
+      )
+    }
+
+    status: u16 = if stored is none { 201 } else { 200 }
     state.series.put(name, Series { unit, instrument, max_gap_ms, priority })
     http.json_of(status, setup)
   })
