@@ -1,18 +1,11 @@
 # Notes
 
 ## Open questions about the spec
-- **Does "best preserve" mean the least error?** Points are chosen greedily, which follows peaks. On
-  pure noise of ±1, 16 of them had an error of 1.9, where 14 others have 1.2. A search for the least
-  error would be slower, and would draw noise as a nearly flat line.
-- **Is 10,000,000 readings enough for one request?** The spec has no limit. A series that's measured
-  every second passes it in 116 days, and then has to be asked for in shorter windows.
-- **Is a series owed the space that it had no room in?** If its next point doesn't fit a follow-up,
-  another series gets the space. Here that counts as missed, and not as space that it couldn't use,
-  so it's made up once its point fits. The others may then wait for several replies.
-- **May a chain end before it's exact, despite rule 8?** In two cases no budget brings a point, and
-  the reader has to start again: its corrected links take over 1,000,000 bytes, or new readings take
-  its window past 10,000,000. To go on, the first would need larger budgets, and the second a server
-  that doesn't load the whole window.
+- **Should a reading that's dated in the future set a window's end?** Here it does, as the latest
+  point of the first reply. So after one reading from an instrument with a wrong clock, a chain with
+  no `to` that includes its series acts as if it had a `to` in the future, and live readings come
+  before the priorities again. That reading can't be removed, but a reader can give a `to`. The
+  alternative is to refuse such readings, which would lose real ones if the base's clock were wrong.
 
 ## Rules that must always hold
 1. A reply never exceeds my byte budget. That covers HTTP's headers, but not the bytes below HTTP,
@@ -28,7 +21,8 @@
    fit in them. Rule 3 comes first, so a series' newest reading in my window doesn't wait its turn.
 7. A reading that was acknowledged is never lost or changed, even to correct it.
 8. Every follow-up that I pay for adds a point, unless my curves are exact, or else I'm told a budget
-   that will.
+   that will. In two cases none will, and I have to start again: my corrected links take over
+   1,000,000 bytes, or readings that were posted since take my window past 10,000,000.
 9. If I give no `to`, readings that are newer than my first reply's last point take none of my
    budget, and change none of my follow-ups.
 10. The unit of a reading that was acknowledged never changes.
@@ -38,9 +32,11 @@
   of it adds aren't counted.
 - Each series first gets its two ends and any corrected links, whatever its priority. They count
   toward its share of the chain, as do all of its lists from the first reply on.
+- A series is owed the space that its point didn't fit in. Another series gets that space, and it's
+  made up once the point fits, so the others may then wait for several replies.
 - A few bytes of a reply may go unused, if they'd only put a series further ahead of its share.
 - A chain that began before shares were recorded counts them from its next reply.
-- Points are chosen greedily, so they aren't always the best possible set. While a series has hidden
+- Points are picked greedily, and needn't give the least possible error. While a series has hidden
   outages, every other point goes to showing the longest of them, however the points are split among
   replies. A curve's ends don't take a turn.
 - A series may leave up to a quarter of its points unsent if they'd raise its error. Even so, a
