@@ -59,6 +59,11 @@ try:
     status, _, size = call("ann", "POST", "/curves", {"series": list(series), "budget": 512})
     assert status == 422 and size <= 512
 
+    relabeled = {"unit": "F", "instrument": "mast", "max_gap_ms": MAX_GAP, "priority": 1}
+    status, refusal, size = call("boss", "PUT", "/series/air", relabeled)
+    assert (status, refusal["error"]) == (409, "unit_in_use") and size <= 512
+
+    newest = max(readings[-1][0] for readings in series.values())
     curves, path, asked = {name: {} for name in series}, "/curves", {"series": list(series)}
     for budget in (1_500, 1_500, 20_000, 1_000_000, 2_000):
         began = time.monotonic()
@@ -70,6 +75,11 @@ try:
             check(curves[part["name"]], part["error"], series[part["name"]])
             print(f"  {part['name']}: {len(curves[part['name']])} points, error {part['error']}")
         path, asked = f"/curves/{reply['cursor']}", {}
+
+        # These are outside the window, so they're in no curve, and don't count toward its limit.
+        newest += 1
+        for name in series:
+            post(name, [(newest, 10**15)])
 
     server.terminate()
     assert server.wait(30) == 0
