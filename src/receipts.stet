@@ -74,7 +74,7 @@ fn unknown_cursor() -> error.Error {
 // has one for each reply that recorded it, oldest first.
 pub data Chain {
   held: List<Held>,
-  served: List<List<Served>>,
+  served: List<List<Served?>>,
   receipts: ProofOnly<List<Receipt>>,  // newest first
 }
 
@@ -117,9 +117,10 @@ pub spec fn is_chain_to(state: State, reader: Str, cursor: Text?, chain: Chain) 
     }
 }
 
-spec fn served_in(newest_first: [Receipt]) -> [List<Served>] {
+spec fn served_in(newest_first: [Receipt]) -> [List<Served?>] {
   newest = newest_first.first() else return []
-  served_in(newest_first[1..]) + if newest.served.size == 0 { [] } else { [newest.served] }
+  served_in(newest_first[1..])
+    + if newest.served.size == 0 { [] } else { [newest.served.map(had => some(had))] }
 }
 
 // The chain that ends at the reply with this cursor.
@@ -138,11 +139,11 @@ pub fn chain_to(state: State, reader: Str, cursor: Text?, series_count: Size) ->
     newest_first.push(receipt)
   }
 
-  var served = List<List<Served>>()
+  var served = List<List<Served?>>()
   for k, receipt in reverse newest_first {
     invariant served == served_in(newest_first[k..])
 
-    if not receipt.served.is_empty() { served.push(receipt.served) }
+    if not receipt.served.is_empty() { served.push(receipt.served.map(had => some(had))) }
   }
 
   held = List.filled_by(series_count, i => held_after(newest_first, i))

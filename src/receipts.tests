@@ -28,5 +28,5 @@ test "a chain goes on from receipts that have no record of what each series had"
   served: List<Served> = [Served { priority: 2, size: 50, is_done: false }]
   reply = Reply { parts: [], body: "", served }
   add(edit state, saved_state.fake_tx("ann", Moment.epoch()), "b", window, "a", reply)
-  expect chain_to(state, "ann", "b", 1).served == [served]
+  expect chain_to(state, "ann", "b", 1).served == [[served[0]]]
 }

@@ -12,12 +12,13 @@ pub data TooSmall { needed: Int }
 // A point takes at least a digit and a comma for its time, and the same for its value.
 const min_point_size = 4
 
-// `past` is what the series had in the earlier replies of the same chain, oldest first.
+// `past` is what the series had in the earlier replies of the same chain, oldest first. One has
+// none in a reply that left it out.
 pub fn Reply.new(
   sources: [Source],
   cursor: Str,
   max_size: Int,
-  past: [List<Served>] = [],
+  past: [List<Served?>] = [],
 ) -> Reply {
   claim if succeeds { result.body.size <= max_size }
   claim if succeeds { result.body_without_cursor().size <= max_size }
@@ -73,14 +74,17 @@ pub spec fn is_worth_sending(parts: [Part]) -> Bool {
 
 // The smallest body that keeps every curve true and is worth sending. It doesn't depend on the size
 // that was asked for, or on which cursor the reply gets, so asking again with it works.
-pub fn least_size(sources: [Source], cursor_size: Size, past: [List<Served>]) -> Int {
+pub fn least_size(sources: [Source], cursor_size: Size, past: [List<Served?>]) -> Int {
   size_needed(drafts_of(sources, past), cursor_size)
 }
 
-fn drafts_of(sources: [Source], past: [List<Served>]) -> List<Draft> {
+fn drafts_of(sources: [Source], past: [List<Served?>]) -> List<Draft> {
   claim are_for(result, sources)
 
-  List.filled_by(sources.size, i => Draft.new(sources[i], past.sum(reply => Int(reply[i].picks))))
+  List.filled_by(
+    sources.size,
+    i => Draft.new(sources[i], past.sum(reply => Int(reply[i]?.picks else 0))),
+  )
 }
 
 spec fn are_for(drafts: [Draft], sources: [Source]) -> Bool {
@@ -120,7 +124,7 @@ fn fill(
   drafts: [Draft],
   cursor: Str,
   max_size: Int,
-  past: [List<Served>],
+  past: [List<Served?>],
 ) -> List<Part> {
   proved require are_for(drafts, sources)
     and has_room(drafts, max_size - smallest_size(drafts, cursor.size))

@@ -96,7 +96,7 @@ fn bulky(size: Size) -> History {
   )
 }
 
-fn needed_for(sources: [Source], past: [List<Served>] = []) -> Int {
+fn needed_for(sources: [Source], past: [List<Served?>] = []) -> Int {
   Reply.new(sources, "c", 0, past).body.size catch e { e.needed }
 }
 
@@ -107,19 +107,19 @@ test "if the higher priority's point doesn't fit, the lower one gets the space" 
 }
 
 // Takes the reader through one more reply.
-fn refine(edit sources: List<Source>, edit past: List<List<Served>>, max_size: Int) {
+fn refine(edit sources: List<Source>, edit past: List<List<Served?>>, max_size: Int) {
   reply = Reply.new(sources, "c", max_size, past)
   for i, part in reply.parts { part.update.apply_to(edit sources[i].held) }
-  past.push(reply.served)
+  past.push(reply.served.map(had => some(had)))
 }
 
-fn total_of(past: [List<Served>], series: Size) -> Int {
-  past.sum(reply => Int(reply[series].size))
+fn total_of(past: [List<Served?>], series: Size) -> Int {
+  past.sum(reply => Int(reply[series]?.size else 0))
 }
 
 test "what a series missed while its point didn't fit is made up once it does" {
   var sources: List<Source> = [begun(wandering(500, seed: 1)), begun(bulky(500))]
-  var past = List<List<Served>>()
+  var past = List<List<Served?>>()
   for _ in 0..20 { refine(edit sources, edit past, needed_for(sources)) }
   expect total_of(past, 0) > 600 and total_of(past, 1) == 0
 
@@ -129,7 +129,7 @@ test "what a series missed while its point didn't fit is made up once it does" {
 
 // Refines one series at the least size that brings a point, until its reader has `count` of them.
 fn point_by_point(history: History, count: Size) -> Held {
-  var sources: List<Source> = [begun(history)], past = List<List<Served>>()
+  var sources: List<Source> = [begun(history)], past = List<List<Served?>>()
   while sources[0].held.size < count { refine(edit sources, edit past, needed_for(sources, past)) }
   sources[0].held
 }
@@ -153,7 +153,7 @@ test "a new last reading in each follow-up doesn't use up a turn" {
     readings.push((at, if i is 115 | 155 | 195 { 1_000 } else { 0 }))
   }
 
-  var sources: List<Source> = [begun(history_of(readings[..200]))], past = List<List<Served>>()
+  var sources: List<Source> = [begun(history_of(readings[..200]))], past = List<List<Served?>>()
   var is_at_outage = List<Bool>()
   for size in 201..207 {
     sources[0].history = history_of(readings[..size])
@@ -172,7 +172,7 @@ test "a new last reading in each follow-up doesn't use up a turn" {
 test "what a high priority leaves of each reply doesn't put a low one ever further ahead" {
   set_time_limit(120s)
   var sources: List<Source> = [begun(squares(4_000), 1_000), begun(wandering(300, seed: 1))]
-  var past = List<List<Served>>()
+  var past = List<List<Served?>>()
   for _ in 0..40 { refine(edit sources, edit past, 600) }
   expect total_of(past, 0) > 12_000 and total_of(past, 1) <= 150
 }

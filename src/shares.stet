@@ -26,7 +26,7 @@ pub spec fn Queue.has(self, series: Int) -> Bool {
 //
 // Debts are worked out among the bidders alone. Else what they all owe to a series that has no room
 // would tilt their own shares, once their priorities had changed.
-pub fn Queue.new(bids: [Bid], past: [List<Served>]) -> Queue {
+pub fn Queue.new(bids: [Bid], past: [List<Served?>]) -> Queue {
   claim result.is_empty() == bids.is_empty()
   claim every series: Size {
     result.has(series) == any bid in bids { bid.series == series }
@@ -49,7 +49,7 @@ pub fn Queue.new(bids: [Bid], past: [List<Served>]) -> Queue {
   Queue { waiting }
 }
 
-fn debts(bids: [Bid], past: [List<Served>]) -> List<Int> {
+fn debts(bids: [Bid], past: [List<Served?>]) -> List<Int> {
   claim result.size == bids.size and every i in 0..bids.size { is_owed(result[i], i, bids, past) }
 
   var owed = List.filled(bids.size, 0)
@@ -65,16 +65,20 @@ fn debts(bids: [Bid], past: [List<Served>]) -> List<Int> {
   owed
 }
 
-// What the bidders had in one reply.
-spec fn among(bids: [Bid], reply: [Served]) -> [Served] {
-  bids.map(bid => reply.get(bid.series) else Served { priority: 1, size: 0, is_done: true })
+// What the bidders had in one reply, or none for those that it left out.
+spec fn among(bids: [Bid], reply: [Served?]) -> [Served?] {
+  bids.map(bid => served_at(reply, bid.series))
+}
+
+spec fn served_at(reply: [Served?], i: Int) -> Served? {
+  if 0 <= i < reply.size { reply[i] } else { none }
 }
 
 // Whether `owed` makes up all that the bidder at `i` has missed, if it was never done. If no bidder
 // ever was, it's no more than that, apart from a few millionths of a byte for each reply.
-spec fn is_owed(owed: Int, i: Int, bids: [Bid], past: [List<Served>]) -> Bool {
+spec fn is_owed(owed: Int, i: Int, bids: [Bid], past: [List<Served?>]) -> Bool {
   missed = past.sum(reply => shortfall(among(bids, reply), i))
-  was_busy = every reply in past { among(bids, reply).get(i)?.is_done == false }
+  was_busy = every reply in past { not is_done(served_at(among(bids, reply), i)) }
   all_were_busy = every reply in past { none_is_done(among(bids, reply)) }
   (if was_busy { owed >= missed }) and if all_were_busy { owed <= missed + bids.size * past.size }
 }
@@ -142,17 +146,26 @@ fn share(account: Account, waiting: [Account], spare: Int) -> Int {
 }
 
 // Charges each series for its lists in one reply, and credits it with its share of them all, by the
-// priorities that applied then.
+// priorities that applied then. One that the reply left out has no part in that.
 //
 // One that's done is credited only until it's level, and the others get the rest. If it were also
 // let off being ahead, a trickle of late readings could win it a fresh turn each time.
-fn settle(edit owed: List<Int>, reply: [Served]) {
+fn settle(edit owed: List<Int>, reply: [Served?]) {
   proved require owed.size == reply.size
   claim owed.size == reply.size
 
   // One that isn't done is never shortchanged, and one that's done builds up no claim.
   claim every i, served in reply {
-    if served.is_done { owed[i] <= 0 } else { owed[i] >= (old owed)[i] + shortfall(reply, i) }
+    if is_done(served) {
+      owed[i] <= if has_no_heir(reply) { max((old owed)[i], 0) } else { 0 }
+    } else {
+      owed[i] >= (old owed)[i] + shortfall(reply, i)
+    }
+  }
+
+  // One that's left out neither gains nor loses a claim.
+  claim every i, served in reply {
+    if served is none { owed[i] == (old owed)[i] }
   }
 
   // While none is done, none gets more than its share either, apart from rounding.
@@ -160,59 +173,88 @@ fn settle(edit owed: List<Int>, reply: [Served]) {
     every i in 0..reply.size { owed[i] <= (old owed)[i] + shortfall(reply, i) + reply.size }
   }
 
-  var credit = reply.sum(served => Int(served.size)) * one_byte
-  var priorities = reply.sum(served => Int(served.priority))
+  before = copy owed
+  var credit = reply.sum(served => size_of(served)) * one_byte
+  var priorities = reply.sum(served => priority_of(served))
   spec (all_credit, all_priorities) = (credit, priorities)
-  for i, served in reply { owed[i] -= served.size * one_byte }
+  for i, served in reply { owed[i] -= size_of(served) * one_byte }
   spec charged = owed
 
   // Those that can take the least go first, so that what they leave is shared among the rest.
   order = List.filled_by(reply.size, i => i).sorted_by(i => {
-    (not reply[i].is_done, F64(-owed[i]) / F64(reply[i].priority))
+    served = reply[i] else return (false, 0.0)
+    (not served.is_done, F64(-owed[i]) / F64(served.priority))
   })
 
-  prove order.sum(i => Int(reply.get(i)?.priority else 0)) == priorities
+  prove order.sum(i => priority_of(served_at(reply, i))) == priorities
   for k, i in order {
     invariant owed.size == reply.size and credit >= 0
-    invariant priorities == order[k..].sum(j => Int(reply.get(j)?.priority else 0))
+    invariant priorities == order[k..].sum(j => priority_of(served_at(reply, j)))
     invariant credit * all_priorities >= all_credit * priorities
     invariant if none_is_done(reply) {
       credit * all_priorities <= all_credit * priorities + k * all_priorities
     }
 
     invariant every j in order[k..] { owed[j] == charged[j] }
+    invariant every j, served in reply {
+      if served is none { owed[j] == charged[j] }
+    }
+
     invariant every j in order[..k] {
-      if reply[j].is_done {
-        owed[j] <= 0
-      } else {
-        owed[j] >= charged[j] + all_credit * reply[j].priority / all_priorities
-      }
+      if is_done(reply[j]) { owed[j] <= 0 } else { owed[j] >= before[j] + shortfall(reply, j) }
     }
 
     invariant if none_is_done(reply) {
-      every j in order[..k] {
-        owed[j] <= charged[j] + all_credit * reply[j].priority / all_priorities + reply.size
-      }
+      every j in order[..k] { owed[j] <= before[j] + shortfall(reply, j) + reply.size }
     }
 
-    proof splits_fairly(all_credit, all_priorities, credit, priorities, reply[i].priority, k)
-    by_priority = credit * reply[i].priority / priorities
-    due = if reply[i].is_done { min(by_priority, -owed[i]) } else { by_priority }
+    served = reply[i] else continue
+    proof splits_fairly(all_credit, all_priorities, credit, priorities, served.priority, k)
+    by_priority = credit * served.priority / priorities
+    due = if served.is_done { min(by_priority, -owed[i]) } else { by_priority }
     owed[i] += due
     credit -= due
-    priorities -= reply[i].priority
+    priorities -= served.priority
+  }
+
+  if has_no_heir(reply) { give_back(edit owed, before, credit) }
+}
+
+// Whether the reply left a series out, and lists none that could take over a finished one's claim.
+fn has_no_heir(reply: [Served?]) -> Bool {
+  reply.has(none) and reply.all(served => served?.is_done != false)
+}
+
+// Returns `credit` to the series that were owed it `before`. To drop it would be a gain for those
+// that were left out, since it's they who owe it.
+fn give_back(edit owed: List<Int>, before: [Int], credit: Int) {
+  proved require owed.size == before.size
+  claim owed.size == before.size
+  claim every i in 0..owed.size { (old owed)[i] <= owed[i] <= max((old owed)[i], before[i]) }
+
+  var left = credit
+  for i, earlier in before {
+    kept = min(earlier - owed[i], left)
+    if kept > 0 {
+      owed[i] += kept
+      left -= kept
+    }
   }
 }
 
-spec fn none_is_done(reply: [Served]) -> Bool {
-  every served in reply { not served.is_done }
+fn size_of(served: Served?) -> Int { served?.size else 0 }
+fn priority_of(served: Served?) -> Int { served?.priority else 0 }
+spec fn is_done(served: Served?) -> Bool { served?.is_done == true }
+
+spec fn none_is_done(reply: [Served?]) -> Bool {
+  every served in reply { not is_done(served) }
 }
 
 // How far the series at `i` fell short of its priority's share of one reply's lists.
-spec fn shortfall(reply: [Served], i: Int) -> Int {
-  served = reply.get(i) else return 0
-  sent = reply.sum(other => Int(other.size)) * one_byte
-  sent * served.priority / reply.sum(other => Int(other.priority)) - served.size * one_byte
+spec fn shortfall(reply: [Served?], i: Int) -> Int {
+  served = served_at(reply, i) else return 0
+  sent = reply.sum(other => size_of(other)) * one_byte
+  sent * served.priority / reply.sum(other => priority_of(other)) - served.size * one_byte
 }
 
 // If `left` of `whole` is to be shared among `rest` of `all` the priorities, then the next one's

@@ -2,7 +2,7 @@ fn busy(size: Size, priority: Int = 1) -> Served { Served { priority, size, is_d
 fn done(size: Size, priority: Int = 1) -> Served { Served { priority, size, is_done: true } }
 
 // What the first few series are offered of 1,000 bytes, if each uses all of its offer.
-fn offers(priorities: [Int], past: [List<Served>]) -> List<Int> {
+fn offers(priorities: [Int], past: [List<Served?>]) -> List<Int> {
   bids =
     List.filled_by(priorities.size, i => Bid { series: i, priority: priorities[i], wanted: none })
   var queue = Queue.new(bids, past), offered = List.filled(bids.size, 0)
@@ -17,7 +17,7 @@ test "what a series missed is made up, over several replies if need be" {
 }
 
 test "shares of under a byte add up" {
-  past: List<List<Served>> = List.filled(1_000, [busy(100, 999), busy(0)])
+  past: List<List<Served?>> = List.filled(1_000, [busy(100, 999), busy(0)])
   expect offers([1, 1], past) == [400, 600]
 }
 
@@ -29,7 +29,7 @@ test "a new priority doesn't weigh again the bytes that were sent" {
 }
 
 test "a series that was done has no claim when late readings come" {
-  past: List<List<Served>> = [[busy(0), busy(500)], [done(60), busy(0)], [done(0), busy(5_000)]]
+  past: List<List<Served?>> = [[busy(0), busy(500)], [done(60), busy(0)], [done(0), busy(5_000)]]
   expect offers([1, 1], past) == [500, 500]
 }
 
@@ -38,19 +38,43 @@ test "a series that got ahead to be done waits for the others, but only until th
   expect offers([1, 1], [[done(200), busy(0)], [done(0), busy(5_000)]]) == [500, 500]
 }
 
+test "a reply's bytes are shared among just the series that it lists" {
+  expect offers([1, 1, 2], [[busy(5_200), busy(5_000), none]]) == [150, 350, 500]
+}
+
+test "a reply for one series alone changes no share, even if that series is done" {
+  alone = each(busy(5_000), done(5_000), done(0))
+  expect offers([1, 1], [[busy(200), busy(0)], [alone, none]]) == [400, 600]
+  expect offers([1, 1], [[busy(200), busy(0)], [none, alone]]) == [400, 600]
+}
+
 type SmallSize = Int where 0 <= it <= 1_000_000
 data Had { priority: Priority, size: SmallSize, is_done: Bool }
+
+fn Had.served(self) -> Served {
+  Served { priority: @priority, size: @size, is_done: @is_done }
+}
 
 test "debts cancel out, and nothing is owed to a series that's done" (past: List<[Had; 4]>) {
   var owed = List.filled(4, 0)
   for reply in past {
-    settle(edit owed, reply.map(had => Served {
-      priority: had.priority,
-      size: had.size,
-      is_done: had.is_done,
-    }))
-
+    settle(edit owed, reply.map(had => some(had.served())))
     expect owed.sum() == 0
     for i, had in reply { expect owed[i] <= 0 or not had.is_done }
+  }
+}
+
+test "debts cancel out with series left out too, and theirs stay as they were" (
+  past: List<[Had?; 4]>,
+) {
+  var owed = List.filled(4, 0)
+  for reply in past {
+    before = copy owed
+    settle(edit owed, reply.map(listed => listed.map(had => had.served())))
+    expect owed.sum() == 0
+    for i, had in reply {
+      if had is none { expect owed[i] == before[i] }
+      if had?.is_done == true { expect owed[i] <= max(before[i], 0) }
+    }
   }
 }
