@@ -6,6 +6,7 @@ import server/http { Request, Response, SignedIn }
 import server/saved_state
 import server/verbs { Verbs }
 import ./curve { History }
+import ./focus { Focus, Names }
 import ./part { Source }
 import ./reading { Reading, Time, first_time, last_time }
 import ./receipts
@@ -36,13 +37,11 @@ pub fn add_routes(edit router: http.Router<Text>) {
   })
 }
 
-type Names = List<Name>
-  where 1 <= it.size <= 64 and Set.of(it).size == it.size, "must be 1 to 64 different names"
-
 data Start { series: Names, from: Time = first_time, to: Time?, budget: Budget }
 Start is Json { null_is_none = false }
 
-data FollowUp is Json { budget: Budget }
+data FollowUp { series: Names?, budget: Budget }
+FollowUp is Json { null_is_none = false }
 
 // Where the window ends for the follow-ups of a reply. Each of them has to bring every series'
 // newest reading in the window, so one that's left open lets live series crowd out the priorities.
@@ -50,9 +49,10 @@ type Ending = unchanged | at_last_point
 
 fn start(caller: SignedIn<Text>, request: Request, wanted: Start) -> Response {
   // The first reply covers all that was asked for.
-  claim before reply_to(_, _, window, earlier, _, _) {
+  claim before reply_to(_, _, window, focus, earlier, _, _) {
     (window.series, window.from, window.to)
         == (wanted.series, wanted.from, wanted.to else last_time)
+      and focus.series == wanted.series
       and earlier is none
   }
 
@@ -65,7 +65,8 @@ fn start(caller: SignedIn<Text>, request: Request, wanted: Start) -> Response {
   window = Window { series: wanted.series, from: wanted.from, to: wanted.to else last_time }
   if window.from > window.to { fail error.bad_request("`from` is after `to`.") }
   ending: Ending = if wanted.to is none { :at_last_point } else { :unchanged }
-  send_in_turn(caller, request, window, ending, earlier: none, budget: wanted.budget)
+  focus = Focus.new(window)
+  send_in_turn(caller, request, window, focus, ending, earlier: none, budget: wanted.budget)
 }
 
 // Whether `end` is the latest time of any point in the reply, or leaves the window open if it has
@@ -79,7 +80,7 @@ spec fn is_newest_or_open(end: Time, reply: Reply) -> Bool {
 
 fn follow_up(caller: SignedIn<Text>, request: Request, cursor: Str, wanted: FollowUp) -> Response {
   // A chain's window never moves.
-  claim before reply_to(_, _, window, _, _, _) {
+  claim before reply_to(_, _, window, _, _, _, _) {
     any receipts.find(_, _, id) returned receipt { id == cursor and window == receipt.window }
   }
 
@@ -87,20 +88,35 @@ fn follow_up(caller: SignedIn<Text>, request: Request, cursor: Str, wanted: Foll
     any receipts.find(_, _, id) returned receipt { id == cursor and kept == receipt.window }
   }
 
+  // The reply is for what this request asked, whatever earlier ones did.
+  claim before reply_to(_, _, window, focus, _, _, _) {
+    focus.series == (wanted.series else window.series)
+  }
+
   window = database.read(request, state => receipts.find(state, caller.id, cursor).window)
-  send_in_turn(caller, request, window, ending: :unchanged, earlier: cursor, budget: wanted.budget)
+  focus = Focus.new(window, wanted.series)
+  send_in_turn(
+    caller,
+    request,
+    window,
+    focus,
+    ending: :unchanged,
+    earlier: cursor,
+    budget: wanted.budget,
+  )
 }
 
 fn send_in_turn(
   caller: SignedIn<Text>,
   request: Request,
   window: Window,
+  focus: Focus,
   ending: Ending,
   earlier: Text?,
   budget: Budget,
 ) -> Response {
-  workload.in_turn(request, caller.id, window, earlier, () => {
-    send(caller, request, window, ending, earlier, budget)
+  workload.in_turn(request, caller.id, Window { ..window, series: focus.series }, earlier, () => {
+    send(caller, request, window, focus, ending, earlier, budget)
   })
 }
 
@@ -110,6 +126,7 @@ fn send(
   caller: SignedIn<Text>,
   request: Request,
   window: Window,
+  focus: Focus,
   ending: Ending,
   earlier: Text?,
   budget: Budget,
@@ -123,15 +140,16 @@ fn send(
 
   // What's sent is the reply that was worked out for this reader and this cursor.
   claim before http.json(_, body) {
-    any reply_to(_, reader, asked, after, _, _) returned reply {
+    any reply_to(_, reader, asked, focused, after, _, _) returned reply {
       (reader, asked, after) == (caller.id, window, earlier)
+        and identical(focused, focus)
         and (body == reply.body or body == reply.body_without_cursor())
     }
   }
 
   // A reply has a cursor only once a change has saved its receipt.
   claim before http.json(_, body) {
-    any reply_to(_, _, _, _, cursor, _) returned reply {
+    any reply_to(_, _, _, _, _, cursor, _) returned reply {
       body == reply.body_without_cursor()
         or any receipts.add(_, _, id, kept, after, saved) returned _ {
           (id, kept, after) == (cursor, window_after(reply, window, ending), earlier)
@@ -143,19 +161,21 @@ fn send(
 
   // The budget that a refusal names leaves the body just the room that it was found to need.
   claim before budget_too_small(named) {
-    any reply_to(_, _, _, _, _, _) failed TooSmall(small) { named - max_head_size == small.needed }
+    any reply_to(_, _, _, _, _, _, _) failed TooSmall(small) {
+      named - max_head_size == small.needed
+    }
   }
 
   // A reader is told to start again only if the largest budget wouldn't do.
   claim before too_many_corrections() {
-    any reply_to(_, _, _, _, _, _) failed TooSmall(small) {
+    any reply_to(_, _, _, _, _, _, _) failed TooSmall(small) {
       every other: Budget { other - max_head_size < small.needed }
     }
   }
 
   cursor = codec.base64_url(Random.bytes(12))
   reply = database.read(request, state => {
-    reply_to(state, caller.id, window, earlier, cursor, budget - max_head_size)
+    reply_to(state, caller.id, window, focus, earlier, cursor, budget - max_head_size)
   }) catch TooSmall(small) {
     fail budget_too_small(Budget.of(small.needed + max_head_size) else fail too_many_corrections())
   }
@@ -195,6 +215,7 @@ fn reply_to(
   state: State,
   reader: Str,
   window: Window,
+  focus: Focus,
   earlier: Text?,
   cursor: Str,
   max_size: Int,
@@ -212,10 +233,10 @@ fn reply_to(
   // The reply is honest about the stored readings, and about what the stored receipts say was sent.
   claim if succeeds {
     any receipts.chain_to(_, _, _, _) returned chain {
-      receipts.is_chain_to(state, reader, earlier, chain)
-        and any sources(_, _, _, _) returned found {
-          found.size == window.series.size
-            and are_stored(found, state, window, chain.held)
+      receipts.is_chain_to(state, reader, earlier, focus.series, chain)
+        and any sources(_, _, _, _, _) returned found {
+          found.size == focus.series.size
+            and are_stored(found, state, window, focus, chain.held)
             and are_honest(result.parts, found)
         }
     }
@@ -226,8 +247,8 @@ fn reply_to(
     any receipts.chain_to(_, _, _, _) returned chain { past == chain.served }
   }
 
-  chain = receipts.chain_to(state, reader, earlier, window.series.size)
-  found = sources(state, window, chain.held, max_readings)
+  chain = receipts.chain_to(state, reader, earlier, focus.series)
+  found = sources(state, window, focus, chain.held, max_readings)
   Reply.new(found, cursor, max_size, past: chain.served)
 }
 
@@ -255,23 +276,29 @@ spec fn is_stored(source: Source, state: State, name: Text, window: Window) -> B
     and source.history.max_gap_ms == series.max_gap_ms
 }
 
-spec fn are_stored(found: [Source], state: State, window: Window, held: [Held]) -> Bool {
+spec fn are_stored(
+  found: [Source],
+  state: State,
+  window: Window,
+  focus: Focus,
+  held: [Held],
+) -> Bool {
   every i, source in found {
-    i < window.series.size
+    i < focus.series.size
       and i < held.size
-      and is_stored(source, state, window.series[i], window)
+      and is_stored(source, state, focus.series[i], window)
       and identical(source.held, held[i])
   }
 }
 
 // Reads each series as it's stored now, so a follow-up accounts for readings that came since.
-fn sources(state: State, window: Window, held: [Held], limit: Int) -> List<Source> {
+fn sources(state: State, window: Window, focus: Focus, held: [Held], limit: Int) -> List<Source> {
   claim if succeeds {
-    result.size == window.series.size and are_stored(result, state, window, held)
+    result.size == focus.series.size and are_stored(result, state, window, focus, held)
   }
 
   var found = List<Source>(), count = 0
-  for i, name in window.series {
+  for i, name in focus.series {
     series = state.series.get(name)
       else fail error.new(404, "There's no series with the name at {i}.", code: "unknown_series")
 

@@ -856,6 +856,69 @@ test "a reading that's posted during a first request is in that reply or outside
   })
 }
 
+const minute = 60_000
+
+// A reading each minute from 0 on, with these values in whole units.
+fn each_minute(values: [Int]) -> History {
+  history_of(List.filled_by(values.size, i => (i * minute, values[i] * 1_000_000)), 90_000)
+}
+
+// The body of a follow-up.
+data Zoom is json.Json { series: List<Text>? = none, budget: Int = 2_000 }
+
+fn zoom(reply: Reply, asked: Zoom) -> Reply {
+  user("ann").post("/curves/{reply.text_at("cursor")}", json.encode(asked))
+}
+
+fn names_in(reply: Reply) -> List<Text> {
+  List.filled_by(reply.int_at("series.size"), i => reply.text_at("series.{i}.name"))
+}
+
+test "a follow-up lists just the series that it names, and the others' late readings wait" {
+  with_server(() => {
+    names: List<Text> = ["air", "wind", "snow"]
+    for name in names { add_series(name, each_minute([1, 1])) }
+    first = ask(names, 2_000)
+    for name in ["air", "wind"] { _ = post(name, [(30_000, "5")]) }
+
+    second = zoom(first, Zoom { series: ["snow", "air"] })
+    expect names_in(second) == ["snow", "air"]
+    expect times_in(second, 0).is_empty() and times_in(second, 1) == [30_000]
+    expect not second.body.contains(`"range_error"`) and not second.body.contains(`"enough"`)
+
+    third = follow(second, 2_000)
+    expect names_in(third) == names and times_in(third, 1) == [30_000]
+    expect times_in(third, 0).is_empty() and times_in(third, 2).is_empty()
+    expect_exact(third, 3)
+  })
+}
+
+const storm: List<Int> = [0, 0, 8, 0, 0, 0, 1, 4, 1, 0, 0]
+
+test "a follow-up that's malformed or outside its chain is refused, and its cursor stays good" {
+  with_server(() => {
+    for name in ["air", "wind"] { add_series(name, each_minute(storm)) }
+    first = user("ann").post("/curves", `{"series":["air"],"from":60000,"budget":2000}`)
+    outside = [`"series":["wind"]`, `"series":["air","never"]`]
+    for fields in outside {
+      refusal = refusal_of(first, fields)
+      expect refusal.status() == 422 and refusal.text_at("error") == "outside_chain"
+    }
+
+    malformed = [`"series":[]`, `"series":["air","air"]`, `"series":null`]
+    for fields in malformed { expect refusal_of(first, fields).status() == 400 }
+
+    expect zoom(first, Zoom { series: ["air"] }).status() == 200
+  })
+}
+
+// Follows up with these fields of JSON, and expects the answer to fit in the smallest budget.
+fn refusal_of(reply: Reply, fields: Str) -> Reply {
+  refusal = user("ann").post("/curves/{reply.text_at("cursor")}", "\{{fields},\"budget\":512}")
+  expect wire_size(refusal) <= 512
+  refusal
+}
+
 fn set_up_customer(name: Str) -> Customer {
   add_series(name, history_of([(0, 1), (5, 9), (30, 2)]))
   _ = follow(ask([name], 512), 512)

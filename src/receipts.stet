@@ -5,7 +5,7 @@ import server/saved_state { Tx }
 import ./curve { Link }
 import ./reply { Reply }
 import ./state { database, Receipt, Served, State, Window }
-import ./update { Held, link_after }
+import ./update { Held, Update, link_after }
 
 const lifetime = 720h
 
@@ -19,6 +19,7 @@ pub fn add(edit state: State, tx: Tx, cursor: Str, window: Window, earlier: Text
       and receipt.reader == tx.user_id
       and (receipt.window, receipt.earlier, receipt.served) == (window, earlier, reply.served)
       and receipt.updates == reply.parts.map(part => part.update)
+      and (receipt.listed else window.series) == reply.parts.map(part => part.sent.name)
   }
 
   reader = tx.user_id
@@ -30,7 +31,10 @@ pub fn add(edit state: State, tx: Tx, cursor: Str, window: Window, earlier: Text
 
   updates = reply.parts.map(part => part.update)
   (size, served) = (reply.body.size, reply.served)
-  state.receipts.insert(cursor, Receipt { reader, window, earlier, updates, size, expires, served })
+  names = reply.parts.map(part => part.sent.name)
+  listed = if names == window.series { none } else { some(names) }
+  receipt = Receipt { reader, window, earlier, updates, size, expires, served, listed }
+  state.receipts.insert(cursor, receipt)
 }
 
 pub fn quota_used(state: State, reader: Str) -> Int {
@@ -70,8 +74,8 @@ fn unknown_cursor() -> error.Error {
   error.new(404, "That cursor is unknown or has expired. Start again.", code: "unknown_cursor")
 }
 
-// What a chain of replies has brought a reader. `held` has an item for each series, and `served`
-// has one for each reply that recorded it, oldest first.
+// What a chain of replies has brought a reader. `held` has an item for each series that was asked
+// about, and `served` has one for each reply that recorded it, oldest first.
 pub data Chain {
   held: List<Held>,
   served: List<List<Served?>>,
@@ -91,42 +95,57 @@ spec fn cursor_at(newest: Text?, receipts: [Receipt], k: Int) -> Text? {
   if receipts.get(k - 1) is some(later) { later.earlier } else { newest }
 }
 
-// The link that these replies left a reader with, at a time of the series at position `i`.
-spec fn link_from(newest_first: [Receipt], i: Int, at: Int) -> Link? {
+// The link that these replies left a reader with, at a time of the named series.
+spec fn link_from(newest_first: [Receipt], name: Text, at: Int) -> Link? {
   newest = try newest_first.first()
-  before = link_from(newest_first[1..], i, at)
-  if newest.updates.get(i) is some(update) { link_after(update, at, before) } else { before }
+  before = link_from(newest_first[1..], name, at)
+  if update_in(newest, name) is some(update) { link_after(update, at, before) } else { before }
 }
 
-spec fn was_sent(receipt: Receipt, i: Int, at: Int) -> Bool {
-  receipt.updates.get(i) is some(update) and update.times.has(at)
+spec fn was_sent(receipt: Receipt, name: Text, at: Int) -> Bool {
+  update_in(receipt, name) is some(update) and update.times.has(at)
 }
 
-// Whether `chain` has just what the reader was sent in the reply with this cursor and all before
-// it.
-pub spec fn is_chain_to(state: State, reader: Str, cursor: Text?, chain: Chain) -> Bool {
+fn update_in(receipt: Receipt, name: Text) -> read Update? {
+  receipt.updates.get(try receipt.place_of(name))
+}
+
+// Whether `chain` has just what the reader was sent of the named series, in the reply with this
+// cursor and all before it.
+pub spec fn is_chain_to(
+  state: State,
+  reader: Str,
+  cursor: Text?,
+  names: [Text],
+  chain: Chain,
+) -> Bool {
   opaque
   lead_back(state, reader, cursor, chain.receipts)
     and cursor_at(cursor, chain.receipts, chain.receipts.size) is none
-    and chain.served == served_in(chain.receipts)
+    and chain.served == served_in(chain.receipts, names)
+    and chain.held.size == names.size
     and every i, held in chain.held {
       every at: Int {
-        held.get(at) == link_from(chain.receipts, i, at)
-          and held.has(at) == any receipt in chain.receipts { was_sent(receipt, i, at) }
+        held.get(at) == link_from(chain.receipts, names[i], at)
+          and held.has(at) == any receipt in chain.receipts { was_sent(receipt, names[i], at) }
       }
     }
 }
 
-spec fn served_in(newest_first: [Receipt]) -> [List<Served?>] {
+spec fn served_in(newest_first: [Receipt], names: [Text]) -> [List<Served?>] {
   newest = newest_first.first() else return []
-  served_in(newest_first[1..])
-    + if newest.served.size == 0 { [] } else { [newest.served.map(had => some(had))] }
+  served_in(newest_first[1..], names)
+    + if newest.served.size == 0 { [] } else { [served_to(newest, names)] }
+}
+
+fn served_to(receipt: Receipt, names: [Text]) -> List<Served?> {
+  names.map(name => receipt.served.get(try receipt.place_of(name)))
 }
 
 // The chain that ends at the reply with this cursor.
-pub fn chain_to(state: State, reader: Str, cursor: Text?, series_count: Size) -> Chain {
+pub fn chain_to(state: State, reader: Str, cursor: Text?, names: [Text]) -> Chain {
   claim if succeeds {
-    is_chain_to(state, reader, cursor, result) and result.held.size == series_count
+    is_chain_to(state, reader, cursor, names, result) and result.held.size == names.size
   }
 
   var newest_first = List<Receipt>(), next = copy cursor
@@ -141,24 +160,24 @@ pub fn chain_to(state: State, reader: Str, cursor: Text?, series_count: Size) ->
 
   var served = List<List<Served?>>()
   for k, receipt in reverse newest_first {
-    invariant served == served_in(newest_first[k..])
+    invariant served == served_in(newest_first[k..], names)
 
-    if not receipt.served.is_empty() { served.push(receipt.served.map(had => some(had))) }
+    if not receipt.served.is_empty() { served.push(served_to(receipt, names)) }
   }
 
-  held = List.filled_by(series_count, i => held_after(newest_first, i))
+  held = names.map(name => held_after(newest_first, name))
   Chain { held, served, receipts: proof_only(newest_first) }
 }
 
-fn held_after(newest_first: [Receipt], i: Size) -> Held {
-  claim every at: Int { result.get(at) == link_from(newest_first, i, at) }
+fn held_after(newest_first: [Receipt], name: Text) -> Held {
+  claim every at: Int { result.get(at) == link_from(newest_first, name, at) }
   claim every at: Int {
-    result.has(at) == any receipt in newest_first { was_sent(receipt, i, at) }
+    result.has(at) == any receipt in newest_first { was_sent(receipt, name, at) }
   }
 
   var held: Held = Map()
   for receipt in reverse newest_first {
-    if receipt.updates.get(i) is some(update) { update.apply_to(edit held) }
+    if update_in(receipt, name) is some(update) { update.apply_to(edit held) }
   }
 
   held

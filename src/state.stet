@@ -25,7 +25,7 @@ pub data Window { series: List<Name>, from: Time, to: Time }
 // its new points apart from the curve's ends, and is 0 if an older release wrote it.
 pub data Served { priority: Priority, size: Size, is_done: Bool, picks: Size = 0 }
 
-// What one reply sent, with an update for each of the window's series. Its key is the reply's
+// What one reply sent, with an update for each series that it listed. Its key is the reply's
 // cursor, and `earlier` is the cursor of the reply that it followed up.
 // Receipts that follow one another all expire together, since each needs those before it.
 pub data Receipt {
@@ -35,7 +35,19 @@ pub data Receipt {
   updates: List<Update>,
   size: Size,  // of the reply's body
   expires: Moment,
-  served: List<Served> = [],  // for each series, unless an older release wrote the receipt
+  served: List<Served> = [],   // for each series, unless an older release wrote the receipt
+  listed: List<Text>? = none,  // none if it listed all of the window's series, in their order
+}
+
+// Where the named series is in `updates` and `served`, or none if the reply left it out.
+pub fn Receipt.place_of(self, name: Text) -> Size? {
+  claim result == (@listed else @window.series).find(name)
+
+  if @listed is some(names) {
+    names.find(name)
+  } else {
+    @window.series.find_where(it => it == name)
+  }
 }
 
 pub data ReceiptIndexes { expiry: store.Due, sizes: store.Index<Text> }

@@ -1,0 +1,24 @@
+// What a reader asks of one reply, within the series and the window of its chain.
+import error
+import ./state { Name, Window }
+
+pub type Names = List<Name>
+  where 1 <= it.size <= 64 and Set.of(it).size == it.size, "must be 1 to 64 different names"
+
+// The reply lists `series`, in that order.
+pub data Focus { series: Names }
+
+// What the reader left out is none.
+pub fn Focus.new(window: Window, series: Names? = none) -> Focus {
+  claim if succeeds { result.series == (series else window.series) }
+  claim if succeeds {
+    every name in result.series { window.series.has(name) }
+  }
+
+  listed: Names = series else window.series
+  if not listed.all(name => window.series.has(name)) {
+    fail error.new(422, "A name in `series` isn't in this chain.", code: "outside_chain")
+  }
+
+  Focus { series: listed }
+}
