@@ -96,6 +96,11 @@ spec fn has_reading_between(history: History, a: Point, b: Point) -> Bool {
   any reading in history.readings { a.at < reading.at < b.at }
 }
 
+// Whether there's an outage between `a` and `b` that more points would place more exactly.
+pub spec fn hides_outage(history: History, a: Point, b: Point) -> Bool {
+  has_outage_between(history, a, b) and has_reading_between(history, a, b)
+}
+
 // Whether every reading from `a` to `b` is within `error` of the straight line between them.
 spec fn is_within(history: History, a: Point, b: Point, error: Int) -> Bool {
   opaque
@@ -115,7 +120,7 @@ spec fn has_true_link(history: History, a: Point, b: Point) -> Bool {
 }
 
 // Whether no reading is farther than `error` from the curve through `points`.
-spec fn is_close(history: History, points: [Point], error: Int) -> Bool {
+pub spec fn is_close(history: History, points: [Point], error: Int) -> Bool {
   every k in 1..points.size { is_within(history, points[k - 1], points[k], error) }
 }
 
@@ -146,10 +151,8 @@ pub spec fn is_faithful(history: History, curve: Curve) -> Bool {
 // has both an outage and a reading. This looks at the readings, and not at the links or the error.
 pub spec fn leaves_nothing_out(history: History, points: [Point]) -> Bool {
   opaque
-  is_close(history, points, 0) and every k in 1..points.size {
-    not has_outage_between(history, points[k - 1], points[k])
-      or not has_reading_between(history, points[k - 1], points[k])
-  }
+  is_close(history, points, 0)
+    and every k in 1..points.size { not hides_outage(history, points[k - 1], points[k]) }
 }
 
 pub fn Curve.is_exact(self) -> Bool {
@@ -165,24 +168,24 @@ pub spec fn spans(chosen: [Size], count: Int) -> Bool {
     and every k in 1..chosen.size { chosen[k - 1] < chosen[k] }
 }
 
-// Whether two readings say all there is to say about those between them.
-pub spec fn is_settled(history: History, from: Int, to: Int) -> Bool {
+// Whether two readings say all there is to say about those between them, to within `error`.
+pub spec fn is_settled(history: History, from: Int, to: Int, error: Int) -> Bool {
   opaque
   readings = history.readings
   0 <= from < to < readings.size
-    and (every i in from..=to { is_near(readings[i], readings[from], readings[to], 0) })
+    and (every i in from..=to { is_near(readings[i], readings[from], readings[to], error) })
     and (to == from + 1 or every i in from..to { not is_outage_after(history, i) })
 }
 
-pub spec fn are_settled(history: History, chosen: [Size]) -> Bool {
-  every k in 1..chosen.size { is_settled(history, chosen[k - 1], chosen[k]) }
+pub spec fn are_settled(history: History, chosen: [Size], error: Int) -> Bool {
+  every k in 1..chosen.size { is_settled(history, chosen[k - 1], chosen[k], error) }
 }
 
 // The curve through the readings at the positions in `chosen`.
 pub fn History.curve(self, chosen: [Size]) -> Curve {
   proved require spans(chosen, @readings.size)
   claim is_faithful(self, result)
-  claim if are_settled(self, chosen) { result.is_exact() }
+  claim if are_settled(self, chosen, 0) { result.is_exact() }
   claim result.points.size == chosen.size
   claim every k in 0..chosen.size { result.points[k].at == @readings[chosen[k]].at }
   claim result.is_exact() == leaves_nothing_out(self, result.points) by {

@@ -6,7 +6,7 @@ import server/http { Request, Response, SignedIn }
 import server/saved_state
 import server/verbs { Verbs }
 import ./curve { History }
-import ./focus { Focus, Names }
+import ./focus { Focus, MaxErrors, Names }
 import ./part { Source }
 import ./reading { Reading, Time, first_time, last_time }
 import ./receipts
@@ -37,10 +37,17 @@ pub fn add_routes(edit router: http.Router<Text>) {
   })
 }
 
-data Start { series: Names, from: Time = first_time, to: Time?, budget: Budget }
+data Start {
+  series: Names,
+  from: Time = first_time,
+  to: Time?,
+  max_error: MaxErrors?,
+  budget: Budget,
+}
+
 Start is Json { null_is_none = false }
 
-data FollowUp { series: Names?, budget: Budget }
+data FollowUp { series: Names?, max_error: MaxErrors?, budget: Budget }
 FollowUp is Json { null_is_none = false }
 
 // Where the window ends for the follow-ups of a reply. Each of them has to bring every series'
@@ -53,6 +60,7 @@ fn start(caller: SignedIn<Text>, request: Request, wanted: Start) -> Response {
     (window.series, window.from, window.to)
         == (wanted.series, wanted.from, wanted.to else last_time)
       and focus.series == wanted.series
+      and identical(focus.max_errors, wanted.max_error)
       and earlier is none
   }
 
@@ -65,7 +73,7 @@ fn start(caller: SignedIn<Text>, request: Request, wanted: Start) -> Response {
   window = Window { series: wanted.series, from: wanted.from, to: wanted.to else last_time }
   if window.from > window.to { fail error.bad_request("`from` is after `to`.") }
   ending: Ending = if wanted.to is none { :at_last_point } else { :unchanged }
-  focus = Focus.new(window)
+  focus = Focus.new(window, max_errors: wanted.max_error)
   send_in_turn(caller, request, window, focus, ending, earlier: none, budget: wanted.budget)
 }
 
@@ -91,10 +99,11 @@ fn follow_up(caller: SignedIn<Text>, request: Request, cursor: Str, wanted: Foll
   // The reply is for what this request asked, whatever earlier ones did.
   claim before reply_to(_, _, window, focus, _, _, _) {
     focus.series == (wanted.series else window.series)
+      and identical(focus.max_errors, wanted.max_error)
   }
 
   window = database.read(request, state => receipts.find(state, caller.id, cursor).window)
-  focus = Focus.new(window, wanted.series)
+  focus = Focus.new(window, wanted.series, wanted.max_error)
   send_in_turn(
     caller,
     request,
@@ -287,6 +296,7 @@ spec fn are_stored(
     i < focus.series.size
       and i < held.size
       and is_stored(source, state, focus.series[i], window)
+      and source.goal == focus.goal_for(focus.series[i])
       and identical(source.held, held[i])
   }
 }
@@ -306,7 +316,8 @@ fn sources(state: State, window: Window, focus: Focus, held: [Held], limit: Int)
       else fail error.new(422, "This covers over {limit} readings.", code: "too_many_readings")
 
     count += history.readings.size
-    found.push(Source { name, priority: series.priority, history, held: held[i] })
+    goal = focus.goal_for(name)
+    found.push(Source { name, priority: series.priority, history, held: held[i], goal })
   }
 
   found

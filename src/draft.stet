@@ -9,8 +9,8 @@ const min_picks = 64
 // `smallest` has just the ends and any corrected links. `next` is the smallest part that has a pick
 // too.
 pub type Draft { picks: Picks, pub readonly smallest: Part, pub readonly next: Part? }
-  // A series that isn't done always has a point to send.
-  claim (@next is none) == @smallest.sent.done
+  // A series that doesn't have enough always has a point to send.
+  claim (@next is none) == @smallest.has_enough
   claim if @next is some(part) { part.brings_a_point() }
 
 pub spec fn Draft.is_for(self, source: Source) -> Bool {
@@ -25,9 +25,9 @@ pub fn Draft.new(source: Source, earlier: Size) -> Draft {
   claim result.is_for(source)
   claim never panics except [picks.position_of]
 
-  picks = Picks.new(source.history, source.held, min_picks, earlier)
+  picks = Picks.new(source.history, source.held, min_picks, earlier, source.goal)
   smallest = Part.of_picks(source, picks, 0)
-  if smallest.sent.done { return Draft { picks, smallest, next: none } }
+  if smallest.has_enough { return Draft { picks, smallest, next: none } }
 
   // The last few points may cost less than one, since they can save links and digits of the error.
   var next = Part.of_picks(source, picks, 1)
@@ -44,12 +44,12 @@ pub fn Draft.finish(edit self, source: Source, limit: Int) {
   @picks.finish(source.history, limit)
 }
 
-// The bytes beyond the smallest part that bring a pick, or none if the series is done.
+// The bytes beyond the smallest part that bring a pick, or none if the series has enough.
 pub fn Draft.cost_of_next(self) -> Size? {
   @next.map(part => max(part.text.size - @smallest.text.size, 0))
 }
 
-// The bytes beyond the smallest part that make the series done, or none if its picks can't.
+// The bytes beyond the smallest part that give the series enough, or none if its picks can't.
 pub fn Draft.cost_of_all(self, source: Source) -> Int? {
   proved require @is_for(source)
   claim never panics
@@ -88,7 +88,7 @@ pub fn Draft.largest_part(self, source: Source, max_size: Int) -> Part? {
   if part.text.size <= max_size { part } else { best }
 }
 
-// The part that makes the series done, if it takes some picks and there are enough of them.
+// The part that gives the series enough, if that takes some picks and they've all been made.
 fn whole_part(source: Source, picks: Picks) -> Part? {
   proved require picks.suits(source.history, source.held)
   claim if result is some(part) { is_honest(part, source) and part.brings_a_point() }

@@ -1,24 +1,35 @@
 // What a reader asks of one reply, within the series and the window of its chain.
 import error
+import ./goal { Goal, MaxError }
 import ./state { Name, Window }
 
 pub type Names = List<Name>
   where 1 <= it.size <= 64 and Set.of(it).size == it.size, "must be 1 to 64 different names"
 
+pub type MaxErrors = Map<Text, MaxError>
+
 // The reply lists `series`, in that order.
-pub data Focus { series: Names }
+pub data Focus { series: Names, max_errors: MaxErrors? }
 
 // What the reader left out is none.
-pub fn Focus.new(window: Window, series: Names? = none) -> Focus {
+pub fn Focus.new(window: Window, series: Names? = none, max_errors: MaxErrors? = none) -> Focus {
   claim if succeeds { result.series == (series else window.series) }
   claim if succeeds {
     every name in result.series { window.series.has(name) }
   }
 
   listed: Names = series else window.series
+  if max_errors is some(given) and given.any((name, _) => not listed.any(it => it == name)) {
+    fail error.bad_request("`max_error` names a series that isn't listed.")
+  }
+
   if not listed.all(name => window.series.has(name)) {
     fail error.new(422, "A name in `series` isn't in this chain.", code: "outside_chain")
   }
 
-  Focus { series: listed }
+  Focus { series: listed, max_errors }
+}
+
+pub fn Focus.goal_for(self, name: Str) -> Goal {
+  Goal { max_error: @max_errors.map(given => given.get(name) else 0) }
 }

@@ -863,8 +863,12 @@ fn each_minute(values: [Int]) -> History {
   history_of(List.filled_by(values.size, i => (i * minute, values[i] * 1_000_000)), 90_000)
 }
 
-// The body of a follow-up.
-data Zoom is json.Json { series: List<Text>? = none, budget: Int = 2_000 }
+// The body of a request.
+data Zoom is json.Json {
+  series: List<Text>? = none,
+  max_error: Map<Text, Int>? = none,
+  budget: Int = 2_000,
+}
 
 fn zoom(reply: Reply, asked: Zoom) -> Reply {
   user("ann").post("/curves/{reply.text_at("cursor")}", json.encode(asked))
@@ -905,7 +909,15 @@ test "a follow-up that's malformed or outside its chain is refused, and its curs
       expect refusal.status() == 422 and refusal.text_at("error") == "outside_chain"
     }
 
-    malformed = [`"series":[]`, `"series":["air","air"]`, `"series":null`]
+    malformed = [
+      `"series":[]`,
+      `"series":["air","air"]`,
+      `"series":null`,
+      `"max_error":{"air":-1}`,
+      `"max_error":{"air":0.5}`,
+      `"max_error":{"wind":0}`,
+      `"max_error":null`,
+    ]
     for fields in malformed { expect refusal_of(first, fields).status() == 400 }
 
     expect zoom(first, Zoom { series: ["air"] }).status() == 200
@@ -917,6 +929,85 @@ fn refusal_of(reply: Reply, fields: Str) -> Reply {
   refusal = user("ann").post("/curves/{reply.text_at("cursor")}", "\{{fields},\"budget\":512}")
   expect wire_size(refusal) <= 512
   refusal
+}
+
+fn air_within(max_error: Int) -> Map<Text, Int> { Map.of_pairs([("air", max_error)]) }
+
+fn ask_within(names: [Text], max_error: Map<Text, Int>) -> Reply {
+  user("ann").post("/curves", json.encode(Zoom { series: copy names, max_error }))
+}
+
+// What a reply says of a series, apart from its name and its lists.
+data Stated is json.Json { error: Int, done: Bool = false, enough: Bool? = none }
+
+fn stated_in(reply: Reply, position: Int) -> Stated {
+  json.decode<Stated>(reply.json_at("series.{position}"))
+}
+
+// Expects the first series to have points at just these minutes.
+fn expect_brings(reply: Reply, minutes: [Int], stated: Stated) {
+  expect times_in(reply, 0) == minutes.map(at => at * minute)
+  expect stated_in(reply, 0) == stated
+}
+
+fn begin_storm() -> Reply {
+  add_series("air", each_minute(storm))
+  ask_within(["air"], air_within(8_000_000))
+}
+
+test "points stop at the first that gives a series enough" {
+  with_server(() => {
+    first = begin_storm()
+    expect_brings(first, [0, 10], Stated { error: 8_000_000, enough: true })
+    second = zoom(first, Zoom { max_error: air_within(8_000_000) })
+    expect_brings(second, [], Stated { error: 8_000_000, enough: true })
+    third = zoom(second, Zoom { max_error: air_within(7_999_999) })
+    expect_brings(third, [2], Stated { error: 7_000_000, enough: true })
+  })
+}
+
+test "a series that `max_error` doesn't name has 0, and one that it names has to be listed" {
+  with_server(() => {
+    for name in ["air", "wind"] { add_series(name, each_minute(storm)) }
+    for max_error in [air_within(Int.max_value()), Map()] {
+      reply = ask_within(["air", "wind"], max_error)
+      expect stated_in(reply, 1) == Stated { error: 0, done: true, enough: true }
+    }
+
+    expect ask_within(["wind"], air_within(0)).status() == 400
+  })
+}
+
+// The first reply is one line, in which the manager's new gap then makes two outages.
+fn begin_with_hidden_outages() -> Reply {
+  readings = [0, 1, 2, 3, 10, 11, 12, 13, 20, 21].map(at => (at * minute, 1_000_000))
+  add_series("air", history_of(readings, max_gap_ms: 600_000))
+  first = ask(["air"], 2_000)
+  expect_brings(first, [0, 21], Stated { error: 0, done: true })
+  _ = set_up("air", max_gap_ms: 90_000)
+  first
+}
+
+test "a series doesn't have enough while an outage is hidden" {
+  with_server(() => {
+    reply = zoom(begin_with_hidden_outages(), Zoom { max_error: air_within(9_000_000) })
+    expect_brings(reply, [3, 10, 13, 20], Stated { error: 0, done: true, enough: true })
+    expect unpacked(json.parse(reply.body).at("series").item(0), "outage")
+      == [3 * minute, 13 * minute]
+  })
+}
+
+test "a series that has enough leaves its space to the others, and builds up no claim" {
+  set_time_limit(120s)
+  with_server(() => {
+    var reply = ask(add_squares([1, 1]), 800)
+    for _ in 0..20 {
+      reply = zoom(reply, Zoom { max_error: air_within(500_000_000), budget: 800 })
+      expect list_bytes(reply)[0] == 0 and list_bytes(reply)[1] >= 270
+    }
+
+    expect_fair(edit reply, [1, 1], (last, _) => follow(last, 800))
+  })
 }
 
 fn set_up_customer(name: Str) -> Customer {

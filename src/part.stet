@@ -1,20 +1,28 @@
 // One series' part of a reply, as the JSON that's sent.
 import json { Json }
 import ./curve { Curve, History, are_settled, is_faithful, leaves_nothing_out }
+import ./goal { Goal, is_enough }
 import ./packed { can_pack, pack, unpacks_to }
 import ./picks { Picks, can_follow, chosen_can_follow }
 import ./state { Priority }
 import ./update { Held, Update, leads_to }
 
 // A series that a reader asked for.
-pub data Source { name: Text, priority: Priority, history: History, held: Held }
+pub data Source {
+  name: Text,
+  priority: Priority,
+  history: History,
+  held: Held,
+  goal: Goal = Goal {},
+}
 
 // The lists are an Update's, packed, and an empty one is left out. `done` says that the curve is
-// exact, so that there's nothing more to send.
+// exact, so that there's nothing more to send. `enough` is left out unless the reader gave a goal.
 pub data Sent is Json {
   name: Text,
   error: Int,
   done: Bool,
+  enough: Bool? = none,
   times: List<Int>? = none,
   values: List<Int>? = none,
   line: List<Int>? = none,
@@ -23,10 +31,10 @@ pub data Sent is Json {
 }
 
 // `curve` is what the reader has once they've read `text`.
-pub data Part { curve: ProofOnly<Curve>, update: Update, sent: Sent, text: Text }
+pub data Part { curve: ProofOnly<Curve>, update: Update, sent: Sent, text: Text, has_enough: Bool }
 
 // Whether the part's text gives the reader a faithful curve, states its error, repeats no point,
-// and says that it's done just when nothing is left out.
+// says that it's done just when nothing is left out, and is true about their goal.
 pub spec fn is_honest(part: Part, source: Source) -> Bool {
   opaque
   Part { update, sent, text, .. } = part
@@ -37,11 +45,24 @@ pub spec fn is_honest(part: Part, source: Source) -> Bool {
     and sent.name == source.name
     and sent.error == curve.error
     and sent.done == leaves_nothing_out(source.history, curve.points)
+    and answers_goal(part, source)
     and carries(sent.times, update.times)
     and carries(sent.values, update.values)
     and carries(sent.line, update.line)
     and carries(sent.outage, update.outage)
     and carries(sent.patchy, update.patchy)
+}
+
+// Whether the reader is told `enough` just when their goal is met. With none, enough is `done`.
+spec fn answers_goal(part: Part, source: Source) -> Bool {
+  Source { history, goal, .. } = source
+  curve: Curve = part.curve
+  part.has_enough == is_enough(history, curve.points, goal)
+    and if goal.max_error is none {
+      part.sent.enough is none and part.has_enough == part.sent.done
+    } else {
+      part.sent.enough == part.has_enough
+    }
 }
 
 spec fn carries(field: List<Int>?, numbers: [Int]) -> Bool {
@@ -54,7 +75,9 @@ pub fn Part.of_picks(source: Source, picks: Picks, count: Size) -> Part {
   proved require count <= picks.count()
   claim is_honest(result, source)
   claim if count > 0 { result.brings_a_point() }
-  claim if count == 0 and are_settled(source.history, picks.required) { result.sent.done }
+  claim if count == 0 and are_settled(source.history, picks.required, source.goal.tolerance()) {
+    result.has_enough
+  }
 
   proof chosen_can_follow(picks, count, source.history, source.held)
   Part.new(source, picks.chosen(count))
@@ -64,17 +87,19 @@ pub fn Part.of_picks(source: Source, picks: Picks, count: Size) -> Part {
 pub fn Part.new(source: Source, chosen: [Size]) -> Part {
   proved require can_follow(chosen, source.history, source.held)
   claim is_honest(result, source)
-  claim if are_settled(source.history, chosen) { result.sent.done }
+  claim if are_settled(source.history, chosen, source.goal.tolerance()) { result.has_enough }
   claim every position in chosen {
     source.held.has(source.history.readings[position].at) or result.brings_a_point()
   }
 
   curve = source.history.curve(chosen)
   update = Update.new(source.held, curve)
+  has_enough = source.goal.is_met_by(curve)
   sent = Sent {
     name: source.name,
     error: curve.error,
     done: curve.is_exact(),
+    enough: if source.goal.is_given() { has_enough } else { none },
     times: field(update.times),
     values: field(update.values),
     line: field(update.line),
@@ -82,14 +107,15 @@ pub fn Part.new(source: Source, chosen: [Size]) -> Part {
     patchy: field(update.patchy),
   }
 
-  Part { text: json.encode(sent), curve: proof_only(curve), update, sent }
+  Part { text: json.encode(sent), curve: proof_only(curve), update, sent, has_enough }
 }
 
 pub fn Part.brings_a_point(self) -> Bool { not @update.times.is_empty() }
 
 // The bytes of its lists, each with its name and the comma before it.
 pub fn Part.lists_size(self) -> Size {
-  @text.size - json.encode(Sent { name: @sent.name, error: @sent.error, done: @sent.done }).size
+  Sent { name, error, done, enough, .. } = @sent
+  @text.size - json.encode(Sent { name, error, done, enough }).size
 }
 
 fn field(numbers: [Int]) -> List<Int>? {

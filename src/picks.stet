@@ -1,15 +1,17 @@
 // Chooses which readings to send, most useful first. It only proposes: curve.stet works out the
 // error and the outages, so a mistake here can make a curve coarser, but not untrue.
 import ./curve { History, are_settled, is_settled, scaled_distance, spans }
+import ./goal { Goal, MaxError }
 import ./update { Held }
 
 // `required` and `order` are positions in a history's readings.
 pub type Picks {
   pub readonly required: List<Size>,  // the two ends, and what the reader already holds
   order: List<Size> = [],
-  errors: List<Int>,  // the curve's error with none of `order`, with one, and so on
-  pub readonly is_complete: Bool,  // whether the curve is exact with all of `order`
-  earlier: Size = 0,  // how many picks the chain had before these
+  // the curve's error with none of `order`, with one, and so on, or 0 if it'll do
+  errors: List<Int>,
+  pub readonly is_complete: Bool,       // whether the series has enough with all of `order`
+  earlier: Size = 0,                    // how many picks the chain had before these
   stretches: Stretches = Stretches {},  // what's left to pick from
 }
   claim is_rising(@required) and are_new(@order, @required) and @errors.size == @order.size + 1
@@ -58,27 +60,38 @@ pub proof fn chosen_can_follow(picks: Picks, count: Size, history: History, held
   }
 }
 
-// Starts from the readings at the times in `held`, and picks at most `limit` more.
+// Starts from the readings at the times in `held`, and picks at most `limit` more. It stops at the
+// first that meets the goal.
 //
 // Two aims take turns: the reading that's farthest from the curve, and an edge of the longest
 // outage that's still hidden. So a flaky instrument's outages can't use up its whole share. The
 // turns go on from the `earlier` picks of the chain, or each small reply would start with an
 // outage.
-pub fn Picks.new(history: History, held: Held, limit: Int, earlier: Size = 0) -> Picks {
+pub fn Picks.new(
+  history: History,
+  held: Held,
+  limit: Int,
+  earlier: Size = 0,
+  goal: Goal = Goal {},
+) -> Picks {
   claim result.suits(history, held)
 
   // It has a pick unless the reader needs none.
-  claim if limit > 0 and result.count() == 0 { are_settled(history, result.required) }
+  claim if limit > 0 and result.count() == 0 {
+    are_settled(history, result.required, goal.tolerance())
+  }
 
   required = required_positions(history, held)
-  var stretches = Stretches {}
+  var stretches = Stretches { tolerance: goal.tolerance() }
   for k in 1..required.size {
     invariant every stretch in stretches.all {
       not stretch.is_split and stretch.to <= required[k - 1]
     }
 
-    invariant if stretches.is_exact() {
-      every j in 1..k { is_settled(history, required[j - 1], required[j]) }
+    invariant if stretches.has_enough() {
+      every j in 1..k {
+        is_settled(history, required[j - 1], required[j], goal.tolerance())
+      }
     }
 
     stretches.add(history, required[k - 1], required[k], 0)
@@ -87,7 +100,7 @@ pub fn Picks.new(history: History, held: Held, limit: Int, earlier: Size = 0) ->
   var picks = Picks {
     required,
     errors: [stretches.error()],
-    is_complete: stretches.is_exact(),
+    is_complete: stretches.has_enough(),
     earlier,
     stretches,
   }
@@ -108,17 +121,17 @@ pub fn Picks.finish(edit self, history: History, limit: Int) {
 fn Picks.pick_up_to(edit self, history: History, limit: Int) {
   proved require @is_for(history)
   claim @is_for(history) and @required == old @required
-  claim if limit > 0 and @order.size == 0 { (old @stretches).is_exact() }
+  claim if limit > 0 and @order.size == 0 { (old @stretches).has_enough() }
 
   while @order.size < limit {
     // A pick comes from inside a stretch, and no stretch hides a chosen point, so each one is new.
     invariant @stretches.shows(@required) and @stretches.shows(@order)
-    invariant if @order.size == 0 { @stretches.is_exact() == (old @stretches).is_exact() }
+    invariant if @order.size == 0 { @stretches.has_enough() == (old @stretches).has_enough() }
 
     prefers_outage = (@earlier + @order.size) % 2 == 0
     @order.push(@stretches.split_next(history, prefers_outage) else break)
     @errors.push(@stretches.error())
-    @is_complete = @stretches.is_exact()
+    @is_complete = @stretches.has_enough()
   }
 }
 
@@ -178,6 +191,7 @@ data Candidate { rank: Int, stretch: Size, position: Size }
 fn goes_before(a: Candidate, b: Candidate) -> Bool { (a.rank, b.stretch) > (b.rank, a.stretch) }
 
 type Stretches {
+  tolerance: MaxError = 0,  // A stretch isn't split for an error of this much or less.
   all: List<Stretch> = [],
   by_error: Heap<Candidate> = Heap(),
   by_outage: Heap<Candidate> = Heap(),
@@ -228,21 +242,23 @@ spec fn Stretches.shows(self, positions: [Size]) -> Bool {
 }
 
 fn Stretches.error(self) -> Int { @by_error.peek()?.rank else 0 }
-fn Stretches.is_exact(self) -> Bool { @by_error.is_empty() and @by_outage.is_empty() }
+fn Stretches.has_enough(self) -> Bool { @by_error.is_empty() and @by_outage.is_empty() }
 
 fn Stretches.add(edit self, history: History, from: Size, to: Size, lopsided: Int) {
   proved require @is_valid(history.readings.size) and from < to < history.readings.size
   proved require every other in @all { other.is_split or other.to <= from or to <= other.from }
   claim @is_valid(history.readings.size)
   claim @all == if to == from + 1 { old @all } else { old @all + [Stretch { from, to, lopsided }] }
-  claim if @is_exact() { (old self).is_exact() and is_settled(history, from, to) }
+  claim if @has_enough() {
+    (old self).has_enough() and is_settled(history, from, to, @tolerance)
+  }
 
   if to == from + 1 { return }
   stretch = @all.size
   @all.push(Stretch { from, to, lopsided })
 
   error = history.error_between(from, to)
-  if error > 0 {
+  if error > @tolerance {
     position = farthest(history, from, to, margin: 1)
     @by_error.push(Candidate { rank: error, stretch, position }, goes_before)
   }
@@ -266,12 +282,12 @@ fn Stretches.add(edit self, history: History, from: Size, to: Size, lopsided: In
 const max_lopsided = 8
 const short_stretch = 64
 
-// Returns the position that it split at, or none if the curve is exact.
+// Returns the position that it split at, or none if the series has enough.
 fn Stretches.split_next(edit self, history: History, prefers_outage: Bool) -> Size? {
   proved require @is_valid(history.readings.size) and @is_ready()
   claim @is_valid(history.readings.size) and @is_ready()
   claim if result is some(position) { (old self).hides(position) and not @hides(position) }
-  claim (result is none) == (old self).is_exact()
+  claim (result is none) == (old self).has_enough()
   claim every position: Int { (old self).hides(position) or not @hides(position) }
 
   (worst, longest) = (@by_error.peek(), @by_outage.peek())

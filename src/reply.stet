@@ -31,7 +31,7 @@ pub fn Reply.new(
   claim if succeeds {
     result.served.size == sources.size and every i, served in result.served {
       served.priority == sources[i].priority
-        and served.is_done == result.parts[i].sent.done
+        and served.is_done == result.parts[i].has_enough
         and served.size == result.parts[i].lists_size()
     }
   }
@@ -50,7 +50,7 @@ pub fn Reply.new(
   served = List.filled_by(parts.size, i => Served {
     priority: sources[i].priority,
     size: parts[i].lists_size(),
-    is_done: parts[i].sent.done,
+    is_done: parts[i].has_enough,
     picks: parts[i].update.times.size - drafts[i].smallest.update.times.size,
   })
 
@@ -67,9 +67,9 @@ pub spec fn are_honest(parts: [Part], sources: [Source]) -> Bool {
   parts.size == sources.size and every i in 0..parts.size { is_honest(parts[i], sources[i]) }
 }
 
-// Whether the reply brings a point, or else has nothing left to bring.
+// Whether the reply brings a point, or else each of its series has enough.
 pub spec fn is_worth_sending(parts: [Part]) -> Bool {
-  (any part in parts { part.update.times.size > 0 }) or every part in parts { part.sent.done }
+  (any part in parts { part.update.times.size > 0 }) or every part in parts { part.has_enough }
 }
 
 // The smallest body that keeps every curve true and is worth sending. It doesn't depend on the size
@@ -110,7 +110,7 @@ spec fn smallest_size(drafts: [Draft], cursor_size: Size) -> Int {
 spec fn has_room(drafts: [Draft], spare: Int) -> Bool {
   spare >= 0
     and ((any draft in drafts { draft.smallest.brings_a_point() or next_fits(draft, spare) })
-      or every draft in drafts { draft.smallest.sent.done })
+      or every draft in drafts { draft.smallest.has_enough })
 }
 
 spec fn next_fits(draft: Draft, spare: Int) -> Bool {

@@ -1,5 +1,6 @@
 // Shares the bytes of a chain of replies among its series, by their priorities. A point can't be
-// split, so what a series misses in one reply is owed to it in the next.
+// split, so what a series misses in one reply is owed to it in the next. Here a series is done in a
+// reply if it has enough for what that reply was asked for.
 import ./state { Priority, Served }
 
 // Debts are in millionths of a byte, since a series' share of a small reply may be under one byte.

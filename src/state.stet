@@ -22,7 +22,8 @@ pub data Series { unit: Label, instrument: Label, max_gap_ms: Gap, priority: Pri
 pub data Window { series: List<Name>, from: Time, to: Time }
 
 // What one series had in one reply: its priority then, and the bytes of its lists. `picks` counts
-// its new points apart from the curve's ends, and is 0 if an older release wrote it.
+// its new points apart from the curve's ends, and is 0 if an older release wrote it. A series that
+// had enough counts as done.
 pub data Served { priority: Priority, size: Size, is_done: Bool, picks: Size = 0 }
 
 // What one reply sent, with an update for each series that it listed. Its key is the reply's
