@@ -29,7 +29,7 @@ pub data Curve { points: List<Point>, error: Int }
 
 // Whether `reading` is within `error` of the straight line from `a` to `b`, at the reading's time.
 // Both sides are multiplied by the line's duration, so that nothing is rounded.
-spec fn is_near(reading: Reading, a: Reading, b: Reading, error: Int) -> Bool {
+pub spec fn is_near(reading: Reading, a: Reading, b: Reading, error: Int) -> Bool {
   opaque
   duration = b.at - a.at
   height = a.value * duration + (b.value - a.value) * (reading.at - a.at)
@@ -86,7 +86,7 @@ pub fn History.link_between(self, from: Size, to: Size) -> Link {
   :line
 }
 
-spec fn Point.reading(self) -> Reading { Reading { at: @at, value: @value } }
+pub spec fn Point.reading(self) -> Reading { Reading { at: @at, value: @value } }
 
 spec fn has_outage_between(history: History, a: Point, b: Point) -> Bool {
   any i, reading in history.readings { a.at <= reading.at < b.at and is_outage_after(history, i) }
@@ -177,15 +177,15 @@ pub spec fn is_settled(history: History, from: Int, to: Int, error: Int) -> Bool
     and (to == from + 1 or every i in from..to { not is_outage_after(history, i) })
 }
 
-pub spec fn are_settled(history: History, chosen: [Size], error: Int) -> Bool {
-  every k in 1..chosen.size { is_settled(history, chosen[k - 1], chosen[k], error) }
+spec fn are_settled(history: History, chosen: [Size]) -> Bool {
+  every k in 1..chosen.size { is_settled(history, chosen[k - 1], chosen[k], 0) }
 }
 
 // The curve through the readings at the positions in `chosen`.
 pub fn History.curve(self, chosen: [Size]) -> Curve {
   proved require spans(chosen, @readings.size)
   claim is_faithful(self, result)
-  claim if are_settled(self, chosen, 0) { result.is_exact() }
+  claim if are_settled(self, chosen) { result.is_exact() }
   claim result.points.size == chosen.size
   claim every k in 0..chosen.size { result.points[k].at == @readings[chosen[k]].at }
   claim result.is_exact() == leaves_nothing_out(self, result.points) by {

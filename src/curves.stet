@@ -47,7 +47,7 @@ data Start {
 
 Start is Json { null_is_none = false }
 
-data FollowUp { series: Names?, max_error: MaxErrors?, budget: Budget }
+data FollowUp { series: Names?, from: Time?, to: Time?, max_error: MaxErrors?, budget: Budget }
 FollowUp is Json { null_is_none = false }
 
 // Where the window ends for the follow-ups of a reply. Each of them has to bring every series'
@@ -60,6 +60,7 @@ fn start(caller: SignedIn<Text>, request: Request, wanted: Start) -> Response {
     (window.series, window.from, window.to)
         == (wanted.series, wanted.from, wanted.to else last_time)
       and focus.series == wanted.series
+      and focus.range is none
       and identical(focus.max_errors, wanted.max_error)
       and earlier is none
   }
@@ -99,11 +100,15 @@ fn follow_up(caller: SignedIn<Text>, request: Request, cursor: Str, wanted: Foll
   // The reply is for what this request asked, whatever earlier ones did.
   claim before reply_to(_, _, window, focus, _, _, _) {
     focus.series == (wanted.series else window.series)
+      and (focus.range is none) == (wanted.from is none and wanted.to is none)
+      and (if focus.range is some(range) {
+        (range.from, range.to) == (wanted.from else window.from, wanted.to else window.to)
+      })
       and identical(focus.max_errors, wanted.max_error)
   }
 
   window = database.read(request, state => receipts.find(state, caller.id, cursor).window)
-  focus = Focus.new(window, wanted.series, wanted.max_error)
+  focus = Focus.new(window, wanted.series, wanted.from, wanted.to, wanted.max_error)
   send_in_turn(
     caller,
     request,

@@ -1,6 +1,8 @@
 // What a reader asks of one reply, within the series and the window of its chain.
 import error
 import ./goal { Goal, MaxError }
+import ./range { Range }
+import ./reading { Time }
 import ./state { Name, Window }
 
 pub type Names = List<Name>
@@ -9,13 +11,23 @@ pub type Names = List<Name>
 pub type MaxErrors = Map<Text, MaxError>
 
 // The reply lists `series`, in that order.
-pub data Focus { series: Names, max_errors: MaxErrors? }
+pub data Focus { series: Names, range: Range?, max_errors: MaxErrors? }
 
 // What the reader left out is none.
-pub fn Focus.new(window: Window, series: Names? = none, max_errors: MaxErrors? = none) -> Focus {
+pub fn Focus.new(
+  window: Window,
+  series: Names? = none,
+  from: Time? = none,
+  to: Time? = none,
+  max_errors: MaxErrors? = none,
+) -> Focus {
   claim if succeeds { result.series == (series else window.series) }
   claim if succeeds {
     every name in result.series { window.series.has(name) }
+  }
+
+  if from is some(start) and to is some(end) and start > end {
+    fail error.bad_request("`from` is after `to`.")
   }
 
   listed: Names = series else window.series
@@ -27,9 +39,15 @@ pub fn Focus.new(window: Window, series: Names? = none, max_errors: MaxErrors? =
     fail error.new(422, "A name in `series` isn't in this chain.", code: "outside_chain")
   }
 
-  Focus { series: listed, max_errors }
+  (first, last) = (from else window.from, to else window.to)
+  if not (window.from <= first <= last <= window.to) {
+    fail error.new(422, "`from` or `to` is outside this chain's window.", code: "outside_chain")
+  }
+
+  range = if from is none and to is none { none } else { some(Range { from: first, to: last }) }
+  Focus { series: listed, range, max_errors }
 }
 
 pub fn Focus.goal_for(self, name: Str) -> Goal {
-  Goal { max_error: @max_errors.map(given => given.get(name) else 0) }
+  Goal { range: @range, max_error: @max_errors.map(given => given.get(name) else 0) }
 }

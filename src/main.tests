@@ -7,7 +7,7 @@ import server/scenarios {
   Reply, TestClient, anonymous, as_user, day, kill, set_disk_fault, start, wait,
 }
 import server/two_worlds
-import ./curve { History }
+import ./curve { History, Link }
 import ./samples { Drawing, history_of, squares, unpacked, wandering }
 import ./state { Priority }
 
@@ -866,6 +866,8 @@ fn each_minute(values: [Int]) -> History {
 // The body of a request.
 data Zoom is json.Json {
   series: List<Text>? = none,
+  from: Int? = none,
+  to: Int? = none,
   max_error: Map<Text, Int>? = none,
   budget: Int = 2_000,
 }
@@ -903,7 +905,14 @@ test "a follow-up that's malformed or outside its chain is refused, and its curs
   with_server(() => {
     for name in ["air", "wind"] { add_series(name, each_minute(storm)) }
     first = user("ann").post("/curves", `{"series":["air"],"from":60000,"budget":2000}`)
-    outside = [`"series":["wind"]`, `"series":["air","never"]`]
+    outside = [
+      `"series":["wind"]`,
+      `"series":["air","never"]`,
+      `"from":59999`,
+      `"to":59999`,
+      `"from":600001`,
+      `"to":600001`,
+    ]
     for fields in outside {
       refusal = refusal_of(first, fields)
       expect refusal.status() == 422 and refusal.text_at("error") == "outside_chain"
@@ -913,6 +922,8 @@ test "a follow-up that's malformed or outside its chain is refused, and its curs
       `"series":[]`,
       `"series":["air","air"]`,
       `"series":null`,
+      `"from":300000,"to":240000`,
+      `"to":null`,
       `"max_error":{"air":-1}`,
       `"max_error":{"air":0.5}`,
       `"max_error":{"wind":0}`,
@@ -920,7 +931,7 @@ test "a follow-up that's malformed or outside its chain is refused, and its curs
     ]
     for fields in malformed { expect refusal_of(first, fields).status() == 400 }
 
-    expect zoom(first, Zoom { series: ["air"] }).status() == 200
+    expect zoom(first, Zoom { from: minute, to: 10 * minute }).status() == 200
   })
 }
 
@@ -938,15 +949,20 @@ fn ask_within(names: [Text], max_error: Map<Text, Int>) -> Reply {
 }
 
 // What a reply says of a series, apart from its name and its lists.
-data Stated is json.Json { error: Int, done: Bool = false, enough: Bool? = none }
+data Stated is json.Json {
+  error: Int,
+  done: Bool = false,
+  range_error: Int? = none,
+  enough: Bool? = none,
+}
 
 fn stated_in(reply: Reply, position: Int) -> Stated {
   json.decode<Stated>(reply.json_at("series.{position}"))
 }
 
 // Expects the first series to have points at just these minutes.
-fn expect_brings(reply: Reply, minutes: [Int], stated: Stated) {
-  expect times_in(reply, 0) == minutes.map(at => at * minute)
+fn expect_brings(reply: Reply, at_minutes: [Int], stated: Stated) {
+  expect times_in(reply, 0) == at_minutes.map(at => at * minute)
   expect stated_in(reply, 0) == stated
 }
 
@@ -1007,6 +1023,118 @@ test "a series that has enough leaves its space to the others, and builds up no 
     }
 
     expect_fair(edit reply, [1, 1], (last, _) => follow(last, 800))
+  })
+}
+
+fn minutes(from: Int, to: Int) -> Zoom { Zoom { from: from * minute, to: to * minute } }
+
+test "a reader zooms in until it's good enough, then until it's exact, and then zooms out" {
+  with_server(() => {
+    stated = Stated { error: 8_000_000, enough: true }
+    rough = zoom(begin_storm(), Zoom { ..minutes(5, 9), max_error: air_within(1_000_000) })
+    expect_brings(rough, [5, 7, 9], Stated { ..stated, range_error: 1_000_000 })
+    kill()
+    start([])
+
+    exact = zoom(rough, minutes(5, 9))
+    expect_brings(exact, [6, 8], Stated { ..stated, range_error: 0 })
+    expect_brings(follow(exact, 2_000), [1, 2, 3], Stated { error: 0, done: true })
+  })
+}
+
+test "an end of a range that's left out is the window's" {
+  with_server(() => {
+    (first, stated) = (begin_storm(), Stated { error: 8_000_000, range_error: 0, enough: true })
+    expect_brings(zoom(first, Zoom { from: 7 * minute }), [7, 8, 9], Stated {
+      ..stated,
+      error: 6_857_143,
+    })
+
+    expect_brings(zoom(first, Zoom { to: 3 * minute }), [1, 2, 3], Stated {
+      ..stated,
+      error: 4_000_000,
+    })
+  })
+}
+
+test "a zoom can raise the whole window's error" {
+  with_server(() => {
+    add_series("air", each_minute([0, -5, 5, 0, 0]))
+    first = ask_within(["air"], air_within(5_000_000))
+    expect_brings(first, [0, 4], Stated { error: 5_000_000, enough: true })
+    second = zoom(first, minutes(2, 2))
+    expect_brings(second, [2], Stated { error: 7_500_000, range_error: 0, enough: true })
+  })
+}
+
+fn links_at(replies: [Reply], at_minutes: [Int]) -> List<Link> {
+  var drawing = Drawing {}
+  for reply in replies { drawing.read(reply) }
+  at_minutes.map(at => drawing.points[at * minute].link)
+}
+
+test "a range has enough though outages are hidden outside it, and may lie inside one" {
+  with_server(() => {
+    first = begin_with_hidden_outages()
+    stated = Stated { error: 0, range_error: 0, enough: true }
+    silent = zoom(first, minutes(5, 6))
+    expect_brings(silent, [3, 10], stated)
+    expect links_at([first, silent], [0, 3, 10]) == [:line, :outage, :patchy]
+
+    between = zoom(first, minutes(11, 12))
+    expect_brings(between, [11, 12], stated)
+    expect links_at([first, between], [0, 11, 12]) == [:patchy, :line, :patchy]
+  })
+}
+
+// Each series' share of these replies' list bytes, in percent.
+fn percentages(replies: [Reply]) -> List<F64> {
+  sizes = replies.map(reply => list_bytes(reply))
+  totals = List.filled_by(sizes[0].size, i => sizes.sum(sent => sent[i]))
+  totals.map(total => F64(100 * total) / F64(totals.sum()))
+}
+
+test "zooms are shared among the series that they list, and leave the others' claims alone" {
+  set_time_limit(120s)
+  with_server(() => {
+    var replies: List<Reply> = [begin_squares()]
+    asked = Zoom { ..minutes(1_000, 2_999), series: ["air", "wind"], budget: 700 }
+    for turn in 0..30 {
+      reply = zoom(replies[turn], asked)
+      times = times_in(reply, 0) + times_in(reply, 1)
+      expect not times.is_empty() and times.all(at => 1_000 * minute <= at <= 2_999 * minute)
+      replies.push(reply)
+    }
+
+    expect 70.0 <= percentages(replies[1..])[0] <= 80.0
+
+    for turn in 30..50 { replies.push(follow(replies[turn], 1_000)) }
+    shares = percentages(replies[31..])
+    expect 55.0 <= shares[0] <= 65.0 and shares[1..].all(share => 15.0 <= share <= 25.0)
+  })
+}
+
+// Air has priority 3, and each series has 4,000 squares from minute 0 on.
+fn begin_squares() -> Reply {
+  names: List<Text> = ["air", "wind", "snow"]
+  history = history_of(List.filled_by(4_000, i => (i * minute, i * i % 4_001 * 100_000)), 90_000)
+  for name in names {
+    add_series(name, history, if name == "air" { 3 } else { 1 })
+  }
+
+  ask(names, 1_000)
+}
+
+test "a zoom with no room for its edge readings names the least budget that has" {
+  set_time_limit(120s)
+  with_server(() => {
+    first = begin_squares()
+    (paid, second) = insist(512, budget => zoom(first, Zoom { ..minutes(1_000, 2_999), budget }))
+    expect paid > 512
+    for i in 0..3 {
+      times = times_in(first, i) + times_in(second, i)
+      expect times.has(1_000 * minute) and times.has(2_999 * minute)
+    }
   })
 }
 

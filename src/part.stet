@@ -1,7 +1,7 @@
 // One series' part of a reply, as the JSON that's sent.
 import json { Json }
-import ./curve { Curve, History, are_settled, is_faithful, leaves_nothing_out }
-import ./goal { Goal, is_enough }
+import ./curve { Curve, History, is_faithful, leaves_nothing_out }
+import ./goal { Goal, are_enough, is_enough }
 import ./packed { can_pack, pack, unpacks_to }
 import ./picks { Picks, can_follow, chosen_can_follow }
 import ./state { Priority }
@@ -17,11 +17,13 @@ pub data Source {
 }
 
 // The lists are an Update's, packed, and an empty one is left out. `done` says that the curve is
-// exact, so that there's nothing more to send. `enough` is left out unless the reader gave a goal.
+// exact, so that there's nothing more to send. `enough` is left out unless the reader gave a goal,
+// and `range_error` unless that has a range.
 pub data Sent is Json {
   name: Text,
   error: Int,
   done: Bool,
+  range_error: Int? = none,
   enough: Bool? = none,
   times: List<Int>? = none,
   values: List<Int>? = none,
@@ -54,11 +56,17 @@ pub spec fn is_honest(part: Part, source: Source) -> Bool {
 }
 
 // Whether the reader is told `enough` just when their goal is met. With none, enough is `done`.
+// With a range, they're also told the least error that's true of it.
 spec fn answers_goal(part: Part, source: Source) -> Bool {
   Source { history, goal, .. } = source
   curve: Curve = part.curve
   part.has_enough == is_enough(history, curve.points, goal)
-    and if goal.max_error is none {
+    and (if goal.range is some(range) {
+      part.sent.range_error is some(error) and range.is_least_error(history, curve.points, error)
+    } else {
+      part.sent.range_error is none
+    })
+    and if goal.range is none and goal.max_error is none {
       part.sent.enough is none and part.has_enough == part.sent.done
     } else {
       part.sent.enough == part.has_enough
@@ -71,34 +79,37 @@ spec fn carries(field: List<Int>?, numbers: [Int]) -> Bool {
 
 // The part that has the first `count` picks.
 pub fn Part.of_picks(source: Source, picks: Picks, count: Size) -> Part {
-  proved require picks.suits(source.history, source.held)
+  proved require picks.suits(source.history, source.held, source.goal.span())
   proved require count <= picks.count()
   claim is_honest(result, source)
   claim if count > 0 { result.brings_a_point() }
-  claim if count == 0 and are_settled(source.history, picks.required, source.goal.tolerance()) {
+  claim if count == 0 and are_enough(source.history, picks.required, source.goal) {
     result.has_enough
   }
 
-  proof chosen_can_follow(picks, count, source.history, source.held)
+  proof chosen_can_follow(picks, count, source.history, source.held, source.goal.span())
   Part.new(source, picks.chosen(count))
 }
 
 // The part that brings the reader to the curve through the readings at the positions in `chosen`.
 pub fn Part.new(source: Source, chosen: [Size]) -> Part {
   proved require can_follow(chosen, source.history, source.held)
+  proved require source.goal.span().has_edges_in(source.history, chosen)
   claim is_honest(result, source)
-  claim if are_settled(source.history, chosen, source.goal.tolerance()) { result.has_enough }
+  claim if are_enough(source.history, chosen, source.goal) { result.has_enough }
   claim every position in chosen {
     source.held.has(source.history.readings[position].at) or result.brings_a_point()
   }
 
   curve = source.history.curve(chosen)
   update = Update.new(source.held, curve)
-  has_enough = source.goal.is_met_by(curve)
+  range_error = source.goal.range.map(range => range.error(source.history, chosen))
+  has_enough = source.goal.is_met_by(curve, range_error)
   sent = Sent {
     name: source.name,
     error: curve.error,
     done: curve.is_exact(),
+    range_error,
     enough: if source.goal.is_given() { has_enough } else { none },
     times: field(update.times),
     values: field(update.values),
@@ -114,8 +125,8 @@ pub fn Part.brings_a_point(self) -> Bool { not @update.times.is_empty() }
 
 // The bytes of its lists, each with its name and the comma before it.
 pub fn Part.lists_size(self) -> Size {
-  Sent { name, error, done, enough, .. } = @sent
-  @text.size - json.encode(Sent { name, error, done, enough }).size
+  Sent { name, error, done, range_error, enough, .. } = @sent
+  @text.size - json.encode(Sent { name, error, done, range_error, enough }).size
 }
 
 fn field(numbers: [Int]) -> List<Int>? {

@@ -1,12 +1,13 @@
 // Chooses which readings to send, most useful first. It only proposes: curve.stet works out the
 // error and the outages, so a mistake here can make a curve coarser, but not untrue.
-import ./curve { History, are_settled, is_settled, scaled_distance, spans }
-import ./goal { Goal, MaxError }
+import ./curve { History, is_settled, scaled_distance, spans }
+import ./goal { Goal, MaxError, are_enough, needs_no_point }
+import ./range { Range }
 import ./update { Held }
 
 // `required` and `order` are positions in a history's readings.
 pub type Picks {
-  pub readonly required: List<Size>,  // the two ends, and what the reader already holds
+  pub readonly required: List<Size>,  // the ends, the edge readings, and what the reader holds
   order: List<Size> = [],
   // the curve's error with none of `order`, with one, and so on, or 0 if it'll do
   errors: List<Int>,
@@ -37,9 +38,11 @@ pub spec fn can_follow(chosen: [Size], history: History, held: Held) -> Bool {
   }
 }
 
-// Whether these picks were made for this history and this reader.
-pub spec fn Picks.suits(self, history: History, held: Held) -> Bool {
-  can_follow(@required, history, held) and @is_for(history)
+// Whether these picks were made for this history, this reader and this range.
+pub spec fn Picks.suits(self, history: History, held: Held, range: Range) -> Bool {
+  can_follow(@required, history, held)
+    and range.has_edges_in(history, @required)
+    and @is_for(history)
 }
 
 pub spec fn Picks.is_for(self, history: History) -> Bool {
@@ -48,9 +51,16 @@ pub spec fn Picks.is_for(self, history: History) -> Bool {
     and every position in @order { position < history.readings.size }
 }
 
-pub proof fn chosen_can_follow(picks: Picks, count: Size, history: History, held: Held) {
-  require picks.suits(history, held), count <= picks.count()
+pub proof fn chosen_can_follow(
+  picks: Picks,
+  count: Size,
+  history: History,
+  held: Held,
+  range: Range,
+) {
+  require picks.suits(history, held, range), count <= picks.count()
   claim can_follow(picks.chosen(count), history, held)
+  claim range.has_edges_in(history, picks.chosen(count))
   claim if count > 0 {
     any position in picks.chosen(count) { not held.has(history.readings[position].at) }
   }
@@ -60,8 +70,8 @@ pub proof fn chosen_can_follow(picks: Picks, count: Size, history: History, held
   }
 }
 
-// Starts from the readings at the times in `held`, and picks at most `limit` more. It stops at the
-// first that meets the goal.
+// Starts from the readings at the times in `held`, and picks at most `limit` more. They're in the
+// goal's range, and stop at the first that meets it.
 //
 // Two aims take turns: the reading that's farthest from the curve, and an edge of the longest
 // outage that's still hidden. So a flaky instrument's outages can't use up its whole share. The
@@ -74,14 +84,12 @@ pub fn Picks.new(
   earlier: Size = 0,
   goal: Goal = Goal {},
 ) -> Picks {
-  claim result.suits(history, held)
+  claim result.suits(history, held, goal.span())
 
   // It has a pick unless the reader needs none.
-  claim if limit > 0 and result.count() == 0 {
-    are_settled(history, result.required, goal.tolerance())
-  }
+  claim if limit > 0 and result.count() == 0 { are_enough(history, result.required, goal) }
 
-  required = required_positions(history, held)
+  required = required_positions(history, held, goal.span())
   var stretches = Stretches { tolerance: goal.tolerance() }
   for k in 1..required.size {
     invariant every stretch in stretches.all {
@@ -89,12 +97,13 @@ pub fn Picks.new(
     }
 
     invariant if stretches.has_enough() {
-      every j in 1..k {
-        is_settled(history, required[j - 1], required[j], goal.tolerance())
-      }
+      every j in 1..k { needs_no_point(history, required[j - 1], required[j], goal) }
     }
 
-    stretches.add(history, required[k - 1], required[k], 0)
+    (from, to) = (required[k - 1], required[k])
+    if goal.span().overlaps(history.readings[from].at, history.readings[to].at) {
+      stretches.add(history, from, to, 0)
+    }
   }
 
   var picks = Picks {
@@ -162,12 +171,16 @@ pub fn Picks.best_stop(self, room: Size) -> Size {
   best
 }
 
-fn required_positions(history: History, held: Held) -> List<Size> {
-  claim can_follow(result, history, held)
+fn required_positions(history: History, held: Held, range: Range) -> List<Size> {
+  claim can_follow(result, history, held) and range.has_edges_in(history, result)
   claim is_rising(result)
 
   var positions: List<Size> = held.keys().map(at => position_of(history, at))
-  if not history.readings.is_empty() { positions.extend([0, history.readings.size - 1]) }
+  if not history.readings.is_empty() {
+    (first, last) = range.edges(history)
+    positions.extend([0, first, last, history.readings.size - 1])
+  }
+
   positions.sort()
   positions.dedup()
   positions
