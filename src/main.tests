@@ -8,6 +8,8 @@ import server/scenarios {
 }
 import server/two_worlds
 import ./curve { History, Link }
+import ./goal { Goal }
+import ./range { Range }
 import ./samples { Drawing, history_of, squares, unpacked, wandering }
 import ./state { Priority }
 
@@ -731,6 +733,26 @@ fn end_of_window(stored_until: [Tick; 2], from: Tick, to: Tick?) -> Int {
   if to is some(given) { given } else { newest else 60 }
 }
 
+// Does any action but `refine`, which is left to the caller. `last` is the reader's last reply.
+fn disturb(action: Action, edit models: [Model], names: [Text], last: Reply) {
+  match action {
+    :measure(which, at) => {
+      models[Int(which)].times.add(at)
+      post_history(names[Int(which)], models[Int(which)].history(at, at))
+    }
+    :set_gap(which, max_gap_ms) => {
+      models[Int(which)].max_gap_ms = max_gap_ms
+      _ = set_up(names[Int(which)], max_gap_ms: max_gap_ms)
+    }
+    :refine(_) => {}
+    :lose => expect follow(last, 700).status() == 200
+    :crash => {
+      kill()
+      start([])
+    }
+  }
+}
+
 // Returns each follow-up's budget and curves.
 fn expect_curves_follow(
   actions: [Action],
@@ -756,32 +778,17 @@ fn expect_curves_follow(
 
     for i, edit drawing in drawings { drawing.read(reply, i) }
     for action in actions + [Action.refine(0)] {
-      match action {
-        :measure(which, at) => {
-          models[Int(which)].times.add(at)
-          post_history(names[Int(which)], models[Int(which)].history(at, at))
-        }
-        :set_gap(which, max_gap_ms) => {
-          models[Int(which)].max_gap_ms = max_gap_ms
-          _ = set_up(names[Int(which)], max_gap_ms: max_gap_ms)
-        }
-        :refine(extra) => {
-          (paid, next) = insist(512 + extra, budget => follow(reply, budget))
-          reply = next
-          follow_ups.push((paid, reply.json_at("series")))
-          for i, edit drawing in drawings {
-            drawing.read(reply, i)
-            drawing.expect_faithful_to(models[i].history(from, end))
-          }
-
-          expect brings_a_point(reply) or drawings.all(drawing => drawing.is_done)
-        }
-        :lose => expect follow(reply, 700).status() == 200
-        :crash => {
-          kill()
-          start([])
-        }
+      disturb(action, edit models, names, reply)
+      :refine(extra) = action else continue
+      (paid, next) = insist(512 + extra, budget => follow(reply, budget))
+      reply = next
+      follow_ups.push((paid, reply.json_at("series")))
+      for i, edit drawing in drawings {
+        drawing.read(reply, i)
+        drawing.expect_faithful_to(models[i].history(from, end))
       }
+
+      expect brings_a_point(reply) or drawings.all(drawing => drawing.is_done)
     }
   })
 
@@ -1134,6 +1141,78 @@ test "a zoom with no room for its edge readings names the least budget that has"
     for i in 0..3 {
       times = times_in(first, i) + times_in(second, i)
       expect times.has(1_000 * minute) and times.has(2_999 * minute)
+    }
+  })
+}
+
+// In steps of about the least difference between two of `value_at`'s values.
+type Coarseness = Int where 0 <= it <= 23
+
+// A follow-up, and what happens before it. It lists the series in `listed`, without any repeat.
+data Turn {
+  before: [Action; 2],
+  listed: (Which, Which)?,
+  from: Tick?,
+  to: Tick?,
+  coarseness: Coarseness?,
+  extra: Extra,
+}
+
+type Turns = List<Turn> where 1 <= it.size <= 8
+
+test "however a reader zooms in and out, no point comes twice and each listed curve is true" (
+  turns: Turns,
+) {
+  set_time_limit(120s)
+  with_server(() => {
+    names = Which.all.map(which => which.name.pad_end(20, '_'))
+    var models = List.filled(2, Model { times: Set.of(first_times) })
+    for i, name in names { add_series(name, models[i].history()) }
+
+    var drawings = List.filled(2, Drawing {})
+    var reply = insist(512, budget => ask_until(names, 60, budget)).1
+    for i, edit drawing in drawings { drawing.read(reply, i) }
+
+    for turn in turns {
+      for action in turn.before { disturb(action, edit models, names, reply) }
+
+      listed: List<Int> = turn.listed.map(((a, b)) => Set.of([Int(a), Int(b)]).keys()) else [0, 1]
+      from = turn.from.map(at => Int(min(at, turn.to else 60)))
+      max_error = turn.coarseness.map(steps => steps * 10_000_000_000_000)
+      asked = Zoom {
+        series: turn.listed.map(_ => listed.map(i => names[i])),
+        from,
+        to: turn.to.map(at => Int(at)),
+        max_error: max_error.map(given => Map.of_pairs([(names[listed[0]], given)])),
+      }
+
+      reply = insist(512 + turn.extra, budget => zoom(reply, Zoom { ..asked, budget })).1
+      expect names_in(reply) == listed.map(i => names[i])
+
+      range = (from else asked.to).map(_ => Range { from: from else 0, to: turn.to else 60 })
+      for place, i in listed {
+        goal = Goal { range, max_error: max_error.map(given => if place == 0 { given } else { 0 }) }
+        has_enough = drawings[i].zoom(
+          json.parse(reply.body).at("series").item(place),
+          models[i].history(),
+          goal,
+        )
+        expect has_enough or brings_a_point(reply)
+      }
+    }
+  })
+}
+
+test "two zooms on one cursor at the same time each go on from their own points" {
+  with_server(() => {
+    first = begin_storm()
+    seconds =
+      simulate(only: [], () => tasks.map_index(2, i => zoom(first, minutes(5 * i, 5 * i + 4))))
+    for second in seconds {
+      var drawing = Drawing {}
+      for reply in [first, second, follow(second, 2_000)] { drawing.read(reply) }
+      drawing.expect_faithful_to(each_minute(storm))
+      expect drawing.is_done
     }
   })
 }

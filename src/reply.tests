@@ -1,6 +1,8 @@
 import json
 import ./curve { History }
+import ./goal { Goal }
 import ./picks { Picks }
+import ./range { Range }
 import ./samples { Drawing, Step, history_from, history_of, squares, wandering }
 import ./state { Priority }
 import ./update { Held }
@@ -223,4 +225,44 @@ test "every reply brings a point until the curves are exact, or else names a siz
     expect drawings.sum(drawing => drawing.points.size) > before
       or drawings.all(drawing => drawing.is_done)
   }
+}
+
+type Tick = Int where -25 <= it <= 120
+data Wish { ends: (Tick, Tick)?, max_error: u16?, max_size: SmallSize, has_short_gap: Bool }
+
+test "each zoom is true, stops at enough, and brings a point or names a size that does" (
+  drawn: Several,
+  wishes: [Wish; 6],
+) {
+  set_time_limit(120s)
+  var drawings = List.filled(drawn.size, Drawing {})
+  for wish in wishes {
+    goal = Goal {
+      range: wish.ends.map(((a, b)) => Range { from: min(a, b), to: max(a, b) }),
+      max_error: wish.max_error.map(given => Int(given)),
+    }
+
+    sources = List.filled_by(drawn.size, i => {
+      history = history_from(drawn[i].steps, if wish.has_short_gap { 5 } else { 10 })
+      Source { ..source(history, drawn[i].priority), held: drawings[i].held(), goal }
+    })
+
+    needed = needed_for(sources)
+    expect Reply.new(sources, "c", needed - 1) fails TooSmall { needed }
+    body = Reply.new(sources, "c", max(wish.max_size, needed)).body
+    var all_have_enough = true
+    for i, edit drawing in drawings {
+      if not drawing.zoom(json.parse(body).at("series").item(i), sources[i].history, goal) {
+        all_have_enough = false
+      }
+    }
+
+    expect all_have_enough or body.contains(`"times"`)
+  }
+}
+
+test "once a series is within its `max_error`, its points all go to outages" {
+  history = history_of([(0, 0), (1, 9), (2, -9), (3, 0), (30, 0), (31, 9), (32, 0)])
+  asked = Source { ..source(history), goal: Goal { max_error: 9 } }
+  expect Reply.new([asked], "c", 1_000).parts[0].update.times == [0, 3, 30, 32]
 }

@@ -2,6 +2,7 @@
 import json
 import random
 import ./curve { History, Link, Point }
+import ./goal { Goal }
 import ./reading { Reading }
 import ./update { Held }
 
@@ -102,6 +103,68 @@ pub fn unpacked(part: json.Node, name: Str) -> List<Int> {
 pub fn Drawing.expect_faithful_to(self, history: History) {
   expect_faithful(history, @points.values().sorted_by(point => point.at), @error)
   expect @is_done == (@error == 0 and @points.all((_, point) => point.link is not :patchy))
+}
+
+// Takes a part that was asked for with this goal, and checks it by README.md's words on zooming.
+// Returns whether the series has enough.
+pub fn Drawing.zoom(edit self, part: json.Node, history: History, goal: Goal) -> Bool {
+  times = history.readings.map(reading => Int(reading.at))
+  (first, last) = (times.first() else 0, times.last() else 0)
+  (from, to) = (Int(goal.range?.from else first), Int(goal.range?.to else last))
+  low = times.filter(at => at <= from).last() else first
+  high = times.filter(at => at >= to).first() else last
+  required = times.filter(at => @points.has(at) or [first, low, high, last].has(at))
+
+  @apply(part)
+  @expect_faithful_to(history)
+  expect required.all(at => @points.has(at))
+  picked = @points.keys().filter(at => not required.has(at))
+  expect picked.all(at => low < at < high)
+
+  zoomed = Zoomed { from, to, low, high, max_error: goal.max_error else 0 }
+  drawn = @points.keys().sorted()
+  has_enough = zoomed.has_enough(history, drawn)
+  expect part.at("range_error").opt_int() == goal.range.map(_ => zoomed.error(history, drawn))
+  expect part.at("enough").opt_bool() == if goal == Goal {} { none } else { some(has_enough) }
+
+  // It didn't have enough before its picks, nor before whichever of them was the last.
+  expect picked.is_empty()
+    or (not zoomed.has_enough(history, required) and picked.any(pick => {
+      not zoomed.has_enough(history, drawn.filter(at => at != pick))
+    }))
+
+  has_enough
+}
+
+// `low` and `high` are the times of the edge readings.
+data Zoomed { from: Int, to: Int, low: Int, high: Int, max_error: Int }
+
+// The worst error in the range, of the curve through the readings at the times in `drawn`.
+fn Zoomed.error(self, history: History, drawn: [Int]) -> Int {
+  points = history.readings.filter(reading => drawn.has(reading.at))
+  var worst = 0
+  for k in 1..points.size {
+    (a, b) = (points[k - 1], points[k])
+    for reading in history.readings.filter(it => max(a.at, @from) <= it.at <= min(b.at, @to)) {
+      off = a.value * (b.at - reading.at)
+        + b.value * (reading.at - a.at)
+        - reading.value * (b.at - a.at)
+      worst = max(worst, off.abs().ceil_div(b.at - a.at))
+    }
+  }
+
+  worst
+}
+
+// An outage is hidden unless the readings on both sides of it are drawn.
+fn Zoomed.has_enough(self, history: History, drawn: [Int]) -> Bool {
+  times = history.readings.map(reading => Int(reading.at)).filter(at => @low <= at <= @high)
+  for i in 1..times.size {
+    is_shown = drawn.has(times[i - 1]) and drawn.has(times[i])
+    if times[i] - times[i - 1] > history.max_gap_ms and not is_shown { return false }
+  }
+
+  @error(history, drawn) <= @max_error
 }
 
 // A reading every minute, with values that jump about so that nearly every one is needed.
