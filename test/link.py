@@ -46,6 +46,17 @@ def check(curve, error, readings):
             assert t - before <= MAX_GAP or curve[t0][1] != "line", "a line crosses an outage"
 
 
+def check_range(curve, part, readings, asked):
+    """The range has to have a reading on each side."""
+    low = max(i for i, (at, _) in enumerate(readings) if at <= asked["from"])
+    high = min(i for i, (at, _) in enumerate(readings) if at >= asked["to"])
+    zoomed = {at: point for at, point in curve.items() if readings[low][0] <= at <= readings[high][0]}
+    check(zoomed, part["range_error"], readings[low : high + 1])
+    is_patchy = any(link == "patchy" for at, (_, link) in zoomed.items() if at < readings[high][0])
+    is_close = part["range_error"] <= asked["max_error"].get(part["name"], 0)
+    assert part["enough"] == (is_close and not is_patchy)
+
+
 series, server = make_series(), start_server()
 try:
     for priority, (name, readings) in enumerate(reversed(series.items()), 1):
@@ -80,6 +91,21 @@ try:
         newest += 1
         for name in series:
             post(name, [(newest, 10**15)])
+
+    # The first zoom is on a thirtieth of one series, and the second on nearly all of every one.
+    narrow = {"series": ["air"], "from": START + COUNT * 500, "to": START + COUNT * 533}
+    wide = {"series": list(reversed(series)), "from": START + 100_500, "to": START + COUNT * 999}
+    for zoom, max_size in ((narrow, 2_000), (wide, 1_000_000)):
+        asked, began = zoom | {"max_error": {"air": 750_000}, "budget": 1_000_000}, time.monotonic()
+        status, reply, size = call("ann", "POST", path, asked)
+        print(f"a zoom of {size} bytes in {time.monotonic() - began:.1f} s", flush=True)
+        assert status == 200 and size <= max_size, reply
+        assert [part["name"] for part in reply["series"]] == zoom["series"] and reply["series"][-1]["enough"]
+        for part in reply["series"]:
+            apply(curves[part["name"]], part)
+            check(curves[part["name"]], part["error"], series[part["name"]])
+            check_range(curves[part["name"]], part, series[part["name"]], asked)
+        path = f"/curves/{reply['cursor']}"
 
     server.terminate()
     assert server.wait(30) == 0
