@@ -246,8 +246,9 @@ fn reply_to(
 
   // The reply is honest about the stored readings, and about what the stored receipts say was sent.
   claim if succeeds {
-    any receipts.chain_to(_, _, _, _) returned chain {
-      receipts.is_chain_to(state, reader, earlier, focus.series, chain)
+    any receipts.chain_to(_, _, _, positions) returned chain {
+      focus.is_at(positions, window)
+        and receipts.is_chain_to(state, reader, earlier, positions, chain)
         and any sources(_, _, _, _, _) returned found {
           found.size == focus.series.size
             and are_stored(found, state, window, focus, chain.held)
@@ -261,7 +262,7 @@ fn reply_to(
     any receipts.chain_to(_, _, _, _) returned chain { past == chain.served }
   }
 
-  chain = receipts.chain_to(state, reader, earlier, focus.series)
+  chain = receipts.chain_to(state, reader, earlier, focus.positions_in(window))
   found = sources(state, window, focus, chain.held, max_readings)
   Reply.new(found, cursor, max_size, past: chain.served)
 }

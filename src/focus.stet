@@ -51,3 +51,15 @@ pub fn Focus.new(
 pub fn Focus.goal_for(self, name: Str) -> Goal {
   Goal { range: @range, max_error: @max_errors.map(given => given.get(name) else 0) }
 }
+
+// Where each listed series is among the chain's.
+pub fn Focus.positions_in(self, window: Window) -> List<Size> {
+  claim @is_at(result, window)
+
+  @series.map(name => window.series.find(name) else panic("a listed series is in its chain"))
+}
+
+pub spec fn Focus.is_at(self, positions: [Size], window: Window) -> Bool {
+  positions.size == @series.size
+    and every i, name in @series { window.series.get(positions[i]) == name }
+}

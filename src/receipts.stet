@@ -95,57 +95,57 @@ spec fn cursor_at(newest: Text?, receipts: [Receipt], k: Int) -> Text? {
   if receipts.get(k - 1) is some(later) { later.earlier } else { newest }
 }
 
-// The link that these replies left a reader with, at a time of the named series.
-spec fn link_from(newest_first: [Receipt], name: Text, at: Int) -> Link? {
+// The link that these replies left a reader with, at a time of the window's series at position `i`.
+spec fn link_from(newest_first: [Receipt], i: Size, at: Int) -> Link? {
   newest = try newest_first.first()
-  before = link_from(newest_first[1..], name, at)
-  if update_in(newest, name) is some(update) { link_after(update, at, before) } else { before }
+  before = link_from(newest_first[1..], i, at)
+  if update_in(newest, i) is some(update) { link_after(update, at, before) } else { before }
 }
 
-spec fn was_sent(receipt: Receipt, name: Text, at: Int) -> Bool {
-  update_in(receipt, name) is some(update) and update.times.has(at)
+spec fn was_sent(receipt: Receipt, i: Size, at: Int) -> Bool {
+  update_in(receipt, i) is some(update) and update.times.has(at)
 }
 
-fn update_in(receipt: Receipt, name: Text) -> read Update? {
-  receipt.updates.get(try receipt.place_of(name))
+fn update_in(receipt: Receipt, i: Size) -> read Update? {
+  receipt.updates.get(try receipt.place_of(i))
 }
 
-// Whether `chain` has just what the reader was sent of the named series, in the reply with this
-// cursor and all before it.
+// Whether `chain` has just what the reader was sent of the window's series at `positions`, in the
+// reply with this cursor and all before it.
 pub spec fn is_chain_to(
   state: State,
   reader: Str,
   cursor: Text?,
-  names: [Text],
+  positions: [Size],
   chain: Chain,
 ) -> Bool {
   opaque
   lead_back(state, reader, cursor, chain.receipts)
     and cursor_at(cursor, chain.receipts, chain.receipts.size) is none
-    and chain.served == served_in(chain.receipts, names)
-    and chain.held.size == names.size
+    and chain.served == served_in(chain.receipts, positions)
+    and chain.held.size == positions.size
     and every i, held in chain.held {
       every at: Int {
-        held.get(at) == link_from(chain.receipts, names[i], at)
-          and held.has(at) == any receipt in chain.receipts { was_sent(receipt, names[i], at) }
+        held.get(at) == link_from(chain.receipts, positions[i], at)
+          and held.has(at) == any receipt in chain.receipts { was_sent(receipt, positions[i], at) }
       }
     }
 }
 
-spec fn served_in(newest_first: [Receipt], names: [Text]) -> [List<Served?>] {
+spec fn served_in(newest_first: [Receipt], positions: [Size]) -> [List<Served?>] {
   newest = newest_first.first() else return []
-  served_in(newest_first[1..], names)
-    + if newest.served.size == 0 { [] } else { [served_to(newest, names)] }
+  served_in(newest_first[1..], positions)
+    + if newest.served.size == 0 { [] } else { [served_to(newest, positions)] }
 }
 
-fn served_to(receipt: Receipt, names: [Text]) -> List<Served?> {
-  names.map(name => receipt.served.get(try receipt.place_of(name)))
+fn served_to(receipt: Receipt, positions: [Size]) -> List<Served?> {
+  positions.map(i => receipt.served.get(try receipt.place_of(i)))
 }
 
 // The chain that ends at the reply with this cursor.
-pub fn chain_to(state: State, reader: Str, cursor: Text?, names: [Text]) -> Chain {
+pub fn chain_to(state: State, reader: Str, cursor: Text?, positions: [Size]) -> Chain {
   claim if succeeds {
-    is_chain_to(state, reader, cursor, names, result) and result.held.size == names.size
+    is_chain_to(state, reader, cursor, positions, result) and result.held.size == positions.size
   }
 
   var newest_first = List<Receipt>(), next = copy cursor
@@ -160,24 +160,24 @@ pub fn chain_to(state: State, reader: Str, cursor: Text?, names: [Text]) -> Chai
 
   var served = List<List<Served?>>()
   for k, receipt in reverse newest_first {
-    invariant served == served_in(newest_first[k..], names)
+    invariant served == served_in(newest_first[k..], positions)
 
-    if not receipt.served.is_empty() { served.push(served_to(receipt, names)) }
+    if not receipt.served.is_empty() { served.push(served_to(receipt, positions)) }
   }
 
-  held = names.map(name => held_after(newest_first, name))
+  held = positions.map(i => held_after(newest_first, i))
   Chain { held, served, receipts: proof_only(newest_first) }
 }
 
-fn held_after(newest_first: [Receipt], name: Text) -> Held {
-  claim every at: Int { result.get(at) == link_from(newest_first, name, at) }
+fn held_after(newest_first: [Receipt], i: Size) -> Held {
+  claim every at: Int { result.get(at) == link_from(newest_first, i, at) }
   claim every at: Int {
-    result.has(at) == any receipt in newest_first { was_sent(receipt, name, at) }
+    result.has(at) == any receipt in newest_first { was_sent(receipt, i, at) }
   }
 
   var held: Held = Map()
   for receipt in reverse newest_first {
-    if update_in(receipt, name) is some(update) { update.apply_to(edit held) }
+    if update_in(receipt, i) is some(update) { update.apply_to(edit held) }
   }
 
   held

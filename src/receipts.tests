@@ -26,11 +26,11 @@ test "one reader's quota doesn't affect another" {
 test "a chain goes on from receipts that have no record of what each series had" {
   var state = State {}
   add_at(edit state, "ann", "a", none, 0s)
-  expect chain_to(state, "ann", "a", ["air"]).served.is_empty()
+  expect chain_to(state, "ann", "a", [0]).served.is_empty()
 
   served: List<Served> = [Served { priority: 2, size: 50, is_done: false }]
   air = Source { name: "air", priority: 2, history: History.new(10), held: Map() }
   reply = Reply { parts: [Part.new(air, [])], body: "", served }
   add(edit state, saved_state.fake_tx("ann", Moment.epoch()), "b", window, "a", reply)
-  expect chain_to(state, "ann", "b", ["air"]).served == [[served[0]]]
+  expect chain_to(state, "ann", "b", [0]).served == [[served[0]]]
 }

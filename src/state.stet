@@ -40,15 +40,14 @@ pub data Receipt {
   listed: List<Text>? = none,  // none if it listed all of the window's series, in their order
 }
 
-// Where the named series is in `updates` and `served`, or none if the reply left it out.
-pub fn Receipt.place_of(self, name: Text) -> Size? {
-  claim result == (@listed else @window.series).find(name)
-
-  if @listed is some(names) {
-    names.find(name)
-  } else {
-    @window.series.find_where(it => it == name)
+// Where the window's series at `i` is in `updates` and `served`, or none if the reply left it out.
+pub fn Receipt.place_of(self, i: Size) -> Size? {
+  claim if @window.series.get(i) is some(name) {
+    listed = @listed else @window.series
+    if result is some(place) { listed.get(place) == name } else { not listed.has(name) }
   }
+
+  if @listed is some(names) { names.find(try @window.series.get(i)) } else { i }
 }
 
 pub data ReceiptIndexes { expiry: store.Due, sizes: store.Index<Text> }
