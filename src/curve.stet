@@ -102,7 +102,7 @@ pub spec fn hides_outage(history: History, a: Point, b: Point) -> Bool {
 }
 
 // Whether every reading from `a` to `b` is within `error` of the straight line between them.
-spec fn is_within(history: History, a: Point, b: Point, error: Int) -> Bool {
+pub spec fn is_within(history: History, a: Point, b: Point, error: Int) -> Bool {
   opaque
   every reading in history.readings {
     if a.at <= reading.at <= b.at { is_near(reading, a.reading(), b.reading(), error) }
@@ -181,13 +181,20 @@ spec fn are_settled(history: History, chosen: [Size]) -> Bool {
   every k in 1..chosen.size { is_settled(history, chosen[k - 1], chosen[k], 0) }
 }
 
+// Whether `points` are the readings at the positions in `chosen`, which span the history.
+pub spec fn are_at(points: [Point], history: History, chosen: [Size]) -> Bool {
+  spans(chosen, history.readings.size)
+    and points.size == chosen.size
+    and every k in 0..chosen.size { points[k].reading() == history.readings[chosen[k]] }
+}
+
 // The curve through the readings at the positions in `chosen`.
 pub fn History.curve(self, chosen: [Size]) -> Curve {
   proved require spans(chosen, @readings.size)
   claim is_faithful(self, result)
   claim if are_settled(self, chosen) { result.is_exact() }
   claim result.points.size == chosen.size
-  claim every k in 0..chosen.size { result.points[k].at == @readings[chosen[k]].at }
+  claim every k in 0..chosen.size { result.points[k].reading() == @readings[chosen[k]] }
   claim result.is_exact() == leaves_nothing_out(self, result.points) by {
     exact_leaves_nothing_out(self, result)
   }
@@ -227,7 +234,14 @@ pub fn History.curve(self, chosen: [Size]) -> Curve {
   Curve { points, error }
 }
 
-proof fn error_is_least(history: History, from: Size, to: Size, a: Point, b: Point, error: Int) {
+pub proof fn error_is_least(
+  history: History,
+  from: Size,
+  to: Size,
+  a: Point,
+  b: Point,
+  error: Int,
+) {
   require from < to < history.readings.size, error >= 0
   require a.reading() == history.readings[from], b.reading() == history.readings[to]
   claim is_within(history, a, b, error) == (history.error_between(from, to) <= error)

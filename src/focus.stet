@@ -49,6 +49,11 @@ pub fn Focus.new(
 }
 
 pub fn Focus.goal_for(self, name: Str) -> Goal {
+  claim result.range == @range and (result.max_error is none) == (@max_errors is none)
+  claim if @max_errors is some(given) {
+    result.max_error == if given.has(name) { given[name] } else { 0 }
+  }
+
   Goal { range: @range, max_error: @max_errors.map(given => given.get(name) else 0) }
 }
 

@@ -1,7 +1,7 @@
 // One series' part of a reply, as the JSON that's sent.
 import json { Json }
 import ./curve { Curve, History, is_faithful, leaves_nothing_out }
-import ./goal { Goal, are_enough, is_enough }
+import ./goal { Goal, are_enough, chosen_are_enough, is_enough, is_range_error, met_is_enough }
 import ./packed { can_pack, pack, unpacks_to }
 import ./picks { Picks, can_follow, chosen_can_follow }
 import ./state { Priority }
@@ -56,16 +56,13 @@ pub spec fn is_honest(part: Part, source: Source) -> Bool {
 }
 
 // Whether the reader is told `enough` just when their goal is met. With none, enough is `done`.
-// With a range, they're also told the least error that's true of it.
+// With a range, they also have its edge readings, and are told the least error that's true of it.
 spec fn answers_goal(part: Part, source: Source) -> Bool {
   Source { history, goal, .. } = source
   curve: Curve = part.curve
   part.has_enough == is_enough(history, curve.points, goal)
-    and (if goal.range is some(range) {
-      part.sent.range_error is some(error) and range.is_least_error(history, curve.points, error)
-    } else {
-      part.sent.range_error is none
-    })
+    and is_range_error(part.sent.range_error, history, curve.points, goal)
+    and goal.span().has_edges_on(history, curve.points)
     and if goal.range is none and goal.max_error is none {
       part.sent.enough is none and part.has_enough == part.sent.done
     } else {
@@ -103,8 +100,11 @@ pub fn Part.new(source: Source, chosen: [Size]) -> Part {
 
   curve = source.history.curve(chosen)
   update = Update.new(source.held, curve)
-  range_error = source.goal.range.map(range => range.error(source.history, chosen))
+  range_error = source.goal.range.map(range => range.error(source.history, chosen, curve.points))
   has_enough = source.goal.is_met_by(curve, range_error)
+  proof met_is_enough(source.goal, source.history, curve, range_error)
+  proof chosen_are_enough(source.goal, source.history, chosen, curve.points)
+
   sent = Sent {
     name: source.name,
     error: curve.error,

@@ -1,5 +1,5 @@
 // The part of a window that a reader zooms in on.
-import ./curve { History, Point, is_near, spans }
+import ./curve { History, Point, are_at, error_is_least, is_close, is_in_order, is_near, is_within }
 import ./reading { Time, first_time, last_time }
 
 // `from` and `to` are both included.
@@ -12,6 +12,18 @@ pub const all_time = Range { from: first_time, to: last_time }
 pub fn Range.edges(self, history: History) -> (Size, Size) {
   require not history.readings.is_empty()
   claim result.0 < history.readings.size and result.1 < history.readings.size
+  claim if history.readings[0].at <= @from {
+    @is_edge(history, result.0) and history.readings[result.0].at <= @from
+  } else {
+    result.0 == 0
+  }
+
+  claim if history.readings[history.readings.size - 1].at >= @to {
+    @is_edge(history, result.1) and history.readings[result.1].at >= @to
+  } else {
+    result.1 == history.readings.size - 1
+  }
+
   claim every i in 0..history.readings.size {
     if @is_edge(history, i) { i == result.0 or i == result.1 }
   }
@@ -34,6 +46,14 @@ pub spec fn Range.has_edges_in(self, history: History, chosen: [Size]) -> Bool {
   }
 }
 
+pub spec fn Range.has_edges_on(self, history: History, points: [Point]) -> Bool {
+  every i, reading in history.readings {
+    if @is_edge(history, i) {
+      any point in points { point.at == reading.at }
+    }
+  }
+}
+
 // On a curve that has the edge readings, whether the link from `start` to `end` lies between them.
 pub fn Range.overlaps(self, start: Time, end: Time) -> Bool { start < @to and @from < end }
 
@@ -48,7 +68,7 @@ pub spec fn Range.is_least_error(self, history: History, points: [Point], error:
     and (error == 0 or not @is_close(history, points, error - 1))
 }
 
-spec fn Range.is_within(self, history: History, a: Point, b: Point, error: Int) -> Bool {
+pub spec fn Range.is_within(self, history: History, a: Point, b: Point, error: Int) -> Bool {
   opaque
   every reading in history.readings {
     if a.at <= reading.at <= b.at and @from <= reading.at <= @to {
@@ -57,17 +77,122 @@ spec fn Range.is_within(self, history: History, a: Point, b: Point, error: Int) 
   }
 }
 
-// The worst error in the range, of the curve through the readings at the positions in `chosen`.
-pub fn Range.error(self, history: History, chosen: [Size]) -> Int {
-  proved require spans(chosen, history.readings.size) and @has_edges_in(history, chosen)
+// The worst error in the range, of the curve through `points`, whose positions are `chosen`.
+pub fn Range.error(self, history: History, chosen: [Size], points: [Point]) -> Int {
+  proved require are_at(points, history, chosen) and @has_edges_in(history, chosen)
+  claim @is_least_error(history, points, result)
 
   var error = 0
   for k in 1..chosen.size {
-    (from, to) = (chosen[k - 1], chosen[k])
-    if @overlaps(history.readings[from].at, history.readings[to].at) {
-      error = max(error, history.error_between(from, to))
+    invariant error >= 0
+    invariant every j in 1..k { @link_error(history, chosen[j - 1], chosen[j]) <= error }
+    invariant error == 0
+      or any j in 1..k { @link_error(history, chosen[j - 1], chosen[j]) == error }
+
+    error = max(error, @link_error(history, chosen[k - 1], chosen[k]))
+  }
+
+  prove every k in 1..chosen.size { @is_within(history, points[k - 1], points[k], error) } by {
+    link_error_is_least(self, history, chosen, points, k, error)
+  }
+
+  prove every k in 1..chosen.size {
+    if error > 0 and @link_error(history, chosen[k - 1], chosen[k]) == error {
+      not @is_within(history, points[k - 1], points[k], error - 1)
     }
+  } by {
+    link_error_is_least(self, history, chosen, points, k, max(error - 1, 0))
   }
 
   error
+}
+
+fn Range.link_error(self, history: History, from: Size, to: Size) -> Int {
+  require from < to < history.readings.size
+
+  if not @overlaps(history.readings[from].at, history.readings[to].at) { return 0 }
+  history.error_between(from, to)
+}
+
+// Since the edge readings are on the curve, the readings that a link leaves out are all in the
+// range if it overlaps that, and otherwise none of them is.
+proof fn link_error_is_least(
+  range: Range,
+  history: History,
+  chosen: [Size],
+  points: [Point],
+  k: Int,
+  error: Int,
+) {
+  require are_at(points, history, chosen), range.has_edges_in(history, chosen)
+  require 1 <= k < chosen.size, error >= 0
+  claim range.is_within(history, points[k - 1], points[k], error)
+    == (range.link_error(history, chosen[k - 1], chosen[k]) <= error)
+
+  (from, to, a, b) = (chosen[k - 1], chosen[k], points[k - 1], points[k])
+  if range.overlaps(a.at, b.at) {
+    prove every i in from + 1..to { not chosen.has(i) }
+    stays_inside(range, history, from, to)
+    prove range.is_within(history, a, b, error) == is_within(history, a, b, error)
+    error_is_least(history, from, to, a, b, error)
+  } else {
+    prove range.is_within(history, a, b, error)
+  }
+}
+
+proof fn stays_inside(range: Range, history: History, from: Size, to: Size) {
+  require from < to < history.readings.size
+  require range.overlaps(history.readings[from].at, history.readings[to].at)
+  require every i in from + 1..to { not range.is_edge(history, i) }
+  claim every i in from + 1..to { range.from < history.readings[i].at < range.to }
+
+  if from + 1 < to {
+    (first, last) = range.edges(history)
+    prove range.from < history.readings[from + 1].at
+    prove history.readings[to - 1].at < range.to
+  }
+}
+
+pub proof fn close_from_least(
+  range: Range,
+  history: History,
+  points: [Point],
+  least: Int,
+  error: Int,
+) {
+  require is_in_order(points), range.is_least_error(history, points, least), error >= 0
+  claim range.is_close(history, points, error) == (least <= error)
+
+  if least <= error {
+    still_close(range, history, points, least, error)
+  } else {
+    still_close(range, history, points, error, least - 1)
+  }
+}
+
+proof fn still_close(range: Range, history: History, points: [Point], error: Int, larger: Int) {
+  require is_in_order(points), error <= larger
+  claim if range.is_close(history, points, error) { range.is_close(history, points, larger) }
+
+  if range.is_close(history, points, error) {
+    prove every k in 1..points.size {
+      range.is_within(history, points[k - 1], points[k], larger)
+    } by {
+      still_within(range, history, points[k - 1], points[k], error, larger)
+    }
+  }
+}
+
+proof fn still_within(range: Range, history: History, a: Point, b: Point, error: Int, larger: Int) {
+  require a.at < b.at, error <= larger, range.is_within(history, a, b, error)
+  claim range.is_within(history, a, b, larger)
+}
+
+pub proof fn all_time_is_whole(history: History, points: [Point], error: Int) {
+  claim all_time.is_close(history, points, error) == is_close(history, points, error)
+
+  prove every k in 1..points.size {
+    all_time.is_within(history, points[k - 1], points[k], error)
+      == is_within(history, points[k - 1], points[k], error)
+  }
 }
