@@ -1,6 +1,6 @@
 // How good a reader needs one series' curve to be, and whether it is.
 import ./curve { Curve, History, Point, are_at, hides_outage, is_faithful, is_settled }
-import ./range { Range, all_time, all_time_is_whole, close_from_least }
+import ./range { Range, all_time, close_from_least }
 
 // In millionths of the series' unit.
 pub type MaxError = Int where it >= 0
@@ -69,18 +69,7 @@ pub proof fn met_is_enough(goal: Goal, history: History, curve: Curve, range_err
   claim goal.is_given() or goal.is_met_by(curve, range_error) == curve.is_exact()
 
   Curve { points, error } = curve
-  all_time_is_whole(history, points, error)
-  all_time_is_whole(history, points, error - 1)
   close_from_least(goal.span(), history, points, range_error else error, goal.tolerance())
-  prove every k in 1..points.size {
-    (points[k - 1].link is :patchy) == hides_outage(history, points[k - 1], points[k])
-  }
-
-  prove if has_no_patch(points, all_time) {
-    every k in 0..points.size - 1 {
-      points[k].at < points[k + 1].at and points[k].link is not :patchy
-    }
-  }
 }
 
 pub proof fn chosen_are_enough(goal: Goal, history: History, chosen: [Size], points: [Point]) {

@@ -1,5 +1,5 @@
 // The part of a window that a reader zooms in on.
-import ./curve { History, Point, are_at, error_is_least, is_close, is_in_order, is_near, is_within }
+import ./curve { History, Point, are_at, error_is_least, is_in_order, is_near, is_within }
 import ./reading { Time, first_time, last_time }
 
 // `from` and `to` are both included.
@@ -84,7 +84,6 @@ pub fn Range.error(self, history: History, chosen: [Size], points: [Point]) -> I
 
   var error = 0
   for k in 1..chosen.size {
-    invariant error >= 0
     invariant every j in 1..k { @link_error(history, chosen[j - 1], chosen[j]) <= error }
     invariant error == 0
       or any j in 1..k { @link_error(history, chosen[j - 1], chosen[j]) == error }
@@ -131,12 +130,8 @@ proof fn link_error_is_least(
 
   (from, to, a, b) = (chosen[k - 1], chosen[k], points[k - 1], points[k])
   if range.overlaps(a.at, b.at) {
-    prove every i in from + 1..to { not chosen.has(i) }
     stays_inside(range, history, from, to)
-    prove range.is_within(history, a, b, error) == is_within(history, a, b, error)
     error_is_least(history, from, to, a, b, error)
-  } else {
-    prove range.is_within(history, a, b, error)
   }
 }
 
@@ -146,11 +141,8 @@ proof fn stays_inside(range: Range, history: History, from: Size, to: Size) {
   require every i in from + 1..to { not range.is_edge(history, i) }
   claim every i in from + 1..to { range.from < history.readings[i].at < range.to }
 
-  if from + 1 < to {
-    (first, last) = range.edges(history)
-    prove range.from < history.readings[from + 1].at
-    prove history.readings[to - 1].at < range.to
-  }
+  // A reading outside the range would put one of these inside the link.
+  _ = range.edges(history)
 }
 
 pub proof fn close_from_least(
@@ -162,37 +154,4 @@ pub proof fn close_from_least(
 ) {
   require is_in_order(points), range.is_least_error(history, points, least), error >= 0
   claim range.is_close(history, points, error) == (least <= error)
-
-  if least <= error {
-    still_close(range, history, points, least, error)
-  } else {
-    still_close(range, history, points, error, least - 1)
-  }
-}
-
-proof fn still_close(range: Range, history: History, points: [Point], error: Int, larger: Int) {
-  require is_in_order(points), error <= larger
-  claim if range.is_close(history, points, error) { range.is_close(history, points, larger) }
-
-  if range.is_close(history, points, error) {
-    prove every k in 1..points.size {
-      range.is_within(history, points[k - 1], points[k], larger)
-    } by {
-      still_within(range, history, points[k - 1], points[k], error, larger)
-    }
-  }
-}
-
-proof fn still_within(range: Range, history: History, a: Point, b: Point, error: Int, larger: Int) {
-  require a.at < b.at, error <= larger, range.is_within(history, a, b, error)
-  claim range.is_within(history, a, b, larger)
-}
-
-pub proof fn all_time_is_whole(history: History, points: [Point], error: Int) {
-  claim all_time.is_close(history, points, error) == is_close(history, points, error)
-
-  prove every k in 1..points.size {
-    all_time.is_within(history, points[k - 1], points[k], error)
-      == is_within(history, points[k - 1], points[k], error)
-  }
 }
