@@ -60,7 +60,8 @@
 - Someone else's cursor gets the same 404 as one that never was, even for a manager.
 - Cursors last for 30 days from the first reply, and then get 404 `unknown_cursor`.
 - If the disk is full, or a reader's unexpired replies add up to about 500 MB, a reply still comes,
-  but its cursor is "" and it can't be followed up.
+  but its cursor is "" and it can't be followed up. A reply that lists other than all of its
+  chain's series, in their order, also counts the bytes of the chain's names.
 - One request covers at most 10,000,000 readings. More get 422 `too_many_readings`. That counts the
   whole window of each series that it lists, whatever its range.
 - Requests for curves wait their turn if, by an estimate, they'd take over half of the server's memory

@@ -6,8 +6,8 @@ import ./picks { Picks }
 // However small the reply, this many points are picked, so that a refusal knows what would fit.
 const min_picks = 64
 
-// `smallest` has just the ends and any corrected links. `next` is the smallest part that has a pick
-// too.
+// `smallest` has just the ends, the edge readings and any corrected links. `next` is the smallest
+// part that has a pick too.
 pub type Draft { picks: Picks, pub readonly smallest: Part, pub readonly next: Part? }
   // A series that doesn't have enough always has a point to send.
   claim (@next is none) == @smallest.has_enough

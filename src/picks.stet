@@ -5,14 +5,14 @@ import ./goal { Goal, MaxError, are_enough, needs_no_point }
 import ./range { Range }
 import ./update { Held }
 
-// `required` and `order` are positions in a history's readings.
+// `required` and `order` are positions in a history's readings. An error that's within the goal
+// counts as 0.
 pub type Picks {
   pub readonly required: List<Size>,  // the ends, the edge readings, and what the reader holds
   order: List<Size> = [],
-  // the curve's error with none of `order`, with one, and so on, or 0 if it'll do
-  errors: List<Int>,
-  pub readonly is_complete: Bool,       // whether the series has enough with all of `order`
-  earlier: Size = 0,                    // how many picks the chain had before these
+  errors: List<Int>,  // the range's error with none of `order`, with one, and so on
+  pub readonly is_complete: Bool,  // whether the series has enough with all of `order`
+  earlier: Size = 0,  // how many picks the chain had before these
   stretches: Stretches = Stretches {},  // what's left to pick from
 }
   claim is_rising(@required) and are_new(@order, @required) and @errors.size == @order.size + 1

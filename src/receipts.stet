@@ -30,9 +30,12 @@ pub fn add(edit state: State, tx: Tx, cursor: Str, window: Window, earlier: Text
   }
 
   updates = reply.parts.map(part => part.update)
-  (size, served) = (reply.body.size, reply.served)
   names = reply.parts.map(part => part.sent.name)
   listed = if names == window.series { none } else { some(names) }
+
+  // A receipt has all of its chain's names, which may be far longer than a reply that lists a few.
+  names_size = if listed is none { 0 } else { window.series.sum(name => Int(name.size)) }
+  (size, served) = (reply.body.size + names_size, reply.served)
   receipt = Receipt { reader, window, earlier, updates, size, expires, served, listed }
   state.receipts.insert(cursor, receipt)
 }

@@ -34,3 +34,12 @@ test "a chain goes on from receipts that have no record of what each series had"
   add(edit state, saved_state.fake_tx("ann", Moment.epoch()), "b", window, "a", reply)
   expect chain_to(state, "ann", "b", [0]).served == [[served[0]]]
 }
+
+test "a reply that lists one series counts all of its chain's names toward the quota" {
+  var state = State {}
+  wide = Window { ..window, series: List.filled_by(64, i => "{i}".pad_end(64, '_')) }
+  one = Source { name: wide.series[5], priority: 1, history: History.new(10), held: Map() }
+  reply = Reply.new([one], "a", 512)
+  add(edit state, saved_state.fake_tx("ann", Moment.epoch()), "a", wide, none, reply)
+  expect quota_used(state, "ann") >= reply.body.size + 64 * 64
+}

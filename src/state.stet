@@ -22,8 +22,8 @@ pub data Series { unit: Label, instrument: Label, max_gap_ms: Gap, priority: Pri
 pub data Window { series: List<Name>, from: Time, to: Time }
 
 // What one series had in one reply: its priority then, and the bytes of its lists. `picks` counts
-// its new points apart from the curve's ends, and is 0 if an older release wrote it. A series that
-// had enough counts as done.
+// its new points apart from the curve's ends and edge readings, and is 0 if an older release wrote
+// it. A series that had enough counts as done.
 pub data Served { priority: Priority, size: Size, is_done: Bool, picks: Size = 0 }
 
 // What one reply sent, with an update for each series that it listed. Its key is the reply's
@@ -34,7 +34,7 @@ pub data Receipt {
   window: Window,
   earlier: Text?,
   updates: List<Update>,
-  size: Size,  // of the reply's body
+  size: Size,  // of the reply's body, and of the window's names if it has its own `listed`
   expires: Moment,
   served: List<Served> = [],   // for each series, unless an older release wrote the receipt
   listed: List<Text>? = none,  // none if it listed all of the window's series, in their order
