@@ -2,7 +2,8 @@
 
 An HTTP service for a base at the end of a thin satellite link. Instruments post their full readings
 to it. A reader asks for several series and a byte budget, and gets a coarse curve for each, with
-its worst error. Each follow-up adds detail and repeats no point.
+its worst error. Each follow-up adds detail and repeats no point. It can zoom in on part of a curve,
+and stop when that's good enough.
 
 ## Running it
 
@@ -38,8 +39,8 @@ The reply, on one line, is this. The second reading is left out, since it lies o
 | `PUT /series/NAME` | a manager | `unit`, `instrument`, `max_gap_ms`, and a `priority` of 1 to 1,000 |
 | `GET /series` | any token | None. It lists the series, each with its `first` and `last` time. Pass `next` as `?from=` for more |
 | `POST /series/NAME/readings` | that series' instrument | `readings`: up to 10,000 of `at` and `value`, in any order |
-| `POST /curves` | any token | `series`: 1 to 64 names. `budget`: 512 to 1,000,000 bytes. `from` and `to` are optional, and both included |
-| `POST /curves/CURSOR` | whoever got that cursor | `budget` |
+| `POST /curves` | any token | `series`: 1 to 64 names. `budget`: 512 to 1,000,000 bytes. `from` and `to` are optional, and both included. `max_error` is optional |
+| `POST /curves/CURSOR` | whoever got that cursor | `budget`, and any of `series`, `from`, `to` and `max_error` |
 
 Times are milliseconds since 1970 in UTC. A value is within ±1,000,000,000 and has at most six
 decimal places. A name is 1 to 64 of `a-z`, `0-9`, `_`, `-` and `.`. A refusal is JSON with an
@@ -80,10 +81,11 @@ Sort the points by time. A point's link says what lies between it and the next:
 
 For more detail, post a budget to `/curves/CURSOR` with the cursor of the last reply that you got,
 until each series is `done`. If a reply is lost, use the same cursor again. A follow-up brings at
-least one new point, unless every series is `done`. If its budget can't hold one, it gets 422
-`budget_too_small`, which names a budget that can, and the cursor stays good. If even 1,000,000 bytes
-can't hold the links that have to be corrected, as when a manager shortens the `max_gap_ms` of a
-series that you hold much of, it gets 422 `too_many_corrections`, and you have to start again.
+least one new point, unless every series that it lists is `done` or has enough (see below). If its
+budget can't hold one, it gets 422 `budget_too_small`, which names a budget that can, and the cursor
+stays good. If even 1,000,000 bytes can't hold the links that have to be corrected, as when a
+manager shortens the `max_gap_ms` of a series that you hold much of, it gets 422
+`too_many_corrections`, and you have to start again.
 
 A reply whose cursor is "" couldn't be recorded. Its curves are true, but the server doesn't know that
 you have them. So to go on from the cursor before it, go back to the curves that you had then.
@@ -95,6 +97,50 @@ the space. A series that's `done` builds up no claim, and what it doesn't need g
 changed priority applies from the next reply, and a lost reply counts for nothing. A series' newest
 reading in the window and its corrected links are sent whatever its priority.
 
+## Zooming in, and stopping
+
+Say that `wind` has 0, 0, 8, 0, 0, 0, 1, 4, 1, 0, 0 at minutes 0 to 10, and you hold its two ends.
+This follow-up asks for minutes 5 to 9, to within 1 of its unit:
+
+    curl 127.0.0.1:8080/curves/CURSOR -H 'Authorization: Bearer [REDACTED]' \
+      --json '{"series":["wind"],"from":300000,"to":540000,"max_error":{"wind":1000000},"budget":2000}'
+
+It brings minutes 5, 7 and 9, and leaves the rest of the budget unspent. Apply it to the curve that
+you hold, and go on from its cursor, as with any reply.
+
+    {"cursor":"…","series":[{"name":"wind","error":8000000,"done":false,"range_error":1000000,
+      "enough":true,"times":[60000,5,2,2],"values":[4000000,0,1,-1]}]}
+
+Each of these fields applies to that reply alone. The chain keeps its series and its window, and
+remembers every point.
+
+| Field | It means |
+|-|-|
+| `series` | One or more different names from the chain. The reply lists just those, in that order. The others' late readings and corrected links wait until they're next listed |
+| `from`, `to` | A range in the window, with both included. One that's left out is that end of the window. In a first request they're the window, and not a range |
+| `max_error` | Whole millionths, 0 or more, for any of the listed series. One that it doesn't name has 0. A first request may give it too |
+
+A series' **edge readings** are its last at or before `from` and its first at or after `to`, or else
+its first and last in the window. They come whatever the priority, as the window's ends and corrected
+links do, and every other new point lies between them. With a range, each series has `range_error`,
+which is the least true error for the readings in the range, or 0 if there are none.
+
+A series **has enough** when its `range_error` is at most its `max_error`, and no `patchy` link lies
+between its edge readings. With no range, that's its `error` and its whole curve. Its points stop at
+the first that gives it enough, and its spare space goes to the others. With a range or a `max_error`,
+each series has `enough`. Repeat the request with each new cursor until they're all true.
+
+`error`, `done` and the links still describe the whole window. **A zoom can raise that `error`,**
+since a new point also moves the lines that lead out of the range. If you hold the ends of 0, -5, 5,
+0, 0, the error is 5, and zooming in on the middle reading makes it 7.5.
+
+A reply's bytes count toward the shares of just the series that it lists. One that's left out neither
+gains nor loses a claim, and one that has enough builds up none.
+
+A name outside the chain, or a time outside its window, gets 422 `outside_chain`. These get 400: an
+empty or repeated `series`, a `from` after the `to` that's given with it, and a `max_error` that's
+negative, fractional or for an unlisted series. The cursor stays good.
+
 ## Where a window ends
 
 A first request with no `to` means "up to the newest reading so far". The chain's window ends at the
@@ -103,6 +149,10 @@ series, and it never moves. Later readings aren't sent, and don't count in `erro
 or the limit on readings, so make a new request to get them. A reading that's posted late, with a
 time inside the window, does count, as when one series catches up with the others. If the first
 reply has no points, the window stays open for the whole chain.
+
+**A reading that's dated in the future sets that end too.** So after one reading from an instrument
+with a wrong clock, a chain with no `to` that includes its series acts as if it had a `to` in the
+future, at the cost below. That reading can't be removed, so give a `to` that's before it.
 
 **To follow live readings,** give a `to` in the future, since a `to` is kept as it's given. That has
 a cost. To keep the error true, each follow-up brings every series' newest reading before the
@@ -117,8 +167,8 @@ memory.
 
 **Proved of each reply with curves,** from the stored rows to the body that's handed to HTTP:
 - Its body is at least 260 bytes under its budget, and is the cursor and each series' JSON in turn.
-- It's worked out from every stored reading in the window and no others, and from each series'
-  stored `max_gap_ms` and priority.
+- It lists the series that were asked for, in their order. It's worked out from every stored reading
+  of theirs in the window and no others, and from each one's stored `max_gap_ms` and priority.
 - Every point is one of those readings, and the curve runs from the first of them to the last.
 - No reading is farther from the curve than the stated error, and no smaller error would be true.
 - Each link is the one in the table above, and a series is `done` just when every reading lies on
@@ -127,25 +177,36 @@ memory.
   the reader to exactly that curve.
 - It has a cursor only once its receipt is saved. What a reader is taken to hold is just the points
   and links of their own receipts, from that cursor back to the first reply.
-- It brings a new point, unless every series is `done`.
+- It brings a new point, unless every listed series has enough. With no range or `max_error`, that's
+  the same as being `done`.
+
+**Proved of zooming and stopping.** All of the above holds for any `series`, range and `max_error`.
+With a range, each curve has its edge readings, no reading in the range is farther from it than
+`range_error`, and no smaller one would be true. A series has `enough` true just when every reading in
+the range is within its `max_error` and no outage there is hidden. Each of those two fields is there
+just when the request calls for it. That the other new points lie between the edge readings, and stop
+at the first that gives enough, is only tested, as are the refusals.
 
 **Proved of a window.** A first reply covers the series, `from` and `to` that were asked for. Its
 receipt keeps them, but with no `to`, it ends at the latest point in that reply, or stays open if
 there's none. A follow-up is worked out for the window in its cursor's receipt, and records the same
 one. That newer readings then leave a follow-up's bytes just as they'd have been is only tested.
 
-**Proved of a budget that's too small.** For the same readings and chain there's one least size,
-whatever was asked for. A reply is refused as too small just when it has less room than that, and
+**Proved of a budget that's too small.** For the same readings, chain and request there's one least
+size, whatever the budget. A reply is refused as too small just when it has less room than that, and
 the budget that the refusal names is that size and the 260 bytes. It's always one that can be asked
 for, and a reader is told to start again only if none would do. That the least size is no more than
 a point needs, and the wording of the message, are only tested. Picking and packing a series' points
 can't panic, apart from the first check below.
 
 **Proved of shares,** among the series that have room for a point in a reply:
-- Each reply records the series' priorities then, and which were `done`.
+- Each reply records the series' priorities then, and which had enough. Here that counts as `done`.
 - A series that was never `done` is owed all that it fell short of its priority's share in the
-  chain's replies. If none was ever `done`, it's owed no more than that, apart from rounding.
-  Settling a reply leaves nothing owed to one that was `done` in it.
+  chain's replies that listed it. If none was ever `done`, it's owed no more than that, apart from
+  rounding. Settling a reply leaves nothing owed to one that was `done` in it. But if all that it
+  listed were, and it left a series out, they may keep what they were owed, and get no more.
+- Settling a reply doesn't change what's owed to a series that it left out. That the debts still cancel
+  out, so that its next offer isn't tilted, is only tested.
 - Each offer of space is, to within a byte, what would bring that series level with those still
   waiting, so far as the space allows. One that's no further ahead than they are is offered at least
   its priority's share, and the last is offered all that's left.
@@ -165,6 +226,7 @@ looking up someone else's cursor gives the same refusal as one that never was.
 
 **Checked on every call,** and the request fails if it's false:
 - Each point that a reader's receipts list is a stored reading, and each link is on such a point.
+- A reply's series are different names from its chain.
 - The store gives a series' readings in order of time.
 - The sums of bytes, picks and debts don't overflow.
 
@@ -186,4 +248,6 @@ looking up someone else's cursor gives the same refusal as one that never was.
 test/link.py counts the built server's bytes on a real socket. slow/largest.sh does the same with
 10,000,000 readings in one request, where a reply took 4 to 10 seconds and the server under 300 MB.
 Over 64 series, the largest budget took 13 seconds and 460 MB. That grows with the points that a
-reader holds, to about a minute and 1.4 GB if it's nearly all of them.
+reader holds, to about a minute and 1.4 GB if it's nearly all of them. A zoom reads the whole window
+of each series that it lists, so it takes about as long. Over 64 series of noise, after two replies of
+the largest budget, a zoom of that budget took 8 seconds and the server 640 MB.
