@@ -1,28 +1,31 @@
 # Notes
 
 ## Open questions about the spec
-- **If every series in a reply has enough, do they lose what one that's left out owes them?** A series
-  that's `done` loses its claim to the others, but one that's left out may not gain. Here they keep
-  that much, and build up no more. So zooming in on one series alone changes nobody's share.
+- **Should a brief reply skip a series that's waiting its turn, if a late reading has raised its
+  `error`?** I'd go on with an error that's no longer true, against rule 3. So here that counts as
+  something new, as a corrected link does. The series is listed even if it gets no point, which can
+  raise the budget that the reply needs.
 
 ## Rules that must always hold
 1. A reply never exceeds my byte budget. That covers HTTP's headers, but not the bytes below HTTP,
    such as TLS and TCP.
 2. Every point that I'm sent is a real reading.
 3. No stored reading in my window lies farther from my curve than the stated error, however late it
-   was posted. That's measured along the value axis at the reading's own time.
+   was posted. That's measured along the value axis at the reading's own time. If a brief reply skips
+   a series, the `error`, `done` and links that I hold of it are still true.
 4. An outage, which is a silence of over the series' `max_gap_ms`, is never drawn as continuous
    data. If the budget can't list every outage, the stretch is marked `patchy`, and isn't refused.
 5. A follow-up never resends a point that I already have.
 6. Space is shared by the priorities that the station manager set, and nobody else can set them.
-   However small my follow-ups are, each series gets its share of those that list it, so long as its
-   points fit in them and it doesn't have enough. Rules 3 and 11 come first, so a series' newest
-   reading in my window and its edge readings don't wait their turn.
+   However small my follow-ups are, and however often they skip it, each series gets its share of those
+   that ask about it, so long as its points fit in them and it doesn't have enough. Rules 3 and 11
+   come first, so a series' newest reading in my window and its edge readings don't wait their turn.
 7. A reading that was acknowledged is never lost or changed, even to correct it.
-8. Every follow-up that I pay for adds a point, unless every series that it lists has enough, or else
-   I'm told a budget that will. In two cases none will, and I have to list fewer series or start
-   again: their corrected links take over 1,000,000 bytes, or readings that were posted since take
-   them past 10,000,000 in my window.
+8. Every follow-up that I pay for adds a point, unless every series that I asked about has enough, or
+   else I'm told a budget that will. In a brief one, only a series that's `done` has enough. In two
+   cases no budget will, and I have to ask about fewer series or start again: their corrected links
+   take over 1,000,000 bytes, or readings that were posted since take them past 10,000,000 in my
+   window.
 9. If I give no `to`, readings that are newer than my first reply's last point take none of my
    budget, and change none of my follow-ups.
 10. The unit of a reading that was acknowledged never changes.
@@ -39,7 +42,13 @@
   lists from the first reply on.
 - A series is owed the space that its point didn't fit in. Another series gets that space, and it's
   made up once the point fits, so the others may then wait for several replies.
+- If every series that a reply is asked about has enough, they keep what one that's left out owes
+  them, and build up no more. So zooming in on one series alone changes nobody's share.
 - A few bytes of a reply may go unused, if they'd only put a series further ahead of its share.
+- In a brief reply, a series' point fits only if its name, `error` and `done` do too. As in any reply,
+  just its lists count toward its share.
+- If a series was last listed before errors were recorded, a brief reply lists it once more, unless its
+  `error` is 0.
 - A chain that began before shares were recorded counts them from its next reply.
 - Points are picked greedily, and needn't give the least possible error. While a series has hidden
   outages, every other point goes to showing the longest of them, however the points are split among
@@ -57,13 +66,15 @@
   budget is, with no point or exponent.
 - A follow-up that could get 400 or `outside_chain` gets 400. So does a null, or a name or a time that
   no series or reading could have.
+- A first request gets 400 even for `"brief":false`.
 - Someone else's cursor gets the same 404 as one that never was, even for a manager.
 - Cursors last for 30 days from the first reply, and then get 404 `unknown_cursor`.
 - If the disk is full, or a reader's unexpired replies add up to about 500 MB, a reply still comes,
   but its cursor is "" and it can't be followed up. A reply that lists other than all of its
-  chain's series, in their order, also counts the bytes of the chain's names.
+  chain's series, in their order, also counts the bytes of the chain's names. A skipped series counts
+  as if it were listed.
 - One request covers at most 10,000,000 readings. More get 422 `too_many_readings`. That counts the
-  whole window of each series that it lists, whatever its range.
+  whole window of each series that it lists or skips, whatever its range.
 - Requests for curves wait their turn if, by an estimate, they'd take over half of the server's memory
   together. One reader can't take every turn. After 3 minutes of waiting, a request gets 429 `busy`.
 - A request for curves is dropped once its reader hangs up. Closing just the sending side of the
