@@ -11,7 +11,7 @@ import ./part { Source }
 import ./reading { Reading, Time, first_time, last_time }
 import ./receipts
 import ./reply { Reply, TooSmall, are_honest, is_body_of, is_worth_sending }
-import ./state { database, Name, State, Window }
+import ./state { database, Name, Served, State, Window }
 import ./update { Held }
 import ./workload
 
@@ -249,7 +249,7 @@ fn reply_to(
     any receipts.chain_to(_, _, _, positions) returned chain {
       focus.is_at(positions, window)
         and receipts.is_chain_to(state, reader, earlier, positions, chain)
-        and any sources(_, _, _, _, _) returned found {
+        and any sources(_, _, _, _, _, _) returned found {
           found.size == focus.series.size
             and are_stored(found, state, window, focus, chain.held)
             and are_honest(result.parts, found)
@@ -263,7 +263,7 @@ fn reply_to(
   }
 
   chain = receipts.chain_to(state, reader, earlier, focus.positions_in(window))
-  found = sources(state, window, focus, chain.held, max_readings)
+  found = sources(state, window, focus, chain.held, chain.served, max_readings)
   Reply.new(found, cursor, max_size, past: chain.served)
 }
 
@@ -308,7 +308,14 @@ spec fn are_stored(
 }
 
 // Reads each series as it's stored now, so a follow-up accounts for readings that came since.
-fn sources(state: State, window: Window, focus: Focus, held: [Held], limit: Int) -> List<Source> {
+fn sources(
+  state: State,
+  window: Window,
+  focus: Focus,
+  held: [Held],
+  past: [List<Served?>],
+  limit: Int,
+) -> List<Source> {
   claim if succeeds {
     result.size == focus.series.size and are_stored(result, state, window, focus, held)
   }
@@ -322,8 +329,14 @@ fn sources(state: State, window: Window, focus: Focus, held: [Held], limit: Int)
       else fail error.new(422, "This covers over {limit} readings.", code: "too_many_readings")
 
     count += history.readings.size
-    goal = focus.goal_for(name)
-    found.push(Source { name, priority: series.priority, history, held: held[i], goal })
+    found.push(Source {
+      name,
+      priority: series.priority,
+      history,
+      held: held[i],
+      held_error: receipts.last_error(past, i),
+      goal: focus.goal_for(name),
+    })
   }
 
   found

@@ -7,12 +7,13 @@ import ./picks { Picks, can_follow, chosen_can_follow }
 import ./state { Priority }
 import ./update { Held, Update, leads_to }
 
-// A series that a reader asked for.
+// A series that a reader asked for. `held_error` is the error that they were last told.
 pub data Source {
   name: Text,
   priority: Priority,
   history: History,
   held: Held,
+  held_error: Int = 0,
   goal: Goal = Goal {},
 }
 

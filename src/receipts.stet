@@ -186,6 +186,16 @@ fn held_after(newest_first: [Receipt], i: Size) -> Held {
   held
 }
 
+// The error that a chain's replies left the series at `i` with, or 0 if none recorded it. That's
+// safe to compare with, since readings are only added: a curve that has no error now never had one.
+pub fn last_error(past: [List<Served?>], i: Size) -> Int {
+  for reply in reverse past {
+    if reply[i] is some(served) { return served.error }
+  }
+
+  0
+}
+
 pub fn remove_as_they_expire() {
   jobs.when_due(database, state => state.receipts.times(it => it.expiry), remove)
 }

@@ -1,5 +1,7 @@
 import ./curve { History }
+import ./goal { Goal }
 import ./part { Part, Source }
+import ./samples { history_of }
 
 const window = Window { series: ["air"], from: 0, to: 9 }
 
@@ -42,4 +44,20 @@ test "a reply that lists one series counts all of its chain's names toward the q
   reply = Reply.new([one], "a", 512)
   add(edit state, saved_state.fake_tx("ann", Moment.epoch()), "a", wide, none, reply)
   expect quota_used(state, "ann") >= reply.body.size + 64 * 64
+}
+
+// A series whose reply has just its two ends, and so an error of `height`.
+fn spike(name: Str, height: Int) -> Source {
+  history = history_of([(0, 0), (1, height), (2, 0)])
+  Source { name, priority: 1, history, held: Map(), goal: Goal { max_error: height } }
+}
+
+test "a chain remembers each series' error from the last reply that had it" {
+  var state = State {}
+  both = Window { ..window, series: ["air", "wind"] }
+  tx = saved_state.fake_tx("ann", Moment.epoch())
+  add(edit state, tx, "a", both, none, Reply.new([spike("air", 5), spike("wind", 7)], "a", 512))
+  add(edit state, tx, "b", both, "a", Reply.new([spike("wind", 9)], "b", 512))
+  past = chain_to(state, "ann", "b", [1, 0]).served
+  expect last_error(past, 0) == 9 and last_error(past, 1) == 5
 }

@@ -33,6 +33,7 @@ pub fn Reply.new(
       served.priority == sources[i].priority
         and served.is_done == result.parts[i].has_enough
         and served.size == result.parts[i].lists_size()
+        and served.error == result.parts[i].sent.error
     }
   }
 
@@ -52,6 +53,7 @@ pub fn Reply.new(
     size: parts[i].lists_size(),
     is_done: parts[i].has_enough,
     picks: parts[i].update.times.size - drafts[i].smallest.update.times.size,
+    error: parts[i].sent.error,
   })
 
   Reply { body: body_of(cursor, parts), parts, served }

@@ -21,10 +21,10 @@ pub data Series { unit: Label, instrument: Label, max_gap_ms: Gap, priority: Pri
 // What a chain of replies covers. `from` and `to` are both included.
 pub data Window { series: List<Name>, from: Time, to: Time }
 
-// What one series had in one reply: its priority then, and the bytes of its lists. `picks` counts
-// its new points apart from the curve's ends and edge readings, and is 0 if an older release wrote
-// it. A series that had enough counts as done.
-pub data Served { priority: Priority, size: Size, is_done: Bool, picks: Size = 0 }
+// What one series had in one reply: its priority then, the bytes of its lists, and the error that
+// it was left with. `picks` counts its new points apart from the curve's ends and edge readings.
+// That and `error` are 0 if an older release wrote it. A series that had enough counts as done.
+pub data Served { priority: Priority, size: Size, is_done: Bool, picks: Size = 0, error: Int = 0 }
 
 // What one reply sent, with an update for each series that it listed. Its key is the reply's
 // cursor, and `earlier` is the cursor of the reply that it followed up.
