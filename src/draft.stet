@@ -31,7 +31,7 @@ pub fn Draft.new(source: Source, earlier: Size) -> Draft {
 
   // The last few points may cost less than one, since they can save links and digits of the error.
   var next = Part.of_picks(source, picks, 1)
-  if whole_part(source, picks) is some(whole) and whole.text.size <= next.text.size { next = whole }
+  if whole_part(source, picks) is some(whole) and whole.size() <= next.size() { next = whole }
   Draft { picks, smallest, next }
 }
 
@@ -46,7 +46,7 @@ pub fn Draft.finish(edit self, source: Source, limit: Int) {
 
 // The bytes beyond the smallest part that bring a pick, or none if the series has enough.
 pub fn Draft.cost_of_next(self) -> Size? {
-  @next.map(part => max(part.text.size - @smallest.text.size, 0))
+  @next.map(part => max(part.size() - @smallest.size(), 0))
 }
 
 // The bytes beyond the smallest part that give the series enough, or none if its picks can't.
@@ -54,23 +54,23 @@ pub fn Draft.cost_of_all(self, source: Source) -> Int? {
   proved require @is_for(source)
   claim never panics
 
-  whole_part(source, @picks).map(part => part.text.size - @smallest.text.size)
+  whole_part(source, @picks).map(part => part.size() - @smallest.size())
 }
 
 // The best part with a pick that fits in `max_size` bytes. Each one is measured as it would be
 // sent, because a point's size depends on its neighbors.
 pub fn Draft.largest_part(self, source: Source, max_size: Int) -> Part? {
   proved require @is_for(source)
-  claim (result is not none) == (@next is some(part) and part.text.size <= max_size)
+  claim (result is not none) == (@next is some(part) and part.size() <= max_size)
   claim if result is some(part) {
-    part.text.size <= max_size and is_honest(part, source) and part.brings_a_point()
+    part.size() <= max_size and is_honest(part, source) and part.brings_a_point()
   }
 
   claim never panics
 
   var best = try @next
-  if best.text.size > max_size { return none }
-  if whole_part(source, @picks) is some(whole) and whole.text.size <= max_size { return whole }
+  if best.size() > max_size { return none }
+  if whole_part(source, @picks) is some(whole) and whole.size() <= max_size { return whole }
 
   var low = 1, high = @picks.count()
   while low < high {
@@ -78,14 +78,14 @@ pub fn Draft.largest_part(self, source: Source, max_size: Int) -> Part? {
 
     middle = (low + high + 1) / 2
     part = Part.of_picks(source, @picks, middle)
-    if part.text.size <= max_size { (low, best) = (middle, part) } else { high = middle - 1 }
+    if part.size() <= max_size { (low, best) = (middle, part) } else { high = middle - 1 }
   }
 
   // Once in a while fewer points take more bytes, since they may need more links.
   stop = @picks.best_stop(low)
   if stop == low { return best }
   part = Part.of_picks(source, @picks, stop)
-  if part.text.size <= max_size { part } else { best }
+  if part.size() <= max_size { part } else { best }
 }
 
 // The part that gives the series enough, if that takes some picks and they've all been made.

@@ -15,6 +15,7 @@ pub data Source {
   held: Held,
   held_error: Int = 0,
   goal: Goal = Goal {},
+  is_brief: Bool = false,
 }
 
 // The lists are an Update's, packed, and an empty one is left out. `done` says that the curve is
@@ -33,8 +34,16 @@ pub data Sent is Json {
   patchy: List<Int>? = none,
 }
 
-// `curve` is what the reader has once they've read `text`.
-pub data Part { curve: ProofOnly<Curve>, update: Update, sent: Sent, text: Text, has_enough: Bool }
+// `curve` is what the reader has once they've read `text`. A part that's skipped isn't sent, but
+// it's recorded as any other is.
+pub data Part {
+  curve: ProofOnly<Curve>,
+  update: Update,
+  sent: Sent,
+  text: Text,
+  has_enough: Bool,
+  is_skipped: Bool,
+}
 
 // Whether the part's text gives the reader a faithful curve, states its error, repeats no point,
 // says that it's done just when nothing is left out, and is true about their goal.
@@ -119,7 +128,14 @@ pub fn Part.new(source: Source, chosen: [Size]) -> Part {
     patchy: field(update.patchy),
   }
 
-  Part { text: json.encode(sent), curve: proof_only(curve), update, sent, has_enough }
+  // A late reading can raise the error without bringing a point, and the reader has to be told.
+  is_skipped = source.is_brief and update.is_empty() and curve.error == source.held_error
+  Part { text: json.encode(sent), curve: proof_only(curve), update, sent, has_enough, is_skipped }
+}
+
+// The bytes that it takes in a reply, with a comma after it.
+pub fn Part.size(self) -> Int {
+  if @is_skipped { 0 } else { @text.size + 1 }
 }
 
 pub fn Part.brings_a_point(self) -> Bool { not @update.times.is_empty() }

@@ -47,7 +47,7 @@ pub fn Reply.new(
 
   for i in 0..drafts.size { drafts[i].finish(sources[i], max_size / min_point_size) }
 
-  parts = fill(sources, drafts, cursor, max_size, past)
+  parts = fill(sources, drafts, room_for_parts(max_size, cursor.size), past)
   served = List.filled_by(parts.size, i => Served {
     priority: sources[i].priority,
     size: parts[i].lists_size(),
@@ -95,18 +95,21 @@ spec fn are_for(drafts: [Draft], sources: [Source]) -> Bool {
 
 fn size_needed(drafts: [Draft], cursor_size: Size) -> Int {
   claim every max_size: Int {
-    (result <= max_size) == has_room(drafts, max_size - smallest_size(drafts, cursor_size))
+    (result <= max_size)
+      == (frame_size(cursor_size) <= max_size
+        and has_room(drafts, room_for_parts(max_size, cursor_size) - smallest_size(drafts)))
   }
 
-  smallest =
-    frame_size(cursor_size, drafts.size) + drafts.sum(draft => Int(draft.smallest.text.size))
-  if drafts.any(draft => draft.smallest.brings_a_point()) { return smallest }
-  smallest + (drafts.filter_map(draft => draft.cost_of_next()).min() else 0)
+  var size = drafts.sum(draft => draft.smallest.size())
+  if not drafts.any(draft => draft.smallest.brings_a_point()) {
+    size += drafts.filter_map(draft => draft.cost_of_next()).min() else 0
+  }
+
+  // The last part has no comma, and there may be no parts at all.
+  frame_size(cursor_size) + max(size - 1, 0)
 }
 
-spec fn smallest_size(drafts: [Draft], cursor_size: Size) -> Int {
-  frame_size(cursor_size, drafts.size) + drafts.sum(draft => draft.smallest.text.size)
-}
+spec fn smallest_size(drafts: [Draft]) -> Int { drafts.sum(draft => draft.smallest.size()) }
 
 // Whether `spare` bytes beyond the smallest parts are enough for a reply that's worth sending.
 spec fn has_room(drafts: [Draft], spare: Int) -> Bool {
@@ -116,31 +119,23 @@ spec fn has_room(drafts: [Draft], spare: Int) -> Bool {
 }
 
 spec fn next_fits(draft: Draft, spare: Int) -> Bool {
-  draft.next is some(part) and part.text.size <= draft.smallest.text.size + spare
+  draft.next is some(part) and part.size() <= draft.smallest.size() + spare
 }
 
 // Each series is offered its share of what's spare, and leaves the rest to the others. The last is
 // offered all that's left, so if no other took a point, it has room for one.
-fn fill(
-  sources: [Source],
-  drafts: [Draft],
-  cursor: Str,
-  max_size: Int,
-  past: [List<Served?>],
-) -> List<Part> {
-  proved require are_for(drafts, sources)
-    and has_room(drafts, max_size - smallest_size(drafts, cursor.size))
+fn fill(sources: [Source], drafts: [Draft], room: Int, past: [List<Served?>]) -> List<Part> {
+  proved require are_for(drafts, sources) and has_room(drafts, room - smallest_size(drafts))
   claim are_honest(result, sources) and is_worth_sending(result)
-  claim frame_size(cursor.size, result.size) + texts_size(result) <= max_size
+  claim parts_size(result) <= room
 
   var parts = drafts.map(draft => draft.smallest)
-  var spare = max_size - body_of(cursor, parts).size
+  var spare = room - parts.sum(part => part.size())
   var queue = Queue.new(bids(sources, drafts, spare), past)
   spec first_spare = spare
   loop {
     // Every byte is either used or spare, which is why the body fits.
-    invariant spare >= 0
-      and frame_size(cursor.size, parts.size) + texts_size(parts) + spare == max_size
+    invariant spare >= 0 and parts_size(parts) + spare == room
 
     // Until some series takes a point, one that has room for a point is still waiting.
     invariant every i: Size {
@@ -150,12 +145,12 @@ fn fill(
     invariant is_worth_sending(parts)
       or (not queue.is_empty()
         and spare == first_spare
-        and every i in 0..parts.size { parts[i].text.size == drafts[i].smallest.text.size })
+        and every i in 0..parts.size { parts[i].size() == drafts[i].smallest.size() })
 
     (i, offer) = queue.next_offer(spare) else break
-    size = parts[i].text.size
+    size = parts[i].size()
     if drafts[i].largest_part(sources[i], size + offer) is some(part) {
-      spare -= part.text.size - size
+      spare -= part.size() - size
       parts[i] = part
     }
   }
@@ -192,7 +187,8 @@ fn bids(sources: [Source], drafts: [Draft], spare: Int) -> List<Bid> {
   found
 }
 
-// Whether `body` has this cursor, and then the text of each part, in order, as a JSON array.
+// Whether `body` has this cursor, and then the text of each part that isn't skipped, in order, as a
+// JSON array.
 pub spec fn is_body_of(body: [u8], cursor: Str, parts: [Part]) -> Bool {
   opaque
   body == `{"cursor":"`.bytes + cursor.bytes + `","series":[`.bytes + listed(parts) + "]}".bytes
@@ -200,26 +196,33 @@ pub spec fn is_body_of(body: [u8], cursor: Str, parts: [Part]) -> Bool {
 
 spec fn listed(parts: [Part]) -> [u8] {
   last = parts.last() else return []
-  if parts.size == 1 { return last.text.bytes }
-  listed(parts[..parts.size - 1]) + [','] + last.text.bytes
+  earlier = parts[..parts.size - 1]
+  if last.is_skipped { return listed(earlier) }
+  if every part in earlier { part.is_skipped } { return last.text.bytes }
+  listed(earlier) + [','] + last.text.bytes
 }
 
 fn body_of(cursor: Str, parts: [Part]) -> Text {
   claim is_body_of(result, cursor, parts)
-  claim result.size == frame_size(cursor.size, parts.size) + texts_size(parts)
+  claim result.size == frame_size(cursor.size) + max(parts_size(parts) - 1, 0)
 
-  var body = `{"cursor":"` + cursor + `","series":[`
-  for i, part in parts {
-    if i > 0 { body.push(',') }
+  var body = `{"cursor":"` + cursor + `","series":[`, is_first = true
+  for part in parts {
+    if part.is_skipped { continue }
+    if not is_first { body.push(',') }
     body.add(part.text)
+    is_first = false
   }
 
   body + "]}"
 }
 
 // The bytes of a body that aren't in its parts.
-fn frame_size(cursor_size: Size, count: Size) -> Int {
-  `{"cursor":"","series":[]}`.size + cursor_size + max(count - 1, 0)
+fn frame_size(cursor_size: Size) -> Int { `{"cursor":"","series":[]}`.size + cursor_size }
+
+// Each part's size counts a comma, which the last doesn't need.
+fn room_for_parts(max_size: Int, cursor_size: Size) -> Int {
+  max_size - frame_size(cursor_size) + 1
 }
 
-spec fn texts_size(parts: [Part]) -> Int { parts.sum(part => part.text.size) }
+spec fn parts_size(parts: [Part]) -> Int { parts.sum(part => part.size()) }

@@ -266,3 +266,48 @@ test "once a series is within its `max_error`, its points all go to outages" {
   asked = Source { ..source(history), goal: Goal { max_error: 9 } }
   expect Reply.new([asked], "c", 1_000).parts[0].update.times == [0, 3, 30, 32]
 }
+
+// A series in a brief request, whose reader holds its two ends and knows their error.
+fn briefly(name: Str, history: History) -> Source {
+  held_error = history.error_between(0, history.readings.size - 1)
+  Source { ..begun(history), name, held_error, is_brief: true }
+}
+
+fn calm(max_gap_ms: Int = 10) -> History { history_of([(0, 1), (10, 1)], max_gap_ms) }
+
+test "a reply that skips every series needs room for just its cursor" {
+  (sources, body) = ([briefly("a", calm()), briefly("b", calm())], `{"cursor":"c","series":[]}`)
+  expect needed_for(sources) == body.size and Reply.new(sources, "c", body.size).body == body
+}
+
+test "skipped series take no space, wherever they come" {
+  (busy, idle) = (briefly("a", wandering(500, seed: 1)), briefly("b", calm()))
+  (mixed, alone) = ([idle, busy, idle], [Source { ..busy, is_brief: false }])
+  expect needed_for(mixed) == needed_for(alone)
+
+  max_size = needed_for(alone) + each(0..30)
+  (brief, plain) = (Reply.new(mixed, "c", max_size), Reply.new(alone, "c", max_size))
+  expect brief.body == plain.body and brief.body_without_cursor() == plain.body_without_cursor()
+}
+
+test "a series that's waiting is skipped, unless a late reading has raised its error" {
+  // This one's ends have to come, so the least reply has no room for another point.
+  busy = Source { ..source(calm()), is_brief: true }
+  var waiting = briefly("b", bulky(500))
+  expect not least_reply([busy, waiting]).body.contains(`"b"`)
+
+  readings = bulky(500).readings.map(reading => (Int(reading.at), Int(reading.value)))
+  waiting.history = history_of((readings + [(1, -900_000_000_000_000)]).sorted())
+  reply = least_reply([busy, waiting])
+  error = waiting.history.error_between(0, 500)
+  expect reply.body.ends_with(",\{\"name\":\"b\",\"error\":{error},\"done\":false}]}")
+  expect reply.parts[0].brings_a_point()
+}
+
+fn least_reply(sources: [Source]) -> Reply { Reply.new(sources, "c", needed_for(sources)) }
+
+test "a finished series isn't skipped if it has a link to correct" {
+  corrected = Source { ..briefly("a", calm()), history: calm(max_gap_ms: 5) }
+  expect least_reply([corrected]).body
+    == `{"cursor":"c","series":[{"name":"a","error":0,"done":true,"outage":[1,0]}]}`
+}

@@ -32,6 +32,10 @@ pub fn Update.new(held: Held, curve: Curve) -> Update {
   }
 }
 
+pub fn Update.is_empty(self) -> Bool {
+  @times.is_empty() and @line.is_empty() and @outage.is_empty() and @patchy.is_empty()
+}
+
 // The link that a reader has at a time once they've read `update`, by README.md's steps, if they
 // had `before` there. It's none where they have no point.
 pub spec fn link_after(update: Update, at: Int, before: Link?) -> Link? {
