@@ -47,7 +47,15 @@ data Start {
 
 Start is Json { null_is_none = false }
 
-data FollowUp { series: Names?, from: Time?, to: Time?, max_error: MaxErrors?, budget: Budget }
+data FollowUp {
+  series: Names?,
+  from: Time?,
+  to: Time?,
+  max_error: MaxErrors?,
+  brief: Bool = false,
+  budget: Budget,
+}
+
 FollowUp is Json { null_is_none = false }
 
 // Where the window ends for the follow-ups of a reply. Each of them has to bring every series'
@@ -108,7 +116,7 @@ fn follow_up(caller: SignedIn<Text>, request: Request, cursor: Str, wanted: Foll
   }
 
   window = database.read(request, state => receipts.find(state, caller.id, cursor).window)
-  focus = Focus.new(window, wanted.series, wanted.from, wanted.to, wanted.max_error)
+  focus = Focus.new(window, wanted.series, wanted.from, wanted.to, wanted.max_error, wanted.brief)
   send_in_turn(
     caller,
     request,
@@ -336,6 +344,7 @@ fn sources(
       held: held[i],
       held_error: receipts.last_error(past, i),
       goal: focus.goal_for(name),
+      is_brief: focus.is_brief,
     })
   }
 

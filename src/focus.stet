@@ -10,8 +10,8 @@ pub type Names = List<Name>
 
 pub type MaxErrors = Map<Text, MaxError>
 
-// The reply lists `series`, in that order.
-pub data Focus { series: Names, range: Range?, max_errors: MaxErrors? }
+// The reply lists `series`, in that order. If it's brief, it skips those that have nothing new.
+pub data Focus { series: Names, range: Range?, max_errors: MaxErrors?, is_brief: Bool }
 
 // What the reader left out is none.
 pub fn Focus.new(
@@ -20,10 +20,15 @@ pub fn Focus.new(
   from: Time? = none,
   to: Time? = none,
   max_errors: MaxErrors? = none,
+  is_brief: Bool = false,
 ) -> Focus {
   claim if succeeds { result.series == (series else window.series) }
   claim if succeeds {
     every name in result.series { window.series.has(name) }
+  }
+
+  if is_brief and not (from is none and to is none and max_errors is none) {
+    fail error.bad_request("`brief` can't be given with `from`, `to` or `max_error`.")
   }
 
   if from is some(start) and to is some(end) and start > end {
@@ -45,7 +50,7 @@ pub fn Focus.new(
   }
 
   range = if from is none and to is none { none } else { some(Range { from: first, to: last }) }
-  Focus { series: listed, range, max_errors }
+  Focus { series: listed, range, max_errors, is_brief }
 }
 
 pub fn Focus.goal_for(self, name: Str) -> Goal {

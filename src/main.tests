@@ -876,6 +876,7 @@ data Zoom is json.Json {
   from: Int? = none,
   to: Int? = none,
   max_error: Map<Text, Int>? = none,
+  brief: Bool? = none,
   budget: Int = 2_000,
 }
 
@@ -1094,10 +1095,15 @@ test "a range has enough though outages are hidden outside it, and may lie insid
   })
 }
 
-// Each series' share of these replies' list bytes, in percent.
+// Each series' share of these replies' list bytes, in percent, in the order of the first reply.
 fn percentages(replies: [Reply]) -> List<F64> {
-  sizes = replies.map(reply => list_bytes(reply))
-  totals = List.filled_by(sizes[0].size, i => sizes.sum(sent => sent[i]))
+  var by_name = Map<Text, Int>()
+  for reply in replies {
+    names = names_in(reply)
+    for i, bytes in list_bytes(reply) { by_name.get_or_insert(names[i], 0) += bytes }
+  }
+
+  totals = by_name.values()
   totals.map(total => F64(100 * total) / F64(totals.sum()))
 }
 
@@ -1121,12 +1127,16 @@ test "zooms are shared among the series that they list, and leave the others' cl
   })
 }
 
-// Air has priority 3, and each series has 4,000 squares from minute 0 on.
+// 4,000 squares, from minute 0 on.
+fn squares_from_zero() -> History {
+  history_of(List.filled_by(4_000, i => (i * minute, i * i % 4_001 * 100_000)), 90_000)
+}
+
+// Air has priority 3.
 fn begin_squares() -> Reply {
   names: List<Text> = ["air", "wind", "snow"]
-  history = history_of(List.filled_by(4_000, i => (i * minute, i * i % 4_001 * 100_000)), 90_000)
   for name in names {
-    add_series(name, history, if name == "air" { 3 } else { 1 })
+    add_series(name, squares_from_zero(), if name == "air" { 3 } else { 1 })
   }
 
   ask(names, 1_000)
@@ -1214,6 +1224,112 @@ test "two zooms on one cursor at the same time each go on from their own points"
       drawing.expect_faithful_to(each_minute(storm))
       expect drawing.is_done
     }
+  })
+}
+
+fn follow_briefly(reply: Reply, budget: Int = 2_000) -> Reply {
+  zoom(reply, Zoom { brief: true, budget })
+}
+
+// The series in `stormy` have the storm, and the rest are calm. The reply has just their ends.
+fn begin_weather(names: [Text], stormy: [Text], budget: Int = 2_000) -> Reply {
+  for name in names {
+    add_series(name, if stormy.has(name) { each_minute(storm) } else { each_minute([1, 1]) })
+  }
+
+  max_error = Map.of(stormy, name => (copy name, 8_000_000))
+  user("ann").post("/curves", json.encode(Zoom { series: copy names, max_error, budget }))
+}
+
+test "a brief follow-up skips finished series, and the next plain one lists them" {
+  with_server(() => {
+    second = follow_briefly(begin_weather(["air", "wind"], stormy: ["air"]))
+    expect names_in(second) == ["air"]
+    expect stated_in(second, 0) == Stated { error: 0, done: true }
+
+    third = follow_briefly(second)
+    expect third.status() == 200 and third.json_at("series") == "[]"
+    expect follow(third, 2_000).json_at("series")
+      == `[{"name":"air","error":0,"done":true},{"name":"wind","error":0,"done":true}]`
+  })
+}
+
+test "a brief follow-up skips after a restart, and `brief` false changes nothing" {
+  with_server(() => {
+    first = begin_weather(["air", "wind"], stormy: ["air"])
+    kill()
+    start([])
+    expect names_in(follow_briefly(first)) == ["air"]
+
+    (full, plain) = (zoom(first, Zoom { brief: false }), follow(first, 2_000))
+    expect names_in(full) == ["air", "wind"]
+    expect full.body.replace(full.text_at("cursor"), plain.text_at("cursor")) == plain.body
+  })
+}
+
+fn numbered_names(count: Size) -> List<Text> { List.filled_by(count, i => "s{i.zero_pad(2)}") }
+
+test "skipped series take none of a budget" {
+  with_server(() => {
+    first = begin_weather(numbered_names(64), stormy: ["s00"], budget: 20_000)
+    expect named_budget(follow(first, 512)) > 512
+    second = follow_briefly(first, 512)
+    expect second.status() == 200 and names_in(second) == ["s00"] and wire_size(second) <= 512
+    expect_exact(second, 1)
+  })
+}
+
+test "a brief follow-up considers just the series that it names, in their order" {
+  with_server(() => {
+    first = begin_weather(["air", "wind", "snow"], stormy: ["air", "snow"])
+    second = zoom(first, Zoom { brief: true, series: ["wind"] })
+    expect second.json_at("series") == "[]"
+    third = zoom(second, Zoom { brief: true, series: ["snow", "wind", "air"] })
+    expect names_in(third) == ["snow", "air"]
+    expect_exact(third, 2)
+  })
+}
+
+test "`brief` is refused in a first request, with a goal, or unless it's true or false" {
+  with_server(() => {
+    first = begin_weather(["air", "wind"], stormy: ["air"])
+    malformed = [
+      `"brief":1`,
+      `"brief":"true"`,
+      `"brief":null`,
+      `"brief":true,"from":0`,
+      `"brief":true,"to":300000`,
+      `"brief":true,"max_error":{}`,
+      `"brief":true,"to":600001,"series":["never"]`,
+    ]
+    for fields in malformed { expect refusal_of(first, fields).status() == 400 }
+    for brief in [true, false] {
+      expect user("ann").post("/curves", json.encode(Zoom { series: ["air"], brief })).status()
+        == 400
+    }
+
+    expect names_in(zoom(first, Zoom { ..minutes(0, 5), brief: false })) == ["air", "wind"]
+  })
+}
+
+test "series that are often skipped still get their shares" {
+  set_time_limit(120s)
+  with_server(() => {
+    names = numbered_names(12)
+    for i, name in names {
+      add_series(name, squares_from_zero(), if i == 0 { 9 } else { 1 })
+    }
+
+    var replies: List<Reply> = [ask(names, 4_000)]
+    for turn in 0..100 {
+      reply = follow_briefly(replies[turn], 600)
+      expect brings_a_point(reply) and wire_size(reply) <= 600
+      for place in 0..reply.int_at("series.size") { expect not times_in(reply, place).is_empty() }
+      replies.push(reply)
+    }
+
+    shares = percentages(replies)
+    expect 40.0 <= shares[0] <= 50.0 and shares[1..].all(share => 3.0 <= share <= 7.0)
   })
 }
 

@@ -26,8 +26,8 @@ pub data Window { series: List<Name>, from: Time, to: Time }
 // That and `error` are 0 if an older release wrote it. A series that had enough counts as done.
 pub data Served { priority: Priority, size: Size, is_done: Bool, picks: Size = 0, error: Int = 0 }
 
-// What one reply sent, with an update for each series that it listed. Its key is the reply's
-// cursor, and `earlier` is the cursor of the reply that it followed up.
+// What one reply sent, with an update for each series that it listed or skipped. Its key is the
+// reply's cursor, and `earlier` is the cursor of the reply that it followed up.
 // Receipts that follow one another all expire together, since each needs those before it.
 pub data Receipt {
   reader: Text,
@@ -37,7 +37,7 @@ pub data Receipt {
   size: Size,  // of the reply's body, and of the window's names if it has its own `listed`
   expires: Moment,
   served: List<Served> = [],   // for each series, unless an older release wrote the receipt
-  listed: List<Text>? = none,  // none if it listed all of the window's series, in their order
+  listed: List<Text>? = none,  // none if it had all of the window's series, in their order
 }
 
 // Where the window's series at `i` is in `updates` and `served`, or none if the reply left it out.
