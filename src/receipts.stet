@@ -35,7 +35,10 @@ pub fn add(edit state: State, tx: Tx, cursor: Str, window: Window, earlier: Text
 
   // A receipt has all of its chain's names, which may be far longer than a reply that lists a few.
   names_size = if listed is none { 0 } else { window.series.sum(name => Int(name.size)) }
-  (size, served) = (reply.body.size + names_size, reply.served)
+
+  // It also records each series that a brief reply skipped.
+  skipped_size = reply.parts.sum(part => if part.is_skipped { Int(part.text.size) } else { 0 })
+  (size, served) = (reply.body.size + names_size + skipped_size, reply.served)
   receipt = Receipt { reader, window, earlier, updates, size, expires, served, listed }
   state.receipts.insert(cursor, receipt)
 }

@@ -4,6 +4,7 @@ import ./part { Part, Source }
 import ./samples { history_of }
 
 const window = Window { series: ["air"], from: 0, to: 9 }
+const wide = Window { ..window, series: List.filled_by(64, i => "{i}".pad_end(64, '_')) }
 
 fn add_at(edit state: State, reader: Str, cursor: Str, earlier: Text?, after: Duration) {
   tx = saved_state.fake_tx(reader, Moment.epoch() + after)
@@ -39,11 +40,21 @@ test "a chain goes on from receipts that have no record of what each series had"
 
 test "a reply that lists one series counts all of its chain's names toward the quota" {
   var state = State {}
-  wide = Window { ..window, series: List.filled_by(64, i => "{i}".pad_end(64, '_')) }
   one = Source { name: wide.series[5], priority: 1, history: History.new(10), held: Map() }
   reply = Reply.new([one], "a", 512)
   add(edit state, saved_state.fake_tx("ann", Moment.epoch()), "a", wide, none, reply)
   expect quota_used(state, "ann") >= reply.body.size + 64 * 64
+}
+
+test "a brief reply counts the series that it skips toward the quota" {
+  var state = State {}
+  sources = wide.series.map(name => {
+    Source { name, priority: 1, history: History.new(10), held: Map(), is_brief: true }
+  })
+
+  reply = Reply.new(sources, "a", 512)
+  add(edit state, saved_state.fake_tx("ann", Moment.epoch()), "a", wide, none, reply)
+  expect reply.body == `{"cursor":"a","series":[]}` and quota_used(state, "ann") >= 64 * 64
 }
 
 // A series whose reply has just its two ends, and so an error of `height`.
