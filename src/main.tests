@@ -1170,6 +1170,10 @@ data Turn {
 
 type Turns = List<Turn> where 1 <= it.size <= 8
 
+fn positions_of(listed: (Which, Which)?) -> List<Int> {
+  listed.map(((a, b)) => Set.of([Int(a), Int(b)]).keys()) else [0, 1]
+}
+
 test "however a reader zooms in and out, no point comes twice and each listed curve is true" (
   turns: Turns,
 ) {
@@ -1186,7 +1190,7 @@ test "however a reader zooms in and out, no point comes twice and each listed cu
     for turn in turns {
       for action in turn.before { disturb(action, edit models, names, reply) }
 
-      listed: List<Int> = turn.listed.map(((a, b)) => Set.of([Int(a), Int(b)]).keys()) else [0, 1]
+      listed = positions_of(turn.listed)
       from = turn.from.map(at => Int(min(at, turn.to else 60)))
       max_error = turn.coarseness.map(steps => steps * 10_000_000_000_000)
       asked = Zoom {
@@ -1330,6 +1334,82 @@ test "series that are often skipped still get their shares" {
 
     shares = percentages(replies)
     expect 40.0 <= shares[0] <= 50.0 and shares[1..].all(share => 3.0 <= share <= 7.0)
+  })
+}
+
+test "a brief reply tells me of a raised error once, whatever replies were lost or left it out" {
+  set_time_limit(120s)
+  with_server(() => {
+    // Wind's ends put it so far ahead of its share that it gets no other point here.
+    first = ask(add_squares([1_000, 1]), 800)
+    expect names_in(follow_briefly(first, 600)) == ["air"]
+
+    _ = post("wind", [(last_square - 1, "5000")])
+    _ = follow_briefly(first, 600)
+    second = zoom(first, Zoom { brief: true, series: ["air"], budget: 600 })
+    kill()
+    start([])
+
+    third = follow_briefly(second, 600)
+    expect names_in(third) == ["air", "wind"] and times_in(third, 1).is_empty()
+    expect stated_in(third, 1) == Stated { error: 4_999_600_001 }
+    expect names_in(follow_briefly(third, 600)) == ["air"]
+  })
+}
+
+// A follow-up, and what happens before it. It lists the series in `listed`, without any repeat.
+data BriefTurn { before: [Action; 2], listed: (Which, Which)?, is_plain: Bool, extra: Extra }
+type BriefTurns = List<BriefTurn> where 1 <= it.size <= 10
+
+test "a brief reply lists just the series with something new, and what I hold of the rest is true" (
+  turns: BriefTurns,
+) {
+  set_time_limit(120s)
+  with_server(() => {
+    // With these names, the smallest budget holds only one series.
+    names = Which.all.map(which => which.name.pad_end(64, '_'))
+    var models = List.filled(2, Model { times: Set.of(first_times) })
+    for i, name in names { add_series(name, models[i].history()) }
+
+    var drawings = List.filled(2, Drawing {})
+    var reply = insist(512, budget => ask_until(names, 60, budget)).1
+    for i, edit drawing in drawings { drawing.read(reply, i) }
+
+    for turn in turns {
+      for action in turn.before { disturb(action, edit models, names, reply) }
+
+      wanted = positions_of(turn.listed)
+      asked = Zoom {
+        series: turn.listed.map(_ => wanted.map(i => names[i])),
+        brief: not turn.is_plain,
+      }
+
+      reply = insist(512 + turn.extra, budget => zoom(reply, Zoom { ..asked, budget })).1
+
+      before = copy drawings
+      for i in wanted {
+        if names_in(reply).find(names[i]) is some(place) { drawings[i].read(reply, place) }
+        drawings[i].expect_faithful_to(models[i].history())
+      }
+
+      expect names_in(reply)
+        == wanted.filter(i => turn.is_plain or drawings[i] != before[i]).map(i => names[i])
+      expect brings_a_point(reply) or wanted.all(i => drawings[i].is_done)
+    }
+  })
+}
+
+test "a brief follow-up at the same time as a late reading never loses it" {
+  with_server(() => {
+    first = begin_weather(["air", "wind"], stormy: [])
+    replies = simulate(only: [], () => tasks.map_index(3, i => {
+      if i == 1 { post("wind", [(30_000, "5")]) } else { follow_briefly(first) }
+    }))
+
+    expect replies[1].status() == 200
+    for second in [replies[0], replies[2]] {
+      expect names_in(second) + names_in(follow_briefly(second)) == ["wind"]
+    }
   })
 }
 

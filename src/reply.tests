@@ -111,7 +111,11 @@ test "if the higher priority's point doesn't fit, the lower one gets the space" 
 // Takes the reader through one more reply.
 fn refine(edit sources: List<Source>, edit past: List<List<Served?>>, max_size: Int) {
   reply = Reply.new(sources, "c", max_size, past)
-  for i, part in reply.parts { part.update.apply_to(edit sources[i].held) }
+  for i, part in reply.parts {
+    part.update.apply_to(edit sources[i].held)
+    sources[i].held_error = part.sent.error
+  }
+
   past.push(reply.served.map(had => some(had)))
 }
 
@@ -310,4 +314,34 @@ test "a finished series isn't skipped if it has a link to correct" {
   corrected = Source { ..briefly("a", calm()), history: calm(max_gap_ms: 5) }
   expect least_reply([corrected]).body
     == `{"cursor":"c","series":[{"name":"a","error":0,"done":true,"outage":[1,0]}]}`
+}
+
+type NameSize = Int where 1 <= it <= 64
+data Rival { priority: Priority, name_size: NameSize, is_flaky: Bool }
+type Rivals = List<Rival> where 2 <= it.size <= 5
+
+// Even the least holds any one point of these series, with its name.
+const max_brief_size = 340
+type BriefSize = Int where 252 <= it <= max_brief_size
+
+// No series may ever be a whole reply ahead of its due, so none is ever more than a few behind.
+test "however often a series is skipped, and however long its name is, it stays near its share" (
+  rivals: Rivals,
+  max_sizes: [BriefSize; 3],
+) {
+  set_time_limit(120s)
+  var sources = List.filled_by(rivals.size, i => {
+    history = wandering(2_500, seed: i, run: if rivals[i].is_flaky { 9 } else { 2_500 })
+    Source { ..briefly("s".repeat(rivals[i].name_size), history), priority: rivals[i].priority }
+  })
+
+  var past = List<List<Served?>>()
+  for turn in 0..30 {
+    refine(edit sources, edit past, max_sizes[turn % 3])
+    totals = List.filled_by(rivals.size, i => total_of(past, i))
+    for i, rival in rivals {
+      due = totals.sum() * rival.priority / rivals.sum(other => Int(other.priority))
+      expect totals[i] <= due + max_brief_size
+    }
+  }
 }
