@@ -107,6 +107,21 @@ try:
             check_range(curves[part["name"]], part, series[part["name"]], asked)
         path = f"/curves/{reply['cursor']}"
 
+    # The smallest budget can't list all four series. What's held of a skipped one has to stay true.
+    errors = {part["name"]: part["error"] for part in reply["series"]}
+    for budget in (512, 1_000_000):
+        began = time.monotonic()
+        status, reply, size = call("ann", "POST", path, {"brief": True, "budget": budget})
+        print(f"a brief {size} of {budget} bytes in {time.monotonic() - began:.1f} s", flush=True)
+        assert status == 200 and size <= budget, reply
+        assert reply["series"] and all("times" in part for part in reply["series"])
+        for part in reply["series"]:
+            apply(curves[part["name"]], part)
+            errors[part["name"]] = part["error"]
+        for name in series:
+            check(curves[name], errors[name], series[name])
+        path = f"/curves/{reply['cursor']}"
+
     server.terminate()
     assert server.wait(30) == 0
 finally:
