@@ -1357,8 +1357,16 @@ test "a brief reply tells me of a raised error once, whatever replies were lost 
   })
 }
 
-// A follow-up, and what happens before it. It lists the series in `listed`, without any repeat.
-data BriefTurn { before: [Action; 2], listed: (Which, Which)?, is_plain: Bool, extra: Extra }
+// A follow-up, and what happens before it. Both series get a reading at `late`, since few draws
+// would otherwise raise the error of one that has to wait.
+data BriefTurn {
+  before: [Action; 2],
+  late: Tick,
+  listed: (Which, Which)?,
+  is_plain: Bool,
+  extra: Extra,
+}
+
 type BriefTurns = List<BriefTurn> where 1 <= it.size <= 10
 
 test "a brief reply lists just the series with something new, and what I hold of the rest is true" (
@@ -1377,6 +1385,9 @@ test "a brief reply lists just the series with something new, and what I hold of
 
     for turn in turns {
       for action in turn.before { disturb(action, edit models, names, reply) }
+      for which in Which.all {
+        disturb(:measure(which, turn.late), edit models, names, reply)
+      }
 
       wanted = positions_of(turn.listed)
       asked = Zoom {
