@@ -252,7 +252,7 @@ pub proof fn error_is_least(
   }
 }
 
-proof fn exact_leaves_nothing_out(history: History, curve: Curve) {
+pub proof fn exact_leaves_nothing_out(history: History, curve: Curve) {
   require is_faithful(history, curve)
   claim curve.is_exact() == leaves_nothing_out(history, curve.points)
 

@@ -70,6 +70,7 @@ fn start(caller: SignedIn<Text>, request: Request, wanted: Start) -> Response {
       and focus.series == wanted.series
       and focus.range is none
       and identical(focus.max_errors, wanted.max_error)
+      and not focus.is_brief
       and earlier is none
   }
 
@@ -113,6 +114,14 @@ fn follow_up(caller: SignedIn<Text>, request: Request, cursor: Str, wanted: Foll
         (range.from, range.to) == (wanted.from else window.from, wanted.to else window.to)
       })
       and identical(focus.max_errors, wanted.max_error)
+      and focus.is_brief == wanted.brief
+  }
+
+  // A brief reply has no goal, so a series only has enough in it if it's done.
+  claim before reply_to(_, _, _, _, _, _, _) {
+    if wanted.brief {
+      wanted.from is none and wanted.to is none and wanted.max_error is none
+    }
   }
 
   window = database.read(request, state => receipts.find(state, caller.id, cursor).window)
@@ -259,7 +268,7 @@ fn reply_to(
         and receipts.is_chain_to(state, reader, earlier, positions, chain)
         and any sources(_, _, _, _, _, _) returned found {
           found.size == focus.series.size
-            and are_stored(found, state, window, focus, chain.held)
+            and are_stored(found, state, window, focus, chain.held, chain.served)
             and are_honest(result.parts, found)
         }
     }
@@ -305,13 +314,16 @@ spec fn are_stored(
   window: Window,
   focus: Focus,
   held: [Held],
+  past: [List<Served?>],
 ) -> Bool {
   every i, source in found {
     i < focus.series.size
       and i < held.size
       and is_stored(source, state, focus.series[i], window)
       and source.goal == focus.goal_for(focus.series[i])
+      and source.is_brief == focus.is_brief
       and identical(source.held, held[i])
+      and receipts.is_last_error(source.held_error, past, i)
   }
 }
 
@@ -325,7 +337,7 @@ fn sources(
   limit: Int,
 ) -> List<Source> {
   claim if succeeds {
-    result.size == focus.series.size and are_stored(result, state, window, focus, held)
+    result.size == focus.series.size and are_stored(result, state, window, focus, held, past)
   }
 
   var found = List<Source>(), count = 0

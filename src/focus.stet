@@ -27,6 +27,8 @@ pub fn Focus.new(
     every name in result.series { window.series.has(name) }
   }
 
+  claim if succeeds and result.is_brief { result.range is none and result.max_errors is none }
+
   if is_brief and not (from is none and to is none and max_errors is none) {
     fail error.bad_request("`brief` can't be given with `from`, `to` or `max_error`.")
   }

@@ -1,11 +1,11 @@
 // One series' part of a reply, as the JSON that's sent.
 import json { Json }
-import ./curve { Curve, History, is_faithful, leaves_nothing_out }
+import ./curve { Curve, History, exact_leaves_nothing_out, is_faithful, leaves_nothing_out }
 import ./goal { Goal, are_enough, chosen_are_enough, is_enough, is_range_error, met_is_enough }
 import ./packed { can_pack, pack, unpacks_to }
 import ./picks { Picks, can_follow, chosen_can_follow }
 import ./state { Priority }
-import ./update { Held, Update, leads_to }
+import ./update { Held, Update, has_all_of, leads_to }
 
 // A series that a reader asked for. `held_error` is the error that they were last told.
 pub data Source {
@@ -46,7 +46,8 @@ pub data Part {
 }
 
 // Whether the part's text gives the reader a faithful curve, states its error, repeats no point,
-// says that it's done just when nothing is left out, and is true about their goal.
+// says that it's done just when nothing is left out, and is true about their goal. A brief
+// reply skips it just when the reader already has that curve and that error.
 pub spec fn is_honest(part: Part, source: Source) -> Bool {
   opaque
   Part { update, sent, text, .. } = part
@@ -58,6 +59,9 @@ pub spec fn is_honest(part: Part, source: Source) -> Bool {
     and sent.error == curve.error
     and sent.done == leaves_nothing_out(source.history, curve.points)
     and answers_goal(part, source)
+    and part.is_skipped
+      == (source.is_brief and has_all_of(source.held, curve) and curve.error == source.held_error)
+    and (if part.is_skipped { update.is_empty() })
     and carries(sent.times, update.times)
     and carries(sent.values, update.values)
     and carries(sent.line, update.line)
@@ -78,6 +82,15 @@ spec fn answers_goal(part: Part, source: Source) -> Bool {
     } else {
       part.sent.enough == part.has_enough
     }
+}
+
+// Skipping doesn't compare `done`, since that follows from the error and the links that are held.
+pub proof fn skipping_keeps_done(part: Part, source: Source) {
+  require is_honest(part, source), part.is_skipped
+  claim part.sent.done
+    == (source.held_error == 0 and every _, link in source.held { link is not :patchy })
+
+  exact_leaves_nothing_out(source.history, part.curve)
 }
 
 spec fn carries(field: List<Int>?, numbers: [Int]) -> Bool {

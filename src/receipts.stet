@@ -4,6 +4,7 @@ import server/jobs
 import server/saved_state { Tx }
 import ./curve { Link }
 import ./reply { Reply }
+import ./shares { served_at }
 import ./state { database, Receipt, Served, State, Window }
 import ./update { Held, Update, link_after }
 
@@ -192,11 +193,22 @@ fn held_after(newest_first: [Receipt], i: Size) -> Held {
 // The error that a chain's replies left the series at `i` with, or 0 if none recorded it. That's
 // safe to compare with, since readings are only added: a curve that has no error now never had one.
 pub fn last_error(past: [List<Served?>], i: Size) -> Int {
+  claim is_last_error(result, past, i)
+
   for reply in reverse past {
     if reply[i] is some(served) { return served.error }
   }
 
   0
+}
+
+pub spec fn is_last_error(stated: Int, past: [List<Served?>], i: Int) -> Bool {
+  opaque
+  if every reply in past { served_at(reply, i) is none } { return stated == 0 }
+  any k, reply in past {
+    served_at(reply, i)?.error == stated
+      and every j in k + 1..past.size { served_at(past[j], i) is none }
+  }
 }
 
 pub fn remove_as_they_expire() {

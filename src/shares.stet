@@ -71,7 +71,7 @@ spec fn among(bids: [Bid], reply: [Served?]) -> [Served?] {
   bids.map(bid => served_at(reply, bid.series))
 }
 
-spec fn served_at(reply: [Served?], i: Int) -> Served? {
+pub spec fn served_at(reply: [Served?], i: Int) -> Served? {
   if 0 <= i < reply.size { reply[i] } else { none }
 }
 

@@ -21,6 +21,7 @@ pub fn Update.new(held: Held, curve: Curve) -> Update {
   }
 
   claim leads_to(result, held, curve)
+  claim result.is_empty() == has_all_of(held, curve)
 
   fresh = curve.points.filter(point => not held.has(point.at))
   Update {
@@ -34,6 +35,11 @@ pub fn Update.new(held: Held, curve: Curve) -> Update {
 
 pub fn Update.is_empty(self) -> Bool {
   @times.is_empty() and @line.is_empty() and @outage.is_empty() and @patchy.is_empty()
+}
+
+// Whether a reader already has each of the curve's points, with its link.
+pub spec fn has_all_of(held: Held, curve: Curve) -> Bool {
+  every point in curve.points { held.get(point.at) == point.link }
 }
 
 // The link that a reader has at a time once they've read `update`, by README.md's steps, if they
