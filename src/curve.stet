@@ -211,6 +211,8 @@ pub fn History.curve(self, chosen: [Size]) -> Curve {
   for k, from in chosen {
     invariant points.size == k
     invariant every j in 0..k { points[j].reading() == @readings[chosen[j]] }
+
+    // The last point's link leads nowhere.
     invariant k == 0 or k < chosen.size or points[k - 1].link is :line
 
     link = if chosen.get(k + 1) is some(to) { @link_between(from, to) } else { :line }

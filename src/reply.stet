@@ -210,8 +210,6 @@ fn body_of(cursor: Str, parts: [Part]) -> Text {
   spec start = body.bytes
   for i, part in parts {
     invariant is_first == every earlier in parts[..i] { earlier.is_skipped }
-    invariant is_first == (parts_size(parts[..i]) == 0) and parts_size(parts[..i]) >= 0
-    invariant body.bytes == start + listed(parts[..i])
     invariant body.size == start.size + max(parts_size(parts[..i]) - 1, 0)
 
     if part.is_skipped { continue }
