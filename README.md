@@ -3,7 +3,7 @@
 An HTTP service for a base at the end of a thin satellite link. Instruments post their full readings
 to it. A reader asks for several series and a byte budget, and gets a coarse curve for each, with
 its worst error. Each follow-up adds detail and repeats no point. It can zoom in on part of a curve,
-and stop when that's good enough.
+stop when that's good enough, or skip the series that have nothing new.
 
 ## Running it
 
@@ -40,7 +40,7 @@ The reply, on one line, is this. The second reading is left out, since it lies o
 | `GET /series` | any token | None. It lists the series, each with its `first` and `last` time. Pass `next` as `?from=` for more |
 | `POST /series/NAME/readings` | that series' instrument | `readings`: up to 10,000 of `at` and `value`, in any order |
 | `POST /curves` | any token | `series`: 1 to 64 names. `budget`: 512 to 1,000,000 bytes. `from` and `to` are optional, and both included. `max_error` is optional |
-| `POST /curves/CURSOR` | whoever got that cursor | `budget`, and any of `series`, `from`, `to` and `max_error` |
+| `POST /curves/CURSOR` | whoever got that cursor | `budget`, and any of `series`, `from`, `to`, `max_error` and `brief` |
 
 Times are milliseconds since 1970 in UTC. A value is within ±1,000,000,000 and has at most six
 decimal places. A name is 1 to 64 of `a-z`, `0-9`, `_`, `-` and `.`. A refusal is JSON with an
@@ -81,9 +81,9 @@ Sort the points by time. A point's link says what lies between it and the next:
 
 For more detail, post a budget to `/curves/CURSOR` with the cursor of the last reply that you got,
 until each series is `done`. If a reply is lost, use the same cursor again. A follow-up brings at
-least one new point, unless every series that it lists is `done` or has enough (see below). If its
-budget can't hold one, it gets 422 `budget_too_small`, which names a budget that can, and the cursor
-stays good. If even 1,000,000 bytes can't hold the links that have to be corrected, as when a
+least one new point, unless every series that you asked about is `done` or has enough (see below).
+If its budget can't hold one, it gets 422 `budget_too_small`, which names a budget that can, and the
+cursor stays good. If even 1,000,000 bytes can't hold the links that have to be corrected, as when a
 manager shortens the `max_gap_ms` of a series that you hold much of, it gets 422
 `too_many_corrections`, and you have to start again.
 
@@ -141,6 +141,33 @@ A name outside the chain, or a time outside its window, gets 422 `outside_chain`
 empty or repeated `series`, a `from` after the `to` that's given with it, and a `max_error` that's
 negative, fractional or for an unlisted series. The cursor stays good.
 
+## Skipping the series that have nothing new
+
+Each series takes about 40 bytes of a reply even if it brings nothing, which can be most of a small
+budget. Say that `air` has 0, 0, 8, 0, 0, 0, 1, 4, 1, 0, 0 at minutes 0 to 10, you hold its two ends,
+and your chain's other series are `done`. This follow-up is brief:
+
+    curl 127.0.0.1:8080/curves/CURSOR -H 'Authorization: Bearer [REDACTED]' \
+      --json '{"brief":true,"budget":512}'
+
+Its reply lists only `air`. Another from its cursor would get a cursor and `"series":[]`.
+
+    {"cursor":"…","series":[{"name":"air","error":0,"done":true,
+      "times":[60000,1,1,1,2,1,1,1,1],"values":[1000000,0,8,-8,0,1,3,-3,-1]}]}
+
+A series is skipped if it has no new point, no corrected link, and the `error` that you were last told.
+Go on with the curve, `error` and `done` that you hold of it, which are all still true. The rest have
+their usual fields and order, so **match them by `name`,** and not by position. A late reading can raise
+the `error` of a series that's waiting its turn, and then it's listed even with no point.
+
+A skipped series takes none of the budget, but counts as listed for shares, so it builds up its claim
+while it waits. A brief reply brings a point unless every series that you asked about is `done`, and
+`budget_too_small` names the least budget for that same brief request.
+
+`brief` applies to that reply alone, and `false` is the same as leaving it out. With `series`, only
+those are considered. These get 400: any other value, `true` with `from`, `to` or `max_error`, and
+`brief` in a first request. The cursor stays good.
+
 ## Where a window ends
 
 A first request with no `to` means "up to the newest reading so far". The chain's window ends at the
@@ -166,9 +193,11 @@ sentence is about requests that get an answer, and not those that panic or run o
 memory.
 
 **Proved of each reply with curves,** from the stored rows to the body that's handed to HTTP:
-- Its body is at least 260 bytes under its budget, and is the cursor and each series' JSON in turn.
-- It lists the series that were asked for, in their order. It's worked out from every stored reading
-  of theirs in the window and no others, and from each one's stored `max_gap_ms` and priority.
+- Its body is at least 260 bytes under its budget, and is the cursor and each listed series' JSON in
+  turn.
+- It lists the series that were asked for, in their order, apart from any that a brief one skips. It's
+  worked out from every stored reading of theirs in the window and no others, and from each one's
+  stored `max_gap_ms` and priority.
 - Every point is one of those readings, and the curve runs from the first of them to the last.
 - No reading is farther from the curve than the stated error, and no smaller error would be true.
 - Each link is the one in the table above, and a series is `done` just when every reading lies on
@@ -177,8 +206,8 @@ memory.
   the reader to exactly that curve.
 - It has a cursor only once its receipt is saved. What a reader is taken to hold is just the points
   and links of their own receipts, from that cursor back to the first reply.
-- It brings a new point, unless every listed series has enough. With no range or `max_error`, that's
-  the same as being `done`.
+- It brings a new point, unless every series that was asked for has enough. With no range or
+  `max_error`, that's the same as being `done`.
 
 **Proved of zooming and stopping.** All of the above holds for any `series`, range and `max_error`.
 With a range, each curve has its edge readings, no reading in the range is farther from it than
@@ -186,6 +215,14 @@ With a range, each curve has its edge readings, no reading in the range is farth
 the range is within its `max_error` and no outage there is hidden. Each of those two fields is there
 just when the request calls for it. That the other new points lie between the edge readings, and stop
 at the first that gives enough, is only tested, as are the refusals.
+
+**Proved of skipping.** Only a follow-up that asks to be brief skips a series. It does so just when the
+reader already holds each point and link of its true curve, and its error is the one that the chain last
+recorded, or 0 if none did. Each reply records every series' true error, and a skipped one's `done`
+follows from the error and links that are held. A brief reply has no range or `max_error`, so it brings
+a point unless every series that was asked for is `done`. A skipped series is recorded for shares as a
+listed one is. That its space goes to points, and that it really gets its share, is only tested, as
+are the 400s.
 
 **Proved of a window.** A first reply covers the series, `from` and `to` that were asked for. Its
 receipt keeps them, but with no `to`, it ends at the latest point in that reply, or stays open if
@@ -202,8 +239,8 @@ can't panic, apart from the first check below.
 **Proved of shares,** among the series that have room for a point in a reply:
 - Each reply records the series' priorities then, and which had enough. Here that counts as `done`.
 - A series that was never `done` is owed all that it fell short of its priority's share in the
-  chain's replies that listed it. If none was ever `done`, it's owed no more than that, apart from
-  rounding. Settling a reply leaves nothing owed to one that was `done` in it. But if all that it
+  chain's replies that listed or skipped it. If none was ever `done`, it's owed no more than that, apart
+  from rounding. Settling a reply leaves nothing owed to one that was `done` in it. But if all that it
   listed were, and it left a series out, they may keep what they were owed, and get no more.
 - Settling a reply doesn't change what's owed to a series that it left out. That the debts still cancel
   out, so that its next offer isn't tilted, is only tested.
@@ -250,4 +287,5 @@ test/link.py counts the built server's bytes on a real socket. slow/largest.sh d
 Over 64 series, the largest budget took 13 seconds and 460 MB. That grows with the points that a
 reader holds, to about a minute and 1.4 GB if it's nearly all of them. A zoom reads the whole window
 of each series that it lists, so it takes about as long. Over 64 series of noise, after two replies of
-the largest budget, a zoom of that budget took 8 seconds and the server 640 MB.
+the largest budget, a zoom of that budget took 8 seconds and the server 640 MB. A brief follow-up
+reads the series that it skips too, and took as long as a plain one.
