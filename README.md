@@ -188,95 +188,95 @@ highest priority, or raise the budget that it needs. The same goes for a window 
 
 ## What's proved, and what's tested
 
-The proofs take the store's and the libraries' word for what they do. Unless it says otherwise, a
-sentence is about requests that get an answer, and not those that panic or run out of time or
-memory.
+The proofs trust the store and the libraries to do what they say. They cover the way from the stored
+readings to the body that's handed to HTTP. They say that an answer is right, but not that you'll get
+one: a request can still run out of time or memory, as in REVIEWS.md.
 
-**Proved of each reply with curves,** from the stored rows to the body that's handed to HTTP:
-- Its body is at least 260 bytes under its budget, and is the cursor and each listed series' JSON in
-  turn.
-- It lists the series that were asked for, in their order, apart from any that a brief one skips. It's
-  worked out from every stored reading of theirs in the window and no others, and from each one's
-  stored `max_gap_ms` and priority.
+**Proved of each reply with curves:**
+- Its body leaves at least 260 bytes of your budget for HTTP's headers.
+- It lists the series that you asked for, in your order, apart from any that a brief reply skips.
+- It's worked out from all of their stored readings in the window, with their stored `max_gap_ms` and
+  priority.
 - Every point is one of those readings, and the curve runs from the first of them to the last.
-- No reading is farther from the curve than the stated error, and no smaller error would be true.
-- Each link is the one in the table above, and a series is `done` just when every reading lies on
-  its curve and no outage is hidden.
-- No point is sent twice, in one reply or in a chain of cursors, and each series' packed JSON takes
-  the reader to exactly that curve.
-- It has a cursor only once its receipt is saved. What a reader is taken to hold is just the points
-  and links of their own receipts, from that cursor back to the first reply.
-- It brings a new point, unless every series that was asked for has enough. With no range or
-  `max_error`, that's the same as being `done`.
+- No reading is farther from the curve than `error`, and no smaller `error` would be true.
+- Each link means what the table above says. A series is `done` just when every reading lies on its
+  curve and no outage is hidden.
+- Applying it to the curve that you hold gives you exactly the curve that it describes.
+- No point is sent twice, in one reply or in a chain of cursors.
+- It brings a new point, unless every series that you asked about is `done` or has enough.
+- It has a cursor only once the server has saved what it sent. A follow-up assumes that you hold just
+  what you were sent in that chain, up to that cursor.
 
-**Proved of zooming and stopping.** All of the above holds for any `series`, range and `max_error`.
-With a range, each curve has its edge readings, no reading in the range is farther from it than
-`range_error`, and no smaller one would be true. A series has `enough` true just when every reading in
-the range is within its `max_error` and no outage there is hidden. Each of those two fields is there
-just when the request calls for it. That the other new points lie between the edge readings, and stop
-at the first that gives enough, is only tested, as are the refusals.
+**Proved of zooming and stopping:**
+- All of the above holds for any `series`, range and `max_error`.
+- With a range, each curve has its edge readings. No reading in the range is farther from the curve
+  than `range_error`, and no smaller one would be true.
+- `enough` is true just when every reading in the range is within your `max_error`, and no outage
+  there is hidden.
+- `range_error` and `enough` are there just when your request calls for them.
 
-**Proved of skipping.** Only a follow-up that asks to be brief skips a series. It does so just when the
-reader already holds each point and link of its true curve, and its error is the one that the chain last
-recorded, or 0 if none did. Each reply records every series' true error, and a skipped one's `done`
-follows from the error and links that are held. A brief reply has no range or `max_error`, so it brings
-a point unless every series that was asked for is `done`. A skipped series is recorded for shares as a
-listed one is. That its space goes to points, and that it really gets its share, is only tested, as
-are the 400s.
+That the other new points lie between the edge readings, and stop once you have enough, is only tested.
 
-**Proved of a window.** A first reply covers the series, `from` and `to` that were asked for. Its
-receipt keeps them, but with no `to`, it ends at the latest point in that reply, or stays open if
-there's none. A follow-up is worked out for the window in its cursor's receipt, and records the same
-one. That newer readings then leave a follow-up's bytes just as they'd have been is only tested.
+**Proved of skipping:**
+- Only a brief follow-up skips a series.
+- It skips one just when it has no new point or corrected link for you, and its `error` is the last one
+  that was saved for your chain. So the curve, `error` and `done` that you hold are still true.
+- A skipped series counts toward shares as a listed one does.
 
-**Proved of a budget that's too small.** For the same readings, chain and request there's one least
-size, whatever the budget. A reply is refused as too small just when it has less room than that, and
-the budget that the refusal names is that size and the 260 bytes. It's always one that can be asked
-for, and a reader is told to start again only if none would do. That the least size is no more than
-a point needs, and the wording of the message, are only tested. Picking and packing a series' points
-can't panic, apart from the first check below.
+That the space which this saves goes to more points is only tested.
 
-**Proved of shares,** among the series that have room for a point in a reply:
-- Each reply records the series' priorities then, and which had enough. Here that counts as `done`.
-- A series that was never `done` is owed all that it fell short of its priority's share in the
-  chain's replies that listed or skipped it. If none was ever `done`, it's owed no more than that, apart
-  from rounding. Settling a reply leaves nothing owed to one that was `done` in it. But if all that it
-  listed were, and it left a series out, they may keep what they were owed, and get no more.
-- Settling a reply doesn't change what's owed to a series that it left out. That the debts still cancel
-  out, so that its next offer isn't tilted, is only tested.
-- Each offer of space is, to within a byte, what would bring that series level with those still
-  waiting, so far as the space allows. One that's no further ahead than they are is offered at least
-  its priority's share, and the last is offered all that's left.
+**Proved of a window:**
+- A first reply covers the series, `from` and `to` that you asked for.
+- With no `to`, the window then ends at that reply's latest point, or stays open if it has none.
+- Every follow-up keeps that window.
 
-That's the arithmetic. That the bytes which are really sent stay near those shares is only tested.
+That readings after its end make no difference to a follow-up's bytes is only tested.
 
-**Proved of every route and job:**
-- None changes or removes a reading, or adds one for anyone but the series' instrument.
-- None changes the unit of a series that has a reading, or removes that series.
-- None changes a series, and so its priority, without a manager's role. Sign-in gives that role only
-  for one of the managers' tokens.
-- None changes a receipt, or removes it before it expires.
+**Proved of a budget that's too small:**
+- The budget that a refusal names is the least that the server would accept for that request, while
+  the stored data stays the same. It's always one that you can ask for.
+- You're told to start again only if the server would accept no budget.
 
-It's also proved that a batch that's accepted has every one of its readings stored and adds no
-others, that the check of a batch refuses the series' instrument only for a contradiction, and that
-looking up someone else's cursor gives the same refusal as one that never was.
+That the server asks for no more than a point needs is only tested. Its reply can turn out to be a few
+dozen bytes smaller.
+
+**Proved of shares.** Only the arithmetic is proved. That each series really gets its share of the bytes
+is only tested, and only with no new readings in its window. The arithmetic covers the series whose next
+point fits in the reply, so **one whose point never fits gets nothing, whatever its priority.**
+- Until a series is first `done` or has enough, it's owed all that it has missed of its priority's
+  share. Until any of them is, it's owed no more than that, apart from rounding.
+- A series builds up no claim in a reply where it's `done` or has enough.
+- A reply whose `series` leaves one out doesn't change what that one is owed.
+- Each in turn is offered the space that would bring it level with those still waiting, to within a
+  byte and so far as there's room. One that isn't ahead of them is offered at least its priority's
+  share, and the last is offered all that's left.
+
+**Proved of the stored data:**
+- A reading is never changed or removed, and only its series' instrument can add one.
+- An accepted batch has all of its readings stored, and adds no others.
+- A well-formed batch from that instrument passes the check against stored readings, unless it gives a
+  time two different values.
+- A series that has a reading keeps its unit, and is never removed.
+- Only a manager's token can set up or change a series, and so its priority.
+- What's saved for a cursor never changes, and isn't removed before it expires.
+- Someone else's cursor gets the same refusal as one that never was.
 
 **Checked on every call,** and the request fails if it's false:
-- Each point that a reader's receipts list is a stored reading, and each link is on such a point.
+- Each point that you were sent before is a stored reading, and each link is on such a point.
 - A reply's series are different names from its chain.
 - The store gives a series' readings in order of time.
-- The sums of bytes, picks and debts don't overflow.
+- The counts of bytes, points and shares don't overflow.
 
-**Only tested:**
+**Only tested,** as well as what's marked above:
 - HTTP's status line and headers fit in those 260 bytes, and a refusal fits in 512. test/headers.py
   tries that with each mix of the request headers that could add to them.
-- Reading the settings and a request, and passing on its batch, cursor and budget, and the finished
-  reply. A good cursor is accepted until it expires.
+- Reading the settings and a request, passing on its batch, cursor and budget, and sending the finished
+  reply.
+- Which requests get 400 or `outside_chain`, and the wording of each refusal.
+- A reply has a cursor unless the disk or your quota is full, and that cursor works until it expires.
 - A setup that would change a unit in use gets `unit_in_use`, and any other valid one is accepted.
-- Choosing good points, taking turns between outages and the error across replies, and that
+- The points are well chosen, they take turns between showing outages and lowering the error, and
   follow-ups end with a curve that's `done`.
-- Counting a series' list bytes, the order in which series are offered space, and that each gets its
-  share in one reply and over a chain, if no new readings come in its window.
 - No route tells one reader of another's replies.
 - Acknowledged readings and cursors survive crashes, power failures and disk faults.
 - Requests that each fit in memory are all answered when they come together (test/crowd.py),
