@@ -52,3 +52,64 @@ README.md or NOTES.md names each of these, so they aren't bugs, but each could h
   reading or refused to start. `DATA` replaced while in use: posts got 503 until a restart.
 - A shortened `max_gap_ms` gave `too_many_corrections`, and the cursor worked once it was put back.
 - Not tried: a full disk, and cursors that reach 30 days.
+
+## 2027-01-08, of 7ac8ee5
+
+The code is the same as in the review above, so its bug is still open. This one looked elsewhere.
+
+### Bug 1: a zoom between small follow-ups can leave most series with no share
+- **Input.** Set up `s00` to `s11`, with priority 1 and a `max_gap_ms` of 90,000. Give each the value
+  (i × i mod 4,001) / 10 at 60,000 × i ms, for i from 0 to 3,999. Ask for all twelve with a budget of
+  4,000. Then send these two follow-ups in turn, 100 times, each from the newest cursor:
+  1. `{"from":239400000,"budget":2000}`, a look at the last ten readings. These bring 108 points in
+     all, and once those have come, every series has enough and they bring nothing.
+  2. `{"brief":true,"budget":600}`.
+- **Right answer.** Each series gets about a twelfth of the brief replies. Without the zooms, each got 50
+  to 59 points. Rule 6 of NOTES.md gives each series its share of the follow-ups that ask about it, "so
+  long as its points fit in them and it doesn't have enough". In every brief one, its points fit and it
+  doesn't have enough. TICKET.md says "However often a series is skipped, it still gets its share".
+- **What it did.** Each got 200, with no warning. The brief replies brought `s00` to `s11` these points:
+  0, 0, 0, 0, 8, 8, 0, 0, 0, 196, 203 and 248. The 48 brief follow-ups that came next, with no zooms,
+  were shared evenly, and made none of it up.
+- It also happens in these cases:
+  - With `s00` at priority 9, it got 2,804 points, and the other eleven got one between them. Case 5 of
+    TICKET.md, which has no zooms, gives each of them 3% to 7%.
+  - With plain follow-ups of 1,000 in place of the brief ones, seven series got nothing.
+  - With a `max_error` that every series already meets in place of the zoom, so that it never brings a
+    point, nine series got nothing.
+  - With `s00` at priority 9, and a new range of four readings before only every fifth brief follow-up,
+    two series got 1% each, and one got 10%, where each was due 5%.
+- It doesn't happen if the zoom's `series` names just one.
+- README.md and NOTES.md say that a series that has enough builds up no claim. Neither says that it
+  loses one that it has, though the proof of shares stops there, and an earlier open question in NOTES.md
+  said so of one that's `done`. If the owner wants this, rule 6 has to say so.
+
+### Bug 2 (minor): a few points go to neither an outage nor the error
+- **Input.** `air` has a `max_gap_ms` of 90,000, and the value 1 at minutes 0 to 599 of each of 30 days,
+  counted from 1798761600000. So it has 29 equal outages. Ask for it with a budget of 100,000 and a
+  `max_error` of `{"air":5000000}`.
+- **Right answer.** 60 points, the first and last reading of each day. NOTES.md says "Once a series is
+  within its `max_error`, all of its points go to outages", and its error is 0 from the start.
+- **What it did.** It sent 61. The extra one is minute 299 of the eleventh day, in the middle of a flat
+  line. With the value (i × i mod 4,001 mod 10) / 10 for reading i, it sent three extra. The curves were
+  true, so this only costs a few bytes.
+
+### Tried, and found right
+- **A full disk,** by failing the built server's writes past a set size. It was filled by its own posts
+  and replies, and then all at once, with a restart each way. Posts got 507, readers got curves with the
+  cursor "", no acknowledged reading or cursor was lost, and it went on by itself once there was room.
+- **30 days,** by shifting the date that the server reads. A cursor worked 15 minutes before, and got 404
+  15 minutes after. The space of 147 large replies came back within two minutes.
+- **Upgrades.** One data folder went from 8cfd067 to 9694701 to this build. Chains from each went on, with
+  late readings, zooms and brief follow-ups, and all 268 replies matched an exact model.
+- **A slow link.** Readers who took 300 or 1,200 bytes a second, for up to seven minutes, got the whole of
+  replies of up to 1,000,000 bytes.
+- **The largest chains, with `STET_MEMORY=16G`.** 10,000,000 readings with an outage after each, as 1, 38
+  and 64 series, were refined until `done`. The server took under 1.3 GB.
+- **Crowds, with `200M`.** Up to 32 requests at once of the largest budget were all answered. While one
+  reader kept 30 large requests waiting, another's took under a second.
+- About 50 odd, huge or malformed requests and headers, with and without a proxy. Each answer fit in 512
+  bytes. Also exponents and overlong numbers as values and times, idempotency keys, and paging through
+  457 series.
+- Two quibbles. `.` and `..` fit the rule for names, but get 400. `GET /series` with a `from` that it never
+  gave out, such as a series' name, returns the first page and no error.
