@@ -1095,9 +1095,10 @@ test "a range has enough though outages are hidden outside it, and may lie insid
   })
 }
 
-// Each series' share of these replies' list bytes, in percent, in the order of the first reply.
-fn percentages(replies: [Reply]) -> List<F64> {
-  var by_name = Map<Text, Int>()
+// Each series' share of these replies' list bytes, in percent. Those in `first` come first, even if
+// no reply lists them, and the rest are in the order of the replies.
+fn percentages(replies: [Reply], first: [Text] = []) -> List<F64> {
+  var by_name = Map.of(first, name => (copy name, 0))
   for reply in replies {
     names = names_in(reply)
     for i, bytes in list_bytes(reply) { by_name.get_or_insert(names[i], 0) += bytes }
@@ -1316,15 +1317,20 @@ test "`brief` is refused in a first request, with a goal, or unless it's true or
   })
 }
 
+// Twelve series that all have the same readings. All but `s00` have priority 1.
+fn begin_twelve(first_priority: Int) -> Reply {
+  names = numbered_names(12)
+  for i, name in names {
+    add_series(name, squares_from_zero(), if i == 0 { first_priority } else { 1 })
+  }
+
+  ask(names, 4_000)
+}
+
 test "series that are often skipped still get their shares" {
   set_time_limit(120s)
   with_server(() => {
-    names = numbered_names(12)
-    for i, name in names {
-      add_series(name, squares_from_zero(), if i == 0 { 9 } else { 1 })
-    }
-
-    var replies: List<Reply> = [ask(names, 4_000)]
+    var replies: List<Reply> = [begin_twelve(first_priority: 9)]
     for turn in 0..100 {
       reply = follow_briefly(replies[turn], 600)
       expect brings_a_point(reply) and wire_size(reply) <= 600
@@ -1334,6 +1340,64 @@ test "series that are often skipped still get their shares" {
 
     shares = percentages(replies)
     expect 40.0 <= shares[0] <= 50.0 and shares[1..].all(share => 3.0 <= share <= 7.0)
+  })
+}
+
+// Follows up 100 times with `small`, each after the zoom that `zoom_before` gives for its turn, if
+// any. The server restarts halfway. Returns the replies to `small`.
+fn refine_between_zooms(first: Reply, small: Zoom, zoom_before: fn(Int) -> Zoom?) -> List<Reply> {
+  var replies = List<Reply>(), last = first
+  for turn in 0..100 {
+    if turn == 50 {
+      kill()
+      start([])
+    }
+
+    if zoom_before(turn) is some(asked) { last = zoom(last, asked) }
+    last = zoom(last, small)
+    replies.push(last)
+  }
+
+  replies
+}
+
+const small_and_brief = Zoom { brief: true, budget: 600 }
+const last_ten = Zoom { from: 3_990 * minute }
+
+test "a zoom before each small follow-up leaves equal series equal shares" {
+  set_time_limit(120s)
+  small = each(small_and_brief, Zoom { budget: 1_000 })
+  with_server(() => {
+    replies = refine_between_zooms(begin_twelve(1), small, _ => last_ten)
+    expect percentages(replies, numbered_names(12)).all(share => 7.0 <= share <= 10.0)
+  })
+}
+
+test "zooms between small follow-ups leave a high priority its share, and no more" {
+  set_time_limit(120s)
+  is_moving = each(false, true)
+  with_server(() => {
+    replies = refine_between_zooms(begin_twelve(9), small_and_brief, turn => {
+      if not is_moving { return last_ten }
+      if turn % 5 == 0 { minutes(100 + 30 * turn, 103 + 30 * turn) } else { none }
+    })
+
+    shares = percentages(replies, numbered_names(12))
+    expect 40.0 <= shares[0] <= 50.0 and shares[1..].all(share => 3.0 <= share <= 7.0)
+  })
+}
+
+test "follow-ups that bring nothing change none of the others" {
+  set_time_limit(120s)
+  with_server(() => {
+    first = begin_twelve(9)
+    met = Zoom { max_error: Map.of(numbered_names(12), name => (copy name, 1_000_000_000)) }
+    expect not brings_a_point(zoom(first, met))
+
+    mixed = refine_between_zooms(first, small_and_brief, _ => met)
+    alone = refine_between_zooms(first, small_and_brief, _ => none)
+    expect mixed.map(reply => reply.json_at("series"))
+      == alone.map(reply => reply.json_at("series"))
   })
 }
 
