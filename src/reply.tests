@@ -345,3 +345,46 @@ test "however often a series is skipped, and however long its name is, it stays 
     }
   }
 }
+
+// These are close together, so that the series have to take turns.
+type LowPriority = Int where 1 <= it <= 9
+type Priorities = List<LowPriority> where 3 <= it.size <= 6
+type Place = Int where 0 <= it <= 5
+
+// Every other follow-up has a `max_error` that any curve meets, for each series but the `needy`.
+test "whichever series have enough in between, each gets its share of the other follow-ups" (
+  priorities: Priorities,
+  needy: (Place, Place)?,
+  max_size: BriefSize,
+) {
+  set_time_limit(120s)
+  var sources = List.filled_by(priorities.size, i => {
+    Source { ..briefly("s", wandering(2_500, seed: i)), priority: priorities[i] }
+  })
+
+  var past = List<List<Served?>>(), leads = List.filled(sources.size, 0.0)
+  for turn in 0..60 {
+    is_brief = turn % 2 == 0
+    var weights = List<Int>()
+    for i, edit asked in sources {
+      is_sated = not is_brief and needy?.0 != i and needy?.1 != i
+      asked.is_brief = is_brief
+      asked.goal = Goal { max_error: if is_sated { 1_000_000 } else { none } }
+      weights.push(if is_sated { 0 } else { asked.priority })
+    }
+
+    refine(edit sources, edit past, if is_brief { max_size } else { needed_for(sources) + 100 })
+    add_leads(edit leads, past[turn], weights)
+    expect leads.all(lead => lead <= F64(max_brief_size))
+  }
+}
+
+// Adds how far each series' bytes in one reply were ahead of its share, if its priority isn't 0.
+fn add_leads(edit leads: List<F64>, reply: [Served?], priorities: [Int]) {
+  sent = reply.map(served => Int(served?.size else 0))
+  for i, edit lead in leads {
+    if priorities[i] > 0 {
+      lead += F64(sent[i]) - F64(sent.sum() * priorities[i]) / F64(priorities.sum())
+    }
+  }
+}

@@ -75,13 +75,12 @@ pub spec fn served_at(reply: [Served?], i: Int) -> Served? {
   if 0 <= i < reply.size { reply[i] } else { none }
 }
 
-// Whether `owed` makes up all that the bidder at `i` has missed, if it was never done. If no bidder
+// Whether `owed` makes up all that the bidder at `i` has missed while it wasn't done. If no bidder
 // ever was, it's no more than that, apart from a few millionths of a byte for each reply.
 spec fn is_owed(owed: Int, i: Int, bids: [Bid], past: [List<Served?>]) -> Bool {
-  missed = past.sum(reply => shortfall(among(bids, reply), i))
-  was_busy = every reply in past { not is_done(served_at(among(bids, reply), i)) }
+  missed = past.sum(reply => missed_in(among(bids, reply), i))
   all_were_busy = every reply in past { none_is_done(among(bids, reply)) }
-  (if was_busy { owed >= missed }) and if all_were_busy { owed <= missed + bids.size * past.size }
+  owed >= missed and if all_were_busy { owed <= missed + bids.size * past.size }
 }
 
 // The next series, and how many of the `spare` bytes it may use. The last may use them all. One
@@ -155,13 +154,17 @@ fn settle(edit owed: List<Int>, reply: [Served?]) {
   proved require owed.size == reply.size
   claim owed.size == reply.size
 
-  // One that isn't done is never shortchanged, and one that's done builds up no claim.
+  // None is ever shortchanged, so a claim is only lost by being paid.
+  claim every i in 0..reply.size { owed[i] >= (old owed)[i] + missed_in(reply, i) }
+
+  // One that's done builds up no claim.
   claim every i, served in reply {
-    if is_done(served) {
-      owed[i] <= if has_no_heir(reply) { max((old owed)[i], 0) } else { 0 }
-    } else {
-      owed[i] >= (old owed)[i] + shortfall(reply, i)
-    }
+    if is_done(served) { owed[i] <= (old owed)[i] }
+  }
+
+  // A reply that brings nothing changes nobody's share, and nor does one in which all are done.
+  claim if (every served in reply { size_of(served) == 0 }) or all_are_done(reply) {
+    every i in 0..reply.size { owed[i] == (old owed)[i] }
   }
 
   // One that's left out neither gains nor loses a claim.
@@ -249,6 +252,15 @@ spec fn is_done(served: Served?) -> Bool { served?.is_done == true }
 
 spec fn none_is_done(reply: [Served?]) -> Bool {
   every served in reply { not is_done(served) }
+}
+
+spec fn all_are_done(reply: [Served?]) -> Bool {
+  every served in reply { served is none or is_done(served) }
+}
+
+// One that's done misses nothing, but may still have had more than its share.
+spec fn missed_in(reply: [Served?], i: Int) -> Int {
+  if is_done(served_at(reply, i)) { min(shortfall(reply, i), 0) } else { shortfall(reply, i) }
 }
 
 // How far the series at `i` fell short of its priority's share of one reply's lists.
