@@ -17,9 +17,10 @@
    data. If the budget can't list every outage, the stretch is marked `patchy`, and isn't refused.
 5. A follow-up never resends a point that I already have.
 6. Space is shared by the priorities that the station manager set, and nobody else can set them.
-   However small my follow-ups are, and however often they skip it, each series gets its share of those
-   that ask about it, so long as its points fit in them and it doesn't have enough. Rules 3 and 11
-   come first, so a series' newest reading in my window and its edge readings don't wait their turn.
+   However I zoom, however small my follow-ups are, and however often they skip it, each series gets
+   its share of those that ask about it, so long as its points fit in them and it doesn't have enough.
+   One that has enough builds up no claim, and keeps the one that it has. Rules 3 and 11 come first,
+   so a series' newest reading in my window, edge readings and corrected links don't wait their turn.
 7. A reading that was acknowledged is never lost or changed, even to correct it.
 8. Every follow-up that I pay for adds a point, unless every series that I asked about has enough, or
    else I'm told a budget that will. In a brief one, only a series that's `done` has enough. In two
@@ -42,8 +43,8 @@
   lists from the first reply on.
 - A series is owed the space that its point didn't fit in. Another series gets that space, and it's
   made up once the point fits, so the others may then wait for several replies.
-- If every series that a reply is asked about has enough, they keep what one that's left out owes
-  them, and build up no more. So zooming in on one series alone changes nobody's share.
+- A series that has enough in a reply stays as far behind or ahead as it was, unless it took more than
+  its share of that reply. So a reply in which they all have enough changes nobody's share.
 - A few bytes of a reply may go unused, if they'd only put a series further ahead of its share.
 - In a brief reply, a series' point fits only if its name, `error` and `done` do too. As in any reply,
   just its lists count toward its share.

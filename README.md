@@ -93,9 +93,10 @@ you have them. So to go on from the cursor before it, go back to the curves that
 Over a chain of cursors, the bytes of each unfinished series' lists are in proportion to its
 priority. What a series misses in one reply is made up in later ones, so a small reply may have
 points for just one series. If it can't hold a point of the series whose turn it is, another gets
-the space. A series that's `done` builds up no claim, and what it doesn't need goes to the others. A
-changed priority applies from the next reply, and a lost reply counts for nothing. A series' newest
-reading in the window and its corrected links are sent whatever its priority.
+the space. A series that's `done` builds up no claim, but keeps the one that it has, and what it
+doesn't need goes to the others. A changed priority applies from the next reply, and a lost reply
+counts for nothing. A series' newest reading in the window and its corrected links are sent whatever
+its priority.
 
 ## Zooming in, and stopping
 
@@ -135,7 +136,8 @@ since a new point also moves the lines that lead out of the range. If you hold t
 0, 0, the error is 5, and zooming in on the middle reading makes it 7.5.
 
 A reply's bytes count toward the shares of just the series that it lists. One that's left out neither
-gains nor loses a claim, and one that has enough builds up none.
+gains nor loses a claim. One that has enough builds up none, and keeps the one that it has. A follow-up
+that brings nothing changes nobody's share.
 
 A name outside the chain, or a time outside its window, gets 422 `outside_chain`. These get 400: an
 empty or repeated `series`, a `from` after the `to` that's given with it, and a `max_error` that's
@@ -243,9 +245,11 @@ dozen bytes smaller.
 **Proved of shares.** Only the arithmetic is proved. That each series really gets its share of the bytes
 is only tested, and only with no new readings in its window. The arithmetic covers the series whose next
 point fits in the reply, so **one whose point never fits gets nothing, whatever its priority.**
-- Until a series is first `done` or has enough, it's owed all that it has missed of its priority's
-  share. Until any of them is, it's owed no more than that, apart from rounding.
+- A series is owed all that it has missed of its priority's share, in the replies where it didn't have
+  enough, less what it got beyond its share in any reply. Until one of them first has enough, it's owed
+  no more than that, apart from rounding.
 - A series builds up no claim in a reply where it's `done` or has enough.
+- A reply that brings nothing, or in which every series has enough, doesn't change what any is owed.
 - A reply whose `series` leaves one out doesn't change what that one is owed.
 - Each in turn is offered the space that would bring it level with those still waiting, to within a
   byte and so far as there's room. One that isn't ahead of them is offered at least its priority's

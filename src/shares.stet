@@ -148,8 +148,9 @@ fn share(account: Account, waiting: [Account], spare: Int) -> Int {
 // Charges each series for its lists in one reply, and credits it with its share of them all, by the
 // priorities that applied then. One that the reply left out has no part in that.
 //
-// One that's done is credited only until it's level, and the others get the rest. If it were also
-// let off being ahead, a trickle of late readings could win it a fresh turn each time.
+// One that's done is credited with no more than it was sent, and the others get the rest. If it
+// were let off being ahead, a zoom or a trickle of late readings could win it a fresh turn each
+// time.
 fn settle(edit owed: List<Int>, reply: [Served?]) {
   proved require owed.size == reply.size
   claim owed.size == reply.size
@@ -177,17 +178,16 @@ fn settle(edit owed: List<Int>, reply: [Served?]) {
     every i in 0..reply.size { owed[i] <= (old owed)[i] + shortfall(reply, i) + reply.size }
   }
 
-  before = copy owed
   var credit = reply.sum(served => size_of(served)) * one_byte
+  if credit == 0 or reply.all(served => served?.is_done != false) { return }
+
   var priorities = reply.sum(served => priority_of(served))
-  spec (all_credit, all_priorities) = (credit, priorities)
-  for i, served in reply { owed[i] -= size_of(served) * one_byte }
-  spec charged = owed
+  spec (before, all_credit, all_priorities) = (owed, credit, priorities)
 
   // Those that can take the least go first, so that what they leave is shared among the rest.
   order = List.filled_by(reply.size, i => i).sorted_by(i => {
     served = reply[i] else return (false, 0.0)
-    (not served.is_done, F64(-owed[i]) / F64(served.priority))
+    (not served.is_done, F64(served.size) / F64(served.priority))
   })
 
   prove order.sum(i => priority_of(served_at(reply, i))) == priorities
@@ -199,13 +199,13 @@ fn settle(edit owed: List<Int>, reply: [Served?]) {
       credit * all_priorities <= all_credit * priorities + k * all_priorities
     }
 
-    invariant every j in order[k..] { owed[j] == charged[j] }
+    invariant every j in order[k..] { owed[j] == before[j] }
     invariant every j, served in reply {
-      if served is none { owed[j] == charged[j] }
+      if served is none { owed[j] == before[j] }
     }
 
     invariant every j in order[..k] {
-      if is_done(reply[j]) { owed[j] <= 0 } else { owed[j] >= before[j] + shortfall(reply, j) }
+      owed[j] >= before[j] + missed_in(reply, j) and if is_done(reply[j]) { owed[j] <= before[j] }
     }
 
     invariant if none_is_done(reply) {
@@ -214,35 +214,11 @@ fn settle(edit owed: List<Int>, reply: [Served?]) {
 
     served = reply[i] else continue
     proof splits_fairly(all_credit, all_priorities, credit, priorities, served.priority, k)
-    by_priority = credit * served.priority / priorities
-    due = if served.is_done { min(by_priority, -owed[i]) } else { by_priority }
-    owed[i] += due
+    (by_priority, sent) = (credit * served.priority / priorities, served.size * one_byte)
+    due = if served.is_done { min(by_priority, sent) } else { by_priority }
+    owed[i] += due - sent
     credit -= due
     priorities -= served.priority
-  }
-
-  if has_no_heir(reply) { give_back(edit owed, before, credit) }
-}
-
-// Whether the reply left a series out, and lists none that could take over a finished one's claim.
-fn has_no_heir(reply: [Served?]) -> Bool {
-  reply.has(none) and reply.all(served => served?.is_done != false)
-}
-
-// Returns `credit` to the series that were owed it `before`. To drop it would be a gain for those
-// that were left out, since it's they who owe it.
-fn give_back(edit owed: List<Int>, before: [Int], credit: Int) {
-  proved require owed.size == before.size
-  claim owed.size == before.size
-  claim every i in 0..owed.size { (old owed)[i] <= owed[i] <= max((old owed)[i], before[i]) }
-
-  var left = credit
-  for i, earlier in before {
-    kept = min(earlier - owed[i], left)
-    if kept > 0 {
-      owed[i] += kept
-      left -= kept
-    }
   }
 }
 

@@ -28,14 +28,19 @@ test "a new priority doesn't weigh again the bytes that were sent" {
   expect offers([1, 1], [[busy(9_000, 9), busy(1_000), busy(0, 10)]]) == [500, 500]
 }
 
-test "a series that was done has no claim when late readings come" {
+test "a series that's done keeps what it's still owed, and builds up no more" {
   past: List<List<Served?>> = [[busy(0), busy(500)], [done(60), busy(0)], [done(0), busy(5_000)]]
-  expect offers([1, 1], past) == [500, 500]
+  expect offers([1, 1], past) == [720, 280]
 }
 
-test "a series that got ahead to be done waits for the others, but only until they're level" {
+test "a series that got ahead to be done stays ahead until the others have had their turn" {
   expect offers([1, 1], [[done(200), busy(0)]]) == [400, 600]
-  expect offers([1, 1], [[done(200), busy(0)], [done(0), busy(5_000)]]) == [500, 500]
+  expect offers([1, 1], [[done(200), busy(0)], [done(0), busy(5_000)]]) == [400, 600]
+}
+
+test "a reply in which every series is done changes no share" {
+  expect offers([1, 1], [[busy(200), busy(0)], [done(each(0, 70), 9), done(each(0, 500))]])
+    == [400, 600]
 }
 
 test "a reply's bytes are shared among just the series that it lists" {
@@ -55,12 +60,15 @@ fn Had.served(self) -> Served {
   Served { priority: @priority, size: @size, is_done: @is_done }
 }
 
-test "debts cancel out, and nothing is owed to a series that's done" (past: List<[Had; 4]>) {
+test "debts cancel out, and a series that's done is owed no more than it was" (
+  past: List<[Had; 4]>,
+) {
   var owed = List.filled(4, 0)
   for reply in past {
+    before = copy owed
     settle(edit owed, reply.map(had => some(had.served())))
     expect owed.sum() == 0
-    for i, had in reply { expect owed[i] <= 0 or not had.is_done }
+    for i, had in reply { expect owed[i] <= before[i] or not had.is_done }
   }
 }
 
@@ -74,7 +82,7 @@ test "debts cancel out with series left out too, and theirs stay as they were" (
     expect owed.sum() == 0
     for i, had in reply {
       if had is none { expect owed[i] == before[i] }
-      if had?.is_done == true { expect owed[i] <= max(before[i], 0) }
+      if had?.is_done == true { expect owed[i] <= before[i] }
     }
   }
 }
