@@ -1401,6 +1401,48 @@ test "follow-ups that bring nothing change none of the others" {
   })
 }
 
+// Air's points take more bytes than the others', since it has outages, uneven times and six places.
+fn begin_costly_air(priority: Int) -> Reply {
+  readings = List.filled_by(4_000, i => {
+    at = 1_798_761_600_000 + minute * (i + 20 * (i / 50)) + i * i % 997
+    (at, 7_919 * i * i % 40_000_003 - 60_000_000)
+  })
+
+  add_series("air", history_of(readings, 90_000), priority)
+  for name in ["wind", "snow"] { add_series(name, squares(4_000)) }
+  ask(["air", "wind", "snow"], 2_000)
+}
+
+test "a follow-up has to hold the next point of each series that it asks about" {
+  set_time_limit(120s)
+  with_server(() => {
+    first = begin_costly_air(priority: 1_000)
+    (paid, second) = insist(512, budget => follow(first, budget))
+    expect paid > 512 and not times_in(second, 0).is_empty()
+    expect zoom(first, Zoom { series: ["wind", "snow"], budget: 512 }).status() == 200
+  })
+}
+
+test "at the budgets that refusals name, a series whose points cost more gets its share" {
+  set_time_limit(120s)
+  priority = each(1_000, 1)
+  with_server(() => {
+    var replies: List<Reply> = [begin_costly_air(priority)]
+    for turn in 0..100 {
+      replies.push(insist(512, budget => follow(replies[turn], budget)).1)
+    }
+
+    expect replies.all(reply => brings_a_point(reply))
+
+    shares = percentages(replies[1..])
+    expect if priority == 1 {
+      shares.all(share => 28.0 <= share <= 39.0)
+    } else {
+      shares[0] >= 90.0
+    }
+  })
+}
+
 test "a brief reply tells me of a raised error once, whatever replies were lost or left it out" {
   set_time_limit(120s)
   with_server(() => {
