@@ -129,6 +129,13 @@ fn fill(sources: [Source], drafts: [Draft], room: Int, past: [List<Served?>]) ->
   claim are_honest(result, sources) and is_worth_sending(result)
   claim parts_size(result) <= room
 
+  // Unless an end or an edge reading has to come, no series that needs a point is denied its turn.
+  claim before Queue.new(bidding, _) {
+    (any draft in drafts { draft.smallest.brings_a_point() }) or every i, draft in drafts {
+      draft.smallest.has_enough or any bid in bidding { bid.series == i }
+    }
+  }
+
   var parts = drafts.map(draft => draft.smallest)
   var spare = room - parts.sum(part => part.size())
   var queue = Queue.new(bids(sources, drafts, spare), past)

@@ -388,3 +388,29 @@ fn add_leads(edit leads: List<F64>, reply: [Served?], priorities: [Int]) {
     }
   }
 }
+
+data Contender { priority: LowPriority, name_size: NameSize, is_bulky: Bool }
+type Contenders = List<Contender> where 2 <= it.size <= 4
+
+// The most bytes that one point of these series takes in their lists.
+const max_point_size = 60
+
+test "at the least size that's accepted, each series gets its share, whatever its points cost" (
+  contenders: Contenders,
+  is_brief: Bool,
+) {
+  set_time_limit(120s)
+  var sources = List.filled_by(contenders.size, i => {
+    Contender { priority, name_size, is_bulky } = contenders[i]
+    history = if is_bulky { bulky(1_000) } else { wandering(1_000, seed: i) }
+    Source { ..briefly("s".repeat(name_size), history), priority, is_brief }
+  })
+
+  priorities = contenders.map(contender => Int(contender.priority))
+  var past = List<List<Served?>>(), leads = List.filled(sources.size, 0.0)
+  for turn in 0..40 {
+    refine(edit sources, edit past, needed_for(sources, past))
+    add_leads(edit leads, past[turn], priorities)
+    expect leads.all(lead => lead <= 2.0 * F64(max_point_size))
+  }
+}
