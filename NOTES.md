@@ -18,9 +18,10 @@
 5. A follow-up never resends a point that I already have.
 6. Space is shared by the priorities that the station manager set, and nobody else can set them.
    However I zoom, however small my follow-ups are, and however often they skip it, each series gets
-   its share of those that ask about it, so long as its points fit in them and it doesn't have enough.
-   One that has enough builds up no claim, and keeps the one that it has. Rules 3 and 11 come first,
-   so a series' newest reading in my window, edge readings and corrected links don't wait their turn.
+   its share of those that ask about it and where it doesn't have enough, or I'm told a budget that
+   holds its point. One that has enough builds up no claim, and keeps the one that it has. Rules 3 and
+   11 come first, so a series' newest reading in my window, edge readings and corrected links don't
+   wait their turn, and a reply that has to bring such a reading needn't hold any other point.
 7. A reading that was acknowledged is never lost or changed, even to correct it.
 8. Every follow-up that I pay for adds a point, unless every series that I asked about has enough, or
    else I'm told a budget that will. In a brief one, only a series that's `done` has enough. In two
@@ -41,8 +42,8 @@
 - Each series first gets its two ends, its edge readings and any corrected links, whatever its
   priority, and even if it has enough. They count toward its share of the chain, as do all of its
   lists from the first reply on.
-- A series is owed the space that its point didn't fit in. Another series gets that space, and it's
-  made up once the point fits, so the others may then wait for several replies.
+- Where ends or edge readings leave no room for a series' point, it's owed the space that it missed.
+  That's made up once the point fits, so the others may then wait for several replies.
 - A series that has enough in a reply stays as far behind or ahead as it was, unless it took more than
   its share of that reply. So a reply in which they all have enough changes nobody's share.
 - A few bytes of a reply may go unused, if they'd only put a series further ahead of its share.
@@ -61,8 +62,8 @@
   `max_gap_ms` that are stored when it's asked. So it brings late readings, and corrects links. If
   those corrections don't fit, it gets `budget_too_small`.
 - A chain with no `to` that began before windows ended at the first reply keeps its open window.
-- The budget that a follow-up's refusal names is the least that holds some series' next point. It may
-  not hold a point of the series whose turn it is.
+- The budget that a follow-up's refusal names can be for a series whose turn it isn't, so the reply to
+  it may be smaller.
 - An empty `max_error` counts as given, so each series has `enough`. Its numbers are written as a
   budget is, with no point or exponent.
 - A follow-up that could get 400 or `outside_chain` gets 400. So does a null, or a name or a time that

@@ -82,21 +82,26 @@ Sort the points by time. A point's link says what lies between it and the next:
 For more detail, post a budget to `/curves/CURSOR` with the cursor of the last reply that you got,
 until each series is `done`. If a reply is lost, use the same cursor again. A follow-up brings at
 least one new point, unless every series that you asked about is `done` or has enough (see below).
-If its budget can't hold one, it gets 422 `budget_too_small`, which names a budget that can, and the
-cursor stays good. If even 1,000,000 bytes can't hold the links that have to be corrected, as when a
-manager shortens the `max_gap_ms` of a series that you hold much of, it gets 422
-`too_many_corrections`, and you have to start again.
+
+**A follow-up's budget has to hold the next point of any one series** that you asked about and that
+doesn't have enough, whichever that is. It needn't hold them all together. Otherwise it gets 422
+`budget_too_small`, which names the least budget that does, and the cursor stays good. The exception is
+a first request, or a follow-up that has to bring a window's end or an edge reading. That's refused only
+if it can't hold those readings and its corrected links, so it may have no room for some series' point.
+
+If even 1,000,000 bytes can't hold the links that have to be corrected, as when a manager shortens the
+`max_gap_ms` of a series that you hold much of, a follow-up gets 422 `too_many_corrections`, and you have
+to start again.
 
 A reply whose cursor is "" couldn't be recorded. Its curves are true, but the server doesn't know that
 you have them. So to go on from the cursor before it, go back to the curves that you had then.
 
 Over a chain of cursors, the bytes of each unfinished series' lists are in proportion to its
 priority. What a series misses in one reply is made up in later ones, so a small reply may have
-points for just one series. If it can't hold a point of the series whose turn it is, another gets
-the space. A series that's `done` builds up no claim, but keeps the one that it has, and what it
-doesn't need goes to the others. A changed priority applies from the next reply, and a lost reply
-counts for nothing. A series' newest reading in the window and its corrected links are sent whatever
-its priority.
+points for just one series. A series that's `done` builds up no claim, but keeps the one that it has,
+and what it doesn't need goes to the others. A changed priority applies from the next reply, and a lost
+reply counts for nothing. A series' newest reading in the window and its corrected links are sent
+whatever its priority.
 
 ## Zooming in, and stopping
 
@@ -237,14 +242,17 @@ That readings after its end make no difference to a follow-up's bytes is only te
 **Proved of a budget that's too small:**
 - The budget that a refusal names is the least that the server would accept for that request, while
   the stored data stays the same. It's always one that you can ask for.
+- A follow-up that's accepted has room for the next point of any one series that doesn't have enough,
+  unless it has to bring a window's end or an edge reading.
 - You're told to start again only if the server would accept no budget.
 
 That the server asks for no more than a point needs is only tested. Its reply can turn out to be a few
 dozen bytes smaller.
 
 **Proved of shares.** Only the arithmetic is proved. That each series really gets its share of the bytes
-is only tested, and only with no new readings in its window. The arithmetic covers the series whose next
-point fits in the reply, so **one whose point never fits gets nothing, whatever its priority.**
+is only tested, and only with no new readings in its window.
+- Each series that doesn't have enough gets a turn, unless the reply has to bring a window's end or an
+  edge reading. Then only those whose next point fits do, and the rest of this list is about them.
 - A series is owed all that it has missed of its priority's share, in the replies where it didn't have
   enough, less what it got beyond its share in any reply. Until one of them first has enough, it's owed
   no more than that, apart from rounding.

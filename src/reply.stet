@@ -6,7 +6,7 @@ import ./state { Served }
 
 pub data Reply { parts: List<Part>, body: Text, served: List<Served> }
 
-// It takes a body of `needed` bytes to keep every curve true and to bring a point, if one is left.
+// It takes a body of `needed` bytes to keep every curve true and to hold whichever point is next.
 pub data TooSmall { needed: Int }
 
 // A point takes at least a digit and a comma for its time, and the same for its value.
@@ -74,8 +74,9 @@ pub spec fn is_worth_sending(parts: [Part]) -> Bool {
   (any part in parts { part.update.times.size > 0 }) or every part in parts { part.has_enough }
 }
 
-// The smallest body that keeps every curve true and is worth sending. It doesn't depend on the size
-// that was asked for, or on which cursor the reply gets, so asking again with it works.
+// The smallest body that keeps every curve true and has room for any one series' next point. It
+// doesn't depend on the size that was asked for, or on which cursor the reply gets, so asking again
+// with it works.
 pub fn least_size(sources: [Source], cursor_size: Size, past: [List<Served?>]) -> Int {
   size_needed(drafts_of(sources, past), cursor_size)
 }
@@ -102,7 +103,7 @@ fn size_needed(drafts: [Draft], cursor_size: Size) -> Int {
 
   var size = drafts.sum(draft => draft.smallest.size())
   if not drafts.any(draft => draft.smallest.brings_a_point()) {
-    size += drafts.filter_map(draft => draft.cost_of_next()).min() else 0
+    size += drafts.filter_map(draft => draft.cost_of_next()).max() else 0
   }
 
   // The last part has no comma, and there may be no parts at all.
@@ -111,11 +112,12 @@ fn size_needed(drafts: [Draft], cursor_size: Size) -> Int {
 
 spec fn smallest_size(drafts: [Draft]) -> Int { drafts.sum(draft => draft.smallest.size()) }
 
-// Whether `spare` bytes beyond the smallest parts are enough for a reply that's worth sending.
+// Whether `spare` bytes beyond the smallest parts hold the next point of whichever series' turn it
+// is. They needn't if the reply has to bring an end or an edge reading.
 spec fn has_room(drafts: [Draft], spare: Int) -> Bool {
   spare >= 0
-    and ((any draft in drafts { draft.smallest.brings_a_point() or next_fits(draft, spare) })
-      or every draft in drafts { draft.smallest.has_enough })
+    and ((any draft in drafts { draft.smallest.brings_a_point() })
+      or every draft in drafts { draft.smallest.has_enough or next_fits(draft, spare) })
 }
 
 spec fn next_fits(draft: Draft, spare: Int) -> Bool {

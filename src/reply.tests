@@ -102,10 +102,24 @@ fn needed_for(sources: [Source], past: [List<Served?>] = []) -> Int {
   Reply.new(sources, "c", 0, past).body.size catch e { e.needed }
 }
 
-test "if the higher priority's point doesn't fit, the lower one gets the space" {
+test "the least size holds the costliest series' next point, but not every series' together" {
   sources = [begun(wandering(500, seed: 1)), begun(bulky(500), 1_000)]
-  parts = Reply.new(sources, "c", needed_for(sources)).parts
-  expect parts.map(part => part.update.times.size) == [1, 0]
+  reply = least_reply(sources)
+  expect reply.parts.map(part => part.update.times.size) == [0, 1]
+  expect reply.body.size == needed_for(sources)
+}
+
+// The least size that holds the ends that have to come, and a point of one of the other series.
+fn size_for_ends_and_a_point(sources: [Source]) -> Int {
+  var max_size = needed_for(sources)
+  while Reply.new(sources, "c", max_size).served.all(served => served.picks == 0) { max_size += 1 }
+  max_size
+}
+
+test "if ends have to come and the higher priority's point doesn't fit, the lower gets the space" {
+  sources = [begun(wandering(500, seed: 1)), begun(bulky(500), 1_000), source(calm())]
+  parts = Reply.new(sources, "c", size_for_ends_and_a_point(sources)).parts
+  expect parts.map(part => part.update.times.size) == [1, 0, 2]
 }
 
 // Takes the reader through one more reply.
@@ -124,9 +138,13 @@ fn total_of(past: [List<Served?>], series: Size) -> Int {
 }
 
 test "what a series missed while its point didn't fit is made up once it does" {
-  var sources: List<Source> = [begun(wandering(500, seed: 1)), begun(bulky(500))]
+  var sources: List<Source> = [begun(wandering(500, seed: 1)), begun(bulky(500)), source(calm())]
   var past = List<List<Served?>>()
-  for _ in 0..20 { refine(edit sources, edit past, needed_for(sources)) }
+  for _ in 0..20 {
+    sources[2] = source(calm())
+    refine(edit sources, edit past, size_for_ends_and_a_point(sources))
+  }
+
   expect total_of(past, 0) > 600 and total_of(past, 1) == 0
 
   for _ in 0..10 { refine(edit sources, edit past, 300) }
