@@ -1021,6 +1021,26 @@ test "a series doesn't have enough while an outage is hidden" {
   })
 }
 
+test "a series that's within its `max_error` brings just the readings beside its outages" {
+  set_time_limit(120s)
+  is_flat = each(true, false)
+  with_server(() => {
+    times = List.filled_by(30 * 600, i => 1_798_761_600_000 + (i / 600 * 1_440 + i % 600) * minute)
+    readings = List.filled_by(times.size, i => {
+      (times[i], if is_flat { 1_000_000 } else { i * i % 4_001 % 10 * 100_000 })
+    })
+
+    for some_readings in readings.chunks(10_000) {
+      add_series("air", history_of(some_readings, 90_000))
+    }
+
+    asked = Zoom { series: ["air"], max_error: air_within(5_000_000), budget: 100_000 }
+    reply = user("ann").post("/curves", json.encode(asked))
+    expect times_in(reply, 0) == List.filled_by(60, k => times[k / 2 * 600 + k % 2 * 599])
+    expect stated_in(reply, 0).enough == true
+  })
+}
+
 test "a series that has enough leaves its space to the others, and builds up no claim" {
   set_time_limit(120s)
   with_server(() => {
