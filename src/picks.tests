@@ -102,3 +102,56 @@ test "however picks are split among replies, they alternate between outage and e
     }
   }
 }
+
+type RunSize = Int where 1 <= it <= 40
+type RunCount = Int where 20 <= it <= 60
+type Growth = Int where -1 <= it <= 1
+
+// Runs of readings with outages between them, which each outlast the last by `growth`. `steady`
+// readings come before and after those, with no outage.
+data Flaky { run_size: RunSize, run_count: RunCount, growth: Growth, steady: [u8; 2], noise: u8 }
+
+fn Flaky.history(self) -> History {
+  var readings = List<(Int, Int)>(), at = 0
+  flaky_size = @run_size * @run_count
+  for i in -Int(@steady[0])..flaky_size + @steady[1] {
+    at += if 0 < i < flaky_size and i % @run_size == 0 { 100 + @growth * i / @run_size } else { 1 }
+    readings.push((at, i * i % 4_001 % (Int(@noise) + 1)))
+  }
+
+  history_of(readings)
+}
+
+test "however long a series is, its picks go to outages within `max_error`, and in their turn" (
+  flaky: Flaky,
+  max_error: u8,
+) {
+  set_time_limit(120s)
+  history = flaky.history()
+  picks = Picks.new(history, Map(), history.readings.size, goal: Goal { max_error: Int(max_error) })
+  expect picks.is_complete
+
+  var hidden = Set<Int>()
+  for i in 1..history.readings.size {
+    if history.readings[i].at - history.readings[i - 1].at > 10 { hidden.extend([i - 1, i]) }
+  }
+
+  for end in picks.required { hidden.swap_remove(end) }
+  for turn, pick in picks.order[..min(picks.count(), 300)] {
+    is_within = history.curve(picks.chosen(turn)).error <= max_error
+    if is_within or (turn % 2 == 0 and not hidden.is_empty()) { expect hidden.has(pick) }
+    hidden.swap_remove(pick)
+  }
+}
+
+test "many outages don't take quadratic time, whether they're equal, growing or all near one end" {
+  set_time_limit(60s)
+  (size, growth, flaky_size) = (200_000, each(0, 1), each(200_000, 40_000))
+  var readings = List<(Int, Int)>(), at = 0
+  for i in 0..size {
+    at += if i < flaky_size and i % 2 == 1 { 20 + growth * i } else { 1 }
+    readings.push((at, 7))
+  }
+
+  expect Picks.new(history_of(readings), Map(), size).is_complete
+}
