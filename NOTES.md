@@ -54,8 +54,10 @@
 - A chain that began before shares were recorded counts them from its next reply.
 - Points are picked greedily, and needn't give the least possible error. While a series has hidden
   outages, every other point goes to showing the longest of them, however the points are split among
-  replies. A curve's ends and edge readings don't take a turn. Once a series is within its
-  `max_error`, all of its points go to outages.
+  replies. A curve's ends and edge readings don't take a turn. While a series is within its
+  `max_error`, each point that's picked is a reading just before or after an outage.
+- If picks keep falling near one end of a long stretch, the next comes from its middle, to save time.
+  So a shorter outage, or a smaller error, can go out of turn.
 - A series may leave up to a quarter of its points unsent if they'd raise its error. Even so, a
   follow-up can state a larger error than the reply before it, most often on noise.
 - A chain keeps its series and window, but a follow-up uses the readings, priorities and

@@ -290,8 +290,9 @@ fn Stretches.add(edit self, history: History, from: Size, to: Size, lopsided: In
   }
 }
 
-// A growing or fading wave has its farthest reading near one end every time, and scanning the rest
-// again for each pick would take quadratic time. So a long stretch is then split near its middle.
+// A growing or fading wave has its farthest reading near one end every time, and so it is with the
+// longest of equal or growing outages. Scanning the rest again for each pick would take quadratic
+// time, so a long stretch is then split near its middle, at a reading that serves the same aim.
 const max_lopsided = 8
 const short_stretch = 64
 
@@ -304,13 +305,16 @@ fn Stretches.split_next(edit self, history: History, prefers_outage: Bool) -> Si
   claim every position: Int { (old self).hides(position) or not @hides(position) }
 
   (worst, longest) = (@by_error.peek(), @by_outage.peek())
-  next: Candidate = try if prefers_outage { longest else worst } else { worst else longest }
+  is_for_outage = longest is not none and (prefers_outage or worst is none)
+  next: Candidate = try if is_for_outage { longest } else { worst }
   Stretch { from, to, lopsided, .. } = @all[next.stretch]
   length = to - from
-  position = if lopsided >= max_lopsided and length > short_stretch {
-    farthest(history, from, to, margin: length / 4)
-  } else {
+  position = if lopsided < max_lopsided or length <= short_stretch {
     next.position
+  } else if is_for_outage {
+    central_outage(history, from, to, margin: length / 4)
+  } else {
+    farthest(history, from, to, margin: length / 4)
   }
 
   @all[next.stretch].is_split = true
@@ -350,4 +354,22 @@ fn farthest(history: History, from: Size, to: Size, margin: Size) -> Size {
   }
 
   position
+}
+
+// An edge of the longest outage that's at least `margin` readings from both ends of a stretch, or
+// else of the one that comes nearest to that. Of equal ones, it's the nearest to the middle.
+fn central_outage(history: History, from: Size, to: Size, margin: Size) -> Size {
+  proved require from + 1 < to
+  claim from < result < to
+
+  var best = from, best_rank = (0, 0, 0)
+  for i in from..to {
+    gap = history.gap_after(i)
+    if gap <= history.max_gap_ms { continue }
+    depth = min(i - from, to - i)
+    rank = (min(depth, margin), gap, depth)
+    if rank > best_rank { (best, best_rank) = (i, rank) }
+  }
+
+  max(best, from + 1)
 }
