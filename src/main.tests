@@ -113,6 +113,27 @@ test "a reading that can't be stored exactly is refused" {
   })
 }
 
+// Returns the message that refuses a batch whose second value is this one.
+fn refusal_of_value(value: Str) -> Text {
+  refusal = post("air", [(0, "1"), (1, value)])
+  expect refusal.status() == 400 and refusal.text_at("field") == "readings[1].value"
+  refusal.text_at("message")
+}
+
+const too_many_places = "readings[1].value: must have at most 6 decimal places"
+
+test "a tiny value is refused for its decimal places, and a huge one for its range" {
+  with_server(() => {
+    _ = set_up("air")
+    for value in ["1.5e-6", "1e-07", "5.551115123125783e-17", "0.0000015"] {
+      expect refusal_of_value(value) == too_many_places
+    }
+
+    expect refusal_of_value("2e9") == "readings[1].value: must be -1000000000 to 1000000000"
+    expect post("air", [(0, "1e-6"), (1, "1.5e3")]).int_at("added") == 2
+  })
+}
+
 test "a batch has at most 10,000 readings" {
   set_time_limit(120s)
   with_server(() => {
