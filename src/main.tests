@@ -121,6 +121,7 @@ fn refusal_of_value(value: Str) -> Text {
 }
 
 const too_many_places = "readings[1].value: must have at most 6 decimal places"
+const out_of_range = "readings[1].value: must be -1000000000 to 1000000000"
 
 test "a tiny value is refused for its decimal places, and a huge one for its range" {
   with_server(() => {
@@ -129,8 +130,48 @@ test "a tiny value is refused for its decimal places, and a huge one for its ran
       expect refusal_of_value(value) == too_many_places
     }
 
-    expect refusal_of_value("2e9") == "readings[1].value: must be -1000000000 to 1000000000"
+    expect refusal_of_value("2e9") == out_of_range
     expect post("air", [(0, "1e-6"), (1, "1.5e3")]).int_at("added") == 2
+  })
+}
+
+type Digits = Int where -999_999 <= it <= 999_999
+type Power = Int where -14 <= it <= 6
+type Shift = Int where -400 <= it <= 400
+
+// The number `digits` × 10^`power`, written with an exponent of `exponent`.
+data Spelled { digits: Digits, power: Power, exponent: Shift? }
+
+fn Spelled.text(self) -> Text {
+  zeros = if @digits == 0 { 0 } else { @power - (@exponent else 0) }
+  padded = @digits.abs().zero_pad(1 - min(zeros, 0)) + "0".repeat(max(zeros, 0))
+  point = padded.size + min(zeros, 0)
+  sign = if @digits < 0 { "-" } else { "" }
+  "{sign}{padded[..point]}.{padded[point..]}0" + (@exponent.map(e => "e{e}") else "")
+}
+
+test "however a value is written, a refusal gives a limit that it really breaks" (value: Spelled) {
+  with_server(() => {
+    _ = set_up("air")
+    if value.power < -6 and value.digits % 10.pow(-6 - value.power) != 0 {
+      expect refusal_of_value(value.text()).contains("at most 6 d")
+    } else if value.power > 0 and value.digits.abs() * 10.pow(value.power) > 1_000_000_000 {
+      expect refusal_of_value(value.text()) == out_of_range
+    } else {
+      expect post("air", [(0, value.text())]).status() == 200
+    }
+  })
+}
+
+test "a value's decimal places are named even in quotes, or with an exponent of any length" {
+  with_server(() => {
+    _ = set_up("air")
+    for value in [`"0.0000015"`, `"1.5e-6"`, "-1E-4000", "1e-99999999999999999999999"] {
+      expect refusal_of_value(value) == too_many_places
+    }
+
+    expect refusal_of_value("1e99999999999999999999999") == "readings[1].value: is out of range"
+    expect refusal_of_value("true") == "readings[1].value: must be a number"
   })
 }
 
