@@ -86,7 +86,8 @@
 - A large reply is cut off if its reader takes none of it for 60 seconds, as when the link drops.
 - Posting a reading again does nothing. A different value for a stored time gets 409
   `reading_differs`, and none of its batch is saved.
-- A value with more than six decimal places is refused, and never rounded.
+- A value with more than six decimal places is refused, and never rounded. The message gives that
+  limit, however the number is written, and even if it's out of range too.
 - A reading's time isn't compared with the base's clock. So one that's dated in the future is accepted,
   and sets the end of a window with no `to`, as any other would.
 - Any user may read any series. A series can't be removed.

@@ -1,7 +1,8 @@
 // The route that instruments post their readings to.
+import decimal
 import error
 import json { Json }
-import server/http { Request, Response, SignedIn }
+import server/http { Later, Request, Response, SignedIn }
 import server/verbs { Verbs }
 import ./reading { Time }
 import ./state { database, Name, State }
@@ -24,10 +25,30 @@ data Posting is Json { readings: Batch }
 data Stored is Json { added: Int }
 
 // Readings may come late, out of order or twice. The whole batch is saved, or none of it is.
-fn post(caller: SignedIn<Text>, request: Request, name: Name, posting: Posting) -> Response {
+fn post(
+  caller: SignedIn<Text>,
+  request: Request,
+  name: Name,
+  written: Later<json.Doc>,
+  body: Later<Posting>,
+) -> Response {
+  posting = body.read() catch refusal { fail with_true_reason(refusal, written) }
   database.write(request, caller, (state, tx) => {
     http.json_of(200, Stored { added: add(edit state, tx.user_id, name, posting.readings) })
   })
+}
+
+// The JSON library calls a value with too many places "out of range" if it has an exponent.
+fn with_true_reason(refusal: error.Error, written: Later<json.Doc>) -> error.Error {
+  field = error.field_of(refusal)
+  place = field.trim_prefix("readings[").strip_suffix("].value")?.to_int() else return refusal
+  number = written.read().at("readings").item(place).at("value").json()
+  if not has_too_many_places(number.trim_chars(`"`)) { return refusal }
+  error.with_field(error.bad_request("must have at most 6 decimal places"), field)
+}
+
+fn has_too_many_places(number: Str) -> Bool {
+  decimal.split(number) is some(parts) and parts.significant().1 < -Millionths.places
 }
 
 // Returns how many of the readings are new.
