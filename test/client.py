@@ -59,8 +59,8 @@ def read_head(incoming):
     return head
 
 
-def set_up(name, priority=1):
-    setup = {"unit": "C", "instrument": "mast", "max_gap_ms": MAX_GAP, "priority": priority}
+def set_up(name, priority=1, max_gap_ms=MAX_GAP):
+    setup = {"unit": "C", "instrument": "mast", "max_gap_ms": max_gap_ms, "priority": priority}
     assert call("boss", "PUT", f"/series/{name}", setup)[0] == 201
 
 

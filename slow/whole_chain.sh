@@ -1,0 +1,7 @@
+#!/bin/sh
+# test/memory.py at full size. It takes over ten minutes. Run it from the project's top, after a
+# build.
+set -e
+DATA=$(mktemp -d)
+trap 'rm -r "$DATA"' EXIT
+DATA=$DATA PROGRAM=tmp/main PORT=${PORT:-18091} SHRINK=1 test/memory.py "$@"
