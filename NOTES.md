@@ -1,10 +1,7 @@
 # Notes
 
 ## Open questions about the spec
-- **Should a brief reply skip a series that's waiting its turn, if a late reading has raised its
-  `error`?** I'd go on with an error that's no longer true, against rule 3. So here that counts as
-  something new, as a corrected link does. The series is listed even if it gets no point, which can
-  raise the budget that the reply needs.
+None.
 
 ## Rules that must always hold
 1. A reply never exceeds my byte budget. That covers HTTP's headers, but not the bytes below HTTP,
@@ -47,6 +44,8 @@
 - A series that has enough in a reply stays as far behind or ahead as it was, unless it took more than
   its share of that reply. So a reply in which they all have enough changes nobody's share.
 - A few bytes of a reply may go unused, if they'd only put a series further ahead of its share.
+- A brief reply lists a series whose `error` changed, even with no point. That can raise the budget
+  that the reply needs.
 - In a brief reply, a series' point fits only if its name, `error` and `done` do too. As in any reply,
   just its lists count toward its share.
 - If a series was last listed before errors were recorded, a brief reply lists it once more, unless its
