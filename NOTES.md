@@ -1,7 +1,10 @@
 # Notes
 
 ## Open questions about the spec
-None.
+- **Should a chain have a limit on its replies?** Shares are worked out from all of them, so a
+  follow-up's memory grows with their number, and only the quota bounds that. A chain of 10,000,000
+  readings and over 50,000 replies may need more than `2G` to ask about all 64 series at once. It can
+  still be finished with fewer at a time, so there's no limit here.
 
 ## Rules that must always hold
 1. A reply never exceeds my byte budget. That covers HTTP's headers, but not the bytes below HTTP,
@@ -32,6 +35,7 @@ None.
     just when that's within what I asked for and no outage there is hidden.
 12. However I zoom in and out, no point is sent twice, and each listed series' `error` and links stay
     true for the whole window.
+13. Every chain within the limits can be finished in the memory that README.md gives.
 
 ## Other rules
 - A budget covers what this server sends, including any "100 Continue". Headers that a proxy in front

@@ -13,7 +13,7 @@ stop when that's good enough, or skip the series that have nothing new.
 
 Both settings are lists of `name:token`, and real tokens should be random. A user is an instrument
 or a reader. It listens on `HOST` and `PORT` (127.0.0.1:8080), and keeps its data in `DATA` (data/).
-`STET_MEMORY` limits its memory, and the largest requests need at least `2G`.
+`STET_MEMORY` limits its memory, and `2G` is enough to finish the largest chains.
 
 The manager sets up a series, its instrument posts readings, and anyone with a token reads them:
 
@@ -197,7 +197,7 @@ highest priority, or raise the budget that it needs. The same goes for a window 
 
 The proofs trust the store and the libraries to do what they say. They cover the way from the stored
 readings to the body that's handed to HTTP. They say that an answer is right, but not that you'll get
-one: a request can still run out of time or memory, as in REVIEWS.md.
+one: a request can still run out of time or memory.
 
 **Proved of each reply with curves:**
 - Its body leaves at least 260 bytes of your budget for HTTP's headers.
@@ -293,11 +293,15 @@ is only tested, and only with no new readings in its window.
 - Acknowledged readings and cursors survive crashes, power failures and disk faults.
 - Requests that each fit in memory are all answered when they come together (test/crowd.py),
   and work stops when its reader hangs up (test/hang_up.py).
+- The largest chains can be finished with `2G` (test/memory.py, and at full size slow/whole_chain.sh).
 
 test/link.py counts the built server's bytes on a real socket. slow/largest.sh does the same with
 10,000,000 readings in one request, where a reply took 4 to 10 seconds and the server under 300 MB.
-Over 64 series, the largest budget took 13 seconds and 460 MB. That grows with the points that a
-reader holds, to about a minute and 1.4 GB if it's nearly all of them. A zoom reads the whole window
-of each series that it lists, so it takes about as long. Over 64 series of noise, after two replies of
-the largest budget, a zoom of that budget took 8 seconds and the server 640 MB. A brief follow-up
-reads the series that it skips too, and took as long as a plain one.
+A zoom reads the whole window of each series that it lists, so it takes about as long. A brief
+follow-up reads the series that it skips too.
+
+slow/whole_chain.sh refines 10,000,000 readings until they're `done`, with the largest budget. Over 64
+series, a reply took up to 12 seconds and the server 820 MB. As one series, it was 32 seconds and 900 MB.
+A follow-up also takes about 50 bytes for each series that it asks about, times the replies in its
+chain. That only matters after some 50,000 replies over 64 series. If such a chain gets 500 for memory,
+finish it with fewer `series` at a time.

@@ -17,6 +17,12 @@ pub fn History.push(edit self, reading: Reading) {
   @readings.push(reading)
 }
 
+pub fn History.shrink_to_fit(edit self) {
+  claim identical(self, old self)
+
+  @readings.shrink_to_fit()
+}
+
 // What lies between one point of a curve and the next:
 // - `line`: readings with no outage among them
 // - `outage`: one outage, and no readings
@@ -208,6 +214,7 @@ pub fn History.curve(self, chosen: [Size]) -> Curve {
   }
 
   var points = List<Point>()
+  points.reserve(chosen.size)
   for k, from in chosen {
     invariant points.size == k
     invariant every j in 0..k { points[j].reading() == @readings[chosen[j]] }

@@ -29,7 +29,8 @@ const max_refusal_size = 200
 const max_readings = 10_000_000
 
 pub fn add_routes(edit router: http.Router<Text>) {
-  // Refining the largest window to its last reading takes about 1.4 GB.
+  // The largest chains take up to 1.2 GB. Their readings and points count twice against the
+  // server's limit while the store is being read, so those are kept with no copy and no spare room.
   options = http.Options { time_limit: 5m, cpu: 10s, memory: 2 << 30, cancel_on_disconnect: true }
   router.with(options, group => {
     group.write("POST /curves", start)
@@ -280,7 +281,7 @@ fn reply_to(
   }
 
   chain = receipts.chain_to(state, reader, earlier, focus.positions_in(window))
-  found = sources(state, window, focus, chain.held, chain.served, max_readings)
+  found = sources(state, window, focus, take chain.held, chain.served, max_readings)
   Reply.new(found, cursor, max_size, past: chain.served)
 }
 
@@ -332,16 +333,18 @@ fn sources(
   state: State,
   window: Window,
   focus: Focus,
-  held: [Held],
+  take held: List<Held>,
   past: [List<Served?>],
   limit: Int,
 ) -> List<Source> {
+  require held.size == focus.series.size
   claim if succeeds {
-    result.size == focus.series.size and are_stored(result, state, window, focus, held, past)
+    result.size == focus.series.size and are_stored(result, state, window, focus, old held, past)
   }
 
   var found = List<Source>(), count = 0
-  for i, name in focus.series {
+  for i, points in take held {
+    name = focus.series[i]
     series = state.series.get(name)
       else fail error.new(404, "There's no series with the name at {i}.", code: "unknown_series")
 
@@ -353,7 +356,7 @@ fn sources(
       name,
       priority: series.priority,
       history,
-      held: held[i],
+      held: points,
       held_error: receipts.last_error(past, i),
       goal: focus.goal_for(name),
       is_brief: focus.is_brief,
@@ -387,6 +390,7 @@ fn load(state: State, name: Text, window: Window, max_gap_ms: Int, limit: Int) -
     history.push(Reading { at: row.key().1, value: row.value() })
   }
 
+  history.shrink_to_fit()
   history
 }
 

@@ -183,6 +183,7 @@ fn required_positions(history: History, held: Held, range: Range) -> List<Size> 
 
   positions.sort()
   positions.dedup()
+  positions.shrink_to_fit()
   positions
 }
 

@@ -131,12 +131,7 @@ pub spec fn is_chain_to(
     and cursor_at(cursor, chain.receipts, chain.receipts.size) is none
     and chain.served == served_in(chain.receipts, positions)
     and chain.held.size == positions.size
-    and every i, held in chain.held {
-      every at: Int {
-        held.get(at) == link_from(chain.receipts, positions[i], at)
-          and held.has(at) == any receipt in chain.receipts { was_sent(receipt, positions[i], at) }
-      }
-    }
+    and every i, held in chain.held { is_held_after(held, chain.receipts, positions[i]) }
 }
 
 spec fn served_in(newest_first: [Receipt], positions: [Size]) -> [List<Served?>] {
@@ -149,45 +144,59 @@ fn served_to(receipt: Receipt, positions: [Size]) -> List<Served?> {
   positions.map(i => receipt.served.get(try receipt.place_of(i)))
 }
 
-// The chain that ends at the reply with this cursor.
+// The chain that ends at the reply with this cursor. Its receipts together can be larger than a
+// request's memory, so they're read one at a time: back to find them, and then forward.
 pub fn chain_to(state: State, reader: Str, cursor: Text?, positions: [Size]) -> Chain {
   claim if succeeds {
     is_chain_to(state, reader, cursor, positions, result) and result.held.size == positions.size
   }
 
-  var newest_first = List<Receipt>(), next = copy cursor
+  var cursors = List<Text>(), next = copy cursor, counts = List.filled(positions.size, 0)
+  var newest_first: ProofOnly<List<Receipt>> = proof_only([])
   while next is some(id) {
     invariant lead_back(state, reader, cursor, newest_first)
     invariant next == cursor_at(cursor, newest_first, newest_first.size)
+    invariant cursors.size == newest_first.size
+      and every k in 0..cursors.size { cursors[k] == cursor_at(cursor, newest_first, k) }
 
     receipt = find(state, reader, id)
+    for i, position in positions { counts[i] += update_in(receipt, position)?.times.size else 0 }
+    cursors.push(id)
+    newest_first = proof_only(newest_first + [receipt])
     next = receipt.earlier
-    newest_first.push(receipt)
   }
 
-  var served = List<List<Served?>>()
-  for k, receipt in reverse newest_first {
+  var held = counts.map(count => with_room_for(count)), served = List<List<Served?>>()
+  for k, id in reverse cursors {
     invariant served == served_in(newest_first[k..], positions)
+    invariant held.size == positions.size
+      and every i in 0..held.size { is_held_after(held[i], newest_first[k..], positions[i]) }
+
+    receipt = find(state, reader, id)
+    for i, position in positions {
+      if update_in(receipt, position) is some(update) { update.apply_to(edit held[i]) }
+    }
 
     if not receipt.served.is_empty() { served.push(served_to(receipt, positions)) }
   }
 
-  held = positions.map(i => held_after(newest_first, i))
-  Chain { held, served, receipts: proof_only(newest_first) }
+  Chain { held, served, receipts: newest_first }
 }
 
-fn held_after(newest_first: [Receipt], i: Size) -> Held {
-  claim every at: Int { result.get(at) == link_from(newest_first, i, at) }
-  claim every at: Int {
-    result.has(at) == any receipt in newest_first { was_sent(receipt, i, at) }
-  }
+// A map that grew by itself could have as much again in spare room, which counts as memory too.
+fn with_room_for(count: Int) -> Held {
+  claim result.size == 0
 
   var held: Held = Map()
-  for receipt in reverse newest_first {
-    if update_in(receipt, i) is some(update) { update.apply_to(edit held) }
-  }
-
+  held.reserve(count)
   held
+}
+
+spec fn is_held_after(held: Held, newest_first: [Receipt], i: Size) -> Bool {
+  every at: Int {
+    held.get(at) == link_from(newest_first, i, at)
+      and held.has(at) == any receipt in newest_first { was_sent(receipt, i, at) }
+  }
 }
 
 // The error that a chain's replies left the series at `i` with, or 0 if none recorded it. That's

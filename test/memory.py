@@ -1,15 +1,16 @@
 #!/usr/bin/env python3
 """Checks that the largest chains can be finished in the memory that README.md gives.
 
-The readings, the memory and the budgets are all divided by SHRINK. That's a power of two, so that
-lists and maps have as much spare room as at full size. Name some chains to run just those.
+The readings, the quota and the memory are divided by SHRINK. That's a power of two, so that lists and
+maps have as much spare room as at full size. Name some chains to run just those.
 """
-import os, random, sys, time
+import math, os, random, sys, time
 from client import START, call, post, set_up, start_server
 
 SHRINK = int(os.environ.get("SHRINK", 16))
-READINGS, MEMORY, BUDGET = 10_000_000 // SHRINK, f"{2048 // SHRINK}M", 1_000_000 // SHRINK
-QUOTA = 500_000_000 // SHRINK
+READINGS, QUOTA, BUDGET = 10_000_000 // SHRINK, 500_000_000 // SHRINK, 1_000_000 // math.isqrt(SHRINK)
+STORE_CACHE_MB = 32  # This much of the memory doesn't shrink with the data.
+MEMORY = f"{(2048 - STORE_CACHE_MB) // SHRINK + STORE_CACHE_MB}M"
 MINUTE, NO_OUTAGES, ALL_OUTAGES = 60_000, 90_000, 1
 
 
@@ -53,7 +54,7 @@ def most_spare_room():
 
 
 def most_stretches():
-    """Halfway through, every other reading is held, and each of the rest hides an error and an outage."""
+    """One series has all the readings, and the stretches between its points hide errors and outages."""
     ruler = lambda i: (i, (i & -i).bit_length() % 2 * 9)
     return Chain("ann", add_series("one", 1, READINGS, ALL_OUTAGES, ruler)).finish()
 
