@@ -216,10 +216,8 @@ fn body_of(cursor: Str, parts: [Part]) -> Text {
   claim result.size == frame_size(cursor.size) + max(parts_size(parts) - 1, 0)
 
   var body = `{"cursor":"` + cursor + `","series":[`, is_first = true
-  spec start = body.bytes
   for i, part in parts {
     invariant is_first == every earlier in parts[..i] { earlier.is_skipped }
-    invariant body.size == start.size + max(parts_size(parts[..i]) - 1, 0)
 
     if part.is_skipped { continue }
     if not is_first { body.push(',') }

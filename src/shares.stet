@@ -190,7 +190,6 @@ fn settle(edit owed: List<Int>, reply: [Served?]) {
     (not served.is_done, F64(served.size) / F64(served.priority))
   })
 
-  prove order.sum(i => priority_of(served_at(reply, i))) == priorities
   for k, i in order {
     invariant owed.size == reply.size and credit >= 0
     invariant priorities == order[k..].sum(j => priority_of(served_at(reply, j)))
