@@ -1469,6 +1469,17 @@ test "zooms between small follow-ups leave a high priority its share, and no mor
   })
 }
 
+test "follow-ups of overlapping series between small ones leave equal series equal shares" {
+  set_time_limit(120s)
+  with_server(() => {
+    replies = refine_between_zooms(begin_twelve(1), small_and_brief, turn => {
+      Zoom { series: ["s00", ["s01", "s02", "s03"][turn % 3]], budget: 512 }
+    })
+
+    for share in percentages(replies, numbered_names(12)) { expect 7.0 <= share <= 10.0 }
+  })
+}
+
 test "follow-ups that bring nothing change none of the others" {
   set_time_limit(120s)
   with_server(() => {
