@@ -369,23 +369,24 @@ type LowPriority = Int where 1 <= it <= 9
 type Priorities = List<LowPriority> where 3 <= it.size <= 6
 type Place = Int where 0 <= it <= 5
 
-// Every other follow-up has a `max_error` that any curve meets, for each series but the `needy`.
+// Every other follow-up has a `max_error` that any curve meets, for each series but a pair of the
+// `needy`, which are used in turn.
 test "whichever series have enough in between, each gets its share of the other follow-ups" (
   priorities: Priorities,
-  needy: (Place, Place)?,
+  needy: [(Place, Place)?; 3],
   max_size: BriefSize,
 ) {
   set_time_limit(120s)
   var sources = List.filled_by(priorities.size, i => {
-    Source { ..briefly("s", wandering(2_500, seed: i)), priority: priorities[i] }
+    Source { ..briefly("s", wandering(5_000, seed: i)), priority: priorities[i] }
   })
 
   var past = List<List<Served?>>(), leads = List.filled(sources.size, 0.0)
-  for turn in 0..60 {
-    is_brief = turn % 2 == 0
+  for turn in 0..120 {
+    (is_brief, pair) = (turn % 2 == 0, needy[turn / 2 % 3])
     var weights = List<Int>()
     for i, edit asked in sources {
-      is_sated = not is_brief and needy?.0 != i and needy?.1 != i
+      is_sated = not is_brief and pair?.0 != i and pair?.1 != i
       asked.is_brief = is_brief
       asked.goal = Goal { max_error: if is_sated { 1_000_000 } else { none } }
       weights.push(if is_sated { 0 } else { asked.priority })
