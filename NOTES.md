@@ -1,10 +1,7 @@
 # Notes
 
 ## Open questions about the spec
-- **Should a chain have a limit on its replies?** Shares are worked out from all of them, so a
-  follow-up's memory grows with their number, and only the quota bounds that. A chain of 10,000,000
-  readings and over 50,000 replies may need more than `2G` to ask about all 64 series at once. It can
-  still be finished with fewer at a time, so there's no limit here.
+None.
 
 ## Rules that must always hold
 1. A reply never exceeds my byte budget. That covers HTTP's headers, but not the bytes below HTTP,
@@ -47,6 +44,8 @@
   That's made up once the point fits, so the others may then wait for several replies.
 - A series that has enough in a reply stays as far behind or ahead as it was, unless it took more than
   its share of that reply. So a reply in which they all have enough changes nobody's share.
+- Shares add up over the whole chain. What a series misses in a zoom, or in a follow-up of a few series,
+  can be made up in any later reply that asks about it.
 - A few bytes of a reply may go unused, if they'd only put a series further ahead of its share.
 - A brief reply lists a series whose `error` changed, even with no point. That can raise the budget
   that the reply needs.

@@ -252,13 +252,15 @@ dozen bytes smaller.
 **Proved of shares.** Only the arithmetic is proved. That each series really gets its share of the bytes
 is only tested, and only with no new readings in its window.
 - Each series that doesn't have enough gets a turn, unless the reply has to bring a window's end or an
-  edge reading. Then only those whose next point fits do, and the rest of this list is about them.
+  edge reading. Then only those whose next point fits do.
 - A series is owed all that it has missed of its priority's share, in the replies where it didn't have
   enough, less what it got beyond its share in any reply. Until one of them first has enough, it's owed
   no more than that, apart from rounding.
 - A series builds up no claim in a reply where it's `done` or has enough.
 - A reply that brings nothing, or in which every series has enough, doesn't change what any is owed.
 - A reply whose `series` leaves one out doesn't change what that one is owed.
+- Until a priority changes, each takes its turn with just what it's owed, whichever series you ask about.
+  That a change then tilts nobody's share is only tested.
 - Each in turn is offered the space that would bring it level with those still waiting, to within a
   byte and so far as there's room. One that isn't ahead of them is offered at least its priority's
   share, and the last is offered all that's left.
@@ -302,6 +304,4 @@ follow-up reads the series that it skips too.
 
 slow/whole_chain.sh refines 10,000,000 readings until they're `done`, with the largest budget. Over 64
 series, a reply took up to 12 seconds and the server 820 MB. As one series, it was 32 seconds and 900 MB.
-A follow-up also takes about 50 bytes for each series that it asks about, times the replies in its
-chain. That only matters after some 50,000 replies over 64 series. If such a chain gets 500 for memory,
-finish it with fewer `series` at a time.
+With a quota's worth of corrected links, a reply took up to 18 seconds.

@@ -9,10 +9,9 @@ import ./curve { History }
 import ./focus { Focus, MaxErrors, Names }
 import ./part { Source }
 import ./reading { Reading, Time, first_time, last_time }
-import ./receipts
+import ./receipts { Holding }
 import ./reply { Reply, TooSmall, are_honest, is_body_of, is_worth_sending }
-import ./state { database, Name, Served, State, Window }
-import ./update { Held }
+import ./state { database, Name, State, Window }
 import ./workload
 
 // The status line and the headers cross the link too, so this much of a budget is kept for them.
@@ -264,25 +263,27 @@ fn reply_to(
 
   // The reply is honest about the stored readings, and about what the stored receipts say was sent.
   claim if succeeds {
-    any receipts.chain_to(_, _, _, positions) returned chain {
+    any receipts.chain_to(_, _, _, positions, others) returned chain {
       focus.is_at(positions, window)
-        and receipts.is_chain_to(state, reader, earlier, positions, chain)
-        and any sources(_, _, _, _, _, _) returned found {
+        and others == focus.left_out_of(window)
+        and receipts.is_chain_to(state, reader, earlier, positions, others, chain)
+        and any sources(_, _, _, _, _) returned found {
           found.size == focus.series.size
-            and are_stored(found, state, window, focus, chain.held, chain.served)
+            and are_stored(found, state, window, focus, chain.holdings)
             and are_honest(result.parts, found)
         }
     }
   }
 
   // Shares go on from what that chain recorded.
-  claim before Reply.new(_, _, _, past) {
-    any receipts.chain_to(_, _, _, _) returned chain { past == chain.served }
+  claim before Reply.new(_, _, _, ledger) {
+    any receipts.chain_to(_, _, _, _, _) returned chain { identical(ledger, chain.ledger) }
   }
 
-  chain = receipts.chain_to(state, reader, earlier, focus.positions_in(window))
-  found = sources(state, window, focus, take chain.held, chain.served, max_readings)
-  Reply.new(found, cursor, max_size, past: chain.served)
+  chain =
+    receipts.chain_to(state, reader, earlier, focus.positions_in(window), focus.left_out_of(window))
+  found = sources(state, window, focus, take chain.holdings, max_readings)
+  Reply.new(found, cursor, max_size, chain.ledger)
 }
 
 // Whether `history` has each stored reading of this series in the window, and no others.
@@ -314,17 +315,16 @@ spec fn are_stored(
   state: State,
   window: Window,
   focus: Focus,
-  held: [Held],
-  past: [List<Served?>],
+  holdings: [Holding],
 ) -> Bool {
   every i, source in found {
     i < focus.series.size
-      and i < held.size
+      and i < holdings.size
       and is_stored(source, state, focus.series[i], window)
       and source.goal == focus.goal_for(focus.series[i])
       and source.is_brief == focus.is_brief
-      and identical(source.held, held[i])
-      and receipts.is_last_error(source.held_error, past, i)
+      and identical(source.held, holdings[i].points)
+      and source.held_error == holdings[i].error
   }
 }
 
@@ -333,17 +333,16 @@ fn sources(
   state: State,
   window: Window,
   focus: Focus,
-  take held: List<Held>,
-  past: [List<Served?>],
+  take holdings: List<Holding>,
   limit: Int,
 ) -> List<Source> {
-  require held.size == focus.series.size
+  require holdings.size == focus.series.size
   claim if succeeds {
-    result.size == focus.series.size and are_stored(result, state, window, focus, old held, past)
+    result.size == focus.series.size and are_stored(result, state, window, focus, old holdings)
   }
 
   var found = List<Source>(), count = 0
-  for i, points in take held {
+  for i, holding in take holdings {
     name = focus.series[i]
     series = state.series.get(name)
       else fail error.new(404, "There's no series with the name at {i}.", code: "unknown_series")
@@ -356,8 +355,9 @@ fn sources(
       name,
       priority: series.priority,
       history,
-      held: points,
-      held_error: receipts.last_error(past, i),
+      held_error: holding.error,
+      held_picks: holding.picks,
+      held: take holding.points,
       goal: focus.goal_for(name),
       is_brief: focus.is_brief,
     })

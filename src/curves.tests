@@ -8,11 +8,11 @@ test "a window has both of its ends, only its own series, and a limit on its rea
   }
 
   window = Window { series: ["b", "a"], from: -2, to: 1 }
-  held: List<Held> = [Map(), Map()]
-  found = sources(state, window, Focus.new(window), held, past: [], limit: 8)
+  held = List.filled(2, Holding { points: Map() })
+  found = sources(state, window, Focus.new(window), held, limit: 8)
   expect found.map(source => source.name) == ["b", "a"]
   expect found[1].history.readings.map(reading => Int(reading.at)) == [-2, -1, 0, 1]
-  expect sources(state, window, Focus.new(window), held, past: [], limit: 7) fails error.Error {
+  expect sources(state, window, Focus.new(window), held, limit: 7) fails error.Error {
     status: 422,
     ..,
   }

@@ -20,12 +20,11 @@ pub spec fn Draft.is_for(self, source: Source) -> Bool {
     and if @next is some(part) { is_honest(part, source) }
 }
 
-// `earlier` is how many picks the series has had in this chain.
-pub fn Draft.new(source: Source, earlier: Size) -> Draft {
+pub fn Draft.new(source: Source) -> Draft {
   claim result.is_for(source)
   claim never panics except [picks.position_of]
 
-  picks = Picks.new(source.history, source.held, min_picks, earlier, source.goal)
+  picks = Picks.new(source.history, source.held, min_picks, source.held_picks, source.goal)
   smallest = Part.of_picks(source, picks, 0)
   if smallest.has_enough { return Draft { picks, smallest, next: none } }
 

@@ -71,6 +71,11 @@ pub fn Focus.positions_in(self, window: Window) -> List<Size> {
   @series.map(name => window.series.find(name) else panic("a listed series is in its chain"))
 }
 
+// The positions of the chain's series that aren't listed.
+pub fn Focus.left_out_of(self, window: Window) -> List<Size> {
+  List.filled_by(window.series.size, i => Size(i)).filter(i => not @series.has(window.series[i]))
+}
+
 pub spec fn Focus.is_at(self, positions: [Size], window: Window) -> Bool {
   positions.size == @series.size
     and every i, name in @series { window.series.get(positions[i]) == name }

@@ -1472,11 +1472,24 @@ test "zooms between small follow-ups leave a high priority its share, and no mor
 test "follow-ups of overlapping series between small ones leave equal series equal shares" {
   set_time_limit(120s)
   with_server(() => {
-    replies = refine_between_zooms(begin_twelve(1), small_and_brief, turn => {
-      Zoom { series: ["s00", ["s01", "s02", "s03"][turn % 3]], budget: 512 }
-    })
+    names = numbered_names(12)
+    var reply = begin_twelve(1), leads = Map.of(names, name => (copy name, 0.0))
+    for turn in 0..200 {
+      pair: List<Text> = [names[0], names[1 + turn / 2 % 3]]
+      (asked, among) = if turn % 2 == 0 {
+        (Zoom { series: pair, budget: 512 }, pair)
+      } else {
+        (small_and_brief, names)
+      }
 
-    for share in percentages(replies, numbered_names(12)) { expect 7.0 <= share <= 10.0 }
+      reply = zoom(reply, asked)
+      sent = list_bytes(reply)
+      for i, name in names_in(reply) { leads[name] += F64(sent[i]) }
+      for name in among { leads[name] -= F64(sent.sum()) / F64(among.size) }
+    }
+
+    // None is as much as one reply's body from its share.
+    for _, lead in leads { expect lead.abs() <= 340.0 }
   })
 }
 

@@ -7,13 +7,15 @@ import ./picks { Picks, can_follow, chosen_can_follow }
 import ./state { Priority }
 import ./update { Held, Update, has_all_of, leads_to }
 
-// A series that a reader asked for. `held_error` is the error that they were last told.
+// A series that a reader asked for. `held_error` is the error that they were last told, and
+// `held_picks` is how many picks it has had in this chain.
 pub data Source {
   name: Text,
   priority: Priority,
   history: History,
   held: Held,
   held_error: Int = 0,
+  held_picks: Size = 0,
   goal: Goal = Goal {},
   is_brief: Bool = false,
 }

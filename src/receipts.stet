@@ -4,7 +4,7 @@ import server/jobs
 import server/saved_state { Tx }
 import ./curve { Link }
 import ./reply { Reply }
-import ./shares { served_at }
+import ./shares { Ledger, served_at }
 import ./state { database, Receipt, Served, State, Window }
 import ./update { Held, Update, link_after }
 
@@ -81,11 +81,31 @@ fn unknown_cursor() -> error.Error {
   error.new(404, "That cursor is unknown or has expired. Start again.", code: "unknown_cursor")
 }
 
-// What a chain of replies has brought a reader. `held` has an item for each series that was asked
-// about, and `served` has one for each reply that recorded it, oldest first.
+// What a reader has of one series. `error` is the one that they were last told, or 0 if no reply
+// recorded it. That's safe to compare with, since readings are only added: a curve that has no
+// error now never had one.
+pub data Holding { points: Held, error: Int = 0, picks: Size = 0 }
+
+// Takes in one more reply. Both are none if it left the series out.
+fn Holding.add(edit self, update: read Update?, served: Served?) {
+  claim @error == (served?.error else old @error)
+  claim every at: Int {
+    before = (old @points).get(at)
+    @points.get(at) == if update is some(sent) { link_after(sent, at, before) } else { before }
+  }
+
+  if update is some(sent) { sent.apply_to(edit @points) }
+  if served is some(had) {
+    @error = had.error
+    @picks += had.picks
+  }
+}
+
+// What a chain of replies has brought a reader. `holdings` has an item for each series that was
+// asked about. Nothing here is kept for each reply, since a chain can have very many.
 pub data Chain {
-  held: List<Held>,
-  served: List<List<Served?>>,
+  holdings: List<Holding>,
+  ledger: Ledger,
   receipts: ProofOnly<List<Receipt>>,  // newest first
 }
 
@@ -118,20 +138,24 @@ fn update_in(receipt: Receipt, i: Size) -> read Update? {
 }
 
 // Whether `chain` has just what the reader was sent of the window's series at `positions`, in the
-// reply with this cursor and all before it.
+// reply with this cursor and all before it. Its ledger has those series, and then the `others`.
 pub spec fn is_chain_to(
   state: State,
   reader: Str,
   cursor: Text?,
   positions: [Size],
+  others: [Size],
   chain: Chain,
 ) -> Bool {
   opaque
   lead_back(state, reader, cursor, chain.receipts)
     and cursor_at(cursor, chain.receipts, chain.receipts.size) is none
-    and chain.served == served_in(chain.receipts, positions)
-    and chain.held.size == positions.size
-    and every i, held in chain.held { is_held_after(held, chain.receipts, positions[i]) }
+    and chain.ledger.replies == served_in(chain.receipts, positions + others)
+    and chain.holdings.size == positions.size
+    and every i, holding in chain.holdings {
+      is_held_after(holding.points, chain.receipts, positions[i])
+        and is_last_error(holding.error, chain.ledger.replies, i)
+    }
 }
 
 spec fn served_in(newest_first: [Receipt], positions: [Size]) -> [List<Served?>] {
@@ -146,9 +170,16 @@ fn served_to(receipt: Receipt, positions: [Size]) -> List<Served?> {
 
 // The chain that ends at the reply with this cursor. Its receipts together can be larger than a
 // request's memory, so they're read one at a time: back to find them, and then forward.
-pub fn chain_to(state: State, reader: Str, cursor: Text?, positions: [Size]) -> Chain {
+pub fn chain_to(
+  state: State,
+  reader: Str,
+  cursor: Text?,
+  positions: [Size],
+  others: [Size],
+) -> Chain {
   claim if succeeds {
-    is_chain_to(state, reader, cursor, positions, result) and result.held.size == positions.size
+    is_chain_to(state, reader, cursor, positions, others, result)
+      and result.holdings.size == positions.size
   }
 
   var cursors = List<Text>(), next = copy cursor, counts = List.filled(positions.size, 0)
@@ -166,21 +197,37 @@ pub fn chain_to(state: State, reader: Str, cursor: Text?, positions: [Size]) -> 
     next = receipt.earlier
   }
 
-  var held = counts.map(count => with_room_for(count)), served = List<List<Served?>>()
+  everyone = positions + others
+  var holdings = counts.map(count => Holding { points: with_room_for(count) })
+  var ledger = Ledger.new(everyone.size)
   for k, id in reverse cursors {
-    invariant served == served_in(newest_first[k..], positions)
-    invariant held.size == positions.size
-      and every i in 0..held.size { is_held_after(held[i], newest_first[k..], positions[i]) }
-
-    receipt = find(state, reader, id)
-    for i, position in positions {
-      if update_in(receipt, position) is some(update) { update.apply_to(edit held[i]) }
+    invariant ledger.replies == served_in(newest_first[k..], everyone)
+    invariant holdings.size == positions.size and every i, holding in holdings {
+      is_held_after(holding.points, newest_first[k..], positions[i])
+        and is_last_error(holding.error, ledger.replies, i)
     }
 
-    if not receipt.served.is_empty() { served.push(served_to(receipt, positions)) }
+    receipt = find(state, reader, id)
+    served = served_to(receipt, everyone)
+    spec before = holdings
+    for i in 0..holdings.size {
+      invariant holdings.size == before.size
+      invariant every j in 0..holdings.size {
+        if j < i {
+          is_held_after(holdings[j].points, newest_first[k..], positions[j])
+            and holdings[j].error == (served[j]?.error else before[j].error)
+        } else {
+          identical(holdings[j], before[j])
+        }
+      }
+
+      holdings[i].add(update_in(receipt, positions[i]), served[i])
+    }
+
+    if not receipt.served.is_empty() { ledger.record(served) }
   }
 
-  Chain { held, served, receipts: newest_first }
+  Chain { holdings, ledger, receipts: newest_first }
 }
 
 // A map that grew by itself could have as much again in spare room, which counts as memory too.
@@ -199,19 +246,7 @@ spec fn is_held_after(held: Held, newest_first: [Receipt], i: Size) -> Bool {
   }
 }
 
-// The error that a chain's replies left the series at `i` with, or 0 if none recorded it. That's
-// safe to compare with, since readings are only added: a curve that has no error now never had one.
-pub fn last_error(past: [List<Served?>], i: Size) -> Int {
-  claim is_last_error(result, past, i)
-
-  for reply in reverse past {
-    if reply[i] is some(served) { return served.error }
-  }
-
-  0
-}
-
-pub spec fn is_last_error(stated: Int, past: [List<Served?>], i: Int) -> Bool {
+spec fn is_last_error(stated: Int, past: [List<Served?>], i: Int) -> Bool {
   opaque
   if every reply in past { served_at(reply, i) is none } { return stated == 0 }
   any k, reply in past {

@@ -29,13 +29,14 @@ test "one reader's quota doesn't affect another" {
 test "a chain goes on from receipts that have no record of what each series had" {
   var state = State {}
   add_at(edit state, "ann", "a", none, 0s)
-  expect chain_to(state, "ann", "a", [0]).served.is_empty()
+  expect chain_to(state, "ann", "a", [0], []).holdings == [Holding { points: Map() }]
 
-  served: List<Served> = [Served { priority: 2, size: 50, is_done: false }]
+  served: List<Served> = [Served { priority: 2, size: 50, is_done: false, picks: 3, error: 7 }]
   air = Source { name: "air", priority: 2, history: History.new(10), held: Map() }
   reply = Reply { parts: [Part.new(air, [])], body: "", served }
   add(edit state, saved_state.fake_tx("ann", Moment.epoch()), "b", window, "a", reply)
-  expect chain_to(state, "ann", "b", [0]).served == [[served[0]]]
+  expect chain_to(state, "ann", "b", [0], []).holdings
+    == [Holding { points: Map(), error: 7, picks: 3 }]
 }
 
 test "a reply that lists one series counts all of its chain's names toward the quota" {
@@ -69,6 +70,5 @@ test "a chain remembers each series' error from the last reply that had it" {
   tx = saved_state.fake_tx("ann", Moment.epoch())
   add(edit state, tx, "a", both, none, Reply.new([spike("air", 5), spike("wind", 7)], "a", 512))
   add(edit state, tx, "b", both, "a", Reply.new([spike("wind", 9)], "b", 512))
-  past = chain_to(state, "ann", "b", [1, 0]).served
-  expect last_error(past, 0) == 9 and last_error(past, 1) == 5
+  expect chain_to(state, "ann", "b", [1, 0], []).holdings.map(holding => holding.error) == [9, 5]
 }

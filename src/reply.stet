@@ -1,7 +1,7 @@
 // Fits several series into one reply, sharing its bytes by their priorities.
 import ./draft { Draft }
 import ./part { Part, Source, is_honest }
-import ./shares { Bid, Queue }
+import ./shares { Bid, Ledger, Queue }
 import ./state { Served }
 
 pub data Reply { parts: List<Part>, body: Text, served: List<Served> }
@@ -12,13 +12,12 @@ pub data TooSmall { needed: Int }
 // A point takes at least a digit and a comma for its time, and the same for its value.
 const min_point_size = 4
 
-// `past` is what the series had in the earlier replies of the same chain, oldest first. One has
-// none in a reply that left it out.
+// `ledger` is of the earlier replies of the same chain, and begins with these series.
 pub fn Reply.new(
   sources: [Source],
   cursor: Str,
   max_size: Int,
-  past: [List<Served?>] = [],
+  ledger: Ledger = Ledger.new(64),  // A chain has at most 64 series.
 ) -> Reply {
   claim if succeeds { result.body.size <= max_size }
   claim if succeeds { result.body_without_cursor().size <= max_size }
@@ -27,7 +26,7 @@ pub fn Reply.new(
   claim if succeeds { is_worth_sending(result.parts) }
 
   // Space is shared by what the chain's earlier replies recorded, and this one is recorded truly.
-  claim before Queue.new(_, recorded) { recorded == past }
+  claim before Queue.new(_, recorded) { identical(recorded, ledger) }
   claim if succeeds {
     result.served.size == sources.size and every i, served in result.served {
       served.priority == sources[i].priority
@@ -38,16 +37,16 @@ pub fn Reply.new(
   }
 
   // Only a size that's too small is refused, and the refusal names the least that isn't.
-  claim fails == (max_size < least_size(sources, cursor.size, past))
-  claim if fails TooSmall(small) { small.needed == least_size(sources, cursor.size, past) }
+  claim fails == (max_size < least_size(sources, cursor.size))
+  claim if fails TooSmall(small) { small.needed == least_size(sources, cursor.size) }
 
-  var drafts = drafts_of(sources, past)
+  var drafts = drafts_of(sources)
   needed = size_needed(drafts, cursor.size)
   if needed > max_size { fail TooSmall { needed } }
 
   for i in 0..drafts.size { drafts[i].finish(sources[i], max_size / min_point_size) }
 
-  parts = fill(sources, drafts, room_for_parts(max_size, cursor.size), past)
+  parts = fill(sources, drafts, room_for_parts(max_size, cursor.size), ledger)
   served = List.filled_by(parts.size, i => Served {
     priority: sources[i].priority,
     size: parts[i].lists_size(),
@@ -77,17 +76,14 @@ pub spec fn is_worth_sending(parts: [Part]) -> Bool {
 // The smallest body that keeps every curve true and has room for any one series' next point. It
 // doesn't depend on the size that was asked for, or on which cursor the reply gets, so asking again
 // with it works.
-pub fn least_size(sources: [Source], cursor_size: Size, past: [List<Served?>]) -> Int {
-  size_needed(drafts_of(sources, past), cursor_size)
+pub fn least_size(sources: [Source], cursor_size: Size) -> Int {
+  size_needed(drafts_of(sources), cursor_size)
 }
 
-fn drafts_of(sources: [Source], past: [List<Served?>]) -> List<Draft> {
+fn drafts_of(sources: [Source]) -> List<Draft> {
   claim are_for(result, sources)
 
-  List.filled_by(
-    sources.size,
-    i => Draft.new(sources[i], past.sum(reply => Int(reply[i]?.picks else 0))),
-  )
+  sources.map(source => Draft.new(source))
 }
 
 spec fn are_for(drafts: [Draft], sources: [Source]) -> Bool {
@@ -126,7 +122,7 @@ spec fn next_fits(draft: Draft, spare: Int) -> Bool {
 
 // Each series is offered its share of what's spare, and leaves the rest to the others. The last is
 // offered all that's left, so if no other took a point, it has room for one.
-fn fill(sources: [Source], drafts: [Draft], room: Int, past: [List<Served?>]) -> List<Part> {
+fn fill(sources: [Source], drafts: [Draft], room: Int, ledger: Ledger) -> List<Part> {
   proved require are_for(drafts, sources) and has_room(drafts, room - smallest_size(drafts))
   claim are_honest(result, sources) and is_worth_sending(result)
   claim parts_size(result) <= room
@@ -140,7 +136,7 @@ fn fill(sources: [Source], drafts: [Draft], room: Int, past: [List<Served?>]) ->
 
   var parts = drafts.map(draft => draft.smallest)
   var spare = room - parts.sum(part => part.size())
-  var queue = Queue.new(bids(sources, drafts, spare), past)
+  var queue = Queue.new(bids(sources, drafts, spare), ledger)
   spec first_spare = spare
   loop {
     // Every byte is either used or spare, which is why the body fits.

@@ -3,7 +3,7 @@ import ./curve { History }
 import ./goal { Goal }
 import ./picks { Picks }
 import ./range { Range }
-import ./samples { Drawing, Step, history_from, history_of, squares, wandering }
+import ./samples { Drawing, Step, history_from, history_of, ledger_of, squares, wandering }
 import ./state { Priority }
 import ./update { Held }
 
@@ -98,8 +98,8 @@ fn bulky(size: Size) -> History {
   )
 }
 
-fn needed_for(sources: [Source], past: [List<Served?>] = []) -> Int {
-  Reply.new(sources, "c", 0, past).body.size catch e { e.needed }
+fn needed_for(sources: [Source]) -> Int {
+  Reply.new(sources, "c", 0).body.size catch e { e.needed }
 }
 
 test "the least size holds the costliest series' next point, but not every series' together" {
@@ -124,10 +124,11 @@ test "if ends have to come and the higher priority's point doesn't fit, the lowe
 
 // Takes the reader through one more reply.
 fn refine(edit sources: List<Source>, edit past: List<List<Served?>>, max_size: Int) {
-  reply = Reply.new(sources, "c", max_size, past)
+  reply = Reply.new(sources, "c", max_size, ledger_of(past))
   for i, part in reply.parts {
     part.update.apply_to(edit sources[i].held)
     sources[i].held_error = part.sent.error
+    sources[i].held_picks += reply.served[i].picks
   }
 
   past.push(reply.served.map(had => some(had)))
@@ -154,7 +155,7 @@ test "what a series missed while its point didn't fit is made up once it does" {
 // Refines one series at the least size that brings a point, until its reader has `count` of them.
 fn point_by_point(history: History, count: Size) -> Held {
   var sources: List<Source> = [begun(history)], past = List<List<Served?>>()
-  while sources[0].held.size < count { refine(edit sources, edit past, needed_for(sources, past)) }
+  while sources[0].held.size < count { refine(edit sources, edit past, needed_for(sources)) }
   sources[0].held
 }
 
@@ -181,9 +182,9 @@ test "a new last reading in each follow-up doesn't use up a turn" {
   var is_at_outage = List<Bool>()
   for size in 201..207 {
     sources[0].history = history_of(readings[..size])
-    var max_size = needed_for(sources, past)
-    while Reply.new(sources, "c", max_size, past).parts[0].update.times.size < 2 { max_size += 1 }
-    [pick, _] = Reply.new(sources, "c", max_size, past).parts[0].update.times
+    var max_size = needed_for(sources)
+    while Reply.new(sources, "c", max_size).parts[0].update.times.size < 2 { max_size += 1 }
+    [pick, _] = Reply.new(sources, "c", max_size).parts[0].update.times
       else panic("it has one pick and the new end")
 
     is_at_outage.push(pick < readings[50].0)
@@ -204,7 +205,7 @@ test "what a high priority leaves of each reply doesn't put a low one ever furth
 test "a series that's nearly done is served early, and leaves the rest of its debt to the others" {
   sources = [begun(wandering(2_000, seed: 1)), begun(wandering(10, seed: 2))]
   ahead = Served { priority: 1, size: 900, is_done: false }
-  reply = Reply.new(sources, "c", 1_000, past: [[ahead, Served { ..ahead, size: 0 }]])
+  reply = Reply.new(sources, "c", 1_000, ledger_of([[ahead, Served { ..ahead, size: 0 }]]))
   expect reply.parts[1].sent.done and reply.body.size >= 800
 }
 
@@ -428,7 +429,7 @@ test "at the least size that's accepted, each series gets its share, whatever it
   priorities = contenders.map(contender => Int(contender.priority))
   var past = List<List<Served?>>(), leads = List.filled(sources.size, 0.0)
   for turn in 0..40 {
-    refine(edit sources, edit past, needed_for(sources, past))
+    refine(edit sources, edit past, needed_for(sources))
     add_leads(edit leads, past[turn], priorities)
     expect leads.all(lead => lead <= 2.0 * F64(max_point_size))
   }

@@ -4,6 +4,8 @@ import random
 import ./curve { History, Link, Point }
 import ./goal { Goal }
 import ./reading { Reading }
+import ./shares { Ledger }
+import ./state { Served }
 import ./update { Held }
 
 pub fn history_of(readings: [(Int, Int)], max_gap_ms: Int = 10) -> History {
@@ -171,4 +173,11 @@ fn Zoomed.has_enough(self, history: History, drawn: [Int]) -> Bool {
 pub fn squares(size: Size) -> History {
   readings = List.filled_by(size, i => (1_798_761_600_000 + 60_000 * i, i * i % 4_001 * 100_000))
   history_of(readings, max_gap_ms: 90_000)
+}
+
+// The ledger of these replies, which are oldest first.
+pub fn ledger_of(past: [List<Served?>]) -> Ledger {
+  var ledger = Ledger.new(past.first()?.size else 64)
+  for reply in past { ledger.record(reply) }
+  ledger
 }

@@ -24,10 +24,7 @@ pub spec fn Queue.has(self, series: Int) -> Bool {
 // What one series leaves goes to those after it, so the one that's furthest behind goes last, and
 // scraps don't put the others further ahead. Among equals, those that want the least for their
 // priority go first, and then the lower priorities.
-//
-// Debts are worked out among the bidders alone. Else what they all owe to a series that has no room
-// would tilt their own shares, once their priorities had changed.
-pub fn Queue.new(bids: [Bid], past: [List<Served?>]) -> Queue {
+pub fn Queue.new(bids: [Bid], ledger: Ledger) -> Queue {
   claim result.is_empty() == bids.is_empty()
   claim every series: Size {
     result.has(series) == any bid in bids { bid.series == series }
@@ -36,10 +33,13 @@ pub fn Queue.new(bids: [Bid], past: [List<Served?>]) -> Queue {
   // Each bidder waits with what it's owed from the whole chain.
   claim result.waiting.size == bids.size
   claim every account in result.waiting {
-    any i, bid in bids { account.bid == bid and is_owed(account.owed, i, bids, past) }
+    bids.has(account.bid)
+      and if ledger.keeps_priorities(bids) {
+        is_owed(account.owed, account.bid.series, ledger.replies, ledger.size())
+      }
   }
 
-  owed = debts(bids, past)
+  owed = ledger.debts(bids)
   var waiting = List.filled_by(bids.size, i => Account { bid: bids[i], owed: owed[i] })
   waiting.sort_by(account => {
     priority = F64(account.bid.priority)
@@ -50,37 +50,83 @@ pub fn Queue.new(bids: [Bid], past: [List<Served?>]) -> Queue {
   Queue { waiting }
 }
 
-fn debts(bids: [Bid], past: [List<Served?>]) -> List<Int> {
-  claim result.size == bids.size and every i in 0..bids.size { is_owed(result[i], i, bids, past) }
+// What each of a chain's series is owed, and the priority that it last had.
+data Books { owed: List<Int>, priorities: List<Priority> }
 
-  var owed = List.filled(bids.size, 0)
-  for k, reply in past {
-    invariant owed.size == bids.size
-      and every i in 0..bids.size { is_owed(owed[i], i, bids, past[..k]) }
+// What a chain's replies add up to. It covers every series, whichever a reply asks about, since
+// books that were kept for different sets of them would undo one another's corrections.
+pub type Ledger {
+  now: Books,
+  before_changes: List<Books> = [],  // as they were before each change of priority
+  pub readonly replies: ProofOnly<List<List<Served?>>> = proof_only([]),
+}
+  claim every i, owed in @now.owed { is_owed(owed, i, @replies, @now.owed.size) }
 
-    had = bids.map(bid => reply[bid.series])
-    prove had == among(bids, reply)
-    settle(edit owed, had)
+pub fn Ledger.new(size: Size) -> Ledger {
+  claim result.size() == size and result.replies.size == 0
+
+  Ledger { now: Books { owed: List.filled(size, 0), priorities: List.filled(size, 1) } }
+}
+
+pub fn Ledger.size(self) -> Size { @now.owed.size }
+
+// `reply` has an item for each series, which is none if it left that one out.
+pub fn Ledger.record(edit self, reply: [Served?]) {
+  require reply.size == @size()
+  claim @replies == old @replies + [copy reply] and @size() == (old self).size()
+
+  priorities = List.filled_by(reply.size, i => reply[i]?.priority else @now.priorities[i])
+  if priorities != @now.priorities and @now.owed.any(owed => owed != 0) {
+    @before_changes.push(@now)
+  }
+
+  @now.priorities = priorities
+  settle(edit @now.owed, reply)
+  @replies = proof_only(@replies + [copy reply])
+}
+
+// The bidders may together owe something to the other series, or be owed by them. Each change of
+// priority splits that among them anew, or else it would tilt their own shares.
+fn Ledger.debts(self, bids: [Bid]) -> List<Int> {
+  claim result.size == bids.size
+  claim if @keeps_priorities(bids) {
+    every i, bid in bids { result[i] == @now.owed[bid.series] }
+  }
+
+  var owed = bids.map(bid => @now.owed[bid.series])
+  var after = bids.map(bid => bid.priority)
+  for books in reverse @before_changes + [@now] {
+    before = bids.map(bid => books.priorities[bid.series])
+    if before == after { continue }
+    total = bids.sum(bid => books.owed[bid.series])
+    (all_before, all_after) = (before.sum(it => Int(it)), after.sum(it => Int(it)))
+    for i in 0..bids.size {
+      owed[i] += total * after[i] / all_after - total * before[i] / all_before
+    }
+
+    after = before
   }
 
   owed
 }
 
-// What the bidders had in one reply, or none for those that it left out.
-spec fn among(bids: [Bid], reply: [Served?]) -> [Served?] {
-  bids.map(bid => served_at(reply, bid.series))
+// Whether no priority has changed since any series was first owed something.
+spec fn Ledger.keeps_priorities(self, bids: [Bid]) -> Bool {
+  @before_changes.size == 0
+    and every bid in bids { @now.priorities.get(bid.series) == bid.priority }
 }
 
 pub spec fn served_at(reply: [Served?], i: Int) -> Served? {
   if 0 <= i < reply.size { reply[i] } else { none }
 }
 
-// Whether `owed` makes up all that the bidder at `i` has missed while it wasn't done. If no bidder
-// ever was, it's no more than that, apart from a few millionths of a byte for each reply.
-spec fn is_owed(owed: Int, i: Int, bids: [Bid], past: [List<Served?>]) -> Bool {
-  missed = past.sum(reply => missed_in(among(bids, reply), i))
-  all_were_busy = every reply in past { none_is_done(among(bids, reply)) }
-  owed >= missed and if all_were_busy { owed <= missed + bids.size * past.size }
+// Whether `owed` makes up all that the series at `i` has missed while it wasn't done. If none of
+// the `count` ever was, it's no more than that, apart from a few millionths of a byte for each
+// reply.
+spec fn is_owed(owed: Int, i: Int, past: [List<Served?>], count: Int) -> Bool {
+  missed = past.sum(reply => missed_in(reply, i))
+  all_were_busy = every reply in past { none_is_done(reply) }
+  owed >= missed and if all_were_busy { owed <= missed + count * past.size }
 }
 
 // The next series, and how many of the `spare` bytes it may use. The last may use them all. One

@@ -1,3 +1,5 @@
+import ./samples { ledger_of }
+
 fn busy(size: Size, priority: Int = 1) -> Served { Served { priority, size, is_done: false } }
 fn done(size: Size, priority: Int = 1) -> Served { Served { priority, size, is_done: true } }
 
@@ -5,7 +7,7 @@ fn done(size: Size, priority: Int = 1) -> Served { Served { priority, size, is_d
 fn offers(priorities: [Int], past: [List<Served?>]) -> List<Int> {
   bids =
     List.filled_by(priorities.size, i => Bid { series: i, priority: priorities[i], wanted: none })
-  var queue = Queue.new(bids, past), offered = List.filled(bids.size, 0)
+  var queue = Queue.new(bids, ledger_of(past)), offered = List.filled(bids.size, 0)
   while queue.next_offer(1_000 - offered.sum()) is some((i, offer)) { offered[i] = offer }
   offered
 }
@@ -26,6 +28,12 @@ test "a new priority doesn't weigh again the bytes that were sent" {
 
   // Nor does it when they were sent in place of a third series, which still has no room.
   expect offers([1, 1], [[busy(9_000, 9), busy(1_000), busy(0, 10)]]) == [500, 500]
+}
+
+test "what's owed to a finished series tilts no shares, however often the priorities change" {
+  var past: List<List<Served?>> = [[busy(9_000, 9), busy(1_000), busy(0, 10)]]
+  past.push([busy(100), busy(400, 4), done(0, 10)])
+  expect offers([1, 4], past) == [200, 800] and offers([1, 1], past) == [500, 500]
 }
 
 test "a series that's done keeps what it's still owed, and builds up no more" {
