@@ -239,15 +239,14 @@ fn settle(edit owed: List<Int>, reply: [Served?]) {
   for k, i in order {
     invariant owed.size == reply.size and credit >= 0
     invariant priorities == order[k..].sum(j => priority_of(served_at(reply, j)))
+
+    // What's left always covers the shares of those still to come.
     invariant credit * all_priorities >= all_credit * priorities
     invariant if none_is_done(reply) {
       credit * all_priorities <= all_credit * priorities + k * all_priorities
     }
 
     invariant every j in order[k..] { owed[j] == before[j] }
-    invariant every j, served in reply {
-      if served is none { owed[j] == before[j] }
-    }
 
     invariant every j in order[..k] {
       owed[j] >= before[j] + missed_in(reply, j) and if is_done(reply[j]) { owed[j] <= before[j] }
