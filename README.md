@@ -303,5 +303,5 @@ A zoom reads the whole window of each series that it lists, so it takes about as
 follow-up reads the series that it skips too.
 
 slow/whole_chain.sh refines 10,000,000 readings until they're `done`, with the largest budget. Over 64
-series, a reply took up to 12 seconds and the server 820 MB. As one series, it was 32 seconds and 900 MB.
+series, a reply took up to 13 seconds and the server 820 MB. As one series, it was 33 seconds and 900 MB.
 With a quota's worth of corrected links, a reply took up to 18 seconds.
