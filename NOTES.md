@@ -4,22 +4,24 @@
 None.
 
 ## Rules that must always hold
-1. A reply never exceeds my byte budget. That covers HTTP's headers, but not the bytes below HTTP,
-   such as TLS and TCP.
+1. A reply never exceeds my byte budget. That covers all that this server sends, including HTTP's
+   headers and any "100 Continue". It doesn't cover the bytes below HTTP, such as TLS and TCP, or
+   headers that a proxy adds.
 2. Every point that I'm sent is a real reading.
 3. No stored reading in my window lies farther from my curve than the stated error, however late it
-   was posted. That's measured along the value axis at the reading's own time. If a brief reply skips
-   a series, the `error`, `done` and links that I hold of it are still true.
+   was posted and however I zoom. That's measured along the value axis at the reading's own time. If a
+   brief reply skips a series, the `error`, `done` and links that I hold of it are still true.
 4. An outage, which is a silence of over the series' `max_gap_ms`, is never drawn as continuous
-   data. If the budget can't list every outage, the stretch is marked `patchy`, and isn't refused.
-5. A follow-up never resends a point that I already have.
+   data. However I zoom, each listed series' links are true for the whole window. If the budget can't
+   list every outage, the stretch is marked `patchy`, and isn't refused.
+5. No follow-up, of any kind, resends a point that I already have.
 6. Space is shared by the priorities that the station manager set, and nobody else can set them.
    However I zoom, however small my follow-ups are, and however often they skip it, each series gets
    its share of those that ask about it and where it doesn't have enough, or I'm told a budget that
    holds its point. One that has enough builds up no claim, and keeps the one that it has. Rules 3 and
-   11 come first, so a series' newest reading in my window, edge readings and corrected links don't
+   10 come first, so a series' newest reading in my window, edge readings and corrected links don't
    wait their turn, and a reply that has to bring such a reading needn't hold any other point.
-7. A reading that was acknowledged is never lost or changed, even to correct it.
+7. A reading that was acknowledged is never lost or changed, even to correct it, and nor is its unit.
 8. Every follow-up that I pay for adds a point, unless every series that I asked about has enough, or
    else I'm told a budget that will. In a brief one, only a series that's `done` has enough. In two
    cases no budget will, and I have to ask about fewer series or start again: their corrected links
@@ -27,28 +29,19 @@ None.
    window.
 9. If I give no `to`, readings that are newer than my first reply's last point take none of my
    budget, and change none of my follow-ups.
-10. The unit of a reading that was acknowledged never changes.
-11. No stored reading in my range lies farther from my curve than `range_error`. I'm told `enough`
+10. No stored reading in my range lies farther from my curve than `range_error`. I'm told `enough`
     just when that's within what I asked for and no outage there is hidden.
-12. However I zoom in and out, no point is sent twice, and each listed series' `error` and links stay
-    true for the whole window.
-13. Every chain within the limits can be finished in the memory that README.md gives.
+11. Every chain within the limits can be finished in the memory that README.md gives.
 
 ## Other rules
-- A budget covers what this server sends, including any "100 Continue". Headers that a proxy in front
-  of it adds aren't counted.
-- Each series first gets its two ends, its edge readings and any corrected links, whatever its
-  priority, and even if it has enough. They count toward its share of the chain, as do all of its
-  lists from the first reply on.
-- Where ends or edge readings leave no room for a series' point, it's owed the space that it missed.
-  That's made up once the point fits, so the others may then wait for several replies.
+- A series' two ends, edge readings and corrected links come even if it has enough. They count toward
+  its share, as do all of its lists from the first reply on.
+- What a series misses in a zoom, in a follow-up of a few series, or where ends or edge readings left
+  no room for its point, can be made up in any later reply that asks about it and holds that point.
+  The others may then wait for several replies.
 - A series that has enough in a reply stays as far behind or ahead as it was, unless it took more than
-  its share of that reply. So a reply in which they all have enough changes nobody's share.
-- Shares add up over the whole chain. What a series misses in a zoom, or in a follow-up of a few series,
-  can be made up in any later reply that asks about it.
+  its share of that reply.
 - A few bytes of a reply may go unused, if they'd only put a series further ahead of its share.
-- A brief reply lists a series whose `error` changed, even with no point. That can raise the budget
-  that the reply needs.
 - In a brief reply, a series' point fits only if its name, `error` and `done` do too. As in any reply,
   just its lists count toward its share.
 - If a series was last listed before errors were recorded, a brief reply lists it once more, unless its
@@ -72,13 +65,8 @@ None.
   budget is, with no point or exponent.
 - A follow-up that could get 400 or `outside_chain` gets 400. So does a null, or a name or a time that
   no series or reading could have.
-- A first request gets 400 even for `"brief":false`.
-- Someone else's cursor gets the same 404 as one that never was, even for a manager.
-- Cursors last for 30 days from the first reply, and then get 404 `unknown_cursor`.
-- If the disk is full, or a reader's unexpired replies add up to about 500 MB, a reply still comes,
-  but its cursor is "" and it can't be followed up. A reply that lists other than all of its
-  chain's series, in their order, also counts the bytes of the chain's names. A skipped series counts
-  as if it were listed.
+- Toward a reader's quota, a reply that lists other than all of its chain's series, in their order,
+  also counts the bytes of the chain's names. A skipped series counts as if it were listed.
 - One request covers at most 10,000,000 readings. More get 422 `too_many_readings`. That counts the
   whole window of each series that it lists or skips, whatever its range.
 - Requests for curves wait their turn if, by an estimate, they'd take over half of the server's memory
@@ -90,6 +78,4 @@ None.
   `reading_differs`, and none of its batch is saved.
 - A value with more than six decimal places is refused, and never rounded. The message gives that
   limit, however the number is written, and even if it's out of range too.
-- A reading's time isn't compared with the base's clock. So one that's dated in the future is accepted,
-  and sets the end of a window with no `to`, as any other would.
-- Any user may read any series. A series can't be removed.
+- A series can't be removed, even if it has no readings.

@@ -93,8 +93,14 @@ If even 1,000,000 bytes can't hold the links that have to be corrected, as when 
 `max_gap_ms` of a series that you hold much of, a follow-up gets 422 `too_many_corrections`, and you have
 to start again.
 
-A reply whose cursor is "" couldn't be recorded. Its curves are true, but the server doesn't know that
-you have them. So to go on from the cursor before it, go back to the curves that you had then.
+A chain's cursors last for 30 days from its first reply, and then get 404 `unknown_cursor`. Someone
+else's cursor gets that same answer, even for a manager, and so does one that never was.
+
+To know what you hold, the server saves each reply until its cursor expires. So that nobody can fill the
+disk, each reader has a **quota** of about 500 MB of those replies. If yours is used up, or the disk is
+full, a reply still comes, but its cursor is "" and it can't be followed up. Its curves are true, but the
+server doesn't know that you have them. So to go on from the cursor before it, go back to the curves that
+you had then.
 
 Over a chain of cursors, the bytes of each unfinished series' lists are in proportion to its
 priority. What a series misses in one reply is made up in later ones, so a small reply may have
@@ -165,7 +171,8 @@ Its reply lists only `air`. Another from its cursor would get a cursor and `"ser
 A series is skipped if it has no new point, no corrected link, and the `error` that you were last told.
 Go on with the curve, `error` and `done` that you hold of it, which are all still true. The rest have
 their usual fields and order, so **match them by `name`,** and not by position. A late reading can raise
-the `error` of a series that's waiting its turn, and then it's listed even with no point.
+the `error` of a series that's waiting its turn, and then it's listed even with no point. That can raise
+the budget that the reply needs.
 
 A skipped series takes none of the budget, but counts as listed for shares, so it builds up its claim
 while it waits. A brief reply brings a point unless every series that you asked about is `done`, and
@@ -173,7 +180,7 @@ while it waits. A brief reply brings a point unless every series that you asked 
 
 `brief` applies to that reply alone, and `false` is the same as leaving it out. With `series`, only
 those are considered. These get 400: any other value, `true` with `from`, `to` or `max_error`, and
-`brief` in a first request. The cursor stays good.
+`brief` in a first request, even if it's `false`. The cursor stays good.
 
 ## Where a window ends
 
@@ -184,9 +191,10 @@ or the limit on readings, so make a new request to get them. A reading that's po
 time inside the window, does count, as when one series catches up with the others. If the first
 reply has no points, the window stays open for the whole chain.
 
-**A reading that's dated in the future sets that end too.** So after one reading from an instrument
-with a wrong clock, a chain with no `to` that includes its series acts as if it had a `to` in the
-future, at the cost below. That reading can't be removed, so give a `to` that's before it.
+**A reading that's dated in the future is accepted, and sets that end too,** since its time isn't
+compared with the base's clock. So after one reading from an instrument with a wrong clock, a chain with
+no `to` that includes its series acts as if it had a `to` in the future, at the cost below. That reading
+can't be removed, so give a `to` that's before it.
 
 **To follow live readings,** give a `to` in the future, since a `to` is kept as it's given. That has
 a cost. To keep the error true, each follow-up brings every series' newest reading before the
