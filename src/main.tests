@@ -26,6 +26,12 @@ fn with_server(scene: fn()) {
   )
 }
 
+// Kills the server, and starts it again on the same data.
+fn restart() {
+  kill()
+  start([])
+}
+
 fn user(name: Str) -> TestClient {
   as_user(name).with_header("authorization", "Bearer {token(name)}")
 }
@@ -46,8 +52,7 @@ fn set_up(name: Str, priority: Int = 1, max_gap_ms: Int = 60_000, unit: Str = "C
 test "a series survives a crash, and can be set up again" {
   with_server(() => {
     expect set_up("air").status() == 201
-    kill()
-    start([])
+    restart()
     expect set_up("air", priority: 5).status() == 200
   })
 }
@@ -279,19 +284,26 @@ fn add_series(name: Str, history: History, priority: Int = 1) {
   post_history(name, history)
 }
 
-fn ask(names: [Text], budget: Int) -> Reply {
-  user("ann").post("/curves", json.object().put("series", names).put("budget", budget).finish())
+// The body of a request for curves, whether it's a first one or a follow-up.
+data Body is json.Json {
+  series: List<Text>? = none,
+  from: Int? = none,
+  to: Int? = none,
+  max_error: Map<Text, Int>? = none,
+  brief: Bool? = none,
+  budget: Int = 2_000,
 }
 
-// The request has no `to` if that's none.
-fn ask_until(names: [Text], to: Int?, budget: Int) -> Reply {
-  asked = json.object().put("series", names).put("to", to else return ask(names, budget))
-  user("ann").post("/curves", asked.put("budget", budget).finish())
+fn ask_with(body: Body) -> Reply { user("ann").post("/curves", json.encode(body)) }
+
+fn follow_with(reply: Reply, body: Body, reader: Str = "ann") -> Reply {
+  user(reader).post("/curves/{reply.text_at("cursor")}", json.encode(body))
 }
+
+fn ask(names: [Text], budget: Int) -> Reply { ask_with(Body { series: copy names, budget }) }
 
 fn follow(reply: Reply, budget: Int, reader: Str = "ann") -> Reply {
-  user(reader)
-    .post("/curves/{reply.text_at("cursor")}", json.object().put("budget", budget).finish())
+  follow_with(reply, Body { budget }, reader)
 }
 
 // `header_text` has neither the status line nor the blank line after the headers.
@@ -315,8 +327,7 @@ test "a reader refines two curves until they're exact, through a restart" {
     add_series("air", histories[0])
     add_series("wind", histories[1])
     var drawings = List.filled(2, Drawing {}), reply = ask(["air", "wind"], 700)
-    kill()
-    start([])
+    restart()
 
     for _ in 0..30 {
       expect wire_size(reply) <= 700
@@ -348,7 +359,7 @@ test "a follow-up is shared by the priorities that the manager has set by then" 
 test "a follow-up accounts for readings that came late, and for a shorter gap" {
   with_server(() => {
     add_series("air", history_of([(10, 0), (20, 0), (50, 0), (60, 0)]))
-    var drawing = Drawing {}, reply = ask_until(["air"], 1_000, 512)
+    var drawing = Drawing {}, reply = ask_with(Body { series: ["air"], to: 1_000, budget: 512 })
     drawing.read(reply)
     expect drawing.is_done and drawing.points[20].link is :outage
 
@@ -406,7 +417,7 @@ test "a request that can't be met is refused, within the smallest budget" {
       (400, ask(["series-1", "series-1"], 512)),
       (400, ask(List.filled_by(64, i => "Bad name {i}"), 512)),
       (404, ask(["series-1", "other"], 512)),
-      (400, user("ann").post("/curves", `{"series":["series-1"],"from":2,"to":1,"budget":512}`)),
+      (400, ask_with(Body { series: ["series-1"], from: 2, to: 1, budget: 512 })),
       (400, user("ann").post("/curves", `{"series":["series-1"],"to":null,"budget":512}`)),
       (400, user("ann").post("/curves", json.object().put(`"`.repeat(900), 1).finish())),
       (404, user("ann").post("/curves/nothing", `{"budget":512}`)),
@@ -579,10 +590,7 @@ test "small follow-ups are fair to three priorities, even with lost replies and 
   with_server(() => {
     var reply = ask(add_squares([3, 2, 1]), 700)
     expect_fair(edit reply, [3, 2, 1], (last, turn) => {
-      if has_trouble and turn == 15 {
-        kill()
-        start([])
-      }
+      if has_trouble and turn == 15 { restart() }
 
       if has_trouble { _ = follow(last, 700) }
       follow(last, 700)
@@ -655,7 +663,7 @@ fn follow_while_posting(live: [Str], to: Int?, budget: Int) -> List<Reply> {
     add_series(name, squares(4_000), if name == "air" { 1_000 } else { 1 })
   }
 
-  var replies: List<Reply> = [ask_until(names, to, 1_000)]
+  var replies: List<Reply> = [ask_with(Body { series: names, to, budget: 1_000 })]
   for turn, next in squares(4_030).readings[4_000..] {
     for name in live { post_history(name, history_of([(next.at, next.value)])) }
     reply = follow(replies[turn], budget)
@@ -701,13 +709,12 @@ fn follow_after_catching_up(to: Int?) -> Reply {
   for name in ["air", "wind"] { _ = set_up(name, max_gap_ms: 90_000) }
   _ = post("air", [(0, "1"), (60_000, "1"), (120_000, "1"), (180_000, "1")])
   _ = post("wind", [(0, "2"), (60_000, "2")])
-  first = ask_until(["air", "wind"], to, 2_000)
+  first = ask_with(Body { series: ["air", "wind"], to })
   expect_exact(first, 2)
 
   _ = post("air", [(30_000, "4"), (240_000, "7")])
   _ = post("wind", [(120_000, "5"), (180_000, "2"), (240_000, "9")])
-  kill()
-  start([])
+  restart()
   follow(first, 2_000)
 }
 
@@ -808,10 +815,7 @@ fn disturb(action: Action, edit models: [Model], names: [Text], last: Reply) {
     }
     :refine(_) => {}
     :lose => expect follow(last, 700).status() == 200
-    :crash => {
-      kill()
-      start([])
-    }
+    :crash => restart()
   }
 }
 
@@ -832,12 +836,8 @@ fn expect_curves_follow(
     for i, name in names { add_series(name, models[i].history()) }
 
     var drawings = List.filled(2, Drawing {})
-    var reply = insist(512, budget => {
-      var asked = json.object().put("series", names).put("from", from)
-      if to is some(given) { asked = asked.put("to", given) }
-      user("ann").post("/curves", asked.put("budget", budget).finish())
-    }).1
-
+    first = Body { series: names, from: Int(from), to: to.map(at => Int(at)) }
+    var reply = insist(512, budget => ask_with(Body { ..first, budget })).1
     for i, edit drawing in drawings { drawing.read(reply, i) }
     for action in actions + [Action.refine(0)] {
       disturb(action, edit models, names, reply)
@@ -890,7 +890,7 @@ test "a follow-up at the same time as a batch is true of all of that batch or of
     early = [(10, 0), (20, 5), (50, 0)]
     (before, after) = (history_of(early), history_of([(0, 7)] + early + [(55, 9), (70, 1)]))
     add_series("air", before)
-    first = ask_until(["air"], 1_000, 512)
+    first = ask_with(Body { series: ["air"], to: 1_000, budget: 512 })
     replies = simulate(only: [], () => tasks.map_index(3, i => {
       if i == 1 {
         post("air", [(70, "1e-6"), (0, "7e-6"), (55, "9e-6")])
@@ -932,20 +932,6 @@ fn each_minute(values: [Int]) -> History {
   history_of(List.filled_by(values.size, i => (i * minute, values[i] * 1_000_000)), 90_000)
 }
 
-// The body of a request.
-data Zoom is json.Json {
-  series: List<Text>? = none,
-  from: Int? = none,
-  to: Int? = none,
-  max_error: Map<Text, Int>? = none,
-  brief: Bool? = none,
-  budget: Int = 2_000,
-}
-
-fn zoom(reply: Reply, asked: Zoom) -> Reply {
-  user("ann").post("/curves/{reply.text_at("cursor")}", json.encode(asked))
-}
-
 fn names_in(reply: Reply) -> List<Text> {
   List.filled_by(reply.int_at("series.size"), i => reply.text_at("series.{i}.name"))
 }
@@ -957,7 +943,7 @@ test "a follow-up lists just the series that it names, and the others' late read
     first = ask(names, 2_000)
     for name in ["air", "wind"] { _ = post(name, [(30_000, "5")]) }
 
-    second = zoom(first, Zoom { series: ["snow", "air"] })
+    second = follow_with(first, Body { series: ["snow", "air"] })
     expect names_in(second) == ["snow", "air"]
     expect times_in(second, 0).is_empty() and times_in(second, 1) == [30_000]
     expect not second.body.contains(`"range_error"`) and not second.body.contains(`"enough"`)
@@ -974,7 +960,7 @@ const storm: List<Int> = [0, 0, 8, 0, 0, 0, 1, 4, 1, 0, 0]
 test "a follow-up that's malformed or outside its chain is refused, and its cursor stays good" {
   with_server(() => {
     for name in ["air", "wind"] { add_series(name, each_minute(storm)) }
-    first = user("ann").post("/curves", `{"series":["air"],"from":60000,"budget":2000}`)
+    first = ask_with(Body { series: ["air"], from: minute })
     outside = [
       `"series":["wind"]`,
       `"series":["air","never"]`,
@@ -1001,7 +987,7 @@ test "a follow-up that's malformed or outside its chain is refused, and its curs
     ]
     for fields in malformed { expect refusal_of(first, fields).status() == 400 }
 
-    expect zoom(first, Zoom { from: minute, to: 10 * minute }).status() == 200
+    expect follow_with(first, Body { from: minute, to: 10 * minute }).status() == 200
   })
 }
 
@@ -1013,10 +999,6 @@ fn refusal_of(reply: Reply, fields: Str) -> Reply {
 }
 
 fn air_within(max_error: Int) -> Map<Text, Int> { Map.of_pairs([("air", max_error)]) }
-
-fn ask_within(names: [Text], max_error: Map<Text, Int>) -> Reply {
-  user("ann").post("/curves", json.encode(Zoom { series: copy names, max_error }))
-}
 
 // What a reply says of a series, apart from its name and its lists.
 data Stated is json.Json {
@@ -1038,16 +1020,16 @@ fn expect_brings(reply: Reply, at_minutes: [Int], stated: Stated) {
 
 fn begin_storm() -> Reply {
   add_series("air", each_minute(storm))
-  ask_within(["air"], air_within(8_000_000))
+  ask_with(Body { series: ["air"], max_error: air_within(8_000_000) })
 }
 
 test "points stop at the first that gives a series enough" {
   with_server(() => {
     first = begin_storm()
     expect_brings(first, [0, 10], Stated { error: 8_000_000, enough: true })
-    second = zoom(first, Zoom { max_error: air_within(8_000_000) })
+    second = follow_with(first, Body { max_error: air_within(8_000_000) })
     expect_brings(second, [], Stated { error: 8_000_000, enough: true })
-    third = zoom(second, Zoom { max_error: air_within(7_999_999) })
+    third = follow_with(second, Body { max_error: air_within(7_999_999) })
     expect_brings(third, [2], Stated { error: 7_000_000, enough: true })
   })
 }
@@ -1056,11 +1038,11 @@ test "a series that `max_error` doesn't name has 0, and one that it names has to
   with_server(() => {
     for name in ["air", "wind"] { add_series(name, each_minute(storm)) }
     for max_error in [air_within(Int.max_value()), Map()] {
-      reply = ask_within(["air", "wind"], max_error)
+      reply = ask_with(Body { series: ["air", "wind"], max_error })
       expect stated_in(reply, 1) == Stated { error: 0, done: true, enough: true }
     }
 
-    expect ask_within(["wind"], air_within(0)).status() == 400
+    expect ask_with(Body { series: ["wind"], max_error: air_within(0) }).status() == 400
   })
 }
 
@@ -1076,7 +1058,7 @@ fn begin_with_hidden_outages() -> Reply {
 
 test "a series doesn't have enough while an outage is hidden" {
   with_server(() => {
-    reply = zoom(begin_with_hidden_outages(), Zoom { max_error: air_within(9_000_000) })
+    reply = follow_with(begin_with_hidden_outages(), Body { max_error: air_within(9_000_000) })
     expect_brings(reply, [3, 10, 13, 20], Stated { error: 0, done: true, enough: true })
     expect unpacked(json.parse(reply.body).at("series").item(0), "outage")
       == [3 * minute, 13 * minute]
@@ -1096,8 +1078,8 @@ test "a series that's within its `max_error` brings just the readings beside its
       add_series("air", history_of(some_readings, 90_000))
     }
 
-    asked = Zoom { series: ["air"], max_error: air_within(5_000_000), budget: 100_000 }
-    reply = user("ann").post("/curves", json.encode(asked))
+    asked = Body { series: ["air"], max_error: air_within(5_000_000), budget: 100_000 }
+    reply = ask_with(asked)
     expect times_in(reply, 0) == List.filled_by(60, k => times[k / 2 * 600 + k % 2 * 599])
     expect stated_in(reply, 0).enough == true
   })
@@ -1108,7 +1090,7 @@ test "a series that has enough leaves its space to the others, and builds up no 
   with_server(() => {
     var reply = ask(add_squares([1, 1]), 800)
     for _ in 0..20 {
-      reply = zoom(reply, Zoom { max_error: air_within(500_000_000), budget: 800 })
+      reply = follow_with(reply, Body { max_error: air_within(500_000_000), budget: 800 })
       expect list_bytes(reply)[0] == 0 and list_bytes(reply)[1] >= 270
     }
 
@@ -1116,17 +1098,16 @@ test "a series that has enough leaves its space to the others, and builds up no 
   })
 }
 
-fn minutes(from: Int, to: Int) -> Zoom { Zoom { from: from * minute, to: to * minute } }
+fn minutes(from: Int, to: Int) -> Body { Body { from: from * minute, to: to * minute } }
 
 test "a reader zooms in until it's good enough, then until it's exact, and then zooms out" {
   with_server(() => {
     stated = Stated { error: 8_000_000, enough: true }
-    rough = zoom(begin_storm(), Zoom { ..minutes(5, 9), max_error: air_within(1_000_000) })
+    rough = follow_with(begin_storm(), Body { ..minutes(5, 9), max_error: air_within(1_000_000) })
     expect_brings(rough, [5, 7, 9], Stated { ..stated, range_error: 1_000_000 })
-    kill()
-    start([])
+    restart()
 
-    exact = zoom(rough, minutes(5, 9))
+    exact = follow_with(rough, minutes(5, 9))
     expect_brings(exact, [6, 8], Stated { ..stated, range_error: 0 })
     expect_brings(follow(exact, 2_000), [1, 2, 3], Stated { error: 0, done: true })
   })
@@ -1135,12 +1116,12 @@ test "a reader zooms in until it's good enough, then until it's exact, and then 
 test "an end of a range that's left out is the window's" {
   with_server(() => {
     (first, stated) = (begin_storm(), Stated { error: 8_000_000, range_error: 0, enough: true })
-    expect_brings(zoom(first, Zoom { from: 7 * minute }), [7, 8, 9], Stated {
+    expect_brings(follow_with(first, Body { from: 7 * minute }), [7, 8, 9], Stated {
       ..stated,
       error: 6_857_143,
     })
 
-    expect_brings(zoom(first, Zoom { to: 3 * minute }), [1, 2, 3], Stated {
+    expect_brings(follow_with(first, Body { to: 3 * minute }), [1, 2, 3], Stated {
       ..stated,
       error: 4_000_000,
     })
@@ -1150,9 +1131,9 @@ test "an end of a range that's left out is the window's" {
 test "a zoom can raise the whole window's error" {
   with_server(() => {
     add_series("air", each_minute([0, -5, 5, 0, 0]))
-    first = ask_within(["air"], air_within(5_000_000))
+    first = ask_with(Body { series: ["air"], max_error: air_within(5_000_000) })
     expect_brings(first, [0, 4], Stated { error: 5_000_000, enough: true })
-    second = zoom(first, minutes(2, 2))
+    second = follow_with(first, minutes(2, 2))
     expect_brings(second, [2], Stated { error: 7_500_000, range_error: 0, enough: true })
   })
 }
@@ -1167,11 +1148,11 @@ test "a range has enough though outages are hidden outside it, and may lie insid
   with_server(() => {
     first = begin_with_hidden_outages()
     stated = Stated { error: 0, range_error: 0, enough: true }
-    silent = zoom(first, minutes(5, 6))
+    silent = follow_with(first, minutes(5, 6))
     expect_brings(silent, [3, 10], stated)
     expect links_at([first, silent], [0, 3, 10]) == [:line, :outage, :patchy]
 
-    between = zoom(first, minutes(11, 12))
+    between = follow_with(first, minutes(11, 12))
     expect_brings(between, [11, 12], stated)
     expect links_at([first, between], [0, 11, 12]) == [:patchy, :line, :patchy]
   })
@@ -1194,9 +1175,9 @@ test "zooms are shared among the series that they list, and leave the others' cl
   set_time_limit(120s)
   with_server(() => {
     var replies: List<Reply> = [begin_squares()]
-    asked = Zoom { ..minutes(1_000, 2_999), series: ["air", "wind"], budget: 700 }
+    asked = Body { ..minutes(1_000, 2_999), series: ["air", "wind"], budget: 700 }
     for turn in 0..30 {
-      reply = zoom(replies[turn], asked)
+      reply = follow_with(replies[turn], asked)
       times = times_in(reply, 0) + times_in(reply, 1)
       expect not times.is_empty() and times.all(at => 1_000 * minute <= at <= 2_999 * minute)
       replies.push(reply)
@@ -1229,7 +1210,8 @@ test "a zoom with no room for its edge readings names the least budget that has"
   set_time_limit(120s)
   with_server(() => {
     first = begin_squares()
-    (paid, second) = insist(512, budget => zoom(first, Zoom { ..minutes(1_000, 2_999), budget }))
+    (paid, second) =
+      insist(512, budget => follow_with(first, Body { ..minutes(1_000, 2_999), budget }))
     expect paid > 512
     for i in 0..3 {
       times = times_in(first, i) + times_in(second, i)
@@ -1267,7 +1249,7 @@ test "however a reader zooms in and out, no point comes twice and each listed cu
     for i, name in names { add_series(name, models[i].history()) }
 
     var drawings = List.filled(2, Drawing {})
-    var reply = insist(512, budget => ask_until(names, 60, budget)).1
+    var reply = insist(512, budget => ask_with(Body { series: names, to: 60, budget })).1
     for i, edit drawing in drawings { drawing.read(reply, i) }
 
     for turn in turns {
@@ -1276,14 +1258,14 @@ test "however a reader zooms in and out, no point comes twice and each listed cu
       listed = positions_of(turn.listed)
       from = turn.from.map(at => Int(min(at, turn.to else 60)))
       max_error = turn.coarseness.map(steps => steps * 10_000_000_000_000)
-      asked = Zoom {
+      asked = Body {
         series: turn.listed.map(_ => listed.map(i => names[i])),
         from,
         to: turn.to.map(at => Int(at)),
         max_error: max_error.map(given => Map.of_pairs([(names[listed[0]], given)])),
       }
 
-      reply = insist(512 + turn.extra, budget => zoom(reply, Zoom { ..asked, budget })).1
+      reply = insist(512 + turn.extra, budget => follow_with(reply, Body { ..asked, budget })).1
       expect names_in(reply) == listed.map(i => names[i])
 
       range = (from else asked.to).map(_ => Range { from: from else 0, to: turn.to else 60 })
@@ -1303,8 +1285,10 @@ test "however a reader zooms in and out, no point comes twice and each listed cu
 test "two zooms on one cursor at the same time each go on from their own points" {
   with_server(() => {
     first = begin_storm()
-    seconds =
-      simulate(only: [], () => tasks.map_index(2, i => zoom(first, minutes(5 * i, 5 * i + 4))))
+    seconds = simulate(
+      only: [],
+      () => tasks.map_index(2, i => follow_with(first, minutes(5 * i, 5 * i + 4))),
+    )
     for second in seconds {
       var drawing = Drawing {}
       for reply in [first, second, follow(second, 2_000)] { drawing.read(reply) }
@@ -1315,7 +1299,7 @@ test "two zooms on one cursor at the same time each go on from their own points"
 }
 
 fn follow_briefly(reply: Reply, budget: Int = 2_000) -> Reply {
-  zoom(reply, Zoom { brief: true, budget })
+  follow_with(reply, Body { brief: true, budget })
 }
 
 // The series in `stormy` have the storm, and the rest are calm. The reply has just their ends.
@@ -1325,7 +1309,7 @@ fn begin_weather(names: [Text], stormy: [Text], budget: Int = 2_000) -> Reply {
   }
 
   max_error = Map.of(stormy, name => (copy name, 8_000_000))
-  user("ann").post("/curves", json.encode(Zoom { series: copy names, max_error, budget }))
+  ask_with(Body { series: copy names, max_error, budget })
 }
 
 test "a brief follow-up skips finished series, and the next plain one lists them" {
@@ -1344,11 +1328,10 @@ test "a brief follow-up skips finished series, and the next plain one lists them
 test "a brief follow-up skips after a restart, and `brief` false changes nothing" {
   with_server(() => {
     first = begin_weather(["air", "wind"], stormy: ["air"])
-    kill()
-    start([])
+    restart()
     expect names_in(follow_briefly(first)) == ["air"]
 
-    (full, plain) = (zoom(first, Zoom { brief: false }), follow(first, 2_000))
+    (full, plain) = (follow_with(first, Body { brief: false }), follow(first, 2_000))
     expect names_in(full) == ["air", "wind"]
     expect full.body.replace(full.text_at("cursor"), plain.text_at("cursor")) == plain.body
   })
@@ -1369,9 +1352,9 @@ test "skipped series take none of a budget" {
 test "a brief follow-up considers just the series that it names, in their order" {
   with_server(() => {
     first = begin_weather(["air", "wind", "snow"], stormy: ["air", "snow"])
-    second = zoom(first, Zoom { brief: true, series: ["wind"] })
+    second = follow_with(first, Body { brief: true, series: ["wind"] })
     expect second.json_at("series") == "[]"
-    third = zoom(second, Zoom { brief: true, series: ["snow", "wind", "air"] })
+    third = follow_with(second, Body { brief: true, series: ["snow", "wind", "air"] })
     expect names_in(third) == ["snow", "air"]
     expect_exact(third, 2)
   })
@@ -1391,11 +1374,10 @@ test "`brief` is refused in a first request, with a goal, or unless it's true or
     ]
     for fields in malformed { expect refusal_of(first, fields).status() == 400 }
     for brief in [true, false] {
-      expect user("ann").post("/curves", json.encode(Zoom { series: ["air"], brief })).status()
-        == 400
+      expect ask_with(Body { series: ["air"], brief }).status() == 400
     }
 
-    expect names_in(zoom(first, Zoom { ..minutes(0, 5), brief: false })) == ["air", "wind"]
+    expect names_in(follow_with(first, Body { ..minutes(0, 5), brief: false })) == ["air", "wind"]
   })
 }
 
@@ -1427,28 +1409,25 @@ test "series that are often skipped still get their shares" {
 
 // Follows up 100 times with `small`, each after the zoom that `zoom_before` gives for its turn, if
 // any. The server restarts halfway. Returns the replies to `small`.
-fn refine_between_zooms(first: Reply, small: Zoom, zoom_before: fn(Int) -> Zoom?) -> List<Reply> {
+fn refine_between_zooms(first: Reply, small: Body, zoom_before: fn(Int) -> Body?) -> List<Reply> {
   var replies = List<Reply>(), last = first
   for turn in 0..100 {
-    if turn == 50 {
-      kill()
-      start([])
-    }
+    if turn == 50 { restart() }
 
-    if zoom_before(turn) is some(asked) { last = zoom(last, asked) }
-    last = zoom(last, small)
+    if zoom_before(turn) is some(asked) { last = follow_with(last, asked) }
+    last = follow_with(last, small)
     replies.push(last)
   }
 
   replies
 }
 
-const small_and_brief = Zoom { brief: true, budget: 600 }
-const last_ten = Zoom { from: 3_990 * minute }
+const small_and_brief = Body { brief: true, budget: 600 }
+const last_ten = Body { from: 3_990 * minute }
 
 test "a zoom before each small follow-up leaves equal series equal shares" {
   set_time_limit(120s)
-  small = each(small_and_brief, Zoom { budget: 1_000 })
+  small = each(small_and_brief, Body { budget: 1_000 })
   with_server(() => {
     replies = refine_between_zooms(begin_twelve(1), small, _ => last_ten)
     expect percentages(replies, numbered_names(12)).all(share => 7.0 <= share <= 10.0)
@@ -1477,12 +1456,12 @@ test "follow-ups of overlapping series between small ones leave equal series equ
     for turn in 0..200 {
       pair: List<Text> = [names[0], names[1 + turn / 2 % 3]]
       (asked, among) = if turn % 2 == 0 {
-        (Zoom { series: pair, budget: 512 }, pair)
+        (Body { series: pair, budget: 512 }, pair)
       } else {
         (small_and_brief, names)
       }
 
-      reply = zoom(reply, asked)
+      reply = follow_with(reply, asked)
       sent = list_bytes(reply)
       for i, name in names_in(reply) { leads[name] += F64(sent[i]) }
       for name in among { leads[name] -= F64(sent.sum()) / F64(among.size) }
@@ -1497,8 +1476,8 @@ test "follow-ups that bring nothing change none of the others" {
   set_time_limit(120s)
   with_server(() => {
     first = begin_twelve(9)
-    met = Zoom { max_error: Map.of(numbered_names(12), name => (copy name, 1_000_000_000)) }
-    expect not brings_a_point(zoom(first, met))
+    met = Body { max_error: Map.of(numbered_names(12), name => (copy name, 1_000_000_000)) }
+    expect not brings_a_point(follow_with(first, met))
 
     mixed = refine_between_zooms(first, small_and_brief, _ => met)
     alone = refine_between_zooms(first, small_and_brief, _ => none)
@@ -1525,7 +1504,7 @@ test "a follow-up has to hold the next point of each series that it asks about" 
     first = begin_costly_air(priority: 1_000)
     (paid, second) = insist(512, budget => follow(first, budget))
     expect paid > 512 and not times_in(second, 0).is_empty()
-    expect zoom(first, Zoom { series: ["wind", "snow"], budget: 512 }).status() == 200
+    expect follow_with(first, Body { series: ["wind", "snow"], budget: 512 }).status() == 200
   })
 }
 
@@ -1558,9 +1537,8 @@ test "a brief reply tells me of a raised error once, whatever replies were lost 
 
     _ = post("wind", [(last_square - 1, "5000")])
     _ = follow_briefly(first, 600)
-    second = zoom(first, Zoom { brief: true, series: ["air"], budget: 600 })
-    kill()
-    start([])
+    second = follow_with(first, Body { brief: true, series: ["air"], budget: 600 })
+    restart()
 
     third = follow_briefly(second, 600)
     expect names_in(third) == ["air", "wind"] and times_in(third, 1).is_empty()
@@ -1592,7 +1570,7 @@ test "a brief reply lists just the series with something new, and what I hold of
     for i, name in names { add_series(name, models[i].history()) }
 
     var drawings = List.filled(2, Drawing {})
-    var reply = insist(512, budget => ask_until(names, 60, budget)).1
+    var reply = insist(512, budget => ask_with(Body { series: names, to: 60, budget })).1
     for i, edit drawing in drawings { drawing.read(reply, i) }
 
     for turn in turns {
@@ -1602,12 +1580,12 @@ test "a brief reply lists just the series with something new, and what I hold of
       }
 
       wanted = positions_of(turn.listed)
-      asked = Zoom {
+      asked = Body {
         series: turn.listed.map(_ => wanted.map(i => names[i])),
         brief: not turn.is_plain,
       }
 
-      reply = insist(512 + turn.extra, budget => zoom(reply, Zoom { ..asked, budget })).1
+      reply = insist(512 + turn.extra, budget => follow_with(reply, Body { ..asked, budget })).1
 
       before = copy drawings
       for i in wanted {
