@@ -10,7 +10,7 @@ import server/two_worlds
 import ./curve { History, Link }
 import ./goal { Goal }
 import ./range { Range }
-import ./samples { Drawing, history_of, squares, unpacked, wandering }
+import ./samples { Drawing, history_of, new_year, squares, unpacked, wandering }
 import ./state { Priority }
 
 with scenarios
@@ -484,11 +484,27 @@ test "a window has just the readings from its start to its end, and may have non
   })
 }
 
-// Sets up series that all have the same readings, and returns their names.
-fn add_squares(priorities: [Int], size: Size = 4_000) -> List<Text> {
-  names: List<Text> = ["air", "wind", "snow", "pressure", "ozone", "humidity"]
-  for i, priority in priorities { add_series(names[i], squares(size), priority) }
-  copy names[..priorities.size]
+const weather: List<Text> = ["air", "wind", "snow", "pressure", "ozone", "humidity"]
+
+// The first few of `count` series have these priorities, and the rest have 1.
+fn all_priorities(priorities: [Int], count: Size) -> List<Int> {
+  List.filled_by(count, i => priorities.get(i) else 1)
+}
+
+// Sets up series that all have the same readings, and returns the first reply about them.
+fn begin_squares(
+  names: [Text],
+  budget: Int,
+  priorities: [Int] = [],
+  size: Size = 4_000,
+  first_at: Int = new_year,
+  to: Int? = none,
+) -> Reply {
+  for i, priority in all_priorities(priorities, names.size) {
+    add_series(names[i], squares(size, first_at), priority)
+  }
+
+  ask_with(Body { series: copy names, to, budget })
 }
 
 fn brings_a_point(reply: Reply) -> Bool { reply.status() == 200 and reply.body.contains(`"times"`) }
@@ -496,7 +512,7 @@ fn brings_a_point(reply: Reply) -> Bool { reply.status() == 200 and reply.body.c
 test "a follow-up with no room for a point is refused, and names a budget that brings one" {
   set_time_limit(120s)
   with_server(() => {
-    first = ask(add_squares([1, 1, 1, 1]), 1_000)
+    first = begin_squares(weather[..4], 1_000)
     expect brings_a_point(follow(first, named_budget(follow(first, 512))))
   })
 }
@@ -504,7 +520,7 @@ test "a follow-up with no room for a point is refused, and names a budget that b
 test "follow-ups at the budgets that their refusals name each bring a point" {
   set_time_limit(120s)
   with_server(() => {
-    var reply = ask(add_squares([1, 1, 1, 1, 1, 1]), 1_000)
+    var reply = begin_squares(weather, 1_000)
     for _ in 0..30 {
       budget = named_budget(follow(reply, 512))
       reply = follow(reply, budget)
@@ -516,7 +532,8 @@ test "follow-ups at the budgets that their refusals name each bring a point" {
 test "the smallest follow-ups each bring a point until the curves are exact, and then bring none" {
   set_time_limit(120s)
   with_server(() => {
-    var reply = ask(add_squares([1_000, 1], size: 200), 600), drawings = List.filled(2, Drawing {})
+    var reply = begin_squares(weather[..2], 600, priorities: [1_000, 1], size: 200)
+    var drawings = List.filled(2, Drawing {})
     loop {
       expect brings_a_point(reply)
       for i in 0..2 { drawings[i].read(reply, i) }
@@ -576,7 +593,7 @@ fn expect_fair(edit reply: Reply, priorities: [Int], follow_up: fn(Reply, Int) -
 test "small follow-ups are fair to a low priority, and then by the priorities that replace it" {
   set_time_limit(120s)
   with_server(() => {
-    var reply = ask(add_squares([10, 1]), 800)
+    var reply = begin_squares(weather[..2], 800, priorities: [10, 1])
     expect_fair(edit reply, [10, 1], (last, _) => follow(last, 800))
 
     _ = set_up("air", priority: 1, max_gap_ms: 90_000)
@@ -588,7 +605,7 @@ test "small follow-ups are fair to three priorities, even with lost replies and 
   set_time_limit(120s)
   has_trouble = each(false, true)
   with_server(() => {
-    var reply = ask(add_squares([3, 2, 1]), 700)
+    var reply = begin_squares(weather[..3], 700, priorities: [3, 2, 1])
     expect_fair(edit reply, [3, 2, 1], (last, turn) => {
       if has_trouble and turn == 15 { restart() }
 
@@ -601,7 +618,7 @@ test "small follow-ups are fair to three priorities, even with lost replies and 
 test "small follow-ups are fair to four equal priorities" {
   set_time_limit(120s)
   with_server(() => {
-    var reply = ask(add_squares([1, 1, 1, 1]), 1_000)
+    var reply = begin_squares(weather[..4], 1_000)
     expect_fair(edit reply, [1, 1, 1, 1], (last, _) => follow(last, 600))
   })
 }
@@ -659,11 +676,7 @@ const last_square = 1_799_001_540_000
 // each, those in `live` post their next reading. Returns the replies, starting with the first.
 fn follow_while_posting(live: [Str], to: Int?, budget: Int) -> List<Reply> {
   names: List<Text> = ["air", "wind", "snow", "ozone"]
-  for name in names {
-    add_series(name, squares(4_000), if name == "air" { 1_000 } else { 1 })
-  }
-
-  var replies: List<Reply> = [ask_with(Body { series: names, to, budget: 1_000 })]
+  var replies: List<Reply> = [begin_squares(names, 1_000, priorities: [1_000], to: to)]
   for turn, next in squares(4_030).readings[4_000..] {
     for name in live { post_history(name, history_of([(next.at, next.value)])) }
     reply = follow(replies[turn], budget)
@@ -1069,7 +1082,7 @@ test "a series that's within its `max_error` brings just the readings beside its
   set_time_limit(120s)
   is_flat = each(true, false)
   with_server(() => {
-    times = List.filled_by(30 * 600, i => 1_798_761_600_000 + (i / 600 * 1_440 + i % 600) * minute)
+    times = List.filled_by(30 * 600, i => new_year + (i / 600 * 1_440 + i % 600) * minute)
     readings = List.filled_by(times.size, i => {
       (times[i], if is_flat { 1_000_000 } else { i * i % 4_001 % 10 * 100_000 })
     })
@@ -1088,7 +1101,7 @@ test "a series that's within its `max_error` brings just the readings beside its
 test "a series that has enough leaves its space to the others, and builds up no claim" {
   set_time_limit(120s)
   with_server(() => {
-    var reply = ask(add_squares([1, 1]), 800)
+    var reply = begin_squares(weather[..2], 800)
     for _ in 0..20 {
       reply = follow_with(reply, Body { max_error: air_within(500_000_000), budget: 800 })
       expect list_bytes(reply)[0] == 0 and list_bytes(reply)[1] >= 270
@@ -1174,7 +1187,7 @@ fn percentages(replies: [Reply], first: [Text] = []) -> List<F64> {
 test "zooms are shared among the series that they list, and leave the others' claims alone" {
   set_time_limit(120s)
   with_server(() => {
-    var replies: List<Reply> = [begin_squares()]
+    var replies: List<Reply> = [begin_squares(weather[..3], 1_000, priorities: [3], first_at: 0)]
     asked = Body { ..minutes(1_000, 2_999), series: ["air", "wind"], budget: 700 }
     for turn in 0..30 {
       reply = follow_with(replies[turn], asked)
@@ -1191,25 +1204,10 @@ test "zooms are shared among the series that they list, and leave the others' cl
   })
 }
 
-// 4,000 squares, from minute 0 on.
-fn squares_from_zero() -> History {
-  history_of(List.filled_by(4_000, i => (i * minute, i * i % 4_001 * 100_000)), 90_000)
-}
-
-// Air has priority 3.
-fn begin_squares() -> Reply {
-  names: List<Text> = ["air", "wind", "snow"]
-  for name in names {
-    add_series(name, squares_from_zero(), if name == "air" { 3 } else { 1 })
-  }
-
-  ask(names, 1_000)
-}
-
 test "a zoom with no room for its edge readings names the least budget that has" {
   set_time_limit(120s)
   with_server(() => {
-    first = begin_squares()
+    first = begin_squares(weather[..3], 1_000, priorities: [3], first_at: 0)
     (paid, second) =
       insist(512, budget => follow_with(first, Body { ..minutes(1_000, 2_999), budget }))
     expect paid > 512
@@ -1381,20 +1379,12 @@ test "`brief` is refused in a first request, with a goal, or unless it's true or
   })
 }
 
-// Twelve series that all have the same readings. All but `s00` have priority 1.
-fn begin_twelve(first_priority: Int) -> Reply {
-  names = numbered_names(12)
-  for i, name in names {
-    add_series(name, squares_from_zero(), if i == 0 { first_priority } else { 1 })
-  }
-
-  ask(names, 4_000)
-}
+const twelve = numbered_names(12)
 
 test "series that are often skipped still get their shares" {
   set_time_limit(120s)
   with_server(() => {
-    var replies: List<Reply> = [begin_twelve(first_priority: 9)]
+    var replies: List<Reply> = [begin_squares(twelve, 4_000, priorities: [9], first_at: 0)]
     for turn in 0..100 {
       reply = follow_briefly(replies[turn], 600)
       expect brings_a_point(reply) and wire_size(reply) <= 600
@@ -1429,8 +1419,9 @@ test "a zoom before each small follow-up leaves equal series equal shares" {
   set_time_limit(120s)
   small = each(small_and_brief, Body { budget: 1_000 })
   with_server(() => {
-    replies = refine_between_zooms(begin_twelve(1), small, _ => last_ten)
-    expect percentages(replies, numbered_names(12)).all(share => 7.0 <= share <= 10.0)
+    first = begin_squares(twelve, 4_000, first_at: 0)
+    replies = refine_between_zooms(first, small, _ => last_ten)
+    expect percentages(replies, twelve).all(share => 7.0 <= share <= 10.0)
   })
 }
 
@@ -1438,12 +1429,13 @@ test "zooms between small follow-ups leave a high priority its share, and no mor
   set_time_limit(120s)
   is_moving = each(false, true)
   with_server(() => {
-    replies = refine_between_zooms(begin_twelve(9), small_and_brief, turn => {
+    first = begin_squares(twelve, 4_000, priorities: [9], first_at: 0)
+    replies = refine_between_zooms(first, small_and_brief, turn => {
       if not is_moving { return last_ten }
       if turn % 5 == 0 { minutes(100 + 30 * turn, 103 + 30 * turn) } else { none }
     })
 
-    shares = percentages(replies, numbered_names(12))
+    shares = percentages(replies, twelve)
     expect 40.0 <= shares[0] <= 50.0 and shares[1..].all(share => 3.0 <= share <= 7.0)
   })
 }
@@ -1452,7 +1444,8 @@ test "follow-ups of overlapping series between small ones leave equal series equ
   set_time_limit(120s)
   with_server(() => {
     names = numbered_names(12)
-    var reply = begin_twelve(1), leads = Map.of(names, name => (copy name, 0.0))
+    var reply = begin_squares(twelve, 4_000, first_at: 0)
+    var leads = Map.of(names, name => (copy name, 0.0))
     for turn in 0..200 {
       pair: List<Text> = [names[0], names[1 + turn / 2 % 3]]
       (asked, among) = if turn % 2 == 0 {
@@ -1475,8 +1468,8 @@ test "follow-ups of overlapping series between small ones leave equal series equ
 test "follow-ups that bring nothing change none of the others" {
   set_time_limit(120s)
   with_server(() => {
-    first = begin_twelve(9)
-    met = Body { max_error: Map.of(numbered_names(12), name => (copy name, 1_000_000_000)) }
+    first = begin_squares(twelve, 4_000, priorities: [9], first_at: 0)
+    met = Body { max_error: Map.of(twelve, name => (copy name, 1_000_000_000)) }
     expect not brings_a_point(follow_with(first, met))
 
     mixed = refine_between_zooms(first, small_and_brief, _ => met)
@@ -1489,7 +1482,7 @@ test "follow-ups that bring nothing change none of the others" {
 // Air's points take more bytes than the others', since it has outages, uneven times and six places.
 fn begin_costly_air(priority: Int) -> Reply {
   readings = List.filled_by(4_000, i => {
-    at = 1_798_761_600_000 + minute * (i + 20 * (i / 50)) + i * i % 997
+    at = new_year + minute * (i + 20 * (i / 50)) + i * i % 997
     (at, 7_919 * i * i % 40_000_003 - 60_000_000)
   })
 
@@ -1532,7 +1525,7 @@ test "a brief reply tells me of a raised error once, whatever replies were lost 
   set_time_limit(120s)
   with_server(() => {
     // Wind's ends put it so far ahead of its share that it gets no other point here.
-    first = ask(add_squares([1_000, 1]), 800)
+    first = begin_squares(weather[..2], 800, priorities: [1_000, 1])
     expect names_in(follow_briefly(first, 600)) == ["air"]
 
     _ = post("wind", [(last_square - 1, "5000")])

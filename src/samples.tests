@@ -169,9 +169,12 @@ fn Zoomed.has_enough(self, history: History, drawn: [Int]) -> Bool {
   @error(history, drawn) <= @max_error
 }
 
+// The start of 2027.
+pub const new_year = 1_798_761_600_000
+
 // A reading every minute, with values that jump about so that nearly every one is needed.
-pub fn squares(size: Size) -> History {
-  readings = List.filled_by(size, i => (1_798_761_600_000 + 60_000 * i, i * i % 4_001 * 100_000))
+pub fn squares(size: Size, first_at: Int = new_year) -> History {
+  readings = List.filled_by(size, i => (first_at + 60_000 * i, i * i % 4_001 * 100_000))
   history_of(readings, max_gap_ms: 90_000)
 }
 
