@@ -12,6 +12,7 @@ import ./goal { Goal }
 import ./range { Range }
 import ./samples { Drawing, history_of, new_year, squares, unpacked, wandering }
 import ./state { Priority }
+import ./tally { Tally }
 
 with scenarios
 
@@ -567,26 +568,45 @@ test "a follow-up whose corrections fit in no budget is told to start again" {
   })
 }
 
-// The bytes of each series' lists, each with its name and the comma before it.
-fn list_bytes(reply: Reply) -> List<Int> {
-  json.parse(reply.body).at("series").items().map(part => {
-    ["times", "values", "line", "outage", "patchy"]
-      .filter(name => part.at(name).has_value())
-      .sum(name => ",\"{name}\":{part.at(name).json()}".size)
-  })
+// The bytes of a series' lists, each with its name and the comma before it.
+fn list_bytes_of(part: json.Node) -> Int {
+  ["times", "values", "line", "outage", "patchy"]
+    .filter(name => part.at(name).has_value())
+    .sum(name => ",\"{name}\":{part.at(name).json()}".size)
 }
 
-// Follows up 30 times, and expects each series' list bytes to be within a fifth of its share.
-fn expect_fair(edit reply: Reply, priorities: [Int], follow_up: fn(Reply, Int) -> Reply) {
-  var totals = List.filled(priorities.size, 0)
-  for turn in 0..30 {
-    reply = follow_up(reply, turn)
-    for i, bytes in list_bytes(reply) { totals[i] += bytes }
+// The same for each of these series, or 0 for one that the reply doesn't list.
+fn list_bytes(reply: Reply, names: [Text]) -> List<Int> {
+  var bytes = List.filled(names.size, 0)
+  for part in json.parse(reply.body).at("series").items() {
+    i = names.find(part.at("name").text()) else panic("the reply lists no other series")
+    bytes[i] = list_bytes_of(part)
   }
 
-  for i, total in totals {
-    due = totals.sum() * priorities[i] / priorities.sum()
-    expect 0 < due * 4 <= total * 5 <= due * 6
+  bytes
+}
+
+fn tally_of(replies: [Reply], names: [Text], priorities: [Int] = []) -> Tally {
+  var tally = Tally.new(names.size)
+  for reply in replies {
+    tally.add(list_bytes(reply, names), all_priorities(priorities, names.size))
+  }
+
+  tally
+}
+
+// Follows up 30 times on the first few of `weather`, and expects each series' list bytes to be
+// within a fifth of its share.
+fn expect_fair(edit reply: Reply, priorities: [Int], follow_up: fn(Reply, Int) -> Reply) {
+  var tally = Tally.new(priorities.size)
+  for turn in 0..30 {
+    reply = follow_up(reply, turn)
+    tally.add(list_bytes(reply, weather[..priorities.size]), priorities)
+  }
+
+  for i, sent in tally.sent {
+    due = tally.due[i].floor()
+    expect 0.0 < due * 4.0 <= F64(sent * 5) <= due * 6.0
   }
 }
 
@@ -640,14 +660,11 @@ fn expect_shares_kept(plans: Plans, rooms: [Room; 3]) {
       add_series(names[i], history, plan.priority)
     }
 
-    var priorities = plans.map(plan => Int(plan.priority)), leads = List.filled(plans.size, 0.0)
+    var priorities = plans.map(plan => Int(plan.priority)), tally = Tally.new(plans.size)
     var reply = ask(names, 400 + 140 * plans.size)
     for turn in 0..40 {
-      sent = list_bytes(reply)
-      for i, edit lead in leads {
-        lead += F64(sent[i]) - F64(sent.sum() * priorities[i]) / F64(priorities.sum())
-        expect lead <= F64(max_room)
-      }
+      tally.add(list_bytes(reply, names), priorities)
+      expect tally.leads().all(lead => lead <= F64(max_room))
 
       if turn == 20 {
         priorities = plans.map(plan => Int(plan.later_priority))
@@ -1104,7 +1121,8 @@ test "a series that has enough leaves its space to the others, and builds up no 
     var reply = begin_squares(weather[..2], 800)
     for _ in 0..20 {
       reply = follow_with(reply, Body { max_error: air_within(500_000_000), budget: 800 })
-      expect list_bytes(reply)[0] == 0 and list_bytes(reply)[1] >= 270
+      sent = list_bytes(reply, weather[..2])
+      expect sent[0] == 0 and sent[1] >= 270
     }
 
     expect_fair(edit reply, [1, 1], (last, _) => follow(last, 800))
@@ -1171,19 +1189,6 @@ test "a range has enough though outages are hidden outside it, and may lie insid
   })
 }
 
-// Each series' share of these replies' list bytes, in percent. Those in `first` come first, even if
-// no reply lists them, and the rest are in the order of the replies.
-fn percentages(replies: [Reply], first: [Text] = []) -> List<F64> {
-  var by_name = Map.of(first, name => (copy name, 0))
-  for reply in replies {
-    names = names_in(reply)
-    for i, bytes in list_bytes(reply) { by_name.get_or_insert(names[i], 0) += bytes }
-  }
-
-  totals = by_name.values()
-  totals.map(total => F64(100 * total) / F64(totals.sum()))
-}
-
 test "zooms are shared among the series that they list, and leave the others' claims alone" {
   set_time_limit(120s)
   with_server(() => {
@@ -1196,10 +1201,10 @@ test "zooms are shared among the series that they list, and leave the others' cl
       replies.push(reply)
     }
 
-    expect 70.0 <= percentages(replies[1..])[0] <= 80.0
+    expect 70.0 <= tally_of(replies[1..], weather[..2], [3]).percentages()[0] <= 80.0
 
     for turn in 30..50 { replies.push(follow(replies[turn], 1_000)) }
-    shares = percentages(replies[31..])
+    shares = tally_of(replies[31..], weather[..3], [3]).percentages()
     expect 55.0 <= shares[0] <= 65.0 and shares[1..].all(share => 15.0 <= share <= 25.0)
   })
 }
@@ -1392,7 +1397,7 @@ test "series that are often skipped still get their shares" {
       replies.push(reply)
     }
 
-    shares = percentages(replies)
+    shares = tally_of(replies, twelve, [9]).percentages()
     expect 40.0 <= shares[0] <= 50.0 and shares[1..].all(share => 3.0 <= share <= 7.0)
   })
 }
@@ -1421,7 +1426,7 @@ test "a zoom before each small follow-up leaves equal series equal shares" {
   with_server(() => {
     first = begin_squares(twelve, 4_000, first_at: 0)
     replies = refine_between_zooms(first, small, _ => last_ten)
-    expect percentages(replies, twelve).all(share => 7.0 <= share <= 10.0)
+    expect tally_of(replies, twelve).percentages().all(share => 7.0 <= share <= 10.0)
   })
 }
 
@@ -1435,7 +1440,7 @@ test "zooms between small follow-ups leave a high priority its share, and no mor
       if turn % 5 == 0 { minutes(100 + 30 * turn, 103 + 30 * turn) } else { none }
     })
 
-    shares = percentages(replies, twelve)
+    shares = tally_of(replies, twelve, [9]).percentages()
     expect 40.0 <= shares[0] <= 50.0 and shares[1..].all(share => 3.0 <= share <= 7.0)
   })
 }
@@ -1443,25 +1448,17 @@ test "zooms between small follow-ups leave a high priority its share, and no mor
 test "follow-ups of overlapping series between small ones leave equal series equal shares" {
   set_time_limit(120s)
   with_server(() => {
-    names = numbered_names(12)
-    var reply = begin_squares(twelve, 4_000, first_at: 0)
-    var leads = Map.of(names, name => (copy name, 0.0))
+    var reply = begin_squares(twelve, 4_000, first_at: 0), tally = Tally.new(12)
     for turn in 0..200 {
-      pair: List<Text> = [names[0], names[1 + turn / 2 % 3]]
-      (asked, among) = if turn % 2 == 0 {
-        (Body { series: pair, budget: 512 }, pair)
-      } else {
-        (small_and_brief, names)
-      }
-
+      pair = Body { series: [twelve[0], twelve[1 + turn / 2 % 3]], budget: 512 }
+      asked = if turn % 2 == 0 { pair } else { small_and_brief }
       reply = follow_with(reply, asked)
-      sent = list_bytes(reply)
-      for i, name in names_in(reply) { leads[name] += F64(sent[i]) }
-      for name in among { leads[name] -= F64(sent.sum()) / F64(among.size) }
+      among = asked.series else twelve
+      tally.add(list_bytes(reply, twelve), twelve.map(name => if among.has(name) { 1 } else { 0 }))
     }
 
     // None is as much as one reply's body from its share.
-    for _, lead in leads { expect lead.abs() <= 340.0 }
+    expect tally.leads().all(lead => lead.abs() <= 340.0)
   })
 }
 
@@ -1512,7 +1509,7 @@ test "at the budgets that refusals name, a series whose points cost more gets it
 
     expect replies.all(reply => brings_a_point(reply))
 
-    shares = percentages(replies[1..])
+    shares = tally_of(replies[1..], weather[..3], [priority]).percentages()
     expect if priority == 1 {
       shares.all(share => 28.0 <= share <= 39.0)
     } else {

@@ -5,6 +5,7 @@ import ./picks { Picks }
 import ./range { Range }
 import ./samples { Drawing, Step, history_from, history_of, ledger_of, squares, wandering }
 import ./state { Priority }
+import ./tally { Tally }
 import ./update { Held }
 
 fn source(history: History, priority: Int = 1) -> Source {
@@ -134,8 +135,10 @@ fn refine(edit sources: List<Source>, edit past: List<List<Served?>>, max_size: 
   past.push(reply.served.map(had => some(had)))
 }
 
+fn sizes_in(reply: [Served?]) -> List<Int> { reply.map(served => Int(served?.size else 0)) }
+
 fn total_of(past: [List<Served?>], series: Size) -> Int {
-  past.sum(reply => Int(reply[series]?.size else 0))
+  past.sum(reply => sizes_in(reply)[series])
 }
 
 test "what a series missed while its point didn't fit is made up once it does" {
@@ -354,14 +357,11 @@ test "however often a series is skipped, and however long its name is, it stays 
     Source { ..briefly("s".repeat(rivals[i].name_size), history), priority: rivals[i].priority }
   })
 
-  var past = List<List<Served?>>()
+  var past = List<List<Served?>>(), tally = Tally.new(sources.size)
   for turn in 0..30 {
     refine(edit sources, edit past, max_sizes[turn % 3])
-    totals = List.filled_by(rivals.size, i => total_of(past, i))
-    for i, rival in rivals {
-      due = totals.sum() * rival.priority / rivals.sum(other => Int(other.priority))
-      expect totals[i] <= due + max_brief_size
-    }
+    tally.add(sizes_in(past[turn]), rivals.map(rival => Int(rival.priority)))
+    expect tally.leads().all(lead => lead <= F64(max_brief_size))
   }
 }
 
@@ -382,7 +382,7 @@ test "whichever series have enough in between, each gets its share of the other 
     Source { ..briefly("s", wandering(5_000, seed: i)), priority: priorities[i] }
   })
 
-  var past = List<List<Served?>>(), leads = List.filled(sources.size, 0.0)
+  var past = List<List<Served?>>(), tally = Tally.new(sources.size)
   for turn in 0..120 {
     (is_brief, pair) = (turn % 2 == 0, needy[turn / 2 % 3])
     var weights = List<Int>()
@@ -394,18 +394,8 @@ test "whichever series have enough in between, each gets its share of the other 
     }
 
     refine(edit sources, edit past, if is_brief { max_size } else { needed_for(sources) + 100 })
-    add_leads(edit leads, past[turn], weights)
-    expect leads.all(lead => lead <= F64(max_brief_size))
-  }
-}
-
-// Adds how far each series' bytes in one reply were ahead of its share, if its priority isn't 0.
-fn add_leads(edit leads: List<F64>, reply: [Served?], priorities: [Int]) {
-  sent = reply.map(served => Int(served?.size else 0))
-  for i, edit lead in leads {
-    if priorities[i] > 0 {
-      lead += F64(sent[i]) - F64(sent.sum() * priorities[i]) / F64(priorities.sum())
-    }
+    tally.add(sizes_in(past[turn]), weights)
+    expect tally.leads().all(lead => lead <= F64(max_brief_size))
   }
 }
 
@@ -427,10 +417,10 @@ test "at the least size that's accepted, each series gets its share, whatever it
   })
 
   priorities = contenders.map(contender => Int(contender.priority))
-  var past = List<List<Served?>>(), leads = List.filled(sources.size, 0.0)
+  var past = List<List<Served?>>(), tally = Tally.new(sources.size)
   for turn in 0..40 {
     refine(edit sources, edit past, needed_for(sources))
-    add_leads(edit leads, past[turn], priorities)
-    expect leads.all(lead => lead <= 2.0 * F64(max_point_size))
+    tally.add(sizes_in(past[turn]), priorities)
+    expect tally.leads().all(lead => lead <= 2.0 * F64(max_point_size))
   }
 }
