@@ -832,21 +832,43 @@ fn end_of_window(stored_until: [Tick; 2], from: Tick, to: Tick?) -> Int {
   if to is some(given) { given } else { newest else 60 }
 }
 
-// Does any action but `refine`, which is left to the caller. `last` is the reader's last reply.
-fn disturb(action: Action, edit models: [Model], names: [Text], last: Reply) {
+// A chain of two series: what the base has of each, what the reader has, and their last reply.
+data Trial { names: List<Text>, models: List<Model>, drawings: List<Drawing>, reply: Reply }
+
+// Sets up the series, and reads the first reply. Long names leave little of a budget for points.
+fn Trial.begin(name_size: Int, first: Body, stored_until: [Tick; 2] = [60, 60]) -> Trial {
+  names = Which.all.map(which => which.name.pad_end(name_size, '_'))
+  models = stored_until.map(until => Model { times: Set.of(first_times.filter(at => at <= until)) })
+  for i, name in names { add_series(name, models[i].history()) }
+
+  reply = insist(512, budget => ask_with(Body { ..first, series: names, budget })).1
+  var drawings = List.filled(2, Drawing {})
+  for i, edit drawing in drawings { drawing.read(reply, i) }
+  Trial { names, models, drawings, reply }
+}
+
+// Does any action but `refine`, which is left to the caller.
+fn Trial.disturb(edit self, action: Action) {
   match action {
     :measure(which, at) => {
-      models[Int(which)].times.add(at)
-      post_history(names[Int(which)], models[Int(which)].history(at, at))
+      @models[Int(which)].times.add(at)
+      post_history(@names[Int(which)], @models[Int(which)].history(at, at))
     }
     :set_gap(which, max_gap_ms) => {
-      models[Int(which)].max_gap_ms = max_gap_ms
-      _ = set_up(names[Int(which)], max_gap_ms: max_gap_ms)
+      @models[Int(which)].max_gap_ms = max_gap_ms
+      _ = set_up(@names[Int(which)], max_gap_ms: max_gap_ms)
     }
     :refine(_) => {}
-    :lose => expect follow(last, 700).status() == 200
+    :lose => expect follow(@reply, 700).status() == 200
     :crash => restart()
   }
+}
+
+// Gets the next reply, which is left to the caller to read. Returns the budget that it took.
+fn Trial.follow(edit self, asked: Body, extra: Extra) -> Int {
+  (paid, next) = insist(512 + extra, budget => follow_with(@reply, Body { ..asked, budget }))
+  @reply = next
+  paid
 }
 
 // Returns each follow-up's budget and curves.
@@ -859,28 +881,18 @@ fn expect_curves_follow(
   end = end_of_window(stored_until, from, to)
   var follow_ups = List<(Int, Text)>()
   with_server(() => {
-    // Long names leave little of a budget for points.
-    names = Which.all.map(which => which.name.pad_end(40, '_'))
-    var models =
-      stored_until.map(until => Model { times: Set.of(first_times.filter(at => at <= until)) })
-    for i, name in names { add_series(name, models[i].history()) }
-
-    var drawings = List.filled(2, Drawing {})
-    first = Body { series: names, from: Int(from), to: to.map(at => Int(at)) }
-    var reply = insist(512, budget => ask_with(Body { ..first, budget })).1
-    for i, edit drawing in drawings { drawing.read(reply, i) }
+    var trial = Trial.begin(40, Body { from: Int(from), to: to.map(at => Int(at)) }, stored_until)
     for action in actions + [Action.refine(0)] {
-      disturb(action, edit models, names, reply)
+      trial.disturb(action)
       :refine(extra) = action else continue
-      (paid, next) = insist(512 + extra, budget => follow(reply, budget))
-      reply = next
-      follow_ups.push((paid, reply.json_at("series")))
-      for i, edit drawing in drawings {
-        drawing.read(reply, i)
-        drawing.expect_faithful_to(models[i].history(from, end))
+      paid = trial.follow(Body {}, extra)
+      follow_ups.push((paid, trial.reply.json_at("series")))
+      for i, edit drawing in trial.drawings {
+        drawing.read(trial.reply, i)
+        drawing.expect_faithful_to(trial.models[i].history(from, end))
       }
 
-      expect brings_a_point(reply) or drawings.all(drawing => drawing.is_done)
+      expect brings_a_point(trial.reply) or trial.drawings.all(drawing => drawing.is_done)
     }
   })
 
@@ -1247,39 +1259,32 @@ test "however a reader zooms in and out, no point comes twice and each listed cu
 ) {
   set_time_limit(120s)
   with_server(() => {
-    names = Which.all.map(which => which.name.pad_end(20, '_'))
-    var models = List.filled(2, Model { times: Set.of(first_times) })
-    for i, name in names { add_series(name, models[i].history()) }
-
-    var drawings = List.filled(2, Drawing {})
-    var reply = insist(512, budget => ask_with(Body { series: names, to: 60, budget })).1
-    for i, edit drawing in drawings { drawing.read(reply, i) }
-
+    var trial = Trial.begin(20, Body { to: 60 })
     for turn in turns {
-      for action in turn.before { disturb(action, edit models, names, reply) }
+      for action in turn.before { trial.disturb(action) }
 
       listed = positions_of(turn.listed)
       from = turn.from.map(at => Int(min(at, turn.to else 60)))
       max_error = turn.coarseness.map(steps => steps * 10_000_000_000_000)
       asked = Body {
-        series: turn.listed.map(_ => listed.map(i => names[i])),
+        series: turn.listed.map(_ => listed.map(i => trial.names[i])),
         from,
         to: turn.to.map(at => Int(at)),
-        max_error: max_error.map(given => Map.of_pairs([(names[listed[0]], given)])),
+        max_error: max_error.map(given => Map.of_pairs([(trial.names[listed[0]], given)])),
       }
 
-      reply = insist(512 + turn.extra, budget => follow_with(reply, Body { ..asked, budget })).1
-      expect names_in(reply) == listed.map(i => names[i])
+      _ = trial.follow(asked, turn.extra)
+      expect names_in(trial.reply) == listed.map(i => trial.names[i])
 
       range = (from else asked.to).map(_ => Range { from: from else 0, to: turn.to else 60 })
       for place, i in listed {
         goal = Goal { range, max_error: max_error.map(given => if place == 0 { given } else { 0 }) }
-        has_enough = drawings[i].zoom(
-          json.parse(reply.body).at("series").item(place),
-          models[i].history(),
+        has_enough = trial.drawings[i].zoom(
+          json.parse(trial.reply.body).at("series").item(place),
+          trial.models[i].history(),
           goal,
         )
-        expect has_enough or brings_a_point(reply)
+        expect has_enough or brings_a_point(trial.reply)
       }
     }
   })
@@ -1555,37 +1560,33 @@ test "a brief reply lists just the series with something new, and what I hold of
   set_time_limit(120s)
   with_server(() => {
     // With these names, the smallest budget holds only one series.
-    names = Which.all.map(which => which.name.pad_end(64, '_'))
-    var models = List.filled(2, Model { times: Set.of(first_times) })
-    for i, name in names { add_series(name, models[i].history()) }
-
-    var drawings = List.filled(2, Drawing {})
-    var reply = insist(512, budget => ask_with(Body { series: names, to: 60, budget })).1
-    for i, edit drawing in drawings { drawing.read(reply, i) }
-
+    var trial = Trial.begin(64, Body { to: 60 })
     for turn in turns {
-      for action in turn.before { disturb(action, edit models, names, reply) }
-      for which in Which.all {
-        disturb(:measure(which, turn.late), edit models, names, reply)
-      }
+      for action in turn.before { trial.disturb(action) }
+      for which in Which.all { trial.disturb(:measure(which, turn.late)) }
 
       wanted = positions_of(turn.listed)
       asked = Body {
-        series: turn.listed.map(_ => wanted.map(i => names[i])),
+        series: turn.listed.map(_ => wanted.map(i => trial.names[i])),
         brief: not turn.is_plain,
       }
 
-      reply = insist(512 + turn.extra, budget => follow_with(reply, Body { ..asked, budget })).1
+      _ = trial.follow(asked, turn.extra)
 
-      before = copy drawings
+      before = copy trial.drawings
       for i in wanted {
-        if names_in(reply).find(names[i]) is some(place) { drawings[i].read(reply, place) }
-        drawings[i].expect_faithful_to(models[i].history())
+        if names_in(trial.reply).find(trial.names[i]) is some(place) {
+          trial.drawings[i].read(trial.reply, place)
+        }
+
+        trial.drawings[i].expect_faithful_to(trial.models[i].history())
       }
 
-      expect names_in(reply)
-        == wanted.filter(i => turn.is_plain or drawings[i] != before[i]).map(i => names[i])
-      expect brings_a_point(reply) or wanted.all(i => drawings[i].is_done)
+      expect names_in(trial.reply)
+        == wanted
+          .filter(i => turn.is_plain or trial.drawings[i] != before[i])
+          .map(i => trial.names[i])
+      expect brings_a_point(trial.reply) or wanted.all(i => trial.drawings[i].is_done)
     }
   })
 }
