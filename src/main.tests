@@ -1,22 +1,30 @@
-// These tests run the real server on a simulated network, disk and clock.
+// The scenes here and in scenes/ run the real server on a simulated network, disk and clock.
 import json
 import tasks
 import server/access_test { Customer }
 import server/request_search
-import server/scenarios {
-  Reply, TestClient, anonymous, as_user, day, kill, set_disk_fault, start, wait,
-}
+import server/scenarios { Reply, anonymous, day, set_disk_fault, wait }
 import server/two_worlds
-import ./curve { History, Link }
+import ./curve { Link }
 import ./goal { Goal }
 import ./range { Range }
 import ./samples { Drawing, history_of, new_year, squares, unpacked, wandering }
+import ./scenes/client {
+  Body, Stated, add_series, ask, ask_with, batch, brings_a_point, expect_exact, follow,
+  follow_briefly, follow_with, insist, named_budget, names_in, post, post_history, refusal_of,
+  restart, set_up, setup, stated_in, times_in, user, wire_size,
+}
+import ./scenes/fixtures {
+  air_within, all_priorities, begin_costly_air, begin_squares, each_minute, last_square, minute,
+  minutes, numbered_names, storm, weather,
+}
+import ./scenes/trial { Action, Actions, Extra, Tick, Trial, Which, first_times, positions_of }
 import ./state { Priority }
 import ./tally { Tally }
 
 with scenarios
 
-fn token(name: Str) -> Text { "{name}-0123456789abcdef" }
+pub fn token(name: Str) -> Text { "{name}-0123456789abcdef" }
 
 fn with_server(scene: fn()) {
   users = ["mast", "buoy", "ann", "bo"].map(name => "{name}:{token(name)}").join(",")
@@ -25,29 +33,6 @@ fn with_server(scene: fn()) {
     settings: ["MANAGER_TOKENS=boss:{token("boss")}", "USER_TOKENS={users}"],
     scene,
   )
-}
-
-// Kills the server, and starts it again on the same data.
-fn restart() {
-  kill()
-  start([])
-}
-
-fn user(name: Str) -> TestClient {
-  as_user(name).with_header("authorization", "Bearer {token(name)}")
-}
-
-fn setup(priority: Int = 1, max_gap_ms: Int = 60_000, unit: Str = "C") -> Text {
-  json.object()
-    .put("unit", unit)
-    .put("instrument", "mast")
-    .put("max_gap_ms", max_gap_ms)
-    .put("priority", priority)
-    .finish()
-}
-
-fn set_up(name: Str, priority: Int = 1, max_gap_ms: Int = 60_000, unit: Str = "C") -> Reply {
-  user("boss").put("/series/{name}", setup(priority, max_gap_ms, unit))
 }
 
 test "a series survives a crash, and can be set up again" {
@@ -73,16 +58,6 @@ test "a series needs a plain name, a priority and a gap" {
     expect set_up("air", priority: 0).status() == 400
     expect set_up("air", max_gap_ms: 0).status() == 400
   })
-}
-
-// Each reading is a time, and a value as it's written in JSON.
-fn batch(readings: [(Int, Str)]) -> Text {
-  items = readings.map(((at, value)) => "\{\"at\":{at},\"value\":{value}}")
-  "\{\"readings\":[{items.join(",")}]}"
-}
-
-fn post(name: Str, readings: [(Int, Str)]) -> Reply {
-  user("mast").post("/series/{name}/readings", batch(readings))
 }
 
 test "readings may come out of order or twice, and the list shows their span" {
@@ -274,54 +249,6 @@ test "a new unit at the same time as the first reading never relabels it" {
   })
 }
 
-fn post_history(name: Str, history: History) {
-  values = history.readings.map(reading => "{reading.value}e-6")
-  readings = List.filled_by(values.size, i => (Int(history.readings[i].at), values[i][..]))
-  expect post(name, readings).status() == 200
-}
-
-fn add_series(name: Str, history: History, priority: Int = 1) {
-  _ = set_up(name, priority, history.max_gap_ms)
-  post_history(name, history)
-}
-
-// The body of a request for curves, whether it's a first one or a follow-up.
-data Body is json.Json {
-  series: List<Text>? = none,
-  from: Int? = none,
-  to: Int? = none,
-  max_error: Map<Text, Int>? = none,
-  brief: Bool? = none,
-  budget: Int = 2_000,
-}
-
-fn ask_with(body: Body) -> Reply { user("ann").post("/curves", json.encode(body)) }
-
-fn follow_with(reply: Reply, body: Body, reader: Str = "ann") -> Reply {
-  user(reader).post("/curves/{reply.text_at("cursor")}", json.encode(body))
-}
-
-fn ask(names: [Text], budget: Int) -> Reply { ask_with(Body { series: copy names, budget }) }
-
-fn follow(reply: Reply, budget: Int, reader: Str = "ann") -> Reply {
-  follow_with(reply, Body { budget }, reader)
-}
-
-// `header_text` has neither the status line nor the blank line after the headers.
-fn wire_size(reply: Reply) -> Int {
-  "HTTP/1.1 422 Unprocessable Content\r\n\r\n".size + reply.header_text.size + reply.body.size
-}
-
-fn named_budget(refusal: Reply) -> Int {
-  expect refusal.status() == 422 and refusal.text_at("error") == "budget_too_small"
-  refusal.text_at("message").trim_suffix(".").words().last()?.to_int()
-    else panic("it names a budget")
-}
-
-fn Drawing.read(edit self, reply: Reply, position: Int = 0) {
-  @apply(json.parse(reply.body).at("series").item(position))
-}
-
 test "a reader refines two curves until they're exact, through a restart" {
   with_server(() => {
     histories = [wandering(300, seed: 1, run: 70), wandering(200, seed: 2)]
@@ -484,31 +411,6 @@ test "a window has just the readings from its start to its end, and may have non
     expect reply.json_at("series.1") == `{"name":"wind","error":0,"done":true}`
   })
 }
-
-const weather: List<Text> = ["air", "wind", "snow", "pressure", "ozone", "humidity"]
-
-// The first few of `count` series have these priorities, and the rest have 1.
-fn all_priorities(priorities: [Int], count: Size) -> List<Int> {
-  List.filled_by(count, i => priorities.get(i) else 1)
-}
-
-// Sets up series that all have the same readings, and returns the first reply about them.
-fn begin_squares(
-  names: [Text],
-  budget: Int,
-  priorities: [Int] = [],
-  size: Size = 4_000,
-  first_at: Int = new_year,
-  to: Int? = none,
-) -> Reply {
-  for i, priority in all_priorities(priorities, names.size) {
-    add_series(names[i], squares(size, first_at), priority)
-  }
-
-  ask_with(Body { series: copy names, to, budget })
-}
-
-fn brings_a_point(reply: Reply) -> Bool { reply.status() == 200 and reply.body.contains(`"times"`) }
 
 test "a follow-up with no room for a point is refused, and names a budget that brings one" {
   set_time_limit(120s)
@@ -687,8 +589,6 @@ test "a series with outages to list gets no more and no less than its equal" {
   expect_shares_kept([Plan { ..steady, is_flaky: true }, steady], [120, 120, 120])
 }
 
-const last_square = 1_799_001_540_000
-
 // Follows up 30 times on four series of 4,000 squares, of which air has the top priority. Before
 // each, those in `live` post their next reading. Returns the replies, starting with the first.
 fn follow_while_posting(live: [Str], to: Int?, budget: Int) -> List<Reply> {
@@ -702,10 +602,6 @@ fn follow_while_posting(live: [Str], to: Int?, budget: Int) -> List<Reply> {
   }
 
   replies
-}
-
-fn times_in(reply: Reply, position: Int) -> List<Int> {
-  unpacked(json.parse(reply.body).at("series").item(position), "times")
 }
 
 test "with no `to`, series that are still posting don't crowd out a higher priority" {
@@ -748,12 +644,6 @@ fn follow_after_catching_up(to: Int?) -> Reply {
   follow(first, 2_000)
 }
 
-fn expect_exact(reply: Reply, series_count: Int) {
-  for i in 0..series_count {
-    expect reply.json_at("series.{i}.done") == "true" and reply.int_at("series.{i}.error") == 0
-  }
-}
-
 test "with no `to`, every series' window ends at the first reply's last point" {
   with_server(() => {
     second = follow_after_catching_up(to: none)
@@ -788,87 +678,10 @@ test "a window stays open if its first reply has no points" {
   })
 }
 
-type Which = air | wind
-type Tick = Int where 0 <= it <= 60
-type ShortGap = Int where 1 <= it <= 12
-type Extra = Int where 0 <= it <= 60
-
-// `lose` is a follow-up whose reply doesn't arrive.
-type Action = measure(Which, Tick) | set_gap(Which, ShortGap) | refine(Extra) | lose | crash
-
-type Actions = List<Action> where it.size <= 12
-
-// What the base has stored of one series.
-data Model { times: Set<Int>, max_gap_ms: Int = 10 }
-
-// These take many digits, so that the smallest budget holds only a point or two.
-fn value_at(at: Int) -> Int { at * at % 23 * 9_999_999_999_977 }
-
-fn Model.history(self, from: Int = 0, to: Int = 60) -> History {
-  times = @times.keys().filter(at => from <= at <= to).sorted()
-  history_of(times.map(at => (at, value_at(at))), @max_gap_ms)
-}
-
-// Asks with `budget`, or else with the one that its refusal names, which has to be the least.
-// Returns the budget that worked, and its reply.
-fn insist(budget: Int, ask_with: fn(Int) -> Reply) -> (Int, Reply) {
-  var reply = ask_with(budget), paid = budget
-  if reply.status() != 200 {
-    paid = named_budget(reply)
-    expect paid > budget and named_budget(ask_with(paid - 1)) == paid
-    reply = ask_with(paid)
-  }
-
-  expect reply.status() == 200 and wire_size(reply) <= paid
-  (paid, reply)
-}
-
-// Each series starts with those of these times that aren't after its item of `stored_until`.
-const first_times: List<Int> = [3, 8, 9, 24, 25, 30, 47, 52]
-
 // Where a chain's window should end, worked out from what's stored and not from a reply.
 fn end_of_window(stored_until: [Tick; 2], from: Tick, to: Tick?) -> Int {
   newest = first_times.filter(at => from <= at <= max(stored_until[0], stored_until[1])).max()
   if to is some(given) { given } else { newest else 60 }
-}
-
-// A chain of two series: what the base has of each, what the reader has, and their last reply.
-data Trial { names: List<Text>, models: List<Model>, drawings: List<Drawing>, reply: Reply }
-
-// Sets up the series, and reads the first reply. Long names leave little of a budget for points.
-fn Trial.begin(name_size: Int, first: Body, stored_until: [Tick; 2] = [60, 60]) -> Trial {
-  names = Which.all.map(which => which.name.pad_end(name_size, '_'))
-  models = stored_until.map(until => Model { times: Set.of(first_times.filter(at => at <= until)) })
-  for i, name in names { add_series(name, models[i].history()) }
-
-  reply = insist(512, budget => ask_with(Body { ..first, series: names, budget })).1
-  var drawings = List.filled(2, Drawing {})
-  for i, edit drawing in drawings { drawing.read(reply, i) }
-  Trial { names, models, drawings, reply }
-}
-
-// Does any action but `refine`, which is left to the caller.
-fn Trial.disturb(edit self, action: Action) {
-  match action {
-    :measure(which, at) => {
-      @models[Int(which)].times.add(at)
-      post_history(@names[Int(which)], @models[Int(which)].history(at, at))
-    }
-    :set_gap(which, max_gap_ms) => {
-      @models[Int(which)].max_gap_ms = max_gap_ms
-      _ = set_up(@names[Int(which)], max_gap_ms: max_gap_ms)
-    }
-    :refine(_) => {}
-    :lose => expect follow(@reply, 700).status() == 200
-    :crash => restart()
-  }
-}
-
-// Gets the next reply, which is left to the caller to read. Returns the budget that it took.
-fn Trial.follow(edit self, asked: Body, extra: Extra) -> Int {
-  (paid, next) = insist(512 + extra, budget => follow_with(@reply, Body { ..asked, budget }))
-  @reply = next
-  paid
 }
 
 // Returns each follow-up's budget and curves.
@@ -967,17 +780,6 @@ test "a reading that's posted during a first request is in that reply or outside
   })
 }
 
-const minute = 60_000
-
-// A reading each minute from 0 on, with these values in whole units.
-fn each_minute(values: [Int]) -> History {
-  history_of(List.filled_by(values.size, i => (i * minute, values[i] * 1_000_000)), 90_000)
-}
-
-fn names_in(reply: Reply) -> List<Text> {
-  List.filled_by(reply.int_at("series.size"), i => reply.text_at("series.{i}.name"))
-}
-
 test "a follow-up lists just the series that it names, and the others' late readings wait" {
   with_server(() => {
     names: List<Text> = ["air", "wind", "snow"]
@@ -996,8 +798,6 @@ test "a follow-up lists just the series that it names, and the others' late read
     expect_exact(third, 3)
   })
 }
-
-const storm: List<Int> = [0, 0, 8, 0, 0, 0, 1, 4, 1, 0, 0]
 
 test "a follow-up that's malformed or outside its chain is refused, and its cursor stays good" {
   with_server(() => {
@@ -1031,27 +831,6 @@ test "a follow-up that's malformed or outside its chain is refused, and its curs
 
     expect follow_with(first, Body { from: minute, to: 10 * minute }).status() == 200
   })
-}
-
-// Follows up with these fields of JSON, and expects the answer to fit in the smallest budget.
-fn refusal_of(reply: Reply, fields: Str) -> Reply {
-  refusal = user("ann").post("/curves/{reply.text_at("cursor")}", "\{{fields},\"budget\":512}")
-  expect wire_size(refusal) <= 512
-  refusal
-}
-
-fn air_within(max_error: Int) -> Map<Text, Int> { Map.of_pairs([("air", max_error)]) }
-
-// What a reply says of a series, apart from its name and its lists.
-data Stated is json.Json {
-  error: Int,
-  done: Bool = false,
-  range_error: Int? = none,
-  enough: Bool? = none,
-}
-
-fn stated_in(reply: Reply, position: Int) -> Stated {
-  json.decode<Stated>(reply.json_at("series.{position}"))
 }
 
 // Expects the first series to have points at just these minutes.
@@ -1140,8 +919,6 @@ test "a series that has enough leaves its space to the others, and builds up no 
     expect_fair(edit reply, [1, 1], (last, _) => follow(last, 800))
   })
 }
-
-fn minutes(from: Int, to: Int) -> Body { Body { from: from * minute, to: to * minute } }
 
 test "a reader zooms in until it's good enough, then until it's exact, and then zooms out" {
   with_server(() => {
@@ -1250,10 +1027,6 @@ data Turn {
 
 type Turns = List<Turn> where 1 <= it.size <= 8
 
-fn positions_of(listed: (Which, Which)?) -> List<Int> {
-  listed.map(((a, b)) => Set.of([Int(a), Int(b)]).keys()) else [0, 1]
-}
-
 test "however a reader zooms in and out, no point comes twice and each listed curve is true" (
   turns: Turns,
 ) {
@@ -1306,10 +1079,6 @@ test "two zooms on one cursor at the same time each go on from their own points"
   })
 }
 
-fn follow_briefly(reply: Reply, budget: Int = 2_000) -> Reply {
-  follow_with(reply, Body { brief: true, budget })
-}
-
 // The series in `stormy` have the storm, and the rest are calm. The reply has just their ends.
 fn begin_weather(names: [Text], stormy: [Text], budget: Int = 2_000) -> Reply {
   for name in names {
@@ -1344,8 +1113,6 @@ test "a brief follow-up skips after a restart, and `brief` false changes nothing
     expect full.body.replace(full.text_at("cursor"), plain.text_at("cursor")) == plain.body
   })
 }
-
-fn numbered_names(count: Size) -> List<Text> { List.filled_by(count, i => "s{i.zero_pad(2)}") }
 
 test "skipped series take none of a budget" {
   with_server(() => {
@@ -1479,18 +1246,6 @@ test "follow-ups that bring nothing change none of the others" {
     expect mixed.map(reply => reply.json_at("series"))
       == alone.map(reply => reply.json_at("series"))
   })
-}
-
-// Air's points take more bytes than the others', since it has outages, uneven times and six places.
-fn begin_costly_air(priority: Int) -> Reply {
-  readings = List.filled_by(4_000, i => {
-    at = new_year + minute * (i + 20 * (i / 50)) + i * i % 997
-    (at, 7_919 * i * i % 40_000_003 - 60_000_000)
-  })
-
-  add_series("air", history_of(readings, 90_000), priority)
-  for name in ["wind", "snow"] { add_series(name, squares(4_000)) }
-  ask(["air", "wind", "snow"], 2_000)
 }
 
 test "a follow-up has to hold the next point of each series that it asks about" {

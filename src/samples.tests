@@ -1,6 +1,7 @@
 // Histories for tests, and a plain check of a curve that's written from SPEC.md's words.
 import json
 import random
+import server/scenarios
 import ./curve { History, Link, Point }
 import ./goal { Goal }
 import ./reading { Reading }
@@ -92,6 +93,10 @@ pub fn Drawing.apply(edit self, part: json.Node) {
 
   @error = part.at("error").int()
   @is_done = part.at("done").bool()
+}
+
+pub fn Drawing.read(edit self, reply: scenarios.Reply, position: Int = 0) {
+  @apply(json.parse(reply.body).at("series").item(position))
 }
 
 pub fn Drawing.held(self) -> Held {
