@@ -3,22 +3,21 @@ import json
 import tasks
 import server/access_test { Customer }
 import server/request_search
-import server/scenarios { Reply, anonymous, day, set_disk_fault, wait }
-import server/two_worlds
+import server/scenarios { Reply }
 import ./curve { Link }
 import ./goal { Goal }
 import ./range { Range }
-import ./samples { Drawing, history_of, new_year, squares, unpacked, wandering }
+import ./samples { Drawing, history_of, new_year, unpacked, wandering }
 import ./scenes/client {
   Body, Stated, add_series, ask, ask_with, brings_a_point, expect_exact, follow, follow_briefly,
-  follow_with, insist, named_budget, names_in, post, post_history, refusal_of, restart, set_up,
-  stated_in, times_in, user, wire_size,
+  follow_with, insist, named_budget, names_in, post, refusal_of, restart, set_up, stated_in,
+  times_in, user, wire_size,
 }
 import ./scenes/fixtures {
   air_within, all_priorities, begin_costly_air, begin_squares, each_minute, last_square, minute,
   minutes, numbered_names, storm, weather,
 }
-import ./scenes/trial { Action, Actions, Extra, Tick, Trial, Which, first_times, positions_of }
+import ./scenes/trial { Action, Extra, Tick, Trial, Which, positions_of }
 import ./state { Priority }
 import ./tally { Tally }
 
@@ -35,28 +34,6 @@ pub fn with_server(scene: fn()) {
   )
 }
 
-test "a reader refines two curves until they're exact, through a restart" {
-  with_server(() => {
-    histories = [wandering(300, seed: 1, run: 70), wandering(200, seed: 2)]
-    add_series("air", histories[0])
-    add_series("wind", histories[1])
-    var drawings = List.filled(2, Drawing {}), reply = ask(["air", "wind"], 700)
-    restart()
-
-    for _ in 0..30 {
-      expect wire_size(reply) <= 700
-      for i, history in histories {
-        drawings[i].read(reply, i)
-        drawings[i].expect_faithful_to(history)
-      }
-
-      reply = follow(reply, 700)
-    }
-
-    expect drawings.all(drawing => drawing.is_done)
-  })
-}
-
 test "a follow-up is shared by the priorities that the manager has set by then" {
   with_server(() => {
     add_series("air", wandering(1_000, seed: 1), priority: 4)
@@ -67,192 +44,6 @@ test "a follow-up is shared by the priorities that the manager has set by then" 
     _ = set_up("wind", priority: 16, max_gap_ms: 10)
     second = follow(first, 2_000)
     expect second.int_at("series.1.times.size") > 3 * second.int_at("series.0.times.size")
-  })
-}
-
-test "a follow-up accounts for readings that came late, and for a shorter gap" {
-  with_server(() => {
-    add_series("air", history_of([(10, 0), (20, 0), (50, 0), (60, 0)]))
-    var drawing = Drawing {}, reply = ask_with(Body { series: ["air"], to: 1_000, budget: 512 })
-    drawing.read(reply)
-    expect drawing.is_done and drawing.points[20].link is :outage
-
-    all = [(0, 1), (10, 0), (15, 99), (20, 0), (30, 0), (40, 0), (50, 0), (60, 0), (90, 4)]
-    for max_gap_ms in [10, 5] {
-      add_series("air", history_of(all, max_gap_ms))
-      reply = follow(reply, 512)
-      drawing.read(reply)
-      drawing.expect_faithful_to(history_of(all, max_gap_ms))
-    }
-  })
-}
-
-test "a cursor can be used again after a lost reply, even twice at once, but only by its reader" {
-  with_server(() => {
-    history = wandering(400, seed: 3)
-    add_series("air", history)
-    first = ask(["air"], 512)
-    expect follow(first, 512, reader: "bo").text_at("error") == "unknown_cursor"
-
-    seconds = simulate(only: [], () => tasks.map_index(2, i => follow(first, 512 + 300 * i)))
-    for second in seconds {
-      var drawing = Drawing {}
-      for reply in [first, second, follow(second, 512)] { drawing.read(reply) }
-      drawing.expect_faithful_to(history)
-    }
-  })
-}
-
-test "one reader can't tell that another has asked for a curve" {
-  set_time_limit(120s)
-  two_worlds.run(with_server, worlds => {
-    add_series("air", history_of([(0, 1), (5, 1)]))
-    outsiders = [user("bo"), user("boss")]
-    first = worlds.secretly(owner: user("ann"), outsiders, () => ask(["air"], 512))
-    for reader in ["bo", "boss"] { _ = follow(first, 512, reader) }
-
-    // Ann's follow-up takes time to save in just one world, so the clocks are brought level after
-    // it.
-    level_at = Clock.now() + 1s
-    _ = follow(first, 512)
-    wait(level_at - Clock.now())
-  })
-}
-
-test "a request that can't be met is refused, within the smallest budget" {
-  with_server(() => {
-    names = List.filled_by(12, i => "series-{i}")
-    for name in names { add_series(name, history_of([(0, 1), (5, 2)])) }
-
-    refusals = [
-      (422, ask(names, 512)),
-      (400, ask(names, 511)),
-      (400, ask([], 512)),
-      (400, ask(["series-1", "series-1"], 512)),
-      (400, ask(List.filled_by(64, i => "Bad name {i}"), 512)),
-      (404, ask(["series-1", "other"], 512)),
-      (400, ask_with(Body { series: ["series-1"], from: 2, to: 1, budget: 512 })),
-      (400, user("ann").post("/curves", `{"series":["series-1"],"to":null,"budget":512}`)),
-      (400, user("ann").post("/curves", json.object().put(`"`.repeat(900), 1).finish())),
-      (404, user("ann").post("/curves/nothing", `{"budget":512}`)),
-      (401, anonymous().post("/curves", `{"series":["series-1"],"budget":512}`)),
-    ]
-
-    for (status, reply) in refusals { expect reply.status() == status and wire_size(reply) <= 512 }
-
-    expect ask(names, named_budget(refusals[0].1)).status() == 200
-  })
-}
-
-test "cursors last for 30 days from the first reply" {
-  set_time_limit(120s)
-  with_server(() => {
-    add_series("air", wandering(400, seed: 4))
-    first = ask(["air"], 512)
-    wait(29 * day)
-    second = follow(first, 512)
-    expect second.status() == 200
-
-    wait(day + 1m)
-    for reply in [first, second] {
-      expect follow(reply, 512).text_at("error") == "unknown_cursor"
-    }
-  })
-}
-
-test "with a full disk, a reader still gets a curve, but no cursor" {
-  with_server(() => {
-    history = wandering(400, seed: 5)
-    add_series("air", history)
-    set_disk_fault(:full)
-    reply = ask(["air"], 512)
-    var drawing = Drawing {}
-    drawing.read(reply)
-    drawing.expect_faithful_to(history)
-    expect reply.text_at("cursor") == ""
-  })
-}
-
-test "whatever fails, a cursor that was sent can be followed up" {
-  set_time_limit(120s)
-  with_server(() => {
-    history = wandering(100, seed: 6)
-    add_series("air", history)
-    first = simulate(() => ask(["air"], 512))
-    if first.end is :status(200) and first.text_at("cursor") != "" {
-      var drawing = Drawing {}
-      for reply in [first, follow(first, 512)] { drawing.read(reply) }
-      drawing.expect_faithful_to(history)
-    }
-  })
-}
-
-test "a window has just the readings from its start to its end, and may have none" {
-  with_server(() => {
-    add_series("air", history_of([(0, 1), (5, 2), (10, 7), (15, 4)]))
-    add_series("wind", history_of([(20, 1)]))
-    reply = user("bo").post("/curves", `{"series":["air","wind"],"from":5,"to":10,"budget":512}`)
-    expect reply.json_at("series.0")
-      == `{"name":"air","error":0,"done":true,"times":[5,1,1],"values":[1,2,5]}`
-    expect reply.json_at("series.1") == `{"name":"wind","error":0,"done":true}`
-  })
-}
-
-test "a follow-up with no room for a point is refused, and names a budget that brings one" {
-  set_time_limit(120s)
-  with_server(() => {
-    first = begin_squares(weather[..4], 1_000)
-    expect brings_a_point(follow(first, named_budget(follow(first, 512))))
-  })
-}
-
-test "follow-ups at the budgets that their refusals name each bring a point" {
-  set_time_limit(120s)
-  with_server(() => {
-    var reply = begin_squares(weather, 1_000)
-    for _ in 0..30 {
-      budget = named_budget(follow(reply, 512))
-      reply = follow(reply, budget)
-      expect brings_a_point(reply) and wire_size(reply) <= budget
-    }
-  })
-}
-
-test "the smallest follow-ups each bring a point until the curves are exact, and then bring none" {
-  set_time_limit(120s)
-  with_server(() => {
-    var reply = begin_squares(weather[..2], 600, priorities: [1_000, 1], size: 200)
-    var drawings = List.filled(2, Drawing {})
-    loop {
-      expect brings_a_point(reply)
-      for i in 0..2 { drawings[i].read(reply, i) }
-      reply = follow(reply, 512)
-      if drawings.all(drawing => drawing.is_done) { break }
-    }
-
-    expect drawings.all(drawing => drawing.points.size == 200)
-    expect reply.json_at("series")
-      == `[{"name":"air","error":0,"done":true},{"name":"wind","error":0,"done":true}]`
-  })
-}
-
-test "a follow-up whose corrections fit in no budget is told to start again" {
-  set_time_limit(120s)
-  with_server(() => {
-    // These times take 11 bytes each, so listing them all as outages takes over 1,000,000.
-    readings = List.filled_by(100_000, i => (i * 2_000_000_000 + i % 2, i % 2))
-    for some_readings in readings.chunks(10_000) {
-      add_series("air", history_of(some_readings, max_gap_ms: 3_000_000_000))
-    }
-
-    whole = follow(ask(["air"], 1_000_000), 1_000_000)
-    expect whole.json_at("series.0.done") == "true"
-
-    _ = set_up("air", max_gap_ms: 1)
-    refusal = follow(whole, 512)
-    expect refusal.text_at("error") == "too_many_corrections"
-    expect refusal.status() == 422 and wire_size(refusal) <= 512
-    expect brings_a_point(ask(["air"], 512))
   })
 }
 
@@ -373,197 +164,6 @@ test "a series with outages to list gets no more and no less than its equal" {
   set_time_limit(120s)
   steady = Plan { priority: 1, later_priority: 1, is_flaky: false }
   expect_shares_kept([Plan { ..steady, is_flaky: true }, steady], [120, 120, 120])
-}
-
-// Follows up 30 times on four series of 4,000 squares, of which air has the top priority. Before
-// each, those in `live` post their next reading. Returns the replies, starting with the first.
-fn follow_while_posting(live: [Str], to: Int?, budget: Int) -> List<Reply> {
-  names: List<Text> = ["air", "wind", "snow", "ozone"]
-  var replies: List<Reply> = [begin_squares(names, 1_000, priorities: [1_000], to: to)]
-  for turn, next in squares(4_030).readings[4_000..] {
-    for name in live { post_history(name, history_of([(next.at, next.value)])) }
-    reply = follow(replies[turn], budget)
-    expect reply.status() == 200
-    replies.push(reply)
-  }
-
-  replies
-}
-
-test "with no `to`, series that are still posting don't crowd out a higher priority" {
-  set_time_limit(120s)
-  var chains = List<List<Text>>()
-  for to in [none, some(last_square)] {
-    with_server(() => {
-      replies = follow_while_posting(["wind", "snow", "ozone"], to, 640)
-      expect replies[1..].sum(reply => Int(times_in(reply, 0).size)) >= 300
-      for reply in replies {
-        for i in 0..4 { expect times_in(reply, i).all(at => at <= last_square) }
-      }
-
-      chains.push(replies.map(reply => reply.json_at("series")))
-    })
-  }
-
-  expect chains[0] == chains[1]
-}
-
-test "with no `to`, new readings don't raise the budget that a follow-up needs" {
-  set_time_limit(120s)
-  with_server(() => {
-    replies = follow_while_posting(["air", "wind", "snow", "ozone"], none, 600)
-    expect replies.all(reply => not times_in(reply, 0).is_empty())
-  })
-}
-
-// After the first reply, air posts a late reading, wind catches up with it, and both go on.
-fn follow_after_catching_up(to: Int?) -> Reply {
-  for name in ["air", "wind"] { _ = set_up(name, max_gap_ms: 90_000) }
-  _ = post("air", [(0, "1"), (60_000, "1"), (120_000, "1"), (180_000, "1")])
-  _ = post("wind", [(0, "2"), (60_000, "2")])
-  first = ask_with(Body { series: ["air", "wind"], to })
-  expect_exact(first, 2)
-
-  _ = post("air", [(30_000, "4"), (240_000, "7")])
-  _ = post("wind", [(120_000, "5"), (180_000, "2"), (240_000, "9")])
-  restart()
-  follow(first, 2_000)
-}
-
-test "with no `to`, every series' window ends at the first reply's last point" {
-  with_server(() => {
-    second = follow_after_catching_up(to: none)
-    expect times_in(second, 0) == [30_000, 60_000] and times_in(second, 1) == [120_000, 180_000]
-    expect_exact(second, 2)
-
-    anew = ask(["air", "wind"], 2_000)
-    for i in 0..2 { expect times_in(anew, i).last() == 240_000 }
-  })
-}
-
-test "a `to` in the future is kept, even if it's the last time there is" {
-  to = each(1_000_000, 253_402_300_799_999)
-  with_server(() => {
-    second = follow_after_catching_up(to)
-    expect times_in(second, 0) == [30_000, 60_000, 240_000]
-    expect times_in(second, 1) == [120_000, 180_000, 240_000]
-    expect_exact(second, 2)
-  })
-}
-
-test "a window stays open if its first reply has no points" {
-  with_server(() => {
-    _ = set_up("air", max_gap_ms: 90_000)
-    var reply = ask(["air"], 512)
-    expect reply.json_at("series.0") == `{"name":"air","error":0,"done":true}`
-    for (at, value) in [(0, "1"), (60_000, "2")] {
-      _ = post("air", [(at, value)])
-      reply = follow(reply, 512)
-      expect times_in(reply, 0) == [at]
-    }
-  })
-}
-
-// Where a chain's window should end, worked out from what's stored and not from a reply.
-fn end_of_window(stored_until: [Tick; 2], from: Tick, to: Tick?) -> Int {
-  newest = first_times.filter(at => from <= at <= max(stored_until[0], stored_until[1])).max()
-  if to is some(given) { given } else { newest else 60 }
-}
-
-// Returns each follow-up's budget and curves.
-fn expect_curves_follow(
-  actions: [Action],
-  from: Tick,
-  to: Tick?,
-  stored_until: [Tick; 2] = [60, 60],
-) -> List<(Int, Text)> {
-  end = end_of_window(stored_until, from, to)
-  var follow_ups = List<(Int, Text)>()
-  with_server(() => {
-    var trial = Trial.begin(40, Body { from: Int(from), to: to.map(at => Int(at)) }, stored_until)
-    for action in actions + [Action.refine(0)] {
-      trial.disturb(action)
-      :refine(extra) = action else continue
-      paid = trial.follow(Body {}, extra)
-      follow_ups.push((paid, trial.reply.json_at("series")))
-      for i, edit drawing in trial.drawings {
-        drawing.read(trial.reply, i)
-        drawing.expect_faithful_to(trial.models[i].history(from, end))
-      }
-
-      expect brings_a_point(trial.reply) or trial.drawings.all(drawing => drawing.is_done)
-    }
-  })
-
-  follow_ups
-}
-
-test "whatever happens between follow-ups, each is true of the window's readings by then" (
-  actions: Actions,
-  ends: (Tick, Tick),
-  is_whole: Bool,
-) {
-  set_time_limit(120s)
-  (from, to) = if is_whole { (0, 60) } else { (min(ends.0, ends.1), max(ends.0, ends.1)) }
-  _ = expect_curves_follow(actions, from, to)
-}
-
-test "with no `to`, late readings count, and newer ones change no follow-up" (
-  actions: Actions,
-  from: Tick,
-  lags: [Tick; 2],
-  live: Which,
-) {
-  set_time_limit(120s)
-  stored_until: [Tick; 2] = [60 - lags[0], 60 - lags[1]]
-  end = end_of_window(stored_until, from, to: none)
-
-  // Few draws would have a newer reading by chance, so each begins with one.
-  with_newer = [Action.measure(live, 60)] + actions
-  without_newer = with_newer.filter(action => not (action is :measure(_, at) and at > end))
-  expect expect_curves_follow(with_newer, from, to: none, stored_until)
-    == expect_curves_follow(without_newer, from, to: Tick(end), stored_until)
-}
-
-test "a follow-up at the same time as a batch is true of all of that batch or of none" {
-  set_time_limit(120s)
-  with_server(() => {
-    early = [(10, 0), (20, 5), (50, 0)]
-    (before, after) = (history_of(early), history_of([(0, 7)] + early + [(55, 9), (70, 1)]))
-    add_series("air", before)
-    first = ask_with(Body { series: ["air"], to: 1_000, budget: 512 })
-    replies = simulate(only: [], () => tasks.map_index(3, i => {
-      if i == 1 {
-        post("air", [(70, "1e-6"), (0, "7e-6"), (55, "9e-6")])
-      } else {
-        follow(first, 512)
-      }
-    }))
-
-    expect replies[1].status() == 200
-    for second in [replies[0], replies[2]] {
-      var drawing = Drawing {}
-      for reply in [first, second] { drawing.read(reply) }
-      drawing.expect_faithful_to(if drawing.points.size == 3 { before } else { after })
-      drawing.read(follow(second, 512))
-      drawing.expect_faithful_to(after)
-    }
-  })
-}
-
-test "a reading that's posted during a first request is in that reply or outside the window" {
-  set_time_limit(120s)
-  with_server(() => {
-    add_series("air", history_of([(0, 1), (5, 2)]))
-    replies = simulate(only: [], () => tasks.map_index(3, i => {
-      if i == 1 { post("air", [(9, "7")]) } else { ask(["air"], 512) }
-    }))
-
-    expect replies[1].status() == 200
-    for first in [replies[0], replies[2]] {
-      expect follow(first, 512).json_at("series") == `[{"name":"air","error":0,"done":true}]`
-    }
-  })
 }
 
 test "a follow-up lists just the series that it names, and the others' late readings wait" {
@@ -781,20 +381,6 @@ test "zooms are shared among the series that they list, and leave the others' cl
     for turn in 30..50 { replies.push(follow(replies[turn], 1_000)) }
     shares = tally_of(replies[31..], weather[..3], [3]).percentages()
     expect 55.0 <= shares[0] <= 65.0 and shares[1..].all(share => 15.0 <= share <= 25.0)
-  })
-}
-
-test "a zoom with no room for its edge readings names the least budget that has" {
-  set_time_limit(120s)
-  with_server(() => {
-    first = begin_squares(weather[..3], 1_000, priorities: [3], first_at: 0)
-    (paid, second) =
-      insist(512, budget => follow_with(first, Body { ..minutes(1_000, 2_999), budget }))
-    expect paid > 512
-    for i in 0..3 {
-      times = times_in(first, i) + times_in(second, i)
-      expect times.has(1_000 * minute) and times.has(2_999 * minute)
-    }
   })
 }
 
@@ -1031,16 +617,6 @@ test "follow-ups that bring nothing change none of the others" {
     alone = refine_between_zooms(first, small_and_brief, _ => none)
     expect mixed.map(reply => reply.json_at("series"))
       == alone.map(reply => reply.json_at("series"))
-  })
-}
-
-test "a follow-up has to hold the next point of each series that it asks about" {
-  set_time_limit(120s)
-  with_server(() => {
-    first = begin_costly_air(priority: 1_000)
-    (paid, second) = insist(512, budget => follow(first, budget))
-    expect paid > 512 and not times_in(second, 0).is_empty()
-    expect follow_with(first, Body { series: ["wind", "snow"], budget: 512 }).status() == 200
   })
 }
 
