@@ -36,6 +36,26 @@ test "a request that can't be met is refused, within the smallest budget" {
   })
 }
 
+test "a refusal says what's wrong, unless it would have to quote too much of the request" {
+  with_server(() => {
+    _ = set_up("air", max_gap_ms: 90_000)
+    unknown = ask(["air", "never"], 512)
+    long_field = `{"series":["air"],"budget":512,"` + "x".repeat(300) + `":1}`
+    wordy = user("ann").post("/curves", long_field)
+    backward = ask_with(Body { series: ["air"], from: 2, to: 1, budget: 512 })
+    refusals = [
+      (unknown, 404, "unknown_series", "There's no series with the name at 1."),
+      (wordy, 400, "invalid", "Something in this request isn't valid."),
+      (backward, 400, "bad_request", "`from` is after `to`."),
+    ]
+
+    for (reply, status, code, message) in refusals {
+      expect reply.status() == status and wire_size(reply) <= 512
+      expect reply.text_at("error") == code and reply.text_at("message") == message
+    }
+  })
+}
+
 test "a follow-up with no room for a point is refused, and names a budget that brings one" {
   set_time_limit(120s)
   with_server(() => {

@@ -141,3 +141,14 @@ test "a value's decimal places are named even in quotes, or with an exponent of 
     expect refusal_of_value("true") == "readings[1].value: must be a number"
   })
 }
+
+test "decimal places are named before the range, and zeros at the end or quotes change no value" {
+  with_server(() => {
+    _ = set_up("air", max_gap_ms: 90_000)
+    refusal = post("air", [(0, "2000000000.0000001")])
+    expect refusal.status() == 400
+    expect refusal.text_at("message") == "readings[0].value: must have at most 6 decimal places"
+    expect post("air", [(0, "1.5000000")]).int_at("added") == 1
+    expect post("air", [(0, `"1.5"`)]).int_at("added") == 0
+  })
+}

@@ -3,7 +3,8 @@ import tasks
 import server/scenarios { Reply, anonymous }
 import ../main { with_server }
 import ../samples { history_of }
-import ./client { add_series, post, restart, set_up, setup, user }
+import ./client { add_series, ask, batch, names_in, post, restart, set_up, setup, user }
+import ./fixtures { numbered_names }
 
 with scenarios
 
@@ -29,6 +30,37 @@ test "a series needs a plain name, a priority and a gap" {
     expect set_up("Air%22").status() == 404
     expect set_up("air", priority: 0).status() == 400
     expect set_up("air", max_gap_ms: 0).status() == 400
+  })
+}
+
+test "the series are listed by name, in pages of 50 unless `limit` is given" {
+  with_server(() => {
+    (ann, names) = (user("ann"), numbered_names(51))
+    for name in reverse names { _ = set_up(name, max_gap_ms: 90_000) }
+
+    first = ann.get("/series")
+    second = ann.get("/series?from={first.text_at("next")}")
+    expect names_in(first) == names[..50]
+    expect names_in(second) == ["s50"] and not second.body.contains(`"next"`)
+
+    expect names_in(ann.get("/series?limit=200")) == names
+    expect names_in(ann.get("/series?limit=1")) == ["s00"]
+    for limit in [0, 201] { expect ann.get("/series?limit={limit}").status() == 400 }
+  })
+}
+
+test "a series' new instrument takes the old one's place, and can't change its readings" {
+  with_server(() => {
+    _ = set_up("air", max_gap_ms: 90_000)
+    _ = post("air", [(0, "1")])
+    moved = `{"unit":"C","instrument":"buoy","max_gap_ms":90000,"priority":1}`
+    expect user("boss").put("/series/air", moved).status() == 200
+    expect post("air", [(60_000, "2")]).status() == 403
+
+    refusal = user("buoy").post("/series/air/readings", batch([(0, "5")]))
+    expect refusal.status() == 409 and refusal.text_at("error") == "reading_differs"
+    expect user("buoy").post("/series/air/readings", batch([(60_000, "3")])).int_at("added") == 1
+    expect ask(["air"], 512).body.contains(`"times":[60000,0,1],"values":[1000000,1,2]`)
   })
 }
 

@@ -2,12 +2,12 @@
 import tasks
 import server/scenarios { Reply }
 import ../main { with_server }
-import ../samples { Drawing, history_of, squares }
+import ../samples { Drawing, history_of, new_year, squares }
 import ./client {
   Body, add_series, ask, ask_with, brings_a_point, expect_exact, follow, post, post_history,
   restart, set_up, times_in, user,
 }
-import ./fixtures { begin_squares, last_square }
+import ./fixtures { begin_squares, last_square, weather }
 import ./trial { Action, Actions, Tick, Trial, Which, first_times }
 
 with scenarios
@@ -113,6 +113,25 @@ test "a `to` in the future is kept, even if it's the last time there is" {
     expect times_in(second, 0) == [30_000, 60_000, 240_000]
     expect times_in(second, 1) == [120_000, 180_000, 240_000]
     expect_exact(second, 2)
+  })
+}
+
+test "a reading that's dated in the future ends the window of each chain with no `to` that has it" {
+  with_server(() => {
+    (names, in_2100) = (copy weather[..2], 4_102_444_800_000)
+    for name in names { _ = set_up(name, max_gap_ms: 90_000) }
+    _ = post("air", [(new_year, "1")])
+    _ = post("wind", [(new_year, "2"), (in_2100, "2")])
+    both = ask(names, 2_000)
+    others = [ask_with(Body { series: names, to: new_year }), ask(["air"], 2_000)]
+
+    _ = post("air", [(new_year + 60_000, "3"), (in_2100 + 1, "4")])
+    second = follow(both, 2_000)
+    expect times_in(second, 0) == [new_year + 60_000] and times_in(second, 1).is_empty()
+    for first in others {
+      reply = follow(first, 2_000)
+      expect reply.status() == 200 and not brings_a_point(reply)
+    }
   })
 }
 
