@@ -5,14 +5,14 @@ import json { Json }
 import server/http { Request, Response, SignedIn }
 import server/saved_state
 import server/verbs { Verbs }
-import ./curve { History }
 import ./focus { Focus, MaxErrors, Names }
-import ./part { Source }
-import ./reading { Reading, Time, first_time, last_time }
-import ./receipts { Holding }
+import ./reading { Time, first_time, last_time }
+import ./receipts
 import ./reply { Reply, TooSmall, are_honest, is_body_of, is_worth_sending }
-import ./state { database, Name, State, Window }
+import ./state { database, State, Window }
+import ./window_end { Ending, is_newest_or_open, window_after }
 import ./workload
+import ./stored
 
 // The status line and the headers cross the link too, so this much of a budget is kept for them.
 // They take up to 234 bytes, when the server has TLS in front of it and so sends HSTS, and a client
@@ -20,9 +20,6 @@ import ./workload
 pub const max_head_size = 260
 
 type Budget = Int where 512 <= it <= 1_000_000
-
-// A refusal has to fit in the smallest budget too, and may have a few more headers.
-const max_refusal_size = 200
 
 // The most readings that one request may cover, in all of its series together.
 const max_readings = 10_000_000
@@ -58,10 +55,6 @@ data FollowUp {
 
 FollowUp is Json { null_is_none = false }
 
-// Where the window ends for the follow-ups of a reply. Each of them has to bring every series'
-// newest reading in the window, so one that's left open lets live series crowd out the priorities.
-type Ending = unchanged | at_last_point
-
 fn start(caller: SignedIn<Text>, request: Request, wanted: Start) -> Response {
   // The first reply covers all that was asked for.
   claim before reply_to(_, _, window, focus, earlier, _, _) {
@@ -85,15 +78,6 @@ fn start(caller: SignedIn<Text>, request: Request, wanted: Start) -> Response {
   ending: Ending = if wanted.to is none { :at_last_point } else { :unchanged }
   focus = Focus.new(window, max_errors: wanted.max_error)
   send_in_turn(caller, request, window, focus, ending, earlier: none, budget: wanted.budget)
-}
-
-// Whether `end` is the latest time of any point in the reply, or leaves the window open if it has
-// none.
-spec fn is_newest_or_open(end: Time, reply: Reply) -> Bool {
-  if every part in reply.parts { part.update.times.size == 0 } { return end == last_time }
-  (any part in reply.parts { part.update.times.has(end) }) and every part in reply.parts {
-    every at in part.update.times { at <= end }
-  }
 }
 
 fn follow_up(caller: SignedIn<Text>, request: Request, cursor: Str, wanted: FollowUp) -> Response {
@@ -222,13 +206,6 @@ fn send(
   http.json(200, reply.body)
 }
 
-// The end comes from the reply and not the store, which may have newer readings by now.
-fn window_after(reply: Reply, window: Window, ending: Ending) -> Window {
-  if ending is :unchanged { return window }
-  last = reply.parts.filter_map(part => part.update.times.max()).max() else return window
-  Window { ..window, to: last }
-}
-
 fn budget_too_small(needed: Int) -> error.Error {
   // A reader can ask again with the budget that's named.
   proved require Budget.of(needed) is not none
@@ -267,9 +244,9 @@ fn reply_to(
       focus.is_at(positions, window)
         and others == focus.left_out_of(window)
         and receipts.is_chain_to(state, reader, earlier, positions, others, chain)
-        and any sources(_, _, _, _, _) returned found {
+        and any stored.sources(_, _, _, _, _) returned found {
           found.size == focus.series.size
-            and are_stored(found, state, window, focus, chain.holdings)
+            and stored.are_stored(found, state, window, focus, chain.holdings)
             and are_honest(result.parts, found)
         }
     }
@@ -282,125 +259,6 @@ fn reply_to(
 
   chain =
     receipts.chain_to(state, reader, earlier, focus.positions_in(window), focus.left_out_of(window))
-  found = sources(state, window, focus, take chain.holdings, max_readings)
+  found = stored.sources(state, window, focus, take chain.holdings, max_readings)
   Reply.new(found, cursor, max_size, chain.ledger)
-}
-
-// Whether `history` has each stored reading of this series in the window, and no others.
-spec fn has_stored_readings(history: History, state: State, name: Text, window: Window) -> Bool {
-  opaque
-  (every reading in history.readings {
-    window.from <= reading.at <= window.to
-      and state.readings.row((name, reading.at)) == reading.value
-  })
-    and every at: Time {
-      if window.from <= at <= window.to and state.readings.row((name, at)) is some(value) {
-        history.readings.has(Reading { at, value })
-      }
-    }
-}
-
-// Whether `source` is the named series as it's stored, with the manager's settings for it.
-spec fn is_stored(source: Source, state: State, name: Text, window: Window) -> Bool {
-  opaque
-  source.name == name
-    and has_stored_readings(source.history, state, name, window)
-    and state.series.row(name) is some(series)
-    and source.priority == series.priority
-    and source.history.max_gap_ms == series.max_gap_ms
-}
-
-spec fn are_stored(
-  found: [Source],
-  state: State,
-  window: Window,
-  focus: Focus,
-  holdings: [Holding],
-) -> Bool {
-  every i, source in found {
-    i < focus.series.size
-      and i < holdings.size
-      and is_stored(source, state, focus.series[i], window)
-      and source.goal == focus.goal_for(focus.series[i])
-      and source.is_brief == focus.is_brief
-      and identical(source.held, holdings[i].points)
-      and source.held_error == holdings[i].error
-  }
-}
-
-// Reads each series as it's stored now, so a follow-up accounts for readings that came since.
-fn sources(
-  state: State,
-  window: Window,
-  focus: Focus,
-  take holdings: List<Holding>,
-  limit: Int,
-) -> List<Source> {
-  require holdings.size == focus.series.size
-  claim if succeeds {
-    result.size == focus.series.size and are_stored(result, state, window, focus, old holdings)
-  }
-
-  var found = List<Source>(), count = 0
-  for i, holding in take holdings {
-    name = focus.series[i]
-    series = state.series.get(name)
-      else fail error.new(404, "There's no series with the name at {i}.", code: "unknown_series")
-
-    history = load(state, name, window, series.max_gap_ms, limit - count)
-      else fail error.new(422, "This covers over {limit} readings.", code: "too_many_readings")
-
-    count += history.readings.size
-    found.push(Source {
-      name,
-      priority: series.priority,
-      history,
-      held_error: holding.error,
-      held_picks: holding.picks,
-      held: take holding.points,
-      goal: focus.goal_for(name),
-      is_brief: focus.is_brief,
-    })
-  }
-
-  found
-}
-
-// Returns none if the series has over `limit` readings in the window.
-fn load(state: State, name: Text, window: Window, max_gap_ms: Int, limit: Int) -> History? {
-  claim if result is some(history) {
-    has_stored_readings(history, state, name, window) and history.max_gap_ms == max_gap_ms
-  }
-
-  var history = History.new(max_gap_ms)
-  for row in state.readings.all().from((name, window.from)).through((name, window.to)) {
-    invariant history.max_gap_ms == max_gap_ms
-    invariant every reading in history.readings {
-      window.from <= reading.at <= window.to
-        and state.readings.row((name, reading.at)) == reading.value
-    }
-
-    invariant every at: Time {
-      if window.from <= at <= window.to and state.readings.row((name, at)) is some(value) {
-        history.readings.has(Reading { at, value }) or _rest.rows_left().has((name, at))
-      }
-    }
-
-    if history.readings.size >= limit { return none }
-    history.push(Reading { at: row.key().1, value: row.value() })
-  }
-
-  history.shrink_to_fit()
-  history
-}
-
-// The library's refusals can quote the request, as they do an unknown field's name.
-pub fn short_errors(request: Request, failure: error.Error) -> Response {
-  response = http.coded_errors(request, failure)
-  if response.bytes() is some(body) and body.size > max_refusal_size {
-    shorter = error.new(failure.status, "Something in this request isn't valid.", code: "invalid")
-    return http.coded_errors(request, shorter)
-  }
-
-  response
 }

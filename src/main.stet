@@ -14,6 +14,7 @@ import ./readings
 import ./receipts
 import ./series
 import ./state { database }
+import ./refusals
 
 fn add_routes(edit router: http.Router<Text>) {
   series.add_routes(edit router)
@@ -43,7 +44,7 @@ fn main() {
         port,
         http_config,
         request => tokens.sign_in(request),
-        curves.short_errors,
+        refusals.short_errors,
         add_routes,
         store: database.upkeep(),
       )
