@@ -33,7 +33,8 @@ pub fn Focus.new(
     fail error.bad_request("`brief` can't be given with `from`, `to` or `max_error`.")
   }
 
-  if from is some(start) and to is some(end) and start > end {
+  // A first request's times are the window's, and a follow-up's are a range in it.
+  if window.from > window.to or (from is some(start) and to is some(end) and start > end) {
     fail error.bad_request("`from` is after `to`.")
   }
 
