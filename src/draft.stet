@@ -15,7 +15,7 @@ pub type Draft { picks: Picks, pub readonly smallest: Part, pub readonly next: P
 
 pub spec fn Draft.is_for(self, source: Source) -> Bool {
   opaque
-  @picks.suits(source.history, source.held, source.goal.span())
+  @picks.suits(source.history, source.holding.points, source.goal.span())
     and is_honest(@smallest, source)
     and if @next is some(part) { is_honest(part, source) }
 }
@@ -24,7 +24,8 @@ pub fn Draft.new(source: Source) -> Draft {
   claim result.is_for(source)
   claim never panics except [picks.position_of]
 
-  picks = Picks.new(source.history, source.held, min_picks, source.held_picks, source.goal)
+  picks =
+    Picks.new(source.history, source.holding.points, min_picks, source.holding.picks, source.goal)
   smallest = Part.of_picks(source, picks, 0)
   if smallest.has_enough { return Draft { picks, smallest, next: none } }
 
@@ -89,7 +90,7 @@ pub fn Draft.largest_part(self, source: Source, max_size: Int) -> Part? {
 
 // The part that gives the series enough, if that takes some picks and they've all been made.
 fn whole_part(source: Source, picks: Picks) -> Part? {
-  proved require picks.suits(source.history, source.held, source.goal.span())
+  proved require picks.suits(source.history, source.holding.points, source.goal.span())
   claim if result is some(part) { is_honest(part, source) and part.brings_a_point() }
 
   if not picks.is_complete or picks.count() == 0 { return none }

@@ -2,20 +2,18 @@
 import json { Json }
 import ./curve { Curve, History, exact_leaves_nothing_out, is_faithful, leaves_nothing_out }
 import ./goal { Goal, are_enough, chosen_are_enough, is_enough, is_range_error, met_is_enough }
+import ./holding { Holding }
 import ./packed { can_pack, pack, unpacks_to }
 import ./picks { Picks, can_follow, chosen_can_follow }
 import ./state { Priority }
-import ./update { Held, Update, has_all_of, leads_to }
+import ./update { Update, has_all_of, leads_to }
 
-// A series that a reader asked for. `held_error` is the error that they were last told, and
-// `held_picks` is how many picks it has had in this chain.
+// A series that a reader asked for, and what they already have of it.
 pub data Source {
   name: Text,
   priority: Priority,
   history: History,
-  held: Held,
-  held_error: Int = 0,
-  held_picks: Size = 0,
+  holding: Holding = Holding {},
   goal: Goal = Goal {},
   is_brief: Bool = false,
 }
@@ -55,14 +53,16 @@ pub spec fn is_honest(part: Part, source: Source) -> Bool {
   Part { update, sent, text, .. } = part
   curve: Curve = part.curve
   is_faithful(source.history, curve)
-    and leads_to(update, source.held, curve)
+    and leads_to(update, source.holding.points, curve)
     and json.spells(text, sent)
     and sent.name == source.name
     and sent.error == curve.error
     and sent.done == leaves_nothing_out(source.history, curve.points)
     and answers_goal(part, source)
     and part.is_skipped
-      == (source.is_brief and has_all_of(source.held, curve) and curve.error == source.held_error)
+      == (source.is_brief
+        and has_all_of(source.holding.points, curve)
+        and curve.error == source.holding.error)
     and (if part.is_skipped { update.is_empty() })
     and carries(sent.times, update.times)
     and carries(sent.values, update.values)
@@ -90,7 +90,8 @@ spec fn answers_goal(part: Part, source: Source) -> Bool {
 pub proof fn skipping_keeps_done(part: Part, source: Source) {
   require is_honest(part, source), part.is_skipped
   claim part.sent.done
-    == (source.held_error == 0 and every _, link in source.held { link is not :patchy })
+    == (source.holding.error == 0
+      and every _, link in source.holding.points { link is not :patchy })
 
   exact_leaves_nothing_out(source.history, part.curve)
 }
@@ -101,7 +102,7 @@ spec fn carries(field: List<Int>?, numbers: [Int]) -> Bool {
 
 // The part that has the first `count` picks.
 pub fn Part.of_picks(source: Source, picks: Picks, count: Size) -> Part {
-  proved require picks.suits(source.history, source.held, source.goal.span())
+  proved require picks.suits(source.history, source.holding.points, source.goal.span())
   proved require count <= picks.count()
   claim is_honest(result, source)
   claim if count > 0 { result.brings_a_point() }
@@ -109,22 +110,22 @@ pub fn Part.of_picks(source: Source, picks: Picks, count: Size) -> Part {
     result.has_enough
   }
 
-  proof chosen_can_follow(picks, count, source.history, source.held, source.goal.span())
+  proof chosen_can_follow(picks, count, source.history, source.holding.points, source.goal.span())
   Part.new(source, picks.chosen(count))
 }
 
 // The part that brings the reader to the curve through the readings at the positions in `chosen`.
 pub fn Part.new(source: Source, chosen: [Size]) -> Part {
-  proved require can_follow(chosen, source.history, source.held)
+  proved require can_follow(chosen, source.history, source.holding.points)
   proved require source.goal.span().has_edges_in(source.history, chosen)
   claim is_honest(result, source)
   claim if are_enough(source.history, chosen, source.goal) { result.has_enough }
   claim every position in chosen {
-    source.held.has(source.history.readings[position].at) or result.brings_a_point()
+    source.holding.points.has(source.history.readings[position].at) or result.brings_a_point()
   }
 
   curve = source.history.curve(chosen)
-  update = Update.new(source.held, curve)
+  update = Update.new(source.holding.points, curve)
   range_error = source.goal.range.map(range => range.error(source.history, chosen, curve.points))
   has_enough = source.goal.is_met_by(curve, range_error)
   proof met_is_enough(source.goal, source.history, curve, range_error)
@@ -144,7 +145,7 @@ pub fn Part.new(source: Source, chosen: [Size]) -> Part {
   }
 
   // A late reading can raise the error without bringing a point, and the reader has to be told.
-  is_skipped = source.is_brief and update.is_empty() and curve.error == source.held_error
+  is_skipped = source.is_brief and update.is_empty() and curve.error == source.holding.error
   Part { text: json.encode(sent), curve: proof_only(curve), update, sent, has_enough, is_skipped }
 }
 

@@ -3,6 +3,7 @@ import error
 import server/jobs
 import server/saved_state { Tx }
 import ./curve { Link }
+import ./holding { Holding }
 import ./reply { Reply }
 import ./shares { Ledger, served_at }
 import ./state { database, Receipt, Served, State, Window }
@@ -79,26 +80,6 @@ pub fn hides_others(edit state: State, reader: Str, asked: Str, secret: Str) -> 
 
 fn unknown_cursor() -> error.Error {
   error.new(404, "That cursor is unknown or has expired. Start again.", code: "unknown_cursor")
-}
-
-// What a reader has of one series. `error` is the one that they were last told, or 0 if no reply
-// recorded it. That's safe to compare with, since readings are only added: a curve that has no
-// error now never had one.
-pub data Holding { points: Held, error: Int = 0, picks: Size = 0 }
-
-// Takes in one more reply. Both are none if it left the series out.
-fn Holding.add(edit self, update: read Update?, served: Served?) {
-  claim @error == (served?.error else old @error)
-  claim every at: Int {
-    before = (old @points).get(at)
-    @points.get(at) == if update is some(sent) { link_after(sent, at, before) } else { before }
-  }
-
-  if update is some(sent) { sent.apply_to(edit @points) }
-  if served is some(had) {
-    @error = had.error
-    @picks += had.picks
-  }
 }
 
 // What a chain of replies has brought a reader. `holdings` has an item for each series that was

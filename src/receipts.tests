@@ -29,19 +29,18 @@ test "one reader's quota doesn't affect another" {
 test "a chain goes on from receipts that have no record of what each series had" {
   var state = State {}
   add_at(edit state, "ann", "a", none, 0s)
-  expect chain_to(state, "ann", "a", [0], []).holdings == [Holding { points: Map() }]
+  expect chain_to(state, "ann", "a", [0], []).holdings == [Holding {}]
 
   served: List<Served> = [Served { priority: 2, size: 50, is_done: false, picks: 3, error: 7 }]
-  air = Source { name: "air", priority: 2, history: History.new(10), held: Map() }
+  air = Source { name: "air", priority: 2, history: History.new(10) }
   reply = Reply { parts: [Part.new(air, [])], body: "", served }
   add(edit state, saved_state.fake_tx("ann", Moment.epoch()), "b", window, "a", reply)
-  expect chain_to(state, "ann", "b", [0], []).holdings
-    == [Holding { points: Map(), error: 7, picks: 3 }]
+  expect chain_to(state, "ann", "b", [0], []).holdings == [Holding { error: 7, picks: 3 }]
 }
 
 test "a reply that lists one series counts all of its chain's names toward the quota" {
   var state = State {}
-  one = Source { name: wide.series[5], priority: 1, history: History.new(10), held: Map() }
+  one = Source { name: wide.series[5], priority: 1, history: History.new(10) }
   reply = Reply.new([one], "a", 512)
   add(edit state, saved_state.fake_tx("ann", Moment.epoch()), "a", wide, none, reply)
   expect quota_used(state, "ann") >= reply.body.size + 64 * 64
@@ -50,7 +49,7 @@ test "a reply that lists one series counts all of its chain's names toward the q
 test "a brief reply counts the series that it skips toward the quota" {
   var state = State {}
   sources = wide.series.map(name => {
-    Source { name, priority: 1, history: History.new(10), held: Map(), is_brief: true }
+    Source { name, priority: 1, history: History.new(10), is_brief: true }
   })
 
   reply = Reply.new(sources, "a", 512)
@@ -61,7 +60,7 @@ test "a brief reply counts the series that it skips toward the quota" {
 // A series whose reply has just its two ends, and so an error of `height`.
 fn spike(name: Str, height: Int) -> Source {
   history = history_of([(0, 0), (1, height), (2, 0)])
-  Source { name, priority: 1, history, held: Map(), goal: Goal { max_error: height } }
+  Source { name, priority: 1, history, goal: Goal { max_error: height } }
 }
 
 test "a chain remembers each series' error from the last reply that had it" {

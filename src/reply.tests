@@ -7,10 +7,9 @@ import ./samples { Drawing, Step, history_from, history_of, ledger_of, squares, 
 import ./state { Priority }
 import ./tally { Tally }
 import ./update { Held }
+import ./holding
 
-fn source(history: History, priority: Int = 1) -> Source {
-  Source { name: "s", priority, history, held: Map() }
-}
+fn source(history: History, priority: Int = 1) -> Source { Source { name: "s", priority, history } }
 
 fn sizes(sources: [Source], max_size: Int) -> List<Int> {
   Reply.new(sources, "c", max_size).parts.map(part => part.text.size)
@@ -69,7 +68,7 @@ test "follow-ups fit, stay faithful, repeat nothing and end exact" (
   for _ in 0..a.size + b.size + 120 {
     sources = List.filled_by(3, i => Source {
       ..source(histories[i], if i == 0 { Int(priority) + 1 } else { 20 }),
-      held: drawings[i].held(),
+      holding: drawings[i].holding(),
     })
 
     body = Reply.new(sources, "c", max_size).body
@@ -89,7 +88,7 @@ test "follow-ups fit, stay faithful, repeat nothing and end exact" (
 fn begun(history: History, priority: Int = 1) -> Source {
   var held: Held = Map()
   Part.new(source(history), [0, history.readings.size - 1]).update.apply_to(edit held)
-  Source { ..source(history, priority), held }
+  Source { ..source(history, priority), holding: holding.Holding { points: held } }
 }
 
 // A series whose every point takes about 15 bytes more than one of `wandering`'s.
@@ -126,12 +125,7 @@ test "if ends have to come and the higher priority's point doesn't fit, the lowe
 // Takes the reader through one more reply.
 fn refine(edit sources: List<Source>, edit past: List<List<Served?>>, max_size: Int) {
   reply = Reply.new(sources, "c", max_size, ledger_of(past))
-  for i, part in reply.parts {
-    part.update.apply_to(edit sources[i].held)
-    sources[i].held_error = part.sent.error
-    sources[i].held_picks += reply.served[i].picks
-  }
-
+  for i, part in reply.parts { sources[i].holding.add(part.update, reply.served[i]) }
   past.push(reply.served.map(had => some(had)))
 }
 
@@ -158,8 +152,11 @@ test "what a series missed while its point didn't fit is made up once it does" {
 // Refines one series at the least size that brings a point, until its reader has `count` of them.
 fn point_by_point(history: History, count: Size) -> Held {
   var sources: List<Source> = [begun(history)], past = List<List<Served?>>()
-  while sources[0].held.size < count { refine(edit sources, edit past, needed_for(sources)) }
-  sources[0].held
+  while sources[0].holding.points.size < count {
+    refine(edit sources, edit past, needed_for(sources))
+  }
+
+  sources[0].holding.points
 }
 
 test "one-point follow-ups work on the error as well as on outages, as one reply does" {
@@ -235,7 +232,7 @@ test "every reply brings a point until the curves are exact, or else names a siz
   for turn in 0..drawn.sum(series => series.steps.size) + 2 {
     sources = List.filled_by(drawn.size, i => {
       history = history_from(drawn[i].steps, if has_short_gap[turn % 4] { 5 } else { 10 })
-      Source { ..source(history, drawn[i].priority), held: drawings[i].held() }
+      Source { ..source(history, drawn[i].priority), holding: drawings[i].holding() }
     })
 
     max_size = max_sizes[turn % 3]
@@ -270,7 +267,7 @@ test "each zoom is true, stops at enough, and brings a point or names a size tha
 
     sources = List.filled_by(drawn.size, i => {
       history = history_from(drawn[i].steps, if wish.has_short_gap { 5 } else { 10 })
-      Source { ..source(history, drawn[i].priority), held: drawings[i].held(), goal }
+      Source { ..source(history, drawn[i].priority), holding: drawings[i].holding(), goal }
     })
 
     needed = needed_for(sources)
@@ -295,8 +292,9 @@ test "once a series is within its `max_error`, its points all go to outages" {
 
 // A series in a brief request, whose reader holds its two ends and knows their error.
 fn briefly(name: Str, history: History) -> Source {
-  held_error = history.error_between(0, history.readings.size - 1)
-  Source { ..begun(history), name, held_error, is_brief: true }
+  var asked = Source { ..begun(history), name, is_brief: true }
+  asked.holding.error = history.error_between(0, history.readings.size - 1)
+  asked
 }
 
 fn calm(max_gap_ms: Int = 10) -> History { history_of([(0, 1), (10, 1)], max_gap_ms) }

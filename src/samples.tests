@@ -4,10 +4,10 @@ import random
 import server/scenarios
 import ./curve { History, Link, Point }
 import ./goal { Goal }
+import ./holding { Holding }
 import ./reading { Reading }
 import ./shares { Ledger }
 import ./state { Served }
-import ./update { Held }
 
 pub fn history_of(readings: [(Int, Int)], max_gap_ms: Int = 10) -> History {
   var history = History.new(max_gap_ms)
@@ -99,8 +99,8 @@ pub fn Drawing.read(edit self, reply: scenarios.Reply, position: Int = 0) {
   @apply(json.parse(reply.body).at("series").item(position))
 }
 
-pub fn Drawing.held(self) -> Held {
-  Map.of(@points.values(), point => (Int(point.at), point.link))
+pub fn Drawing.holding(self) -> Holding {
+  Holding { points: Map.of(@points.values(), point => (Int(point.at), point.link)) }
 }
 
 pub fn unpacked(part: json.Node, name: Str) -> List<Int> {

@@ -2,9 +2,9 @@
 import error
 import ./curve { History }
 import ./focus { Focus }
+import ./holding { Holding }
 import ./part { Source }
 import ./reading { Reading, Time }
-import ./receipts { Holding }
 import ./state { State, Window }
 
 // Whether `history` has each stored reading of this series in the window, and no others.
@@ -44,8 +44,7 @@ pub spec fn are_stored(
       and is_stored(source, state, focus.series[i], window)
       and source.goal == focus.goal_for(focus.series[i])
       and source.is_brief == focus.is_brief
-      and identical(source.held, holdings[i].points)
-      and source.held_error == holdings[i].error
+      and identical(source.holding, holdings[i])
   }
 }
 
@@ -76,9 +75,7 @@ pub fn sources(
       name,
       priority: series.priority,
       history,
-      held_error: holding.error,
-      held_picks: holding.picks,
-      held: take holding.points,
+      holding,
       goal: focus.goal_for(name),
       is_brief: focus.is_brief,
     })

@@ -8,7 +8,7 @@ test "a window has both of its ends, only its own series, and a limit on its rea
   }
 
   window = Window { series: ["b", "a"], from: -2, to: 1 }
-  held = List.filled(2, Holding { points: Map() })
+  held = List.filled(2, Holding {})
   found = sources(state, window, Focus.new(window), held, limit: 8)
   expect found.map(source => source.name) == ["b", "a"]
   expect found[1].history.readings.map(reading => Int(reading.at)) == [-2, -1, 0, 1]
