@@ -5,6 +5,7 @@ import json { Json }
 import server/http { Request, Response, SignedIn }
 import server/saved_state
 import server/verbs { Verbs }
+import ./chains
 import ./focus { Focus, MaxErrors, Names }
 import ./reading { Time, first_time, last_time }
 import ./receipts
@@ -218,10 +219,10 @@ fn reply_to(state: State, reader: Str, order: Order, cursor: Str) -> Reply {
   // The reply is honest about the stored readings, and about what the stored receipts say was sent.
   claim if succeeds {
     Order { window, focus, earlier, .. } = order
-    any receipts.chain_to(positions: positions, others: others) returned chain {
+    any chains.chain_to(positions: positions, others: others) returned chain {
       focus.is_at(positions, window)
         and others == focus.left_out_of(window)
-        and receipts.is_chain_to(state, reader, earlier, positions, others, chain)
+        and chains.is_chain_to(state, reader, earlier, positions, others, chain)
         and any stored.sources returned found {
           found.size == focus.series.size
             and stored.are_stored(found, state, window, focus, chain.holdings)
@@ -232,12 +233,12 @@ fn reply_to(state: State, reader: Str, order: Order, cursor: Str) -> Reply {
 
   // Shares go on from what that chain recorded.
   claim before Reply.new(ledger: ledger) {
-    any receipts.chain_to returned chain { identical(ledger, chain.ledger) }
+    any chains.chain_to returned chain { identical(ledger, chain.ledger) }
   }
 
   Order { window, focus, earlier, .. } = order
   chain =
-    receipts.chain_to(state, reader, earlier, focus.positions_in(window), focus.left_out_of(window))
+    chains.chain_to(state, reader, earlier, focus.positions_in(window), focus.left_out_of(window))
   found = stored.sources(state, window, focus, take chain.holdings, max_readings)
   Reply.new(found, cursor, order.max_body_size(), chain.ledger)
 }

@@ -7,7 +7,7 @@ import ./samples { Drawing, Step, history_from, history_of, ledger_of, squares, 
 import ./state { Priority }
 import ./tally { Tally }
 import ./update { Held }
-import ./holding
+import ./holding { Holding }
 
 fn source(history: History, priority: Int = 1) -> Source { Source { name: "s", priority, history } }
 
@@ -88,7 +88,7 @@ test "follow-ups fit, stay faithful, repeat nothing and end exact" (
 fn begun(history: History, priority: Int = 1) -> Source {
   var held: Held = Map()
   Part.new(source(history), [0, history.readings.size - 1]).update.apply_to(edit held)
-  Source { ..source(history, priority), holding: holding.Holding { points: held } }
+  Source { ..source(history, priority), holding: Holding { points: held } }
 }
 
 // A series whose every point takes about 15 bytes more than one of `wandering`'s.
