@@ -30,15 +30,17 @@ pub fn add(edit state: State, tx: Tx, cursor: Str, window: Window, earlier: Text
   updates = reply.parts.map(part => part.update)
   names = reply.parts.map(part => part.sent.name)
   listed = if names == window.series { none } else { some(names) }
-
-  // A receipt has all of its chain's names, which may be far longer than a reply that lists a few.
-  names_size = if listed is none { 0 } else { window.series.sum(name => Int(name.size)) }
-
-  // It also records each series that a brief reply skipped.
-  skipped_size = reply.parts.sum(part => if part.is_skipped { Int(part.text.size) } else { 0 })
-  (size, served) = (reply.body.size + names_size + skipped_size, reply.served)
+  (size, served) = (size_for_quota(reply, window, listed), reply.served)
   receipt = Receipt { reader, window, earlier, updates, size, expires, served, listed }
   state.receipts.insert(cursor, receipt)
+}
+
+// A receipt counts as its reply's body, and whatever else it stores that the body didn't have.
+// That's each part that was skipped, and the chain's names if it has a `listed` as well.
+fn size_for_quota(reply: Reply, window: Window, listed: List<Text>?) -> Size {
+  skipped = reply.parts.sum(part => if part.is_skipped { Int(part.text.size) } else { 0 })
+  names = if listed is none { 0 } else { window.series.sum(name => Int(name.size)) }
+  reply.body.size + skipped + names
 }
 
 pub fn quota_used(state: State, reader: Str) -> Int {

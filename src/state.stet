@@ -34,7 +34,7 @@ pub data Receipt {
   window: Window,
   earlier: Text?,
   updates: List<Update>,
-  size: Size,  // of the body, any skipped parts, and the window's names if it has a `listed`
+  size: Size,  // what it counts toward its reader's quota, apart from `receipt_overhead`
   expires: Moment,
   served: List<Served> = [],   // for each series, unless an older release wrote the receipt
   listed: List<Text>? = none,  // none if it had all of the window's series, in their order
