@@ -12,7 +12,7 @@ test "a chain goes on from receipts that have no record of what each series had"
   add_at(edit state, "ann", "a", none, 0s)
   expect chain_to(state, "ann", "a", [0], []).holdings == [Holding {}]
 
-  served: List<Served> = [Served { priority: 2, size: 50, is_done: false, picks: 3, error: 7 }]
+  served: List<Served> = [Served { priority: 2, size: 50, has_enough: false, picks: 3, error: 7 }]
   air = Source { name: "air", priority: 2, history: History.new(10) }
   reply = Reply { parts: [Part.new(air, [])], body: "", served }
   add(edit state, saved_state.fake_tx("ann", Moment.epoch()), "b", window, "a", reply)

@@ -30,7 +30,7 @@ pub fn Reply.new(
   claim if succeeds {
     result.served.size == sources.size and every i, served in result.served {
       served.priority == sources[i].priority
-        and served.is_done == result.parts[i].has_enough
+        and served.has_enough == result.parts[i].has_enough
         and served.size == result.parts[i].lists_size()
         and served.error == result.parts[i].sent.error
     }
@@ -50,7 +50,7 @@ pub fn Reply.new(
   served = List.filled_by(parts.size, i => Served {
     priority: sources[i].priority,
     size: parts[i].lists_size(),
-    is_done: parts[i].has_enough,
+    has_enough: parts[i].has_enough,
     picks: parts[i].update.times.size - drafts[i].smallest.update.times.size,
     error: parts[i].sent.error,
   })

@@ -204,7 +204,7 @@ test "what a high priority leaves of each reply doesn't put a low one ever furth
 
 test "a series that's nearly done is served early, and leaves the rest of its debt to the others" {
   sources = [begun(wandering(2_000, seed: 1)), begun(wandering(10, seed: 2))]
-  ahead = Served { priority: 1, size: 900, is_done: false }
+  ahead = Served { priority: 1, size: 900, has_enough: false }
   reply = Reply.new(sources, "c", 1_000, ledger_of([[ahead, Served { ..ahead, size: 0 }]]))
   expect reply.parts[1].sent.done and reply.body.size >= 800
 }

@@ -1,13 +1,12 @@
 // Shares the bytes of a chain of replies among its series, by their priorities. A point can't be
-// split, so what a series misses in one reply is owed to it in the next. Here a series is done in a
-// reply if it has enough for what that reply was asked for.
+// split, so what a series misses in one reply is owed to it in the next.
 import ./state { Priority, Served }
 
 // Debts are in millionths of a byte, since a series' share of a small reply may be under one byte.
 const one_byte = 1_000_000
 
 // A series that has room for a point in this reply. `series` is its position in the request, and
-// `wanted` is the bytes that would make it done, or none if no reply of this size could.
+// `wanted` is the bytes that would give it enough, or none if no reply of this size could.
 pub data Bid { series: Size, priority: Priority, wanted: Int? }
 
 // `owed` is how far the series is behind its share, and is negative if it's ahead.
@@ -120,17 +119,17 @@ pub spec fn served_at(reply: [Served?], i: Int) -> Served? {
   if 0 <= i < reply.size { reply[i] } else { none }
 }
 
-// Whether `owed` makes up all that the series at `i` has missed while it wasn't done. If none of
-// the `count` ever was, it's no more than that, apart from a few millionths of a byte for each
-// reply.
+// Whether `owed` makes up all that the series at `i` has missed while it didn't have enough. If
+// none of the `count` ever had, it's no more than that, apart from a few millionths of a byte for
+// each reply.
 spec fn is_owed(owed: Int, i: Int, past: [List<Served?>], count: Int) -> Bool {
   missed = past.sum(reply => missed_in(reply, i))
-  all_were_busy = every reply in past { none_is_done(reply) }
+  all_were_busy = every reply in past { none_has_enough(reply) }
   owed >= missed and if all_were_busy { owed <= missed + count * past.size }
 }
 
 // The next series, and how many of the `spare` bytes it may use. The last may use them all. One
-// that can be done within its share goes early, so that what it doesn't need is shared among the
+// that can get enough within its share goes early, so that what it doesn't need is shared among the
 // rest.
 pub fn Queue.next_offer(edit self, spare: Int) -> (Size, Int)? {
   require spare >= 0
@@ -194,7 +193,7 @@ fn share(account: Account, waiting: [Account], spare: Int) -> Int {
 // Charges each series for its lists in one reply, and credits it with its share of them all, by the
 // priorities that applied then. One that the reply left out has no part in that.
 //
-// One that's done is credited with no more than it was sent, and the others get the rest. If it
+// One that has enough is credited with no more than it was sent, and the others get the rest. If it
 // were let off being ahead, a zoom or a trickle of late readings could win it a fresh turn each
 // time.
 fn settle(edit owed: List<Int>, reply: [Served?]) {
@@ -204,13 +203,13 @@ fn settle(edit owed: List<Int>, reply: [Served?]) {
   // None is ever shortchanged, so a claim is only lost by being paid.
   claim every i in 0..reply.size { owed[i] >= (old owed)[i] + missed_in(reply, i) }
 
-  // One that's done builds up no claim.
+  // One that has enough builds up no claim.
   claim every i, served in reply {
-    if is_done(served) { owed[i] <= (old owed)[i] }
+    if has_enough(served) { owed[i] <= (old owed)[i] }
   }
 
-  // A reply that brings nothing changes nobody's share, and nor does one in which all are done.
-  claim if (every served in reply { size_of(served) == 0 }) or all_are_done(reply) {
+  // A reply that brings nothing changes nobody's share, and nor does one in which all have enough.
+  claim if (every served in reply { size_of(served) == 0 }) or all_have_enough(reply) {
     every i in 0..reply.size { owed[i] == (old owed)[i] }
   }
 
@@ -219,13 +218,13 @@ fn settle(edit owed: List<Int>, reply: [Served?]) {
     if served is none { owed[i] == (old owed)[i] }
   }
 
-  // While none is done, none gets more than its share either, apart from rounding.
-  claim if none_is_done(reply) {
+  // While none has enough, none gets more than its share either, apart from rounding.
+  claim if none_has_enough(reply) {
     every i in 0..reply.size { owed[i] <= (old owed)[i] + shortfall(reply, i) + reply.size }
   }
 
   var credit = reply.sum(served => size_of(served)) * one_byte
-  if credit == 0 or reply.all(served => served?.is_done != false) { return }
+  if credit == 0 or reply.all(served => served?.has_enough != false) { return }
 
   var priorities = reply.sum(served => priority_of(served))
   spec (before, all_credit, all_priorities) = (owed, credit, priorities)
@@ -233,7 +232,7 @@ fn settle(edit owed: List<Int>, reply: [Served?]) {
   // Those that can take the least go first, so that what they leave is shared among the rest.
   order = List.filled_by(reply.size, i => i).sorted_by(i => {
     served = reply[i] else return (false, 0.0)
-    (not served.is_done, F64(served.size) / F64(served.priority))
+    (not served.has_enough, F64(served.size) / F64(served.priority))
   })
 
   for k, i in order {
@@ -242,24 +241,25 @@ fn settle(edit owed: List<Int>, reply: [Served?]) {
 
     // What's left always covers the shares of those still to come.
     invariant credit * all_priorities >= all_credit * priorities
-    invariant if none_is_done(reply) {
+    invariant if none_has_enough(reply) {
       credit * all_priorities <= all_credit * priorities + k * all_priorities
     }
 
     invariant every j in order[k..] { owed[j] == before[j] }
 
     invariant every j in order[..k] {
-      owed[j] >= before[j] + missed_in(reply, j) and if is_done(reply[j]) { owed[j] <= before[j] }
+      owed[j] >= before[j] + missed_in(reply, j)
+        and if has_enough(reply[j]) { owed[j] <= before[j] }
     }
 
-    invariant if none_is_done(reply) {
+    invariant if none_has_enough(reply) {
       every j in order[..k] { owed[j] <= before[j] + shortfall(reply, j) + reply.size }
     }
 
     served = reply[i] else continue
     proof splits_fairly(all_credit, all_priorities, credit, priorities, served.priority, k)
     (by_priority, sent) = (credit * served.priority / priorities, served.size * one_byte)
-    due = if served.is_done { min(by_priority, sent) } else { by_priority }
+    due = if served.has_enough { min(by_priority, sent) } else { by_priority }
     owed[i] += due - sent
     credit -= due
     priorities -= served.priority
@@ -268,19 +268,19 @@ fn settle(edit owed: List<Int>, reply: [Served?]) {
 
 fn size_of(served: Served?) -> Int { served?.size else 0 }
 fn priority_of(served: Served?) -> Int { served?.priority else 0 }
-spec fn is_done(served: Served?) -> Bool { served?.is_done == true }
+spec fn has_enough(served: Served?) -> Bool { served?.has_enough == true }
 
-spec fn none_is_done(reply: [Served?]) -> Bool {
-  every served in reply { not is_done(served) }
+spec fn none_has_enough(reply: [Served?]) -> Bool {
+  every served in reply { not has_enough(served) }
 }
 
-spec fn all_are_done(reply: [Served?]) -> Bool {
-  every served in reply { served is none or is_done(served) }
+spec fn all_have_enough(reply: [Served?]) -> Bool {
+  every served in reply { served is none or has_enough(served) }
 }
 
-// One that's done misses nothing, but may still have had more than its share.
+// One that has enough misses nothing, but may still have had more than its share.
 spec fn missed_in(reply: [Served?], i: Int) -> Int {
-  if is_done(served_at(reply, i)) { min(shortfall(reply, i), 0) } else { shortfall(reply, i) }
+  if has_enough(served_at(reply, i)) { min(shortfall(reply, i), 0) } else { shortfall(reply, i) }
 }
 
 // How far the series at `i` fell short of its priority's share of one reply's lists.

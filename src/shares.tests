@@ -1,7 +1,7 @@
 import ./samples { ledger_of }
 
-fn busy(size: Size, priority: Int = 1) -> Served { Served { priority, size, is_done: false } }
-fn done(size: Size, priority: Int = 1) -> Served { Served { priority, size, is_done: true } }
+fn busy(size: Size, priority: Int = 1) -> Served { Served { priority, size, has_enough: false } }
+fn sated(size: Size, priority: Int = 1) -> Served { Served { priority, size, has_enough: true } }
 
 // What the first few series are offered of 1,000 bytes, if each uses all of its offer.
 fn offers(priorities: [Int], past: [List<Served?>]) -> List<Int> {
@@ -32,22 +32,22 @@ test "a new priority doesn't weigh again the bytes that were sent" {
 
 test "what's owed to a finished series tilts no shares, however often the priorities change" {
   var past: List<List<Served?>> = [[busy(9_000, 9), busy(1_000), busy(0, 10)]]
-  past.push([busy(100), busy(400, 4), done(0, 10)])
+  past.push([busy(100), busy(400, 4), sated(0, 10)])
   expect offers([1, 4], past) == [200, 800] and offers([1, 1], past) == [500, 500]
 }
 
-test "a series that's done keeps what it's still owed, and builds up no more" {
-  past: List<List<Served?>> = [[busy(0), busy(500)], [done(60), busy(0)], [done(0), busy(5_000)]]
+test "a series that has enough keeps what it's still owed, and builds up no more" {
+  past: List<List<Served?>> = [[busy(0), busy(500)], [sated(60), busy(0)], [sated(0), busy(5_000)]]
   expect offers([1, 1], past) == [720, 280]
 }
 
-test "a series that got ahead to be done stays ahead until the others have had their turn" {
-  expect offers([1, 1], [[done(200), busy(0)]]) == [400, 600]
-  expect offers([1, 1], [[done(200), busy(0)], [done(0), busy(5_000)]]) == [400, 600]
+test "a series that got ahead to have enough stays ahead until the others have had their turn" {
+  expect offers([1, 1], [[sated(200), busy(0)]]) == [400, 600]
+  expect offers([1, 1], [[sated(200), busy(0)], [sated(0), busy(5_000)]]) == [400, 600]
 }
 
-test "a reply in which every series is done changes no share" {
-  expect offers([1, 1], [[busy(200), busy(0)], [done(each(0, 70), 9), done(each(0, 500))]])
+test "a reply in which every series has enough changes no share" {
+  expect offers([1, 1], [[busy(200), busy(0)], [sated(each(0, 70), 9), sated(each(0, 500))]])
     == [400, 600]
 }
 
@@ -55,32 +55,20 @@ test "a reply's bytes are shared among just the series that it lists" {
   expect offers([1, 1, 2], [[busy(5_200), busy(5_000), none]]) == [150, 350, 500]
 }
 
-test "a reply for one series alone changes no share, even if that series is done" {
-  alone = each(busy(5_000), done(5_000), done(0))
+test "a reply for one series alone changes no share, even if that series has enough" {
+  alone = each(busy(5_000), sated(5_000), sated(0))
   expect offers([1, 1], [[busy(200), busy(0)], [alone, none]]) == [400, 600]
   expect offers([1, 1], [[busy(200), busy(0)], [none, alone]]) == [400, 600]
 }
 
 type SmallSize = Int where 0 <= it <= 1_000_000
-data Had { priority: Priority, size: SmallSize, is_done: Bool }
+data Had { priority: Priority, size: SmallSize, has_enough: Bool }
 
 fn Had.served(self) -> Served {
-  Served { priority: @priority, size: @size, is_done: @is_done }
+  Served { priority: @priority, size: @size, has_enough: @has_enough }
 }
 
-test "debts cancel out, and a series that's done is owed no more than it was" (
-  past: List<[Had; 4]>,
-) {
-  var owed = List.filled(4, 0)
-  for reply in past {
-    before = copy owed
-    settle(edit owed, reply.map(had => some(had.served())))
-    expect owed.sum() == 0
-    for i, had in reply { expect owed[i] <= before[i] or not had.is_done }
-  }
-}
-
-test "debts cancel out with series left out too, and theirs stay as they were" (
+test "debts cancel out, stay as they were if a series is left out, and don't grow if it has enough" (
   past: List<[Had?; 4]>,
 ) {
   var owed = List.filled(4, 0)
@@ -90,7 +78,7 @@ test "debts cancel out with series left out too, and theirs stay as they were" (
     expect owed.sum() == 0
     for i, had in reply {
       if had is none { expect owed[i] == before[i] }
-      if had?.is_done == true { expect owed[i] <= before[i] }
+      if had?.has_enough == true { expect owed[i] <= before[i] }
     }
   }
 }

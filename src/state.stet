@@ -23,8 +23,16 @@ pub data Window { series: List<Name>, from: Time, to: Time }
 
 // What one series had in one reply: its priority then, the bytes of its lists, and the error that
 // it was left with. `picks` counts its new points apart from the curve's ends and edge readings.
-// That and `error` are 0 if an older release wrote it. A series that had enough counts as done.
-pub data Served { priority: Priority, size: Size, is_done: Bool, picks: Size = 0, error: Int = 0 }
+// That and `error` are 0 if an older release wrote it.
+pub data Served {
+  priority: Priority,
+  size: Size,
+  has_enough: Bool,
+  picks: Size = 0,
+  error: Int = 0,
+}
+
+Served is store.Row { has_enough as "is_done" }
 
 // What one reply sent, with an update for each series that it listed or skipped. Its key is the
 // reply's cursor, and `earlier` is the cursor of the reply that it followed up.
