@@ -1,8 +1,9 @@
 // Works out what a reader holds, and what each series is owed, from the receipts of their chain.
 import ./curve { Link }
 import ./holding { Holding }
+import ./ledger { Ledger }
 import ./receipts { find }
-import ./shares { Ledger, served_at }
+import ./shares { served_at }
 import ./state { Receipt, Served, State }
 import ./update { Held, Update, link_after }
 

@@ -1,7 +1,9 @@
 // Fits several series into one reply, sharing its bytes by their priorities.
 import ./draft { Draft }
+import ./ledger { Ledger }
 import ./part { Part, Source, is_honest }
-import ./shares { Bid, Ledger, Queue }
+import ./queue { Queue }
+import ./shares { Bid }
 import ./state { Served }
 
 pub data Reply { parts: List<Part>, body: Text, served: List<Served> }

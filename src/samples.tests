@@ -5,8 +5,8 @@ import server/scenarios
 import ./curve { History, Link, Point }
 import ./goal { Goal }
 import ./holding { Holding }
+import ./ledger { Ledger }
 import ./reading { Reading }
-import ./shares { Ledger }
 import ./state { Served }
 
 pub fn history_of(readings: [(Int, Int)], max_gap_ms: Int = 10) -> History {
