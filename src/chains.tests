@@ -4,7 +4,7 @@ import ./goal { Goal }
 import ./part { Part, Source }
 import ./receipts { add, add_at, window }
 import ./reply { Reply }
-import ./samples { history_of }
+import ./samples { history_of, reply_of }
 import ./state { Window }
 
 test "a chain goes on from receipts that have no record of what each series had" {
@@ -29,7 +29,7 @@ test "a chain remembers each series' error from the last reply that had it" {
   var state = State {}
   both = Window { ..window, series: ["air", "wind"] }
   tx = saved_state.fake_tx("ann", Moment.epoch())
-  add(edit state, tx, "a", both, none, Reply.new([spike("air", 5), spike("wind", 7)], "a", 512))
-  add(edit state, tx, "b", both, "a", Reply.new([spike("wind", 9)], "b", 512))
+  add(edit state, tx, "a", both, none, reply_of([spike("air", 5), spike("wind", 7)], 512))
+  add(edit state, tx, "b", both, "a", reply_of([spike("wind", 9)], 512))
   expect chain_to(state, "ann", "b", [1, 0], []).holdings.map(holding => holding.error) == [9, 5]
 }

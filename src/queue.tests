@@ -8,7 +8,7 @@ fn sated(size: Size, priority: Int = 1) -> Served { Served { priority, size, has
 fn offers(priorities: [Int], past: [List<Served?>]) -> List<Int> {
   bids =
     List.filled_by(priorities.size, i => Bid { series: i, priority: priorities[i], wanted: none })
-  var queue = Queue.new(bids, ledger_of(past)), offered = List.filled(bids.size, 0)
+  var queue = Queue.new(bids, ledger_of(past[0].size, past)), offered = List.filled(bids.size, 0)
   while queue.next_offer(1_000 - offered.sum()) is some((i, offer)) { offered[i] = offer }
   offered
 }

@@ -1,5 +1,6 @@
 import ./curve { History }
 import ./part { Source }
+import ./samples { reply_of }
 
 pub const window = Window { series: ["air"], from: 0, to: 9 }
 const wide = Window { ..window, series: List.filled_by(64, i => "{i}".pad_end(64, '_')) }
@@ -27,7 +28,7 @@ test "one reader's quota doesn't affect another" {
 test "a reply that lists one series counts all of its chain's names toward the quota" {
   var state = State {}
   one = Source { name: wide.series[5], priority: 1, history: History.new(10) }
-  reply = Reply.new([one], "a", 512)
+  reply = reply_of([one], 512)
   add(edit state, saved_state.fake_tx("ann", Moment.epoch()), "a", wide, none, reply)
   expect quota_used(state, "ann") >= reply.body.size + 64 * 64
 }
@@ -38,7 +39,7 @@ test "a brief reply counts the series that it skips toward the quota" {
     Source { name, priority: 1, history: History.new(10), is_brief: true }
   })
 
-  reply = Reply.new(sources, "a", 512)
+  reply = reply_of(sources, 512)
   add(edit state, saved_state.fake_tx("ann", Moment.epoch()), "a", wide, none, reply)
-  expect reply.body == `{"cursor":"a","series":[]}` and quota_used(state, "ann") >= 64 * 64
+  expect reply.body == `{"cursor":"c","series":[]}` and quota_used(state, "ann") >= 64 * 64
 }

@@ -15,12 +15,7 @@ pub data TooSmall { needed: Int }
 const min_point_size = 4
 
 // `ledger` is of the earlier replies of the same chain, and begins with these series.
-pub fn Reply.new(
-  sources: [Source],
-  cursor: Str,
-  max_size: Int,
-  ledger: Ledger = Ledger.new(64),  // A chain has at most 64 series.
-) -> Reply {
+pub fn Reply.new(sources: [Source], cursor: Str, max_size: Int, ledger: Ledger) -> Reply {
   claim if succeeds { result.body.size <= max_size }
   claim if succeeds { result.body_without_cursor().size <= max_size }
   claim if succeeds { is_body_of(result.body, cursor, result.parts) }

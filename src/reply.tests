@@ -3,7 +3,9 @@ import ./curve { History }
 import ./goal { Goal }
 import ./picks { Picks }
 import ./range { Range }
-import ./samples { Drawing, Step, history_from, history_of, ledger_of, squares, wandering }
+import ./samples {
+  Drawing, Step, history_from, history_of, ledger_of, reply_of, squares, wandering,
+}
 import ./state { Priority }
 import ./tally { Tally }
 import ./update { Held }
@@ -12,7 +14,7 @@ import ./holding { Holding }
 fn source(history: History, priority: Int = 1) -> Source { Source { name: "s", priority, history } }
 
 fn sizes(sources: [Source], max_size: Int) -> List<Int> {
-  Reply.new(sources, "c", max_size).parts.map(part => part.text.size)
+  reply_of(sources, max_size).parts.map(part => part.text.size)
 }
 
 test "space is shared by priority" {
@@ -25,22 +27,22 @@ test "space is shared by priority" {
 
 test "what a simple series doesn't need goes to the others, by their priorities" {
   (busy, calm) = (wandering(5_000, seed: 2), history_of([(0, 0), (1, 9), (2, 0)]))
-  reply = Reply.new([source(busy, 1), source(busy, 3), source(calm, 1_000)], "c", 8_000)
+  reply = reply_of([source(busy, 1), source(busy, 3), source(calm, 1_000)], 8_000)
   expect reply.parts[2].sent.done
   expect 1_850 <= reply.parts[0].text.size <= 2_100 and reply.parts[1].text.size >= 5_700
 }
 
 test "a refusal names the smallest size that works" {
   sources = [source(wandering(500, seed: 3)), source(history_of([]))]
-  needed = Reply.new(sources, "c", 0).body.size catch e { e.needed }
-  expect Reply.new(sources, "c", needed).body.size == needed
-  expect Reply.new(sources, "c", needed - 1) fails TooSmall { needed }
+  needed = reply_of(sources, 0).body.size catch e { e.needed }
+  expect reply_of(sources, needed).body.size == needed
+  expect reply_of(sources, needed - 1) fails TooSmall { needed }
 }
 
 test "a series with more outages than fit still gets a curve, with no line across any" {
   history = wandering(3_000, seed: 4, run: 7)
   var drawing = Drawing {}
-  drawing.apply(json.parse(Reply.new([source(history)], "c", 400).body).at("series").item(0))
+  drawing.apply(json.parse(reply_of([source(history)], 400).body).at("series").item(0))
   drawing.expect_faithful_to(history)
   expect drawing.points.any((_, point) => point.link is :outage)
   expect drawing.points.any((_, point) => point.link is :patchy)
@@ -49,7 +51,7 @@ test "a series with more outages than fit still gets a curve, with no line acros
 test "more bytes give a closer curve" {
   sources = [source(wandering(5_000, seed: 5))]
   errors = [300, 1_000, 3_000, 10_000, 100_000].map(size => {
-    Reply.new(sources, "c", size).parts[0].sent.error
+    reply_of(sources, size).parts[0].sent.error
   })
 
   expect errors.reversed().is_sorted() and errors[1] * 2 < errors[0] and errors[4] == 0
@@ -71,7 +73,7 @@ test "follow-ups fit, stay faithful, repeat nothing and end exact" (
       holding: drawings[i].holding(),
     })
 
-    body = Reply.new(sources, "c", max_size).body
+    body = reply_of(sources, max_size).body
     expect body.size <= max_size
     for i, history in histories {
       drawings[i].apply(json.parse(body).at("series").item(i))
@@ -99,7 +101,7 @@ fn bulky(size: Size) -> History {
 }
 
 fn needed_for(sources: [Source]) -> Int {
-  Reply.new(sources, "c", 0).body.size catch e { e.needed }
+  reply_of(sources, 0).body.size catch e { e.needed }
 }
 
 test "the least size holds the costliest series' next point, but not every series' together" {
@@ -112,19 +114,19 @@ test "the least size holds the costliest series' next point, but not every serie
 // The least size that holds the ends that have to come, and a point of one of the other series.
 fn size_for_ends_and_a_point(sources: [Source]) -> Int {
   var max_size = needed_for(sources)
-  while Reply.new(sources, "c", max_size).served.all(served => served.picks == 0) { max_size += 1 }
+  while reply_of(sources, max_size).served.all(served => served.picks == 0) { max_size += 1 }
   max_size
 }
 
 test "if ends have to come and the higher priority's point doesn't fit, the lower gets the space" {
   sources = [begun(wandering(500, seed: 1)), begun(bulky(500), 1_000), source(calm())]
-  parts = Reply.new(sources, "c", size_for_ends_and_a_point(sources)).parts
+  parts = reply_of(sources, size_for_ends_and_a_point(sources)).parts
   expect parts.map(part => part.update.times.size) == [1, 0, 2]
 }
 
 // Takes the reader through one more reply.
 fn refine(edit sources: List<Source>, edit past: List<List<Served?>>, max_size: Int) {
-  reply = Reply.new(sources, "c", max_size, ledger_of(past))
+  reply = Reply.new(sources, "c", max_size, ledger_of(sources.size, past))
   for i, part in reply.parts { sources[i].holding.add(part.update, reply.served[i]) }
   past.push(reply.served.map(had => some(had)))
 }
@@ -183,8 +185,8 @@ test "a new last reading in each follow-up doesn't use up a turn" {
   for size in 201..207 {
     sources[0].history = history_of(readings[..size])
     var max_size = needed_for(sources)
-    while Reply.new(sources, "c", max_size).parts[0].update.times.size < 2 { max_size += 1 }
-    [pick, _] = Reply.new(sources, "c", max_size).parts[0].update.times
+    while reply_of(sources, max_size).parts[0].update.times.size < 2 { max_size += 1 }
+    [pick, _] = reply_of(sources, max_size).parts[0].update.times
       else panic("it has one pick and the new end")
 
     is_at_outage.push(pick < readings[50].0)
@@ -205,14 +207,14 @@ test "what a high priority leaves of each reply doesn't put a low one ever furth
 test "a series that's nearly done is served early, and leaves the rest of its debt to the others" {
   sources = [begun(wandering(2_000, seed: 1)), begun(wandering(10, seed: 2))]
   ahead = Served { priority: 1, size: 900, has_enough: false }
-  reply = Reply.new(sources, "c", 1_000, ledger_of([[ahead, Served { ..ahead, size: 0 }]]))
+  reply = Reply.new(sources, "c", 1_000, ledger_of(2, [[ahead, Served { ..ahead, size: 0 }]]))
   expect reply.parts[1].sent.done and reply.body.size >= 800
 }
 
 test "a size that holds a curve's last two points isn't refused, though it can't hold just one" {
   tall = 100_000_000_000_000
   sources = [begun(history_of([(0, 0), (1, tall), (2, tall), (3, 0)]))]
-  reply = Reply.new(sources, "c", needed_for(sources))
+  reply = reply_of(sources, needed_for(sources))
   expect reply.parts[0].sent.done
   expect reply.parts[0].text.size < Part.new(sources[0], [0, 1, 3]).text.size
 }
@@ -236,10 +238,10 @@ test "every reply brings a point until the curves are exact, or else names a siz
     })
 
     max_size = max_sizes[turn % 3]
-    reply = Reply.new(sources, "c", max_size) catch e {
+    reply = reply_of(sources, max_size) catch e {
       expect e.needed > max_size
-      expect Reply.new(sources, "c", e.needed - 1) fails TooSmall { needed: e.needed }
-      Reply.new(sources, "c", e.needed)
+      expect reply_of(sources, e.needed - 1) fails TooSmall { needed: e.needed }
+      reply_of(sources, e.needed)
     }
 
     before = drawings.sum(drawing => drawing.points.size)
@@ -271,8 +273,8 @@ test "each zoom is true, stops at enough, and brings a point or names a size tha
     })
 
     needed = needed_for(sources)
-    expect Reply.new(sources, "c", needed - 1) fails TooSmall { needed }
-    body = Reply.new(sources, "c", max(wish.max_size, needed)).body
+    expect reply_of(sources, needed - 1) fails TooSmall { needed }
+    body = reply_of(sources, max(wish.max_size, needed)).body
     var all_have_enough = true
     for i, edit drawing in drawings {
       if not drawing.zoom(json.parse(body).at("series").item(i), sources[i].history, goal) {
@@ -287,7 +289,7 @@ test "each zoom is true, stops at enough, and brings a point or names a size tha
 test "once a series is within its `max_error`, its points all go to outages" {
   history = history_of([(0, 0), (1, 9), (2, -9), (3, 0), (30, 0), (31, 9), (32, 0)])
   asked = Source { ..source(history), goal: Goal { max_error: 9 } }
-  expect Reply.new([asked], "c", 1_000).parts[0].update.times == [0, 3, 30, 32]
+  expect reply_of([asked], 1_000).parts[0].update.times == [0, 3, 30, 32]
 }
 
 // A series in a brief request, whose reader holds its two ends and knows their error.
@@ -301,7 +303,7 @@ fn calm(max_gap_ms: Int = 10) -> History { history_of([(0, 1), (10, 1)], max_gap
 
 test "a reply that skips every series needs room for just its cursor" {
   (sources, body) = ([briefly("a", calm()), briefly("b", calm())], `{"cursor":"c","series":[]}`)
-  expect needed_for(sources) == body.size and Reply.new(sources, "c", body.size).body == body
+  expect needed_for(sources) == body.size and reply_of(sources, body.size).body == body
 }
 
 test "skipped series take no space, wherever they come" {
@@ -310,7 +312,7 @@ test "skipped series take no space, wherever they come" {
   expect needed_for(mixed) == needed_for(alone)
 
   max_size = needed_for(alone) + each(0..30)
-  (brief, plain) = (Reply.new(mixed, "c", max_size), Reply.new(alone, "c", max_size))
+  (brief, plain) = (reply_of(mixed, max_size), reply_of(alone, max_size))
   expect brief.body == plain.body and brief.body_without_cursor() == plain.body_without_cursor()
 }
 
@@ -328,7 +330,7 @@ test "a series that's waiting is skipped, unless a late reading has raised its e
   expect reply.parts[0].brings_a_point()
 }
 
-fn least_reply(sources: [Source]) -> Reply { Reply.new(sources, "c", needed_for(sources)) }
+fn least_reply(sources: [Source]) -> Reply { reply_of(sources, needed_for(sources)) }
 
 test "a finished series isn't skipped if it has a link to correct" {
   corrected = Source { ..briefly("a", calm()), history: calm(max_gap_ms: 5) }

@@ -6,7 +6,9 @@ import ./curve { History, Link, Point }
 import ./goal { Goal }
 import ./holding { Holding }
 import ./ledger { Ledger }
+import ./part { Source }
 import ./reading { Reading }
+import ./reply { Reply }
 import ./state { Served }
 
 pub fn history_of(readings: [(Int, Int)], max_gap_ms: Int = 10) -> History {
@@ -184,8 +186,13 @@ pub fn squares(size: Size, first_at: Int = new_year) -> History {
 }
 
 // The ledger of these replies, which are oldest first.
-pub fn ledger_of(past: [List<Served?>]) -> Ledger {
-  var ledger = Ledger.new(past.first()?.size else 64)
+pub fn ledger_of(series_count: Size, past: [List<Served?>]) -> Ledger {
+  var ledger = Ledger.new(series_count)
   for reply in past { ledger.record(reply) }
   ledger
+}
+
+// A reply with the cursor "c", where no series is owed anything.
+pub fn reply_of(sources: [Source], max_size: Int) -> Reply {
+  Reply.new(sources, "c", max_size, Ledger.new(sources.size))
 }
