@@ -37,6 +37,22 @@ test "what's owed to a finished series tilts no shares, however often the priori
   expect offers([1, 4], past) == [200, 800] and offers([1, 1], past) == [500, 500]
 }
 
+// Only a chain that began before shares were recorded can start like this.
+test "a series that the first recorded reply left out counts as priority 1 until it's listed" {
+  past: List<List<Served?>> = [[busy(400), none, busy(0)]]
+  expect offers([1, 1], past) == [400, 600] and offers([1, 3], past) == [150, 850]
+}
+
+test "a priority that changes while nothing is owed counts as part of the change before it" {
+  past: List<List<Served?>> = [
+    [busy(300), busy(300), busy(0)],
+    [busy(0), busy(200, 3), busy(300)],
+    [busy(100), busy(100), busy(100)],
+  ]
+
+  expect offers([1, 3], past[..2]) == [300, 700] and offers([1, 1], past) == [500, 500]
+}
+
 test "a series that has enough keeps what it's still owed, and builds up no more" {
   past: List<List<Served?>> = [[busy(0), busy(500)], [sated(60), busy(0)], [sated(0), busy(5_000)]]
   expect offers([1, 1], past) == [720, 280]
