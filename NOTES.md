@@ -46,7 +46,8 @@ None.
   just its lists count toward its share.
 - If a series was last listed before errors were recorded, a brief reply lists it once more, unless its
   `error` is 0.
-- A chain that began before shares were recorded counts them from its next reply.
+- A chain that began before shares were recorded counts them from its next reply. A series that's left
+  out of that reply counts as having had priority 1 until it's listed.
 - Points are picked greedily, and needn't give the least possible error. While a series has hidden
   outages, every other point goes to showing the longest of them, however the points are split among
   replies. A curve's ends and edge readings don't take a turn. While a series is within its

@@ -27,7 +27,7 @@ pub fn Queue.new(bids: [Bid], ledger: Ledger) -> Queue {
   claim every account in result.waiting {
     bids.has(account.bid)
       and if ledger.keeps_priorities(bids) {
-        is_owed(account.owed, account.bid.series, ledger.replies, ledger.size())
+        is_owed(account.owed, account.bid.series, ledger.replies, ledger.size)
       }
   }
 
