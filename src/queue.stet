@@ -1,5 +1,5 @@
 // Offers a reply's spare bytes to each series in turn, by its priority and what it's owed.
-import ./ledger { Ledger, is_owed }
+import ./ledger { Ledger, is_owed, keeps_priorities, no_change_adjusts_nothing }
 import ./shares { Bid, one_byte }
 
 // `owed` is how far the series is behind its share, and is negative if it's ahead.
@@ -22,13 +22,21 @@ pub fn Queue.new(bids: [Bid], ledger: Ledger) -> Queue {
     result.has(series) == any bid in bids { bid.series == series }
   }
 
-  // Each bidder waits with what it's owed from the whole chain.
+  // Each bidder waits with what it's owed from the whole chain, adjusted for changes of priority.
   claim result.waiting.size == bids.size
   claim every account in result.waiting {
     bids.has(account.bid)
-      and if ledger.keeps_priorities(bids) {
-        is_owed(account.owed, account.bid.series, ledger.replies, ledger.size)
-      }
+      and account.owed == ledger.owed_to(account.bid) + ledger.adjustment(account.bid, bids)
+      and is_owed(ledger.owed_to(account.bid), account.bid.series, ledger.replies, ledger.size)
+  }
+
+  // Nothing is adjusted in a first reply, or until one of the bidders' own priorities changes.
+  claim if keeps_priorities(bids, ledger.replies) {
+    every account in result.waiting { account.owed == ledger.owed_to(account.bid) }
+  } by {
+    prove every bid in bids { ledger.adjustment(bid, bids) == 0 } by {
+      no_change_adjusts_nothing(ledger, bid, bids)
+    }
   }
 
   owed = ledger.debts(bids)

@@ -1,7 +1,7 @@
-type SmallSize = Int where 0 <= it <= 1_000_000
-data Had { priority: Priority, size: SmallSize, has_enough: Bool }
+pub type SmallSize = Int where 0 <= it <= 1_000_000
+pub data Had { priority: Priority, size: SmallSize, has_enough: Bool }
 
-fn Had.served(self) -> Served {
+pub fn Had.served(self) -> Served {
   Served { priority: @priority, size: @size, has_enough: @has_enough }
 }
 
