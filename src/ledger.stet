@@ -233,8 +233,5 @@ proof fn same_adjusts_nothing(bid: Bid, bids: [Bid], periods: [Books], count: In
   require bids.has(bid), every books in periods { are_as_bid(books, bids) }
   claim adjustment(bid, bids, periods, count) == 0
 
-  if 1 <= count <= periods.size {
-    same_adjusts_nothing(bid, bids, periods, count - 1)
-    prove priorities_in(periods.get(count), bids) == priorities_in(periods[count - 1], bids)
-  }
+  if 1 <= count <= periods.size { same_adjusts_nothing(bid, bids, periods, count - 1) }
 }
