@@ -1,5 +1,5 @@
 """What the scripts share: it starts the built server, and calls it over a real socket."""
-import json, os, re, socket, subprocess
+import contextlib, json, os, re, socket, subprocess, time
 
 PORT = int(os.environ["PORT"])
 START, MAX_GAP = 1_798_761_600_000, 5_000
@@ -10,7 +10,9 @@ def token(name):
     return f"{name}-0123456789abcdef"
 
 
-def start_server(**more_settings):
+@contextlib.contextmanager
+def running_server(**more_settings):
+    """Starts the server, and kills it at the end of the block. Its data stays for the next one."""
     settings = {
         "MANAGER_TOKENS": f"boss:{token('boss')}",
         "USER_TOKENS": ",".join(f"{name}:{token(name)}" for name in ("mast", "ann", "bo", "cy")),
@@ -18,8 +20,12 @@ def start_server(**more_settings):
         **more_settings,
     }
     server = subprocess.Popen([os.environ["PROGRAM"]], env=os.environ | settings, stdout=subprocess.PIPE)
-    assert server.stdout.readline().startswith(b"ready")
-    return server
+    try:
+        assert server.stdout.readline().startswith(b"ready")
+        yield server
+    finally:
+        server.kill()
+        server.wait()
 
 
 def write_request(user, method, path, body, headers=(), version="1.1"):
@@ -59,9 +65,13 @@ def read_head(incoming):
     return head
 
 
+def put_series(name, priority=1, max_gap_ms=MAX_GAP, unit="C"):
+    setup = {"unit": unit, "instrument": "mast", "max_gap_ms": max_gap_ms, "priority": priority}
+    return call("boss", "PUT", f"/series/{name}", setup)
+
+
 def set_up(name, priority=1, max_gap_ms=MAX_GAP):
-    setup = {"unit": "C", "instrument": "mast", "max_gap_ms": max_gap_ms, "priority": priority}
-    assert call("boss", "PUT", f"/series/{name}", setup)[0] == 201
+    assert put_series(name, priority, max_gap_ms)[0] == 201
 
 
 def post(name, readings):
@@ -69,3 +79,20 @@ def post(name, readings):
         batch = [{"at": t, "value": v / 10**6} for t, v in readings[at : at + 10_000]]
         status, reply, _ = call("mast", "POST", f"/series/{name}/readings", {"readings": batch})
         assert (status, reply) == (200, {"added": len(batch)}), reply
+
+
+class Chain:
+    """One reader's first request for these series, and then their follow-ups."""
+
+    def __init__(self, reader, names):
+        self.reader, self.path, self.first_fields = reader, "/curves", {"series": names}
+        self.seconds = []  # how long each reply took
+
+    def ask(self, asked):
+        """Returns the next reply's parts, and its size, which has to be within the budget."""
+        began = time.monotonic()
+        status, reply, size = call(self.reader, "POST", self.path, self.first_fields | asked)
+        self.seconds.append(time.monotonic() - began)
+        assert status == 200 and reply["cursor"] and size <= asked["budget"], (len(self.seconds), size, reply)
+        self.path, self.first_fields = f"/curves/{reply['cursor']}", {}
+        return reply["series"], size

@@ -2,7 +2,7 @@
 """Checks that requests which each fit in the server's memory are all answered when they come together."""
 import random
 from concurrent.futures import ThreadPoolExecutor
-from client import START, call, post, set_up, start_server
+from client import START, call, post, running_server, set_up
 
 NAMES, COUNT = ["air", "wind", "snow", "ozone"], 100_000
 READERS, BUDGETS = ["ann", "bo", "cy"], [2_000, 20_000, 400_000]
@@ -26,8 +26,7 @@ def draw_follow_up(rng):
     return reader, f"/curves/{cursor}", {"budget": rng.choice(BUDGETS)}
 
 
-server = start_server(STET_MEMORY="100M")
-try:
+with running_server(STET_MEMORY="100M"):
     for name in NAMES:
         set_up(name)
         post(name, [(START + i * 1_000, i * i % 4_001) for i in range(COUNT)])
@@ -39,5 +38,3 @@ try:
     rng = random.Random(1)
     for draw in (draw_start, draw_follow_up):
         expect_answers([draw(rng) for _ in range(6)] * 5)
-finally:
-    server.kill()

@@ -1,23 +1,17 @@
 #!/usr/bin/env python3
 """Checks that the server stops working on a curve once its reader has hung up."""
 import resource, socket, time
-from client import PORT, START, call, post, set_up, start_server, write_request
+from client import PORT, START, call, post, running_server, set_up, write_request
 
 ASKED, RETRIES = {"series": ["air"], "budget": 1_000_000}, 20
 
 
-def stop(server):
-    """Returns the CPU time that it used, which a busy machine changes far less than the clock's."""
-    before = resource.getrusage(resource.RUSAGE_CHILDREN).ru_utime
-    server.kill()
-    server.wait()
-    return resource.getrusage(resource.RUSAGE_CHILDREN).ru_utime - before
-
-
 def cost_of_a_curve(hang_ups):
+    """Returns the server's CPU time, which a busy machine changes far less than the clock's."""
+    before = resource.getrusage(resource.RUSAGE_CHILDREN).ru_utime
+
     # With this little memory, the requests run one at a time.
-    server = start_server(STET_MEMORY="100M")
-    try:
+    with running_server(STET_MEMORY="100M"):
         links = [socket.create_connection(("127.0.0.1", PORT)) for _ in range(hang_ups)]
         for link in links:
             link.sendall(b"".join(write_request("ann", "POST", "/curves", ASKED)))
@@ -25,17 +19,12 @@ def cost_of_a_curve(hang_ups):
         for link in links:
             link.close()
         assert call("ann", "POST", "/curves", ASKED)[0] == 200
-    finally:
-        seconds = stop(server)
-    return seconds
+    return resource.getrusage(resource.RUSAGE_CHILDREN).ru_utime - before
 
 
-server = start_server()
-try:
+with running_server():
     set_up("air")
     post("air", [(START + i * 1_000, i * i % 4_001) for i in range(200_000)])
-finally:
-    stop(server)
 
 alone, after_retries = cost_of_a_curve(0), cost_of_a_curve(RETRIES)
 assert after_retries < alone * RETRIES / 3, f"{after_retries:.1f} s of CPU, against {alone:.1f} s alone"

@@ -1,7 +1,7 @@
 #!/usr/bin/env python3
 """Checks that a reply whose body takes all of its room still fits its budget, however it's asked for."""
 import bisect, itertools
-from client import ASKS_FIRST, START, call, post, set_up, start_server
+from client import ASKS_FIRST, START, call, post, running_server, set_up
 
 # Each of these could make a server add to its reply.
 OPTIONAL = [
@@ -34,8 +34,7 @@ def check(path, asked, expected_status):
         assert size <= asked["budget"], f"{size} bytes for a budget of {asked['budget']}, with {headers}"
 
 
-server = start_server()
-try:
+with running_server():
     # Their bodies' lengths have 3, 4, 5 and 6 digits, which is the most.
     for count in (20, 100, 1_000, 6_000):
         name = f"s{count}"
@@ -47,5 +46,3 @@ try:
     check("/curves/nothing", {"budget": 512}, 404)
     for length in range(40, 100, 5):  # This refusal quotes the unknown name, until that's too long.
         check("/curves", {"series": ["s20"], "budget": 512, "x" * length: 1}, 400)
-finally:
-    server.kill()

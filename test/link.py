@@ -3,8 +3,8 @@
 
 READINGS is how many readings to post, over four series.
 """
-import itertools, math, os, random, time
-from client import MAX_GAP, START, call, post, set_up, start_server
+import itertools, math, os, random
+from client import MAX_GAP, START, Chain, call, post, put_series, running_server, set_up
 
 COUNT = int(os.environ.get("READINGS", 200_000)) // 4
 
@@ -57,72 +57,80 @@ def check_range(curve, part, readings, asked):
     assert part["enough"] == (is_close and not is_patchy)
 
 
-series, server = make_series(), start_server()
-try:
+class Reader:
+    """Follows one chain of all the series, and checks what it holds after each reply."""
+
+    def __init__(self, series):
+        self.series, self.chain = series, Chain("ann", list(series))
+        self.curves, self.errors = {name: {} for name in series}, {}
+
+    def ask(self, kind, asked):
+        parts, size = self.chain.ask(asked)
+        print(f"{kind}: {size} of {asked['budget']} bytes in {self.chain.seconds[-1]:.1f} s", flush=True)
+        for part in parts:
+            apply(self.curves[part["name"]], part)
+            self.errors[part["name"]] = part["error"]
+
+        # What's held of a series that was skipped has to stay true too.
+        for name in asked.get("series", self.series):
+            check(self.curves[name], self.errors[name], self.series[name])
+            print(f"  {name}: {len(self.curves[name])} points, error {self.errors[name]}")
+        return parts, size
+
+
+def check_refusals(names):
+    status, _, size = call("ann", "POST", "/curves", {"series": names, "budget": 512})
+    assert status == 422 and size <= 512
+
+    status, refusal, size = put_series("air", unit="F")
+    assert (status, refusal["error"]) == (409, "unit_in_use") and size <= 512
+
+
+def check_refining(reader):
+    newest = max(readings[-1][0] for readings in reader.series.values())
+    for budget in (1_500, 1_500, 20_000, 1_000_000, 2_000):
+        _, size = reader.ask("plain", {"budget": budget})
+        assert size >= 0.75 * budget
+
+        # These are outside the window, so they're in no curve, and don't count toward its limit.
+        newest += 1
+        for name in reader.series:
+            post(name, [(newest, 10**15)])
+
+
+def check_zooms(reader):
+    """The first zoom is on a thirtieth of one series, and the second on nearly all of every one."""
+    narrow = {"series": ["air"], "from": START + COUNT * 500, "to": START + COUNT * 533}
+    wide = {"series": list(reversed(reader.series)), "from": START + 100_500, "to": START + COUNT * 999}
+    for zoom, max_size in ((narrow, 2_000), (wide, 1_000_000)):
+        asked = zoom | {"max_error": {"air": 750_000}, "budget": 1_000_000}
+        parts, size = reader.ask("zoom", asked)
+        assert size <= max_size
+        assert [part["name"] for part in parts] == zoom["series"] and parts[-1]["enough"]
+        for part in parts:
+            check_range(reader.curves[part["name"]], part, reader.series[part["name"]], asked)
+
+
+def check_brief_replies(reader):
+    """The smallest budget can't list all four series."""
+    for budget in (512, 1_000_000):
+        parts, _ = reader.ask("brief", {"brief": True, "budget": budget})
+        assert parts and all("times" in part for part in parts)
+
+
+series = make_series()
+with running_server():
     for priority, (name, readings) in enumerate(reversed(series.items()), 1):
         set_up(name, priority)
         post(name, readings)
 
-    server.kill()
-    server.wait()
-    server = start_server()
-
-    status, _, size = call("ann", "POST", "/curves", {"series": list(series), "budget": 512})
-    assert status == 422 and size <= 512
-
-    relabeled = {"unit": "F", "instrument": "mast", "max_gap_ms": MAX_GAP, "priority": 1}
-    status, refusal, size = call("boss", "PUT", "/series/air", relabeled)
-    assert (status, refusal["error"]) == (409, "unit_in_use") and size <= 512
-
-    newest = max(readings[-1][0] for readings in series.values())
-    curves, path, asked = {name: {} for name in series}, "/curves", {"series": list(series)}
-    for budget in (1_500, 1_500, 20_000, 1_000_000, 2_000):
-        began = time.monotonic()
-        status, reply, size = call("ann", "POST", path, asked | {"budget": budget})
-        print(f"{size} of {budget} bytes in {time.monotonic() - began:.1f} s", flush=True)
-        assert status == 200 and 0.75 * budget <= size <= budget, reply
-        for part in reply["series"]:
-            apply(curves[part["name"]], part)
-            check(curves[part["name"]], part["error"], series[part["name"]])
-            print(f"  {part['name']}: {len(curves[part['name']])} points, error {part['error']}")
-        path, asked = f"/curves/{reply['cursor']}", {}
-
-        # These are outside the window, so they're in no curve, and don't count toward its limit.
-        newest += 1
-        for name in series:
-            post(name, [(newest, 10**15)])
-
-    # The first zoom is on a thirtieth of one series, and the second on nearly all of every one.
-    narrow = {"series": ["air"], "from": START + COUNT * 500, "to": START + COUNT * 533}
-    wide = {"series": list(reversed(series)), "from": START + 100_500, "to": START + COUNT * 999}
-    for zoom, max_size in ((narrow, 2_000), (wide, 1_000_000)):
-        asked, began = zoom | {"max_error": {"air": 750_000}, "budget": 1_000_000}, time.monotonic()
-        status, reply, size = call("ann", "POST", path, asked)
-        print(f"a zoom of {size} bytes in {time.monotonic() - began:.1f} s", flush=True)
-        assert status == 200 and size <= max_size, reply
-        assert [part["name"] for part in reply["series"]] == zoom["series"] and reply["series"][-1]["enough"]
-        for part in reply["series"]:
-            apply(curves[part["name"]], part)
-            check(curves[part["name"]], part["error"], series[part["name"]])
-            check_range(curves[part["name"]], part, series[part["name"]], asked)
-        path = f"/curves/{reply['cursor']}"
-
-    # The smallest budget can't list all four series. What's held of a skipped one has to stay true.
-    errors = {part["name"]: part["error"] for part in reply["series"]}
-    for budget in (512, 1_000_000):
-        began = time.monotonic()
-        status, reply, size = call("ann", "POST", path, {"brief": True, "budget": budget})
-        print(f"a brief {size} of {budget} bytes in {time.monotonic() - began:.1f} s", flush=True)
-        assert status == 200 and size <= budget, reply
-        assert reply["series"] and all("times" in part for part in reply["series"])
-        for part in reply["series"]:
-            apply(curves[part["name"]], part)
-            errors[part["name"]] = part["error"]
-        for name in series:
-            check(curves[name], errors[name], series[name])
-        path = f"/curves/{reply['cursor']}"
+# The first server was killed, so this one has only what that one had saved.
+with running_server() as server:
+    check_refusals(list(series))
+    reader = Reader(series)
+    check_refining(reader)
+    check_zooms(reader)
+    check_brief_replies(reader)
 
     server.terminate()
     assert server.wait(30) == 0
-finally:
-    server.kill()
