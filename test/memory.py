@@ -3,6 +3,9 @@
 
 The readings, the quota and the memory are divided by SHRINK. That's a power of two, so that lists and
 maps have as much spare room as at full size. Name some chains to run just those.
+
+Run it with `stet test --thorough --scripts`. Without --thorough it gets a development build, whose
+requests take about a tenth more memory, and now and then one of those doesn't fit.
 """
 import math, os, random, sys
 from client import START, Chain, post, put_series, running_server, set_up
