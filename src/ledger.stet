@@ -21,6 +21,7 @@ pub type Ledger {
 }
   claim @pages.size == @replies.size
   claim every k, books in @pages { are_books_of(books, @replies[..k + 1], @size) }
+  claim every k, books in @pages { adds_no_idle_claim(@pages.get(k - 1), books, @replies[k]) }
   claim @periods == period_ends(@pages)
 
 pub fn Ledger.new(size: Size) -> Ledger {
@@ -48,6 +49,7 @@ pub fn Ledger.record(edit self, reply: [Served?]) {
 // `last` is none for the first reply.
 fn books_after(last: Books?, reply: [Served?]) -> Books {
   proved require if last is some(was) { was.owed.size == reply.size }
+  claim adds_no_idle_claim(last, result, reply)
 
   var owed = last?.owed else List.filled(reply.size, 0)
   settle(edit owed, reply)
@@ -123,6 +125,22 @@ spec fn are_books_of(books: Books, past: [List<Served?>], count: Int) -> Bool {
   opaque
   books.owed.size == count and books.priorities.size == count and every i in 0..count {
     is_owed(books.owed[i], i, past, count) and books.priorities[i] == last_priority(i, past)
+  }
+}
+
+// Whether a series that had enough in this reply is owed no more than before, and one that it left
+// out is owed the same. So is every series, if it brought nothing or they all had enough.
+spec fn adds_no_idle_claim(last: Books?, books: Books, reply: [Served?]) -> Bool {
+  opaque
+  is_idle = (every served in reply { (served?.size else 0) == 0 })
+    or every served in reply { served?.has_enough != false }
+  every i, owed in books.owed {
+    before = last?.owed.get(i) else 0
+    if served_at(reply, i) is some(had) and not is_idle {
+      owed <= before or not had.has_enough
+    } else {
+      owed == before
+    }
   }
 }
 
