@@ -51,17 +51,14 @@ None.
 - Points are picked greedily, and needn't give the least possible error. While a series has hidden
   outages, every other point goes to showing the longest of them, however the points are split among
   replies. A curve's ends and edge readings don't take a turn. While a series is within its
-  `max_error`, each point that's picked is a reading just before or after an outage.
-- If picks keep falling near one end of a long stretch, the next comes from its middle, to save time.
-  So a shorter outage, or a smaller error, can go out of turn.
+  `max_error`, each point that's picked is a reading just before or after an outage. But if picks keep
+  falling near one end of a long stretch, the next comes from its middle, to save time. So a shorter
+  outage, or a smaller error, can go out of turn.
 - A series may leave up to a quarter of its points unsent if they'd raise its error. Even so, a
   follow-up can state a larger error than the reply before it, most often on noise.
 - A chain keeps its series and window, but a follow-up uses the readings, priorities and
   `max_gap_ms` that are stored when it's asked. So it brings late readings, and corrects links. If
   those corrections don't fit, it gets `budget_too_small`.
-- A chain with no `to` that began before windows ended at the first reply keeps its open window.
-- The budget that a follow-up's refusal names can be for a series whose turn it isn't, so the reply to
-  it may be smaller.
 - An empty `max_error` counts as given, so each series has `enough`. Its numbers are written as a
   budget is, with no point or exponent.
 - A follow-up that could get 400 or `outside_chain` gets 400. So does a null, or a name or a time that
